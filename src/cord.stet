@@ -1,0 +1,75 @@
+// Checks the device's readings, and turns them into heights of the bar.
+
+// Ten meters is longer than any measuring cord, so a greater length is the device's error.
+export const max_length_mm = 10_000
+
+// This leaves room for any clock that counts microseconds, including one that began in 1970.
+export const max_time_us = 1_000_000_000_000_000_000
+
+pub const second = 1_000_000
+pub const millisecond = 1000
+
+// A time or a duration, in microseconds.
+pub type Micros = Int where 0 <= it <= max_time_us
+
+// Millimeters above the place where the bar rested when the set began.
+pub type Height = Int where -max_length_mm <= it <= max_length_mm
+
+// Millimeters between two heights.
+pub type Distance = Int where 0 <= it <= 2 * max_length_mm
+
+type Length = Int where 0 <= it <= max_length_mm
+
+// How much cord was out, and when.
+pub data Reading { time_us: Int, length_mm: Int }
+
+// Where the device is. Lifting pulls cord out of one that's below the bar.
+pub type Mount = below | above
+
+pub type BadReading =
+  | out_of_range  // The time or the length is negative, or over its maximum.
+  | out_of_order  // The time isn't later than that of the last good reading.
+  | too_fast      // No bar could have moved so far since the last good reading.
+
+pub data Point { time: Micros, height: Height }
+
+pub fn Point.distance_to(self, other: Point) -> Distance { (other.height - @height).abs() }
+
+pub fn Point.time_to(self, other: Point) -> Micros { (other.time - @time).abs() }
+
+// A bar that's dropped from overhead lands at about 7 mm a millisecond.
+const max_mm_per_millisecond = 10
+
+// A coarse or noisy device may step this far between readings, however close together they are.
+const max_jitter_mm = 20
+
+pub type Cord { mount: Mount, rest_length: Length, pub readonly latest: Point }
+
+// Begins with a reading of the bar at rest, which becomes height 0.
+pub fn Cord.new(mount: Mount, at_rest: Reading) -> Cord fails BadReading {
+  (time, rest_length) = in_range(at_rest)
+  Cord { mount, rest_length, latest: Point { time, height: 0 } }
+}
+
+pub fn Cord.locate(edit self, reading: Reading) -> Point fails BadReading {
+  (time, length) = in_range(reading)
+  if time <= @latest.time { fail :out_of_order }
+
+  height = match @mount {
+    :below => length - @rest_length
+    :above => @rest_length - length
+  }
+
+  point = Point { time, height }
+  reach = max_jitter_mm + @latest.time_to(point) / millisecond * max_mm_per_millisecond
+  if @latest.distance_to(point) > reach { fail :too_fast }
+
+  @latest = point
+  point
+}
+
+fn in_range(reading: Reading) -> (Micros, Length) fails BadReading {
+  time = Micros.of(reading.time_us) else fail :out_of_range
+  length = Length.of(reading.length_mm) else fail :out_of_range
+  (time, length)
+}
