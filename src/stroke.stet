@@ -1,0 +1,90 @@
+// Measures a stroke, which is one unbroken movement of the bar, up or down.
+
+import ./cord { Distance, Micros, Point, max_length_mm, millisecond, second }
+
+// Millimeters a second.
+pub type Speed = Int where 0 <= it <= 2 * max_length_mm * second
+
+// The bar has to move this far before that can be told from noise.
+pub const noise_mm = 10
+
+// Speed over any shorter time is mostly noise.
+const peak_window = 80 * millisecond
+
+// A stroke's arrival speed is measured over this much of its end.
+const arrival_mm = 40
+
+pub data Stroke { start: Point, end: Point, peak_speed: Speed, arrival_speed: Speed }
+
+pub fn Stroke.is_upward(self) -> Bool { @end.height > @start.height }
+
+pub fn Stroke.distance(self) -> Distance { @start.distance_to(@end) }
+
+// The mean speed between two points. No movement takes less than one tick of the clock.
+pub fn speed(from: Point, to: Point) -> Speed {
+  from.distance_to(to) * second / max(from.time_to(to), 1)
+}
+
+// The points that a stroke has passed through.
+pub type Trail { pub readonly first: Point, pub readonly last: Point, points: List<Point> }
+
+pub fn Trail.new(first: Point) -> Trail { Trail { first, last: first, points: [first] } }
+
+pub fn Trail.add(edit self, point: Point) {
+  @points.push(point)
+  @last = point
+}
+
+// The slow ends of a stroke are lost in noise, and leaving them out would overstate its speed by a
+// tenth. So each is worked out from two marks further in: at a steady acceleration from rest, the
+// first quarter of a distance takes as long as the other three.
+pub fn Trail.measure(self) -> Stroke {
+  distance = @first.distance_to(@last)
+  edge = min(noise_mm, distance / 8)
+  start = @extrapolate(@passing(4 * edge), @passing(edge))
+  end = @extrapolate(@passing(distance - 4 * edge), @passing(distance - edge))
+
+  Stroke {
+    start: Point { time: start, height: @first.height },
+    end: Point { time: end, height: @last.height },
+    peak_speed: @peak_speed(),
+    arrival_speed: speed(@passing(distance - arrival_mm), @passing(distance - edge)),
+  }
+}
+
+// Returns the time that's as far beyond `outer` as that is from `inner`, within the trail.
+fn Trail.extrapolate(self, inner: Point, outer: Point) -> Micros {
+  min(max(2 * outer.time - inner.time, @first.time), @last.time)
+}
+
+// Returns the point at which the bar had first gone `distance`, which may be between two readings.
+fn Trail.passing(self, distance: Int) -> Point {
+  var before = @first
+  for after in @points {
+    left = distance - @first.distance_to(before)
+    if left <= 0 { return before }
+    if @first.distance_to(after) > distance { return between(before, after, left) }
+    before = after
+  }
+
+  before
+}
+
+// Returns the point that's `distance` along the straight line from one point to another.
+fn between(from: Point, to: Point, distance: Int) -> Point {
+  whole = from.distance_to(to)
+  Point {
+    time: from.time + (to.time - from.time) / whole * distance,
+    height: from.height + (to.height - from.height).sign() * distance,
+  }
+}
+
+fn Trail.peak_speed(self) -> Speed {
+  var peak = speed(@first, @last), from = 0
+  for to, point in @points {
+    while from < to and @points[from + 1].time_to(point) >= peak_window { from += 1 }
+    if @points[from].time_to(point) >= peak_window { peak = max(peak, speed(@points[from], point)) }
+  }
+
+  peak
+}
