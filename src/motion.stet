@@ -1,0 +1,64 @@
+// Separates the bar's path into lifting, lowering and pauses.
+
+import ./cord { Point, millisecond }
+import ./stroke { Stroke, Trail, noise_mm }
+
+pub type Phase = paused | lifting | lowering
+
+// The bar has paused when it takes this long to go a further `progress_mm`.
+pub const pause_time = 250 * millisecond
+const progress_mm = 5
+
+pub type Motion {
+  pub readonly phase: Phase = :paused,
+
+  // The stroke under way, or in a pause just the place where the bar stopped. It grows only when
+  // the bar gets further, so the cord's length limits its size.
+  trail: Trail,
+  last_progress: Point,
+  previous: Point,
+}
+
+pub fn Motion.new(at_rest: Point) -> Motion {
+  Motion { trail: Trail.new(at_rest), last_progress: at_rest, previous: at_rest }
+}
+
+// Follows the bar to its next point, and returns the stroke that this shows to be over, if any.
+pub fn Motion.follow(edit self, point: Point) -> Stroke? {
+  var ended: Stroke? = none
+  heading = direction(@trail.last, point)
+  if @phase is not :paused and heading == @phase {
+    @trail.add(point)
+    if @last_progress.distance_to(point) >= progress_mm { @last_progress = point }
+  } else if @trail.last.distance_to(point) >= noise_mm {
+    ended = @stroke_so_far()
+    @begin_stroke(heading, point)
+  }
+
+  if @phase is not :paused and @last_progress.time_to(point) >= pause_time {
+    ended = @stroke_so_far()
+    self = Motion.new(point)
+  }
+
+  @previous = point
+  ended
+}
+
+pub fn Motion.stroke_so_far(self) -> Stroke? {
+  if @phase is :paused { none } else { @trail.measure() }
+}
+
+// A stroke is noticed only once it's clear of the noise, so it began a little earlier.
+fn Motion.begin_stroke(edit self, phase: Phase, point: Point) {
+  origin = Point { ..@trail.last, time: max(@trail.last.time, @previous.time - pause_time) }
+  @trail = Trail.new(origin)
+  @trail.add(@previous)
+  @trail.add(point)
+  @last_progress = point
+  @phase = phase
+}
+
+fn direction(from: Point, to: Point) -> Phase {
+  if to.height > from.height { return :lifting }
+  if to.height < from.height { :lowering } else { :paused }
+}
