@@ -1,5 +1,7 @@
 // Checks the device's readings, and turns them into heights of the bar.
 
+import ./refusal { Refusal }
+
 // Ten meters is longer than any measuring cord, so a greater length is the device's error.
 export const max_length_mm = 10_000
 
@@ -26,11 +28,6 @@ pub data Reading { time_us: Int, length_mm: Int }
 // Where the device is. Lifting pulls cord out of one that's below the bar.
 pub type Mount = below | above
 
-pub type BadReading =
-  | out_of_range  // The time or the length is negative, or over its maximum.
-  | out_of_order  // The time isn't later than that of the last good reading.
-  | too_fast      // No bar could have moved so far since the last good reading.
-
 pub data Point { time: Micros, height: Height }
 
 pub fn Point.distance_to(self, other: Point) -> Distance { (other.height - @height).abs() }
@@ -46,12 +43,12 @@ const max_jitter_mm = 20
 pub type Cord { mount: Mount, rest_length: Length, pub readonly latest: Point }
 
 // Begins with a reading of the bar at rest, which becomes height 0.
-pub fn Cord.new(mount: Mount, at_rest: Reading) -> Cord fails BadReading {
+pub fn Cord.new(mount: Mount, at_rest: Reading) -> Cord fails Refusal {
   (time, rest_length) = in_range(at_rest)
   Cord { mount, rest_length, latest: Point { time, height: 0 } }
 }
 
-pub fn Cord.locate(edit self, reading: Reading) -> Point fails BadReading {
+pub fn Cord.locate(edit self, reading: Reading) -> Point fails Refusal {
   (time, length) = in_range(reading)
   if time <= @latest.time { fail :out_of_order }
 
@@ -68,7 +65,7 @@ pub fn Cord.locate(edit self, reading: Reading) -> Point fails BadReading {
   point
 }
 
-fn in_range(reading: Reading) -> (Micros, Length) fails BadReading {
+fn in_range(reading: Reading) -> (Micros, Length) fails Refusal {
   time = Micros.of(reading.time_us) else fail :out_of_range
   length = Length.of(reading.length_mm) else fail :out_of_range
   (time, length)

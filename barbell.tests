@@ -1,0 +1,10 @@
+test "readings are taken only during a set, and only one set is open at a time" {
+  var tracker = Tracker.new(Setup {})
+  reading = Reading { time_us: 0, length_mm: 900 }
+  expect tracker.push(reading) fails :no_set
+  tracker.begin_set(reading)
+  expect tracker.begin_set(reading) fails :set_under_way
+  expect tracker.phase() == :paused
+  tracker.push(Reading { time_us: 20_000, length_mm: 915 })
+  expect tracker.phase() == :lifting
+}

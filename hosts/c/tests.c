@@ -1,0 +1,65 @@
+// Tests the library through its C header.
+#include "barbell.h"
+#include <math.h>
+#include <stdio.h>
+#include <stdlib.h>
+
+#define CHECK(condition) \
+  ((condition) ? (void)0 : (fprintf(stderr, "line %d: %s\n", __LINE__, #condition), exit(1)))
+
+// A tracker, and the simulated bar that feeds it.
+typedef struct {
+  barbell_Tracker tracker;
+  barbell_Reading now;
+} Gym;
+
+static void open_gym(Gym *gym, barbell_Setup setup, int64_t length_mm) {
+  *gym = (Gym){.now = {.time_us = 0, .length_mm = length_mm}};
+  barbell_Tracker_new(&setup, &gym->tracker);
+  CHECK(barbell_Tracker_begin_set(&gym->tracker, &gym->now).kind == barbell_NothingOrRefusal_ok);
+}
+
+// Moves the bar smoothly to a length of cord, with a reading every millisecond.
+static void move(Gym *gym, int64_t length_mm, int duration_ms) {
+  int64_t from = gym->now.length_mm;
+  for (int ms = 1; ms <= duration_ms; ms++) {
+    gym->now.time_us += 1000;
+    gym->now.length_mm = from + llround((length_mm - from) * (1 - cos(M_PI * ms / duration_ms)) / 2);
+    CHECK(barbell_Tracker_push(&gym->tracker, &gym->now).kind == barbell_NothingOrRefusal_ok);
+  }
+}
+
+static void hold(Gym *gym, int duration_ms) { move(gym, gym->now.length_mm, duration_ms); }
+
+static bool refuses(Gym *gym, int64_t time_us, int64_t length_mm, barbell_Refusal why) {
+  barbell_Reading reading = {.time_us = time_us, .length_mm = length_mm};
+  barbell_NothingOrRefusal pushed = barbell_Tracker_push(&gym->tracker, &reading);
+  return pushed.kind == barbell_NothingOrRefusal_failed && pushed.failed == why;
+}
+
+static void test_phases(void) {
+  Gym gym;
+  open_gym(&gym, (barbell_Setup){.mount = barbell_Mount_above}, 2000);
+  move(&gym, 1700, 500);
+  CHECK(barbell_Tracker_phase(&gym.tracker) == barbell_Phase_lifting);
+  hold(&gym, 500);
+  CHECK(barbell_Tracker_phase(&gym.tracker) == barbell_Phase_paused);
+  move(&gym, 2000, 500);
+  CHECK(barbell_Tracker_phase(&gym.tracker) == barbell_Phase_lowering);
+  barbell_drop_Tracker(&gym.tracker);
+}
+
+static void test_bad_readings(void) {
+  Gym gym;
+  open_gym(&gym, (barbell_Setup){0}, 1400);
+  CHECK(refuses(&gym, INT64_MAX, 1400, barbell_Refusal_out_of_range));
+  CHECK(refuses(&gym, 1000, INT64_MIN, barbell_Refusal_out_of_range));
+  CHECK(refuses(&gym, 0, 1400, barbell_Refusal_out_of_order));
+  CHECK(refuses(&gym, 1000, 0, barbell_Refusal_too_fast));
+  barbell_drop_Tracker(&gym.tracker);
+}
+
+int main(void) {
+  test_phases();
+  test_bad_readings();
+}
