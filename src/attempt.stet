@@ -1,0 +1,81 @@
+// Joins the strokes of one try at lifting the bar, through any stalls.
+
+import ./cord { Distance, Micros, Point, millisecond }
+import ./motion { pause_time }
+import ./stroke { Speed, Stroke, speed }
+
+pub type Outcome =
+  | full     // It covered the day's range of movement.
+  | partial  // The lifter chose a shorter range.
+  | failed   // The lifter couldn't get the bar up.
+
+// A lifter who's holding the bar still may let it move this far.
+pub const wobble_mm = 20
+
+// A bar that comes down this far has been lowered. Anything less is a sag.
+pub const lowered_mm = 100
+
+// A bar that arrives at the bottom this fast has hit something.
+const impact_speed = 600
+
+// A bar in free flight stops rising within this time, unless it goes higher than 600 mm.
+const flight_time = 350 * millisecond
+
+// A lift that falls short was a struggle if it was slower than this, or hung for this long.
+const grinding_speed = 200
+const hanging_time = 400 * millisecond
+
+pub data Attempt {
+  descent: Stroke?,  // The lowering that led to it.
+  start: Point,
+  top: Point,
+  peak_speed: Speed,
+  longest_stall: Micros = 0,
+}
+
+// An attempt that has ended.
+pub data Verdict { attempt: Attempt, outcome: Outcome }
+
+pub fn Attempt.new(descent: Stroke?, lift: Stroke) -> Attempt {
+  Attempt { descent, start: lift.start, top: lift.end, peak_speed: lift.peak_speed }
+}
+
+pub fn Attempt.range(self) -> Distance { @start.distance_to(@top) }
+
+pub fn Attempt.mean_speed(self) -> Speed { speed(@start, @top) }
+
+// Carries on after a stall. A wobble is left out, or a hold at the top would count as lifting time.
+pub fn Attempt.resume(edit self, lift: Stroke) {
+  if lift.end.height < @top.height + wobble_mm { return }
+  @longest_stall = max(@longest_stall, @top.time_to(lift.start))
+  @peak_speed = max(@peak_speed, lift.peak_speed)
+  @top = lift.end
+}
+
+pub fn Attempt.is_ended_by(self, lowering: Stroke) -> Bool {
+  lowering.end.height <= max(@top.height - lowered_mm, @start.height + wobble_mm)
+}
+
+// Says whether the bar came straight back up from an impact.
+pub fn Attempt.is_bounced(self) -> Bool {
+  @descent is some(fall)
+    and fall.arrival_speed >= impact_speed
+    and fall.end.time_to(@start) < pause_time
+}
+
+// Says whether the bounce alone explains the rise, with nobody lifting.
+pub fn Attempt.is_rebound(self) -> Bool {
+  @descent is some(fall)
+    and @is_bounced()
+    and @start.time_to(@top) <= flight_time
+    and 3 * @range() <= 2 * fall.distance()
+}
+
+// Judges a lift that never reached the top, and was given up at `given_up`. To be a partial, it has
+// to have risen by `least_range` with no struggle.
+pub fn Attempt.short_outcome(self, least_range: Int, given_up: Point) -> Outcome {
+  has_struggled =
+    @longest_stall > 0 or @mean_speed() < grinding_speed or @top.time_to(given_up) >= hanging_time
+
+  if has_struggled or @range() < least_range { :failed } else { :partial }
+}
