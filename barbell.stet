@@ -1,15 +1,19 @@
 // Turns the readings from a cord on a barbell into repetitions and sets.
 
-import ./src/cord { Cord, Mount, Reading }
+import ./src/attempt { Verdict }
+import ./src/cord { Cord, Distance, Mount, Reading }
+import ./src/day_range { DayRange }
+import ./src/from_bottom { FromBottom }
 import ./src/motion { Motion, Phase }
 import ./src/refusal { Refusal }
+import ./src/report { Repetition }
 
 pub data Setup { mount: Mount = :below }
 
 // Follows one client through the day's sets of one exercise.
-pub type Tracker { setup: Setup, set: OpenSet? = none }
+pub type Tracker { setup: Setup, range: DayRange = DayRange.new(), set: OpenSet? = none }
 
-type OpenSet { cord: Cord, motion: Motion }
+type OpenSet { cord: Cord, motion: Motion, judge: FromBottom, reported: List<Repetition> = [] }
 
 export fn Tracker.new(setup: Setup) -> Tracker { Tracker { setup } }
 
@@ -17,14 +21,27 @@ export fn Tracker.new(setup: Setup) -> Tracker { Tracker { setup } }
 export fn Tracker.begin_set(edit self, at_rest: Reading) fails Refusal {
   if @set is not none { fail :set_under_way }
   zeroed = Cord.new(@setup.mount, at_rest)
-  @set = OpenSet { cord: zeroed, motion: Motion.new(zeroed.latest) }
+  @set = OpenSet { cord: zeroed, motion: Motion.new(zeroed.latest), judge: FromBottom.new() }
 }
 
-// Takes the next reading.
-export fn Tracker.push(edit self, reading: Reading) fails Refusal {
+// Takes the next reading, and returns the repetition that has just ended, if any. Push at least 25
+// readings a second, even while the bar is still.
+export fn Tracker.push(edit self, reading: Reading) -> Repetition? fails Refusal {
   edit set = @set else fail :no_set
-  _ = set.motion.follow(set.cord.locate(reading))
+  stroke = try set.motion.follow(set.cord.locate(reading))
+  verdict = try set.judge.judge(stroke, @range.distance())
+  set.record(verdict, edit @range)
 }
 
 // Returns what the bar is doing now.
 export fn Tracker.phase(self) -> Phase { @set?.motion.phase else :paused }
+
+// Returns the day's range of movement, once a full repetition has shown it.
+export fn Tracker.range_mm(self) -> Distance? { @range.distance() }
+
+fn OpenSet.record(edit self, verdict: Verdict, edit range: DayRange) -> Repetition {
+  repetition = Repetition.new(verdict, @reported)
+  if repetition.outcome is :full { range.learn(repetition.range_mm) }
+  @reported.push(repetition)
+  repetition
+}

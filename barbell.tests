@@ -5,6 +5,6 @@ test "readings are taken only during a set, and only one set is open at a time" 
   tracker.begin_set(reading)
   expect tracker.begin_set(reading) fails :set_under_way
   expect tracker.phase() == :paused
-  tracker.push(Reading { time_us: 20_000, length_mm: 915 })
+  expect tracker.push(Reading { time_us: 20_000, length_mm: 915 }) is none
   expect tracker.phase() == :lifting
 }

@@ -11,6 +11,8 @@
 typedef struct {
   barbell_Tracker tracker;
   barbell_Reading now;
+  barbell_Repetition latest;
+  int64_t reported[3];  // How many of each outcome.
 } Gym;
 
 static void open_gym(Gym *gym, barbell_Setup setup, int64_t length_mm) {
@@ -19,13 +21,21 @@ static void open_gym(Gym *gym, barbell_Setup setup, int64_t length_mm) {
   CHECK(barbell_Tracker_begin_set(&gym->tracker, &gym->now).kind == barbell_NothingOrRefusal_ok);
 }
 
+static void note(Gym *gym, barbell_RepetitionOrNone repetition) {
+  if (!repetition.is_some) return;
+  gym->latest = repetition.value;
+  gym->reported[repetition.value.outcome]++;
+}
+
 // Moves the bar smoothly to a length of cord, with a reading every millisecond.
 static void move(Gym *gym, int64_t length_mm, int duration_ms) {
   int64_t from = gym->now.length_mm;
   for (int ms = 1; ms <= duration_ms; ms++) {
     gym->now.time_us += 1000;
     gym->now.length_mm = from + llround((length_mm - from) * (1 - cos(M_PI * ms / duration_ms)) / 2);
-    CHECK(barbell_Tracker_push(&gym->tracker, &gym->now).kind == barbell_NothingOrRefusal_ok);
+    barbell_RepetitionOrNoneOrRefusal pushed = barbell_Tracker_push(&gym->tracker, &gym->now);
+    CHECK(pushed.kind == barbell_RepetitionOrNoneOrRefusal_ok);
+    note(gym, pushed.ok);
   }
 }
 
@@ -33,8 +43,8 @@ static void hold(Gym *gym, int duration_ms) { move(gym, gym->now.length_mm, dura
 
 static bool refuses(Gym *gym, int64_t time_us, int64_t length_mm, barbell_Refusal why) {
   barbell_Reading reading = {.time_us = time_us, .length_mm = length_mm};
-  barbell_NothingOrRefusal pushed = barbell_Tracker_push(&gym->tracker, &reading);
-  return pushed.kind == barbell_NothingOrRefusal_failed && pushed.failed == why;
+  barbell_RepetitionOrNoneOrRefusal pushed = barbell_Tracker_push(&gym->tracker, &reading);
+  return pushed.kind == barbell_RepetitionOrNoneOrRefusal_failed && pushed.failed == why;
 }
 
 static void test_phases(void) {
@@ -59,7 +69,20 @@ static void test_bad_readings(void) {
   barbell_drop_Tracker(&gym.tracker);
 }
 
+static void test_deadlift(void) {
+  Gym gym;
+  open_gym(&gym, (barbell_Setup){0}, 200);
+  move(&gym, 750, 1000);
+  move(&gym, 200, 1000);
+  hold(&gym, 500);
+  CHECK(gym.latest.number == 1 && gym.latest.outcome == barbell_Outcome_full);
+  CHECK(gym.latest.range_mm == 550 && llabs(gym.latest.mean_speed_mm_s - 550) <= 10);
+  CHECK(barbell_Tracker_range_mm(&gym.tracker).value == 550);
+  barbell_drop_Tracker(&gym.tracker);
+}
+
 int main(void) {
   test_phases();
   test_bad_readings();
+  test_deadlift();
 }

@@ -1,0 +1,71 @@
+// Finds the attempts in an exercise that begins by lifting, such as a deadlift.
+
+import ./attempt { Attempt, Outcome, Verdict, lowered_mm }
+import ./cord { Distance, Height, Point }
+import ./day_range { covers }
+import ./stroke { Stroke }
+
+// Rolling the bar, bracing or pulling out the slack raises it by less than this.
+const least_attempt_mm = 50
+
+// Until the day's range is known, a lift is taken to be full if it's at least this long.
+const least_first_lift_mm = 200
+
+type Stage =
+  | ready(Stroke?)  // The bar is down, and this is the stroke that brought it there.
+  | rising(Attempt)
+  | counted(Height)  // The lift was reported at this height, and hasn't been lowered yet.
+
+pub type FromBottom { stage: Stage = :ready(none) }
+
+pub fn FromBottom.new() -> FromBottom { FromBottom {} }
+
+// Takes the next stroke, and returns the attempt that it ends, if any.
+pub fn FromBottom.judge(edit self, stroke: Stroke, range: Distance?) -> Verdict? {
+  if stroke.is_upward() { @lift(stroke, range) } else { @lower(stroke, range) }
+}
+
+// Returns the attempt that's still open when the set ends, if any.
+pub fn FromBottom.unfinished(self, now: Point, range: Distance?) -> Verdict? {
+  :rising(attempt) = @stage else return none
+  @given_up(attempt, now, range)
+}
+
+fn FromBottom.lift(edit self, lift: Stroke, range: Distance?) -> Verdict? {
+  match edit @stage {
+    :ready(descent) if lift.distance() >= least_attempt_mm => {
+      @stage = :rising(Attempt.new(descent, lift))
+    }
+    :rising(attempt) => attempt.resume(lift)
+    :ready(_) | :counted(_) => {}
+  }
+
+  // Short of the day's range, or with none to go by, a stop may be only a stall.
+  :rising(attempt) = @stage else return none
+  if not covers(attempt.range(), try range) { return none }
+  @stage = :counted(attempt.top.height)
+  Verdict { attempt, outcome: :full }
+}
+
+fn FromBottom.lower(edit self, lowering: Stroke, range: Distance?) -> Verdict? {
+  verdict: Verdict? = match @stage {
+    :rising(attempt) if not attempt.is_ended_by(lowering) => return none
+    :rising(attempt) => @given_up(attempt, lowering.start, range)
+    :counted(top) if lowering.end.height > top - lowered_mm => return none
+    :counted(_) | :ready(_) => none
+  }
+
+  @stage = :ready(lowering)
+  verdict
+}
+
+// Judges a rise that has gone as high as it will. Returns none if it wasn't an attempt at all.
+fn FromBottom.given_up(self, attempt: Attempt, at: Point, range: Distance?) -> Verdict? {
+  if attempt.is_rebound() { return none }
+  outcome: Outcome = match range {
+    some(goal) => attempt.short_outcome(goal / 2, at)
+    none => if attempt.range() >= least_first_lift_mm { :full } else { :failed }
+  }
+
+  Verdict { attempt, outcome }
+}

@@ -1,0 +1,70 @@
+import /src/lifter { Move, devices, is_near }
+import ./gym { play }
+
+const pull: List<Move> = [:hold(500), :to(550, 1000), :hold(500)]
+const put_down: List<Move> = [:to(0, 1000), :hold(500)]
+const rep = pull + put_down
+
+test "each lift is measured" {
+  played = play(rep + rep, each(devices))
+  expect played.outcomes() == [:full, :full]
+
+  second = played.reps[1]
+  expect second.number == 2 and second.stall_us == 0 and not second.is_bounced
+  expect is_near(second.range_mm, 550, 4) and is_near(second.bottom_mm, 0, 2)
+  expect is_near(second.mean_speed_mm_s, 550, 27) and is_near(second.peak_speed_mm_s, 864, 60)
+  expect is_near(second.start_us, 4_000_000, 40_000) and is_near(second.pause_us, 1_000_000, 60_000)
+  expect is_near(second.lowering_us, 1_000_000, 50_000)
+  expect is_near(second.lifting_us, 1_000_000, 50_000)
+}
+
+test "the day's first lift is reported once it's down, and later ones at the top" {
+  played = play(rep + rep, each(devices))
+  expect is_near(played.reported_ms[0], 3150, 150) and is_near(played.reported_ms[1], 5150, 150)
+}
+
+test "a lift that stalls, or even sags, and then continues counts once" {
+  stalled: List<Move> = [:to(250, 600), :to(each(250, 235, 160), 1000), :to(550, 900), :hold(500)]
+  played = play(stalled + put_down + stalled + put_down, each(devices))
+  expect played.outcomes() == [:full, :full]
+  for lift in played.reps {
+    expect is_near(lift.stall_us, 1_000_000, 100_000) and is_near(lift.mean_speed_mm_s, 220, 11)
+  }
+}
+
+test "a stall just short of the top counts once too" {
+  moves = rep + [:to(510, 1000), :hold(1000), :to(570, 400), :hold(500)] + put_down
+  expect play(moves, each(devices)).outcomes() == [:full, :full]
+}
+
+test "a dropped bar's bounces don't count" {
+  dropped: List<Move> = [
+    :fall(0, 335),
+    :fly(220, 212),
+    :fall(0, 212),
+    :fly(80, 128),
+    :fall(0, 128),
+    :hold(500),
+  ]
+
+  expect play(pull + dropped + pull + dropped, each(devices)).outcomes() == [:full, :full]
+}
+
+test "a lift that's bounced off the floor counts, and is marked" {
+  played = play(pull + [:fall(0, 600), :fly(550, 900)] + put_down, each(devices))
+  expect played.outcomes() == [:full, :full]
+  expect played.reps.map(lift => lift.is_bounced) == [false, true]
+}
+
+test "pulling out the slack is no part of a lift" {
+  played = play([:to(30, 300), :to(0, 300), :to(25, 300), :hold(600)] + rep, each(devices))
+  expect played.outcomes() == [:full] and played.reps[0].stall_us == 0
+}
+
+test "a brisk, short lift is partial, and one that's stuck or barely moves has failed" {
+  brisk = [Move.to(380, 700)] + put_down
+  stuck = [Move.to(380, 900), :hold(1000)] + put_down
+  barely = [Move.to(90, 400)] + put_down
+  played = play(barely + rep + brisk + stuck + barely + rep, each(devices))
+  expect played.outcomes() == [:failed, :full, :partial, :failed, :failed, :full]
+}

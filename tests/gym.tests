@@ -1,0 +1,31 @@
+// Runs a simulated lifter's set through the library's exports.
+
+import /barbell { Setup, Tracker }
+import /src/attempt { Outcome }
+import /src/cord { Point, Reading }
+import /src/lifter { Device, Move, perform }
+import /src/report { Repetition }
+
+pub const at_rest = Reading { time_us: 0, length_mm: 3000 }
+
+pub fn reading_of(point: Point) -> Reading {
+  Reading { time_us: point.time, length_mm: at_rest.length_mm + point.height }
+}
+
+// What the library said, and when it reported each repetition.
+pub data Played { reps: List<Repetition>, reported_ms: List<Int> }
+
+pub fn Played.outcomes(self) -> List<Outcome> { @reps.map(rep => rep.outcome) }
+
+pub fn play(moves: [Move], device: Device = Device {}) -> Played {
+  var tracker = Tracker.new(Setup {})
+  var reps = List<Repetition>(), reported_ms = List<Int>()
+  tracker.begin_set(at_rest)
+  for point in perform(moves, device) {
+    rep = tracker.push(reading_of(point)) else continue
+    reps.push(rep)
+    reported_ms.push(point.time / 1000)
+  }
+
+  Played { reps, reported_ms }
+}
