@@ -6,14 +6,19 @@ import ./src/day_range { DayRange }
 import ./src/from_bottom { FromBottom }
 import ./src/motion { Motion, Phase }
 import ./src/refusal { Refusal }
-import ./src/report { Repetition }
+import ./src/report { Repetition, Summary }
 
 pub data Setup { mount: Mount = :below }
 
 // Follows one client through the day's sets of one exercise.
-pub type Tracker { setup: Setup, range: DayRange = DayRange.new(), set: OpenSet? = none }
+pub type Tracker {
+  setup: Setup,
+  range: DayRange = DayRange.new(),
+  set: OpenSet? = none,
+  reported: List<Repetition> = [],  // Since the latest set began.
+}
 
-type OpenSet { cord: Cord, motion: Motion, judge: FromBottom, reported: List<Repetition> = [] }
+type OpenSet { cord: Cord, motion: Motion, judge: FromBottom }
 
 export fn Tracker.new(setup: Setup) -> Tracker { Tracker { setup } }
 
@@ -22,6 +27,7 @@ export fn Tracker.begin_set(edit self, at_rest: Reading) fails Refusal {
   if @set is not none { fail :set_under_way }
   zeroed = Cord.new(@setup.mount, at_rest)
   @set = OpenSet { cord: zeroed, motion: Motion.new(zeroed.latest), judge: FromBottom.new() }
+  @reported.clear()
 }
 
 // Takes the next reading, and returns the repetition that has just ended, if any. Push at least 25
@@ -30,8 +36,18 @@ export fn Tracker.push(edit self, reading: Reading) -> Repetition? fails Refusal
   edit set = @set else fail :no_set
   stroke = try set.motion.follow(set.cord.locate(reading))
   verdict = try set.judge.judge(stroke, @range.distance())
-  set.record(verdict, edit @range)
+  @record(verdict)
 }
+
+// Ends the set, and returns its last repetition if that was still open. Call it once the bar is put
+// down, and before the cord is unclipped.
+export fn Tracker.end_set(edit self) -> Repetition? fails Refusal {
+  var set = @set.take() else fail :no_set
+  @record(try set.last_verdict(@range.distance()))
+}
+
+// Sums up what `push` and `end_set` have returned since the latest set began.
+export fn Tracker.summary(self) -> Summary { Summary.new(@reported) }
 
 // Returns what the bar is doing now.
 export fn Tracker.phase(self) -> Phase { @set?.motion.phase else :paused }
@@ -39,9 +55,17 @@ export fn Tracker.phase(self) -> Phase { @set?.motion.phase else :paused }
 // Returns the day's range of movement, once a full repetition has shown it.
 export fn Tracker.range_mm(self) -> Distance? { @range.distance() }
 
-fn OpenSet.record(edit self, verdict: Verdict, edit range: DayRange) -> Repetition {
+fn Tracker.record(edit self, verdict: Verdict) -> Repetition {
   repetition = Repetition.new(verdict, @reported)
-  if repetition.outcome is :full { range.learn(repetition.range_mm) }
+  if repetition.outcome is :full { @range.learn(repetition.range_mm) }
   @reported.push(repetition)
   repetition
+}
+
+fn OpenSet.last_verdict(edit self, range: Distance?) -> Verdict? {
+  if @motion.stroke_so_far() is some(stroke) and @judge.judge(stroke, range) is some(verdict) {
+    return verdict
+  }
+
+  @judge.unfinished(@cord.latest, range)
 }

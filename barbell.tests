@@ -7,4 +7,7 @@ test "readings are taken only during a set, and only one set is open at a time" 
   expect tracker.phase() == :paused
   expect tracker.push(Reading { time_us: 20_000, length_mm: 915 }) is none
   expect tracker.phase() == :lifting
+  expect tracker.end_set() is none
+  expect tracker.end_set() fails :no_set
+  expect tracker.phase() == :paused
 }

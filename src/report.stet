@@ -1,4 +1,4 @@
-// What the trainer is told about each repetition.
+// What the trainer is told about each repetition, and about the set.
 
 import ./attempt { Outcome, Verdict }
 import ./cord { Distance, Height, Micros }
@@ -36,5 +36,24 @@ pub fn Repetition.new(verdict: Verdict, earlier: [Repetition]) -> Repetition {
     mean_speed_mm_s: attempt.mean_speed(),
     peak_speed_mm_s: max(attempt.peak_speed, attempt.mean_speed()),
     is_bounced: attempt.is_bounced(),
+  }
+}
+
+// Sums up the repetitions that have been reported in one set.
+pub data Summary {
+  full: Int,
+  partial: Int,
+  failed: Int,
+  stalled: Int,  // How many of all those continued from a stall.
+  bounced: Int,  // How many were bounced.
+}
+
+pub fn Summary.new(reported: [Repetition]) -> Summary {
+  Summary {
+    full: reported.count(rep => rep.outcome is :full),
+    partial: reported.count(rep => rep.outcome is :partial),
+    failed: reported.count(rep => rep.outcome is :failed),
+    stalled: reported.count(rep => rep.stall_us > 0),
+    bounced: reported.count(rep => rep.is_bounced),
   }
 }

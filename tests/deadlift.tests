@@ -68,3 +68,8 @@ test "a brisk, short lift is partial, and one that's stuck or barely moves has f
   played = play(barely + rep + brisk + stuck + barely + rep, each(devices))
   expect played.outcomes() == [:failed, :full, :partial, :failed, :failed, :full]
 }
+
+test "ending the set reports a lift that's still open" {
+  played = play(each(pull, [Move.to(550, 1000)]), each(devices))
+  expect played.outcomes() == [:full] and played.reported_ms.is_empty()
+}

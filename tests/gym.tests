@@ -4,7 +4,7 @@ import /barbell { Setup, Tracker }
 import /src/attempt { Outcome }
 import /src/cord { Point, Reading }
 import /src/lifter { Device, Move, perform }
-import /src/report { Repetition }
+import /src/report { Repetition, Summary }
 
 pub const at_rest = Reading { time_us: 0, length_mm: 3000 }
 
@@ -13,19 +13,24 @@ pub fn reading_of(point: Point) -> Reading {
 }
 
 // What the library said, and when it reported each repetition.
-pub data Played { reps: List<Repetition>, reported_ms: List<Int> }
+pub data Played { reps: List<Repetition>, reported_ms: List<Int>, summary: Summary }
 
 pub fn Played.outcomes(self) -> List<Outcome> { @reps.map(rep => rep.outcome) }
 
 pub fn play(moves: [Move], device: Device = Device {}) -> Played {
   var tracker = Tracker.new(Setup {})
+  play_set(edit tracker, perform(moves, device))
+}
+
+pub fn play_set(edit tracker: Tracker, points: [Point]) -> Played {
   var reps = List<Repetition>(), reported_ms = List<Int>()
   tracker.begin_set(at_rest)
-  for point in perform(moves, device) {
+  for point in points {
     rep = tracker.push(reading_of(point)) else continue
     reps.push(rep)
     reported_ms.push(point.time / 1000)
   }
 
-  Played { reps, reported_ms }
+  if tracker.end_set() is some(rep) { reps.push(rep) }
+  Played { reps, reported_ms, summary: tracker.summary() }
 }

@@ -41,6 +41,18 @@ static void move(Gym *gym, int64_t length_mm, int duration_ms) {
 
 static void hold(Gym *gym, int duration_ms) { move(gym, gym->now.length_mm, duration_ms); }
 
+static barbell_Summary end_set(Gym *gym) {
+  barbell_RepetitionOrNoneOrRefusal ended = barbell_Tracker_end_set(&gym->tracker);
+  CHECK(ended.kind == barbell_RepetitionOrNoneOrRefusal_ok);
+  note(gym, ended.ok);
+
+  barbell_Summary summary = barbell_Tracker_summary(&gym->tracker);
+  CHECK(summary.full == gym->reported[barbell_Outcome_full]);
+  CHECK(summary.partial == gym->reported[barbell_Outcome_partial]);
+  CHECK(summary.failed == gym->reported[barbell_Outcome_failed]);
+  return summary;
+}
+
 static bool refuses(Gym *gym, int64_t time_us, int64_t length_mm, barbell_Refusal why) {
   barbell_Reading reading = {.time_us = time_us, .length_mm = length_mm};
   barbell_RepetitionOrNoneOrRefusal pushed = barbell_Tracker_push(&gym->tracker, &reading);
@@ -78,6 +90,7 @@ static void test_deadlift(void) {
   CHECK(gym.latest.number == 1 && gym.latest.outcome == barbell_Outcome_full);
   CHECK(gym.latest.range_mm == 550 && llabs(gym.latest.mean_speed_mm_s - 550) <= 10);
   CHECK(barbell_Tracker_range_mm(&gym.tracker).value == 550);
+  CHECK(end_set(&gym).full == 1);
   barbell_drop_Tracker(&gym.tracker);
 }
 

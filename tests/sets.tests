@@ -1,0 +1,26 @@
+import /barbell { Setup, Tracker }
+import /src/lifter { Move, perform }
+import ./gym { play, play_set }
+
+fn deadlift(height: Int, ms: Int) -> List<Move> { [:to(height, ms), :to(0, 1000), :hold(500)] }
+
+test "a summary counts each kind of attempt, including one that the end of the set reports" {
+  stalled: List<Move> = [:to(200, 500), :hold(800), :to(500, 700), :to(0, 1000)]
+  moves = deadlift(500, 800) + deadlift(350, 600) + stalled + deadlift(90, 400) + [:to(150, 600)]
+  played = play(moves)
+  expect played.outcomes() == [:full, :partial, :full, :failed, :failed]
+
+  summary = played.summary
+  expect (summary.full, summary.partial, summary.failed) == (2, 1, 2)
+  expect (summary.stalled, summary.bounced) == (1, 0)
+}
+
+test "a new set starts its counts again, and keeps the day's range" {
+  var tracker = Tracker.new(Setup {})
+  expect tracker.range_mm() is none
+  expect play_set(edit tracker, perform(deadlift(500, 800))).summary.full == 1
+
+  second = play_set(edit tracker, perform(deadlift(350, 600)))
+  expect second.outcomes() == [:partial] and second.reps[0].number == 1
+  expect second.summary.full == 0 and tracker.range_mm() == 500
+}
