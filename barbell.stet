@@ -8,7 +8,12 @@ import ./src/motion { Motion, Phase }
 import ./src/refusal { Refusal }
 import ./src/report { Repetition, Summary }
 
-pub data Setup { mount: Mount = :below }
+pub data Setup {
+  mount: Mount = :below,
+
+  // The loss of speed that counts as fatigue, from 1 to 100. Most trainers use 20.
+  loss_limit_percent: Int = 20,
+}
 
 // Follows one client through the day's sets of one exercise.
 pub type Tracker {
@@ -20,7 +25,10 @@ pub type Tracker {
 
 type OpenSet { cord: Cord, motion: Motion, judge: FromBottom }
 
-export fn Tracker.new(setup: Setup) -> Tracker { Tracker { setup } }
+export fn Tracker.new(setup: Setup) -> Tracker fails Refusal {
+  if not 1 <= setup.loss_limit_percent <= 100 { fail :bad_loss_limit }
+  Tracker { setup }
+}
 
 // Begins a set. The reading has to be of the bar at rest, in the rack or on the floor.
 export fn Tracker.begin_set(edit self, at_rest: Reading) fails Refusal {
@@ -47,7 +55,7 @@ export fn Tracker.end_set(edit self) -> Repetition? fails Refusal {
 }
 
 // Sums up what `push` and `end_set` have returned since the latest set began.
-export fn Tracker.summary(self) -> Summary { Summary.new(@reported) }
+export fn Tracker.summary(self) -> Summary { Summary.new(@reported, @setup.loss_limit_percent) }
 
 // Returns what the bar is doing now.
 export fn Tracker.phase(self) -> Phase { @set?.motion.phase else :paused }
@@ -56,7 +64,7 @@ export fn Tracker.phase(self) -> Phase { @set?.motion.phase else :paused }
 export fn Tracker.range_mm(self) -> Distance? { @range.distance() }
 
 fn Tracker.record(edit self, verdict: Verdict) -> Repetition {
-  repetition = Repetition.new(verdict, @reported)
+  repetition = Repetition.new(verdict, @reported, @setup.loss_limit_percent)
   if repetition.outcome is :full { @range.learn(repetition.range_mm) }
   @reported.push(repetition)
   repetition

@@ -11,3 +11,8 @@ test "readings are taken only during a set, and only one set is open at a time" 
   expect tracker.end_set() fails :no_set
   expect tracker.phase() == :paused
 }
+
+test "the loss limit is from 1 to 100" {
+  expect Tracker.new(Setup { loss_limit_percent: each(0, 101) }) fails :bad_loss_limit
+  expect Tracker.new(Setup { loss_limit_percent: each(1, 100) }).summary().slowdown is none
+}

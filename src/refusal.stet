@@ -2,15 +2,17 @@
 
 // Why a call was refused. A call that's refused changes nothing.
 pub type Refusal =
-  | out_of_range   // A reading's time or length is negative, or over its maximum.
-  | out_of_order   // A reading's time isn't later than that of the last good one.
-  | too_fast       // No bar could have moved so far since the last good reading.
-  | no_set         // No set is under way.
-  | set_under_way  // The last set hasn't been ended, and its summary would be lost.
+  | bad_loss_limit  // The setup's loss limit isn't from 1 to 100.
+  | out_of_range    // A reading's time or length is negative, or over its maximum.
+  | out_of_order    // A reading's time isn't later than that of the last good one.
+  | too_fast        // No bar could have moved so far since the last good reading.
+  | no_set          // No set is under way.
+  | set_under_way   // The last set hasn't been ended, and its summary would be lost.
 
 // Returns a message for the display. It's never freed, and has no zero byte after it.
 export fn Refusal.message(self) -> Str {
   match self {
+    :bad_loss_limit => "the loss limit has to be from 1 to 100 percent"
     :out_of_range => "the time or the length is out of range"
     :out_of_order => "the reading isn't later than the last one"
     :too_fast => "no bar moves that fast"

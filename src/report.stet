@@ -2,6 +2,7 @@
 
 import ./attempt { Outcome, Verdict }
 import ./cord { Distance, Height, Micros }
+import ./fatigue { Percent, Slowdown, Timed, loss, slowdown }
 import ./stroke { Speed }
 
 // One attempt at a lift. Its times are on the readings' clock.
@@ -18,12 +19,16 @@ pub data Repetition {
   mean_speed_mm_s: Speed,
   peak_speed_mm_s: Speed,
   is_bounced: Bool,  // The bar was bounced off the chest or the floor.
+
+  // How much slower it was than the set's fastest full repetition so far. Only a full one has this.
+  speed_loss_percent: Percent? = none,
+  is_tired: Bool = false,  // That loss has reached the setup's limit.
 }
 
 // Describes the attempt that comes after `earlier`.
-pub fn Repetition.new(verdict: Verdict, earlier: [Repetition]) -> Repetition {
+pub fn Repetition.new(verdict: Verdict, earlier: [Repetition], loss_limit: Int) -> Repetition {
   attempt = verdict.attempt
-  Repetition {
+  measured = Repetition {
     number: earlier.size + 1,
     outcome: verdict.outcome,
     start_us: attempt.start.time,
@@ -37,6 +42,16 @@ pub fn Repetition.new(verdict: Verdict, earlier: [Repetition]) -> Repetition {
     peak_speed_mm_s: max(attempt.peak_speed, attempt.mean_speed()),
     is_bounced: attempt.is_bounced(),
   }
+
+  lift = measured.timed() else return measured
+  best = earlier.filter_map(rep => rep.timed()?.speed).max() else lift.speed
+  lost = loss(lift.speed, best)
+  Repetition { ..measured, speed_loss_percent: lost, is_tired: lost >= loss_limit }
+}
+
+// Speeds over different ranges can't be compared, so this is none unless the repetition is full.
+fn Repetition.timed(self) -> Timed? {
+  if @outcome is :full { Timed { number: @number, speed: @mean_speed_mm_s } } else { none }
 }
 
 // Sums up the repetitions that have been reported in one set.
@@ -44,16 +59,18 @@ pub data Summary {
   full: Int,
   partial: Int,
   failed: Int,
-  stalled: Int,  // How many of all those continued from a stall.
-  bounced: Int,  // How many were bounced.
+  stalled: Int,         // How many of all those continued from a stall.
+  bounced: Int,         // How many were bounced.
+  slowdown: Slowdown?,  // There is none without a full repetition.
 }
 
-pub fn Summary.new(reported: [Repetition]) -> Summary {
+pub fn Summary.new(reported: [Repetition], loss_limit: Int) -> Summary {
   Summary {
     full: reported.count(rep => rep.outcome is :full),
     partial: reported.count(rep => rep.outcome is :partial),
     failed: reported.count(rep => rep.outcome is :failed),
     stalled: reported.count(rep => rep.stall_us > 0),
     bounced: reported.count(rep => rep.is_bounced),
+    slowdown: slowdown(reported.filter_map(rep => rep.timed()), loss_limit),
   }
 }

@@ -1,5 +1,5 @@
 import /barbell { Setup, Tracker }
-import /src/lifter { Move, perform }
+import /src/lifter { Move, is_near, perform }
 import ./gym { play, play_set }
 
 fn deadlift(height: Int, ms: Int) -> List<Move> { [:to(height, ms), :to(0, 1000), :hold(500)] }
@@ -23,4 +23,22 @@ test "a new set starts its counts again, and keeps the day's range" {
   second = play_set(edit tracker, perform(deadlift(350, 600)))
   expect second.outcomes() == [:partial] and second.reps[0].number == 1
   expect second.summary.full == 0 and tracker.range_mm() == 500
+}
+
+test "fatigue is measured against the best full lift, and not against a faster partial" {
+  moves = deadlift(500, 900)
+    + deadlift(500, 800)
+    + deadlift(350, 400)
+    + deadlift(500, 900)
+    + deadlift(500, 1100)
+    + deadlift(500, 1600)
+
+  played = play(moves)
+  expect played.reps.map(rep => rep.is_tired) == [false, false, false, false, true, true]
+  expect played.reps[1].speed_loss_percent == 0 and played.reps[2].speed_loss_percent is none
+
+  slowdown = played.summary.slowdown else panic("there are full lifts")
+  expect slowdown.best_number == 2 and slowdown.later_count == 3 and slowdown.tired_from == 5
+  expect is_near(slowdown.last_loss_percent, 50, 2) and is_near(slowdown.mean_loss_percent, 29, 2)
+  expect played.reps[5].speed_loss_percent == slowdown.last_loss_percent
 }

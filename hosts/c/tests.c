@@ -17,7 +17,10 @@ typedef struct {
 
 static void open_gym(Gym *gym, barbell_Setup setup, int64_t length_mm) {
   *gym = (Gym){.now = {.time_us = 0, .length_mm = length_mm}};
-  barbell_Tracker_new(&setup, &gym->tracker);
+  setup.loss_limit_percent = 20;
+  barbell_TrackerOrRefusal made = barbell_Tracker_new(&setup);
+  CHECK(made.kind == barbell_TrackerOrRefusal_ok);
+  gym->tracker = made.ok;
   CHECK(barbell_Tracker_begin_set(&gym->tracker, &gym->now).kind == barbell_NothingOrRefusal_ok);
 }
 

@@ -1,0 +1,43 @@
+// Compares a set's later speeds with its best one.
+
+import ./stroke { Speed }
+
+pub type Percent = Int where 0 <= it <= 100
+
+// A repetition's number and its mean speed.
+pub data Timed { number: Int, speed: Speed }
+
+// How the full repetitions after a set's fastest compare with it.
+pub data Slowdown {
+  best_number: Int,  // The fastest full repetition, or the first of several that tie.
+  best_speed_mm_s: Speed,
+  later_count: Int,        // How many full repetitions came after it.
+  mean_loss_percent: Int,  // How much slower those were on average, or 0 if there were none.
+  last_speed_mm_s: Speed,
+  last_loss_percent: Percent,
+  tired_from: Int?,  // The number of the first later one whose loss reached the setup's limit.
+}
+
+// Returns none if there's nothing to compare.
+pub fn slowdown(lifts: [Timed], limit: Int) -> Slowdown? {
+  best_at = try lifts.find_min_by(lift => -lift.speed)
+  best = lifts[best_at]
+  last = lifts[lifts.size - 1]
+  later = lifts[best_at + 1..]
+  losses = later.map(lift => loss(lift.speed, best.speed))
+
+  Slowdown {
+    best_number: best.number,
+    best_speed_mm_s: best.speed,
+    later_count: later.size,
+    mean_loss_percent: if losses.is_empty() { 0 } else { losses.sum() / losses.size },
+    last_speed_mm_s: last.speed,
+    last_loss_percent: loss(last.speed, best.speed),
+    tired_from: later.first_where(lift => loss(lift.speed, best.speed) >= limit)?.number,
+  }
+}
+
+// How much slower a speed is than the best. It's rounded down, so a limit is never reached early.
+pub fn loss(speed: Speed, best: Speed) -> Percent {
+  if speed >= best { 0 } else { (best - speed) * 100 / best }
+}
