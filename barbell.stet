@@ -3,12 +3,13 @@
 import ./src/attempt { Verdict }
 import ./src/cord { Cord, Distance, Mount, Reading }
 import ./src/day_range { DayRange }
-import ./src/from_bottom { FromBottom }
+import ./src/judge { Exercise, Judge }
 import ./src/motion { Motion, Phase }
 import ./src/refusal { Refusal }
 import ./src/report { Repetition, Summary }
 
 pub data Setup {
+  exercise: Exercise,
   mount: Mount = :below,
 
   // The loss of speed that counts as fatigue, from 1 to 100. Most trainers use 20.
@@ -23,7 +24,7 @@ pub type Tracker {
   reported: List<Repetition> = [],  // Since the latest set began.
 }
 
-type OpenSet { cord: Cord, motion: Motion, judge: FromBottom }
+type OpenSet { cord: Cord, motion: Motion, judge: Judge }
 
 export fn Tracker.new(setup: Setup) -> Tracker fails Refusal {
   if not 1 <= setup.loss_limit_percent <= 100 { fail :bad_loss_limit }
@@ -34,7 +35,12 @@ export fn Tracker.new(setup: Setup) -> Tracker fails Refusal {
 export fn Tracker.begin_set(edit self, at_rest: Reading) fails Refusal {
   if @set is not none { fail :set_under_way }
   zeroed = Cord.new(@setup.mount, at_rest)
-  @set = OpenSet { cord: zeroed, motion: Motion.new(zeroed.latest), judge: FromBottom.new() }
+  @set = OpenSet {
+    cord: zeroed,
+    motion: Motion.new(zeroed.latest),
+    judge: Judge.new(@setup.exercise),
+  }
+
   @reported.clear()
 }
 
@@ -75,5 +81,5 @@ fn OpenSet.last_verdict(edit self, range: Distance?) -> Verdict? {
     return verdict
   }
 
-  @judge.unfinished(@cord.latest, range)
+  @judge.abandon(@cord.latest, range)
 }

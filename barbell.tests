@@ -1,5 +1,5 @@
 test "readings are taken only during a set, and only one set is open at a time" {
-  var tracker = Tracker.new(Setup {})
+  var tracker = Tracker.new(Setup { exercise: :squat })
   reading = Reading { time_us: 0, length_mm: 900 }
   expect tracker.push(reading) fails :no_set
   tracker.begin_set(reading)
@@ -13,6 +13,12 @@ test "readings are taken only during a set, and only one set is open at a time" 
 }
 
 test "the loss limit is from 1 to 100" {
-  expect Tracker.new(Setup { loss_limit_percent: each(0, 101) }) fails :bad_loss_limit
-  expect Tracker.new(Setup { loss_limit_percent: each(1, 100) }).summary().slowdown is none
+  expect Tracker.new(Setup {
+    exercise: :squat,
+    loss_limit_percent: each(0, 101),
+  }) fails :bad_loss_limit
+
+  expect Tracker.new(Setup { exercise: :squat, loss_limit_percent: each(1, 100) })
+      .summary().slowdown
+    is none
 }

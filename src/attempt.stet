@@ -40,6 +40,11 @@ pub fn Attempt.new(descent: Stroke?, lift: Stroke) -> Attempt {
   Attempt { descent, start: lift.start, top: lift.end, peak_speed: lift.peak_speed }
 }
 
+// An attempt in which the bar never left the bottom.
+pub fn Attempt.pinned(descent: Stroke) -> Attempt {
+  Attempt { descent, start: descent.end, top: descent.end, peak_speed: 0 }
+}
+
 pub fn Attempt.range(self) -> Distance { @start.distance_to(@top) }
 
 pub fn Attempt.mean_speed(self) -> Speed { speed(@start, @top) }

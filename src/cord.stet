@@ -17,6 +17,9 @@ pub type Micros = Int where 0 <= it <= max_time_us
 // Millimeters above the place where the bar rested when the set began.
 pub type Height = Int where -max_length_mm <= it <= max_length_mm
 
+// A bar in the rack may be this far from height 0, since it can roll on the hooks.
+pub const hooks_mm = 30
+
 // Millimeters between two heights.
 pub type Distance = Int where 0 <= it <= 2 * max_length_mm
 

@@ -25,9 +25,10 @@ pub fn FromBottom.judge(edit self, stroke: Stroke, range: Distance?) -> Verdict?
   if stroke.is_upward() { @lift(stroke, range) } else { @lower(stroke, range) }
 }
 
-// Returns the attempt that's still open when the set ends, if any.
-pub fn FromBottom.unfinished(self, now: Point, range: Distance?) -> Verdict? {
+// Ends the attempt that's open, if any, because the bar has been left where it is.
+pub fn FromBottom.abandon(edit self, now: Point, range: Distance?) -> Verdict? {
   :rising(attempt) = @stage else return none
+  @stage = :counted(attempt.top.height)
   @given_up(attempt, now, range)
 }
 

@@ -6,7 +6,7 @@ const put_down: List<Move> = [:to(0, 1000), :hold(500)]
 const rep = pull + put_down
 
 test "each lift is measured" {
-  played = play(rep + rep, each(devices))
+  played = play(:deadlift, rep + rep, each(devices))
   expect played.outcomes() == [:full, :full]
 
   second = played.reps[1]
@@ -19,13 +19,13 @@ test "each lift is measured" {
 }
 
 test "the day's first lift is reported once it's down, and later ones at the top" {
-  played = play(rep + rep, each(devices))
+  played = play(:deadlift, rep + rep, each(devices))
   expect is_near(played.reported_ms[0], 3150, 150) and is_near(played.reported_ms[1], 5150, 150)
 }
 
 test "a lift that stalls, or even sags, and then continues counts once" {
   stalled: List<Move> = [:to(250, 600), :to(each(250, 235, 160), 1000), :to(550, 900), :hold(500)]
-  played = play(stalled + put_down + stalled + put_down, each(devices))
+  played = play(:deadlift, stalled + put_down + stalled + put_down, each(devices))
   expect played.outcomes() == [:full, :full]
   for lift in played.reps {
     expect is_near(lift.stall_us, 1_000_000, 100_000) and is_near(lift.mean_speed_mm_s, 220, 11)
@@ -34,7 +34,7 @@ test "a lift that stalls, or even sags, and then continues counts once" {
 
 test "a stall just short of the top counts once too" {
   moves = rep + [:to(510, 1000), :hold(1000), :to(570, 400), :hold(500)] + put_down
-  expect play(moves, each(devices)).outcomes() == [:full, :full]
+  expect play(:deadlift, moves, each(devices)).outcomes() == [:full, :full]
 }
 
 test "a dropped bar's bounces don't count" {
@@ -47,17 +47,19 @@ test "a dropped bar's bounces don't count" {
     :hold(500),
   ]
 
-  expect play(pull + dropped + pull + dropped, each(devices)).outcomes() == [:full, :full]
+  expect play(:deadlift, pull + dropped + pull + dropped, each(devices)).outcomes()
+    == [:full, :full]
 }
 
 test "a lift that's bounced off the floor counts, and is marked" {
-  played = play(pull + [:fall(0, 600), :fly(550, 900)] + put_down, each(devices))
+  played = play(:deadlift, pull + [:fall(0, 600), :fly(550, 900)] + put_down, each(devices))
   expect played.outcomes() == [:full, :full]
   expect played.reps.map(lift => lift.is_bounced) == [false, true]
 }
 
 test "pulling out the slack is no part of a lift" {
-  played = play([:to(30, 300), :to(0, 300), :to(25, 300), :hold(600)] + rep, each(devices))
+  played =
+    play(:deadlift, [:to(30, 300), :to(0, 300), :to(25, 300), :hold(600)] + rep, each(devices))
   expect played.outcomes() == [:full] and played.reps[0].stall_us == 0
 }
 
@@ -65,11 +67,11 @@ test "a brisk, short lift is partial, and one that's stuck or barely moves has f
   brisk = [Move.to(380, 700)] + put_down
   stuck = [Move.to(380, 900), :hold(1000)] + put_down
   barely = [Move.to(90, 400)] + put_down
-  played = play(barely + rep + brisk + stuck + barely + rep, each(devices))
+  played = play(:deadlift, barely + rep + brisk + stuck + barely + rep, each(devices))
   expect played.outcomes() == [:failed, :full, :partial, :failed, :failed, :full]
 }
 
 test "ending the set reports a lift that's still open" {
-  played = play(each(pull, [Move.to(550, 1000)]), each(devices))
+  played = play(:deadlift, each(pull, [Move.to(550, 1000)]), each(devices))
   expect played.outcomes() == [:full] and played.reported_ms.is_empty()
 }

@@ -3,6 +3,7 @@
 import /barbell { Setup, Tracker }
 import /src/attempt { Outcome }
 import /src/cord { Point, Reading }
+import /src/judge { Exercise }
 import /src/lifter { Device, Move, perform }
 import /src/report { Repetition, Summary }
 
@@ -17,8 +18,8 @@ pub data Played { reps: List<Repetition>, reported_ms: List<Int>, summary: Summa
 
 pub fn Played.outcomes(self) -> List<Outcome> { @reps.map(rep => rep.outcome) }
 
-pub fn play(moves: [Move], device: Device = Device {}) -> Played {
-  var tracker = Tracker.new(Setup {})
+pub fn play(exercise: Exercise, moves: [Move], device: Device = Device {}) -> Played {
+  var tracker = Tracker.new(Setup { exercise })
   play_set(edit tracker, perform(moves, device))
 }
 

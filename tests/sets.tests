@@ -7,7 +7,7 @@ fn deadlift(height: Int, ms: Int) -> List<Move> { [:to(height, ms), :to(0, 1000)
 test "a summary counts each kind of attempt, including one that the end of the set reports" {
   stalled: List<Move> = [:to(200, 500), :hold(800), :to(500, 700), :to(0, 1000)]
   moves = deadlift(500, 800) + deadlift(350, 600) + stalled + deadlift(90, 400) + [:to(150, 600)]
-  played = play(moves)
+  played = play(:deadlift, moves)
   expect played.outcomes() == [:full, :partial, :full, :failed, :failed]
 
   summary = played.summary
@@ -16,7 +16,7 @@ test "a summary counts each kind of attempt, including one that the end of the s
 }
 
 test "a new set starts its counts again, and keeps the day's range" {
-  var tracker = Tracker.new(Setup {})
+  var tracker = Tracker.new(Setup { exercise: :deadlift })
   expect tracker.range_mm() is none
   expect play_set(edit tracker, perform(deadlift(500, 800))).summary.full == 1
 
@@ -33,7 +33,7 @@ test "fatigue is measured against the best full lift, and not against a faster p
     + deadlift(500, 1100)
     + deadlift(500, 1600)
 
-  played = play(moves)
+  played = play(:deadlift, moves)
   expect played.reps.map(rep => rep.is_tired) == [false, false, false, false, true, true]
   expect played.reps[1].speed_loss_percent == 0 and played.reps[2].speed_loss_percent is none
 

@@ -86,7 +86,7 @@ static void test_bad_readings(void) {
 
 static void test_deadlift(void) {
   Gym gym;
-  open_gym(&gym, (barbell_Setup){0}, 200);
+  open_gym(&gym, (barbell_Setup){.exercise = barbell_Exercise_deadlift}, 200);
   move(&gym, 750, 1000);
   move(&gym, 200, 1000);
   hold(&gym, 500);

@@ -1,0 +1,119 @@
+// Finds the attempts in an exercise that's taken from a rack and lowered first, such as a squat.
+// A rise counts only if it begins well below the hooks, which unracking never does.
+
+import ./attempt { Attempt, Verdict, lowered_mm, wobble_mm }
+import ./cord { Distance, Height, Point, hooks_mm }
+import ./day_range { covers }
+import ./stroke { Stroke }
+
+// A smaller rise that sinks again is a second bounce at the bottom, and the attempt goes on.
+const least_attempt_mm = 100
+
+type Stage =
+  | up            // The bar is in the rack, or held at the top.
+  | down(Stroke)  // This stroke brought it to the bottom.
+  | rising(Attempt)
+  | lost  // An attempt has failed, so the next rise is a rescue.
+
+pub type FromTop {
+  rack_reach: Distance,     // How far below the hooks the bar may seem to go as it's carried out.
+  top: Height = 0,          // Where the descent began, and so where the lift has to get back to.
+  lockout: Height? = none,  // Where the last completed lift ended.
+  stage: Stage = :up,
+}
+
+pub fn FromTop.new(rack_reach: Distance) -> FromTop { FromTop { rack_reach } }
+
+// Takes the next stroke, and returns the attempt that it ends, if any.
+pub fn FromTop.judge(edit self, stroke: Stroke, range: Distance?) -> Verdict? {
+  if stroke.is_upward() { @lift(stroke, range) } else { @lower(stroke, range) }
+}
+
+// Ends the attempt that's open, if any, because the bar has been left where it is.
+pub fn FromTop.abandon(edit self, now: Point, range: Distance?) -> Verdict? {
+  attempt = match @stage {
+    :rising(begun) => begun
+    :down(descent) if descent.end.height < -@rack_reach => Attempt.pinned(descent)
+    :down(_) | :up | :lost => return none
+  }
+
+  if @is_nearly_up(attempt) or @is_safe(now.height) { return @complete(attempt, range) }
+  @stage = :lost
+  Verdict { attempt, outcome: :failed }
+}
+
+fn FromTop.lift(edit self, lift: Stroke, range: Distance?) -> Verdict? {
+  match edit @stage {
+    :down(_) if lift.start.height >= -hooks_mm => @stage = :up  // It crept back up to the rack.
+    :down(descent) if lift.distance() >= wobble_mm => @stage = :rising(Attempt.new(descent, lift))
+    :rising(attempt) => attempt.resume(lift)
+    :lost if @is_safe(lift.end.height) => @stage = :up
+    :up | :down(_) | :lost => {}
+  }
+
+  :rising(attempt) = @stage else return none
+  if covers(attempt.range(), @depth(attempt)) { @complete(attempt, range) } else { none }
+}
+
+fn FromTop.lower(edit self, lowering: Stroke, range: Distance?) -> Verdict? {
+  match @stage {
+    :up => @leave_top(lowering)
+    :down(descent) if lowering.end.height <= descent.end.height - wobble_mm => {
+      @stage = :down(Stroke { ..lowering, start: descent.start })
+    }
+    :rising(attempt) if attempt.is_ended_by(lowering) => return @turn_back(attempt, lowering, range)
+    :down(_) | :rising(_) | :lost => {}
+  }
+
+  none
+}
+
+fn FromTop.leave_top(edit self, lowering: Stroke) {
+  if lowering.distance() >= lowered_mm { @top = lowering.start.height }
+  if @is_deep(lowering.end.height) { @stage = :down(lowering) }
+}
+
+// Judges a rise that was lowered again before it reached the top.
+fn FromTop.turn_back(edit self, attempt: Attempt, lowering: Stroke, range: Distance?) -> Verdict? {
+  if @is_nearly_up(attempt) {
+    verdict = @complete(attempt, range)
+    @leave_top(lowering)
+    return verdict
+  }
+
+  if attempt.range() < least_attempt_mm or attempt.is_rebound() {
+    @stage =
+      :down(attempt.descent.map(first => Stroke { ..first, end: lowering.end }) else lowering)
+    return none
+  }
+
+  outcome = attempt.short_outcome(@depth(attempt) * 3 / 4, lowering.start)
+  @stage = if outcome is :failed { :lost } else { :down(lowering) }
+  Verdict { attempt, outcome }
+}
+
+fn FromTop.complete(edit self, attempt: Attempt, range: Distance?) -> Verdict {
+  @lockout = min(attempt.top.height, @top)  // The lift may have run on into racking the bar.
+  @stage = :up
+  is_shallow = range is some(goal) and not covers(attempt.range(), goal)
+  Verdict { attempt, outcome: if is_shallow { :partial } else { :full } }
+}
+
+fn FromTop.depth(self, attempt: Attempt) -> Distance { (@top - attempt.start.height).abs() }
+
+// This is more lenient than `covers`, since a descent straight from the rack begins above lockout.
+fn FromTop.is_nearly_up(self, attempt: Attempt) -> Bool {
+  100 * attempt.range() >= 85 * @depth(attempt)
+}
+
+// Says whether the bar is low enough for an attempt. Once a lift has shown where the lifter holds
+// it, a shallower one can be told from carrying it out of the rack.
+fn FromTop.is_deep(self, height: Height) -> Bool {
+  match @lockout {
+    some(lockout) => height < min(-hooks_mm, lockout - lowered_mm)
+    none => height < -@rack_reach
+  }
+}
+
+// Says whether the bar is back at the hooks or the top, whichever is lower.
+fn FromTop.is_safe(self, height: Height) -> Bool { height >= min(0, @top) - hooks_mm }

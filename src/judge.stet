@@ -1,0 +1,43 @@
+// Chooses the rules that an exercise's strokes are judged by.
+
+import ./attempt { Verdict }
+import ./cord { Distance, Point }
+import ./from_bottom { FromBottom }
+import ./from_top { FromTop }
+import ./stroke { Stroke }
+
+pub type Exercise =
+  | squat        // Walked out of a rack, and lowered first.
+  | bench_press  // Lifted out of a rack, and lowered first.
+  | deadlift     // Or any other lift that starts from rest, such as a row from the floor.
+
+pub type Judge = from_top(FromTop) | from_bottom(FromBottom)
+
+// The device stands where the lifting is done, so its cord slants to the rack. Carrying the bar out
+// shortens the cord, which looks like a descent of up to this much.
+const walkout_mm = 200
+const handoff_mm = 80
+
+pub fn Judge.new(exercise: Exercise) -> Judge {
+  match exercise {
+    :squat => :from_top(FromTop.new(walkout_mm))
+    :bench_press => :from_top(FromTop.new(handoff_mm))
+    :deadlift => :from_bottom(FromBottom.new())
+  }
+}
+
+// Takes the next stroke, and returns the attempt that it ends, if any.
+pub fn Judge.judge(edit self, stroke: Stroke, range: Distance?) -> Verdict? {
+  match edit self {
+    :from_top(rules) => rules.judge(stroke, range)
+    :from_bottom(rules) => rules.judge(stroke, range)
+  }
+}
+
+// Ends the attempt that's open, if any, because the bar has been left where it is.
+pub fn Judge.abandon(edit self, now: Point, range: Distance?) -> Verdict? {
+  match edit self {
+    :from_top(rules) => rules.abandon(now, range)
+    :from_bottom(rules) => rules.abandon(now, range)
+  }
+}

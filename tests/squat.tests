@@ -1,0 +1,83 @@
+// Squats and bench presses. The hooks are at height 0, and the lifter holds the bar at 80.
+
+import /src/judge { Exercise }
+import /src/lifter { Move, devices, is_near }
+import ./gym { Played, play }
+
+const unrack: List<Move> = [:hold(500), :to(100, 500), :to(60, 400), :to(80, 400), :hold(1000)]
+const rerack: List<Move> = [:to(55, 400), :to(95, 400), :to(0, 500), :hold(1000)]
+const down: List<Move> = [:to(-420, 1200)]
+const up: List<Move> = [:to(80, 1000), :hold(800)]
+const rep = down + up
+
+// Plays a set as either exercise, on every device.
+fn set_of(moves: List<Move>) -> Played {
+  play(each(Exercise.squat, :bench_press), unrack + moves, each(devices))
+}
+
+test "unracking never counts, however high or often" {
+  high: List<Move> = [:to(each(40, 250, 600), 900), :hold(1000), :to(0, 900)]
+  expect set_of(rerack + high + unrack + rerack + unrack).reps.is_empty()
+}
+
+test "nor does it count between repetitions" {
+  expect set_of(rep + rerack + unrack + rep + rerack).outcomes() == [:full, :full]
+}
+
+test "nor does a walkout that shortens a slanting cord" {
+  out: List<Move> = [:to(85, 500), :to(-160, 2000), :hold(1000)]
+  back: List<Move> = [:to(85, 2000), :to(0, 500), :hold(1000)]
+  squat: List<Move> = [:to(-660, 1200), :to(-160, 1000), :hold(800)]
+  played = play(:squat, out + back + out + squat + back + out + squat + back, each(devices))
+  expect played.outcomes() == [:full, :full]
+  expect played.reps.all(lift => is_near(lift.range_mm, 500, 5))
+}
+
+test "each repetition is measured, and reported at the top" {
+  played = set_of(down + [:hold(1000)] + up + rep + rerack)
+  expect played.outcomes() == [:full, :full]
+  expect is_near(played.reported_ms[0], 6150, 150) and is_near(played.reported_ms[1], 9150, 150)
+  expect played.reps.all(lift => is_near(lift.mean_speed_mm_s, 500, 25) and not lift.is_bounced)
+  expect is_near(played.reps[0].pause_us, 1_000_000, 70_000) and played.reps[1].pause_us < 70_000
+}
+
+test "repetitions need no pause between them" {
+  nonstop = down + [:to(80, 700)]
+  expect set_of(nonstop + nonstop + nonstop).outcomes() == [:full, :full, :full]
+}
+
+test "a lift that stalls, or even sags, and then continues counts once" {
+  (stall, sag) = each((-375, -375), (-200, -200), (-200, -290), (0, -15))
+  played = set_of(down + [:to(stall, 500), :to(sag, 1500)] + up + rerack)
+  expect played.outcomes() == [:full] and is_near(played.reps[0].range_mm, 500, 5)
+  expect is_near(played.reps[0].stall_us, 1_500_000, 150_000)
+}
+
+test "a bounce is part of its repetition, even if the bar falls back before it's lifted" {
+  bounce: List<Move> = each([:fly(80, 900)], [:fly(-290, 170), :fall(-410, 160)])
+  played = set_of([Move.fall(-420, 600)] + bounce + up + rerack)
+  expect played.outcomes() == [:full] and played.reps[0].is_bounced
+}
+
+test "a shallow repetition is partial, and so is one that isn't locked out" {
+  shallow = [Move.to(each(-300, -80), 800)] + up
+  unlocked = down + [:to(-20, 700)]
+  played = set_of(rep + shallow + unlocked + rep + rerack)
+  expect played.outcomes() == [:full, :partial, :partial, :full]
+}
+
+test "a lift that sinks back has failed, and its rescue doesn't count" {
+  failure = down + [:to(each(-250, -30), 900), :hold(700), :to(-440, 800), :hold(2000)]
+  played = set_of(failure + up + rep + failure + up + rerack)
+  expect played.outcomes() == [:failed, :full, :failed]
+}
+
+test "a bar that's still at the bottom when the set ends is a failed attempt" {
+  effort: List<Move> = each([], [:to(-370, 500), :to(-420, 500)])
+  expect set_of(rep + down + effort + [:hold(2000)]).outcomes() == [:full, :failed]
+}
+
+test "a descent straight from the rack needn't be lifted back to that height" {
+  moves = [Move.to(145, 500)] + rep + rep + rerack
+  expect play(:bench_press, moves, each(devices)).outcomes() == [:full, :full]
+}
