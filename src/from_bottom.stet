@@ -1,8 +1,9 @@
-// Finds the attempts in an exercise that begins by lifting, such as a deadlift.
+// Finds the attempts in an exercise that begins by lifting, such as a deadlift or a press.
 
 import ./attempt { Attempt, Outcome, Verdict, lowered_mm }
 import ./cord { Distance, Height, Point }
 import ./day_range { covers }
+import ./press_rack { PressRack }
 import ./stroke { Stroke }
 
 // Rolling the bar, bracing or pulling out the slack raises it by less than this.
@@ -16,9 +17,9 @@ type Stage =
   | rising(Attempt)
   | counted(Height)  // The lift was reported at this height, and hasn't been lowered yet.
 
-pub type FromBottom { stage: Stage = :ready(none) }
+pub type FromBottom { rack: PressRack?, stage: Stage = :ready(none) }
 
-pub fn FromBottom.new() -> FromBottom { FromBottom {} }
+pub fn FromBottom.new(rack: PressRack?) -> FromBottom { FromBottom { rack } }
 
 // Takes the next stroke, and returns the attempt that it ends, if any.
 pub fn FromBottom.judge(edit self, stroke: Stroke, range: Distance?) -> Verdict? {
@@ -28,11 +29,20 @@ pub fn FromBottom.judge(edit self, stroke: Stroke, range: Distance?) -> Verdict?
 // Ends the attempt that's open, if any, because the bar has been left where it is.
 pub fn FromBottom.abandon(edit self, now: Point, range: Distance?) -> Verdict? {
   :rising(attempt) = @stage else return none
-  @stage = :counted(attempt.top.height)
+  @stage = :ready(none)
   @given_up(attempt, now, range)
 }
 
 fn FromBottom.lift(edit self, lift: Stroke, range: Distance?) -> Verdict? {
+  if edit @rack is some(rack) {
+    if @stage is :rising(rise) and rack.was_getting_set(rise, lift) { @stage = :ready(none) }
+    if rack.is_unracking(lift) {
+      rack.note_carried(lift.end.height)
+      @stage = :ready(none)
+      return none
+    }
+  }
+
   match edit @stage {
     :ready(descent) if lift.distance() >= least_attempt_mm => {
       @stage = :rising(Attempt.new(descent, lift))
@@ -44,8 +54,7 @@ fn FromBottom.lift(edit self, lift: Stroke, range: Distance?) -> Verdict? {
   // Short of the day's range, or with none to go by, a stop may be only a stall.
   :rising(attempt) = @stage else return none
   if not covers(attempt.range(), try range) { return none }
-  @stage = :counted(attempt.top.height)
-  Verdict { attempt, outcome: :full }
+  @count(attempt, :full)
 }
 
 fn FromBottom.lower(edit self, lowering: Stroke, range: Distance?) -> Verdict? {
@@ -61,12 +70,22 @@ fn FromBottom.lower(edit self, lowering: Stroke, range: Distance?) -> Verdict? {
 }
 
 // Judges a rise that has gone as high as it will. Returns none if it wasn't an attempt at all.
-fn FromBottom.given_up(self, attempt: Attempt, at: Point, range: Distance?) -> Verdict? {
+fn FromBottom.given_up(edit self, attempt: Attempt, at: Point, range: Distance?) -> Verdict? {
   if attempt.is_rebound() { return none }
   outcome: Outcome = match range {
     some(goal) => attempt.short_outcome(goal / 2, at)
     none => if attempt.range() >= least_first_lift_mm { :full } else { :failed }
   }
 
+  @count(attempt, outcome)
+}
+
+fn FromBottom.count(edit self, attempt: Attempt, outcome: Outcome) -> Verdict? {
+  if edit @rack is some(rack) {
+    if not rack.is_cleared_by(attempt) { return none }
+    rack.note_pressed(attempt)
+  }
+
+  @stage = :counted(attempt.top.height)
   Verdict { attempt, outcome }
 }

@@ -4,12 +4,14 @@ import ./attempt { Verdict }
 import ./cord { Distance, Point }
 import ./from_bottom { FromBottom }
 import ./from_top { FromTop }
+import ./press_rack { PressRack }
 import ./stroke { Stroke }
 
 pub type Exercise =
-  | squat        // Walked out of a rack, and lowered first.
-  | bench_press  // Lifted out of a rack, and lowered first.
-  | deadlift     // Or any other lift that starts from rest, such as a row from the floor.
+  | squat           // Walked out of a rack, and lowered first.
+  | bench_press     // Lifted out of a rack, and lowered first.
+  | overhead_press  // Taken from a rack to the shoulders, and lifted first.
+  | deadlift        // Or any other lift that starts from rest, such as a row from the floor.
 
 pub type Judge = from_top(FromTop) | from_bottom(FromBottom)
 
@@ -22,7 +24,8 @@ pub fn Judge.new(exercise: Exercise) -> Judge {
   match exercise {
     :squat => :from_top(FromTop.new(walkout_mm))
     :bench_press => :from_top(FromTop.new(handoff_mm))
-    :deadlift => :from_bottom(FromBottom.new())
+    :overhead_press => :from_bottom(FromBottom.new(PressRack.new()))
+    :deadlift => :from_bottom(FromBottom.new(none))
   }
 }
 

@@ -1,0 +1,52 @@
+// Overhead presses. The hooks are at height 0, and the lifter's shoulders at 100.
+
+import /src/lifter { Move, devices, is_near }
+import ./gym { Played, play }
+
+const unrack: List<Move> = [:hold(500), :to(120, 500), :to(80, 400), :to(100, 400), :hold(1000)]
+const rerack: List<Move> = [:to(70, 400), :to(130, 400), :to(0, 500), :hold(1000)]
+const down: List<Move> = [:to(100, 1000), :hold(500)]
+const rep = [Move.to(600, 1000), :hold(500)] + down
+
+fn set_of(moves: [Move]) -> Played { play(:overhead_press, moves, each(devices)) }
+
+fn Played.is_full_presses(self, count: Int) -> Bool {
+  @reps.size == count
+    and @reps.all(lift => lift.outcome is :full and is_near(lift.range_mm, 500, 5))
+}
+
+test "unracking never counts, however high or often" {
+  out_and_back: List<Move> = [:to(each(40, 120, 250, 600), 900), :hold(1000), :to(0, 900)]
+  expect set_of(out_and_back + out_and_back + unrack).reps.is_empty()
+}
+
+test "it's no part of the press that follows, even between repetitions" {
+  expect set_of(unrack + rep + rep + rerack + unrack + rep + rerack).is_full_presses(3)
+}
+
+test "nor is an unracking in two stages, or one that follows a nudge" {
+  first: List<Move> = each([:to(40, 400), :hold(600)], [:to(30, 300), :to(0, 300)])
+  expect set_of(first + [:to(100, 400), :hold(2500)] + rep + rep + rerack).is_full_presses(2)
+}
+
+test "walking back along a slanting cord isn't a failed press" {
+  shoulders = each(0, -160)
+  out: List<Move> = [:to(90, 500), :to(shoulders, 2000), :hold(1000)]
+  press: List<Move> = [:to(shoulders + 500, 1000), :to(shoulders, 1000), :hold(500)]
+  expect set_of(out + press + press + [:to(90, 2000), :to(0, 500)]).is_full_presses(2)
+}
+
+test "a press that stalls at the forehead and then continues counts once" {
+  stalled = [Move.to(270, 500), :hold(1500)] + rep
+  expect set_of(unrack + stalled + stalled + rerack).is_full_presses(2)
+}
+
+test "one that comes back down from there has failed" {
+  failure = [Move.to(270, 500), :hold(1500)] + down
+  expect set_of(unrack + rep + failure + rerack).outcomes() == [:full, :failed]
+}
+
+test "a push press's dip isn't an attempt" {
+  pushed = [Move.to(-20, 400)] + rep
+  expect set_of(unrack + pushed + pushed + rerack).outcomes() == [:full, :full]
+}
