@@ -48,8 +48,7 @@ export fn Tracker.begin_set(edit self, at_rest: Reading) fails Refusal {
 // readings a second, even while the bar is still.
 export fn Tracker.push(edit self, reading: Reading) -> Repetition? fails Refusal {
   edit set = @set else fail :no_set
-  stroke = try set.motion.follow(set.cord.locate(reading))
-  verdict = try set.judge.judge(stroke, @range.distance())
+  verdict = try set.follow(reading, @range.distance())
   @record(verdict)
 }
 
@@ -74,6 +73,12 @@ fn Tracker.record(edit self, verdict: Verdict) -> Repetition {
   if repetition.outcome is :full { @range.learn(repetition.range_mm) }
   @reported.push(repetition)
   repetition
+}
+
+fn OpenSet.follow(edit self, reading: Reading, range: Distance?) -> Verdict? {
+  point = @cord.locate(reading)
+  if @motion.follow(point) is some(stroke) { return @judge.judge(stroke, range) }
+  if @motion.is_parked() { @judge.abandon(point, range) } else { none }
 }
 
 fn OpenSet.last_verdict(edit self, range: Distance?) -> Verdict? {

@@ -1,6 +1,6 @@
 // Separates the bar's path into lifting, lowering and pauses.
 
-import ./cord { Point, millisecond }
+import ./cord { Point, millisecond, second }
 import ./stroke { Stroke, Trail, noise_mm }
 
 pub type Phase = paused | lifting | lowering
@@ -8,6 +8,9 @@ pub type Phase = paused | lifting | lowering
 // The bar has paused when it takes this long to go a further `progress_mm`.
 pub const pause_time = 250 * millisecond
 const progress_mm = 5
+
+// No lifter stalls, or waits at the bottom, for this long.
+const parked_time = 10 * second
 
 pub type Motion {
   pub readonly phase: Phase = :paused,
@@ -43,6 +46,9 @@ pub fn Motion.follow(edit self, point: Point) -> Stroke? {
   @previous = point
   ended
 }
+
+// Says whether the bar has been left where it is.
+pub fn Motion.is_parked(self) -> Bool { @last_progress.time_to(@previous) >= parked_time }
 
 pub fn Motion.stroke_so_far(self) -> Stroke? {
   if @phase is :paused { none } else { @trail.measure() }

@@ -81,3 +81,8 @@ test "a descent straight from the rack needn't be lifted back to that height" {
   moves = [Move.to(145, 500)] + rep + rep + rerack
   expect play(:bench_press, moves, each(devices)).outcomes() == [:full, :full]
 }
+
+test "a bar that's left on the safeties has failed after ten seconds, and only once" {
+  played = set_of(down + [:hold(30_000)] + up + rerack + [:hold(30_000)])
+  expect played.outcomes() == [:failed] and is_near(played.reported_ms[0], 14_150, 150)
+}
