@@ -1,7 +1,7 @@
 // Turns the readings from a cord on a barbell into repetitions and sets.
 
-import ./src/attempt { Verdict }
-import ./src/cord { Cord, Distance, Mount, Reading }
+import ./src/attempt { Verdict, lowered_mm }
+import ./src/cord { Cord, Distance, Mount, Reading, max_length_mm }
 import ./src/day_range { DayRange }
 import ./src/judge { Exercise, Judge }
 import ./src/motion { Motion, Phase }
@@ -14,12 +14,16 @@ pub data Setup {
 
   // The loss of speed that counts as fatigue, from 1 to 100. Most trainers use 20.
   loss_limit_percent: Int = 20,
+
+  // The client's usual range of movement, if it's known. It counts as one full repetition toward
+  // the day's range, so that a short first attempt is recognized.
+  usual_range_mm: Int? = none,
 }
 
 // Follows one client through the day's sets of one exercise.
 pub type Tracker {
   setup: Setup,
-  range: DayRange = DayRange.new(),
+  range: DayRange,
   set: OpenSet? = none,
   reported: List<Repetition> = [],  // Since the latest set began.
 }
@@ -28,7 +32,14 @@ type OpenSet { cord: Cord, motion: Motion, judge: Judge }
 
 export fn Tracker.new(setup: Setup) -> Tracker fails Refusal {
   if not 1 <= setup.loss_limit_percent <= 100 { fail :bad_loss_limit }
-  Tracker { setup }
+
+  var range = DayRange.new()
+  if setup.usual_range_mm is some(usual) {
+    if not lowered_mm <= usual <= max_length_mm { fail :bad_range }
+    range.learn(usual)
+  }
+
+  Tracker { setup, range }
 }
 
 // Begins a set. The reading has to be of the bar at rest, in the rack or on the floor.

@@ -22,3 +22,9 @@ test "the loss limit is from 1 to 100" {
       .summary().slowdown
     is none
 }
+
+test "a usual range is from 100 mm to the longest cord" {
+  expect Tracker.new(Setup { exercise: :squat, usual_range_mm: each(99, 10_001) }) fails :bad_range
+  usual = each(100, 10_000)
+  expect Tracker.new(Setup { exercise: :squat, usual_range_mm: usual }).range_mm() == usual
+}

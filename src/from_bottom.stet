@@ -53,7 +53,7 @@ fn FromBottom.lift(edit self, lift: Stroke, range: Distance?) -> Verdict? {
 
   // Short of the day's range, or with none to go by, a stop may be only a stall.
   :rising(attempt) = @stage else return none
-  if not covers(attempt.range(), try range) { return none }
+  if not covers(attempt.range(), try range) or attempt.is_rebound() { return none }
   @count(attempt, :full)
 }
 

@@ -3,6 +3,7 @@
 // Why a call was refused. A call that's refused changes nothing.
 pub type Refusal =
   | bad_loss_limit  // The setup's loss limit isn't from 1 to 100.
+  | bad_range       // The setup's range is under 100 mm, or longer than any cord.
   | out_of_range    // A reading's time or length is negative, or over its maximum.
   | out_of_order    // A reading's time isn't later than that of the last good one.
   | too_fast        // No bar could have moved so far since the last good reading.
@@ -13,6 +14,7 @@ pub type Refusal =
 export fn Refusal.message(self) -> Str {
   match self {
     :bad_loss_limit => "the loss limit has to be from 1 to 100 percent"
+    :bad_range => "the range of movement has to be from 100 to 10000 mm"
     :out_of_range => "the time or the length is out of range"
     :out_of_order => "the reading isn't later than the last one"
     :too_fast => "no bar moves that fast"

@@ -42,3 +42,16 @@ test "fatigue is measured against the best full lift, and not against a faster p
   expect is_near(slowdown.last_loss_percent, 50, 2) and is_near(slowdown.mean_loss_percent, 29, 2)
   expect played.reps[5].speed_loss_percent == slowdown.last_loss_percent
 }
+
+test "with the client's usual range, a short first attempt isn't full" {
+  var tracker = Tracker.new(Setup { exercise: :deadlift, usual_range_mm: 500 })
+  moves = deadlift(300, 2000) + deadlift(350, 600) + deadlift(480, 800)
+  expect play_set(edit tracker, perform(moves)).outcomes() == [:failed, :partial, :full]
+  expect tracker.range_mm() == 480
+}
+
+test "a high bounce isn't a lift, even if it covers the day's range" {
+  var tracker = Tracker.new(Setup { exercise: :deadlift, usual_range_mm: 250 })
+  moves: List<Move> = [:to(600, 1000), :fall(0, 350), :fly(260, 230), :fall(0, 230), :hold(500)]
+  expect play_set(edit tracker, perform(moves)).outcomes() == [:full]
+}
