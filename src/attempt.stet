@@ -31,13 +31,20 @@ pub data Attempt {
   top: Point,
   peak_speed: Speed,
   longest_stall: Micros = 0,
+  has_gap: Bool = false,
 }
 
 // An attempt that has ended.
 pub data Verdict { attempt: Attempt, outcome: Outcome }
 
 pub fn Attempt.new(descent: Stroke?, lift: Stroke) -> Attempt {
-  Attempt { descent, start: lift.start, top: lift.end, peak_speed: lift.peak_speed }
+  Attempt {
+    descent,
+    start: lift.start,
+    top: lift.end,
+    peak_speed: lift.peak_speed,
+    has_gap: lift.has_gap or descent?.has_gap == true,  // That may have hidden the true bottom.
+  }
 }
 
 // An attempt in which the bar never left the bottom.
@@ -54,6 +61,7 @@ pub fn Attempt.resume(edit self, lift: Stroke) {
   if lift.end.height < @top.height + wobble_mm { return }
   @longest_stall = max(@longest_stall, @top.time_to(lift.start))
   @peak_speed = max(@peak_speed, lift.peak_speed)
+  @has_gap = @has_gap or lift.has_gap
   @top = lift.end
 }
 

@@ -19,8 +19,10 @@ pub data Repetition {
   mean_speed_mm_s: Speed,
   peak_speed_mm_s: Speed,
   is_bounced: Bool,  // The bar was bounced off the chest or the floor.
+  has_gap: Bool,     // Readings were missing as it moved, so its measures are guesses.
 
-  // How much slower it was than the set's fastest full repetition so far. Only a full one has this.
+  // How much slower it was than the set's fastest full repetition so far. Only a full one with no
+  // gap has this.
   speed_loss_percent: Percent? = none,
   is_tired: Bool = false,  // That loss has reached the setup's limit.
 }
@@ -41,6 +43,7 @@ pub fn Repetition.new(verdict: Verdict, earlier: [Repetition], loss_limit: Int) 
     mean_speed_mm_s: attempt.mean_speed(),
     peak_speed_mm_s: max(attempt.peak_speed, attempt.mean_speed()),
     is_bounced: attempt.is_bounced(),
+    has_gap: attempt.has_gap,
   }
 
   lift = measured.timed() else return measured
@@ -49,9 +52,13 @@ pub fn Repetition.new(verdict: Verdict, earlier: [Repetition], loss_limit: Int) 
   Repetition { ..measured, speed_loss_percent: lost, is_tired: lost >= loss_limit }
 }
 
-// Speeds over different ranges can't be compared, so this is none unless the repetition is full.
+// Returns none for a speed that can't be compared, because it's over a shorter range or is a guess.
 fn Repetition.timed(self) -> Timed? {
-  if @outcome is :full { Timed { number: @number, speed: @mean_speed_mm_s } } else { none }
+  if @outcome is :full and not @has_gap {
+    Timed { number: @number, speed: @mean_speed_mm_s }
+  } else {
+    none
+  }
 }
 
 // Sums up the repetitions that have been reported in one set.
@@ -61,7 +68,7 @@ pub data Summary {
   failed: Int,
   stalled: Int,         // How many of all those continued from a stall.
   bounced: Int,         // How many were bounced.
-  slowdown: Slowdown?,  // There is none without a full repetition.
+  slowdown: Slowdown?,  // There is none without a full repetition that has no gap.
 }
 
 pub fn Summary.new(reported: [Repetition], loss_limit: Int) -> Summary {

@@ -14,7 +14,16 @@ const peak_window = 80 * millisecond
 // A stroke's arrival speed is measured over this much of its end.
 const arrival_mm = 40
 
-pub data Stroke { start: Point, end: Point, peak_speed: Speed, arrival_speed: Speed }
+// If the bar moves while the device is silent for this long, its speed is only a guess.
+const gap_time = 300 * millisecond
+
+pub data Stroke {
+  start: Point,
+  end: Point,
+  peak_speed: Speed,
+  arrival_speed: Speed,
+  has_gap: Bool = false,
+}
 
 pub fn Stroke.is_upward(self) -> Bool { @end.height > @start.height }
 
@@ -26,11 +35,17 @@ pub fn speed(from: Point, to: Point) -> Speed {
 }
 
 // The points that a stroke has passed through.
-pub type Trail { pub readonly first: Point, pub readonly last: Point, points: List<Point> }
+pub type Trail {
+  pub readonly first: Point,
+  pub readonly last: Point,
+  points: List<Point>,
+  has_gap: Bool = false,
+}
 
 pub fn Trail.new(first: Point) -> Trail { Trail { first, last: first, points: [first] } }
 
 pub fn Trail.add(edit self, point: Point) {
+  if @last.time_to(point) >= gap_time and @last.distance_to(point) >= noise_mm { @has_gap = true }
   @points.push(point)
   @last = point
 }
@@ -49,6 +64,7 @@ pub fn Trail.measure(self) -> Stroke {
     end: Point { time: end, height: @last.height },
     peak_speed: @peak_speed(),
     arrival_speed: speed(@passing(distance - arrival_mm), @passing(distance - edge)),
+    has_gap: @has_gap,
   }
 }
 

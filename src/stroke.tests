@@ -24,9 +24,14 @@ test "a falling bar arrives fast, and one that's lowered doesn't" {
   expect measured([:to(-400, 800)], device).arrival_speed < 450
 }
 
-test "a stroke of two readings is a straight line" {
+test "a stroke of two readings is a straight line across a gap" {
   var trail = Trail.new(Point { time: 0, height: 0 })
   trail.add(Point { time: second, height: 100 })
-  expect trail.measure()
-    == Stroke { start: trail.first, end: trail.last, peak_speed: 100, arrival_speed: 100 }
+  expect trail.measure() == Stroke {
+    start: trail.first,
+    end: trail.last,
+    peak_speed: 100,
+    arrival_speed: 100,
+    has_gap: true,
+  }
 }

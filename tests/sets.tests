@@ -55,3 +55,12 @@ test "a high bounce isn't a lift, even if it covers the day's range" {
   moves: List<Move> = [:to(600, 1000), :fall(0, 350), :fly(260, 230), :fall(0, 230), :hold(500)]
   expect play_set(edit tracker, perform(moves)).outcomes() == [:full]
 }
+
+test "a lift with missing readings counts, but can't pass for fatigue" {
+  var tracker = Tracker.new(Setup { exercise: :deadlift })
+  points = perform(deadlift(500, 800) + deadlift(500, 800))
+  played = play_set(edit tracker, points.filter(point => not 2_000_000 < point.time < 2_700_000))
+  expect played.outcomes() == [:full, :full]
+  expect played.reps.map(rep => rep.has_gap) == [false, true]
+  expect played.reps[1].speed_loss_percent is none and played.summary.slowdown?.later_count == 0
+}
