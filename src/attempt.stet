@@ -22,7 +22,7 @@ const impact_speed = 600
 const flight_time = 350 * millisecond
 
 // A lift that falls short was a struggle if it was slower than this, or hung for this long.
-const grinding_speed = 200
+const grinding_speed = 250
 const hanging_time = 400 * millisecond
 
 pub data Attempt {

@@ -50,3 +50,9 @@ test "a push press's dip isn't an attempt" {
   pushed = [Move.to(-20, 400)] + rep
   expect set_of(unrack + pushed + pushed + rerack).outcomes() == [:full, :full]
 }
+
+test "a press that grinds past halfway, and sinks without stopping, has failed" {
+  short_rep = [Move.to(450, 1000)] + down
+  failure = [Move.to(296, 960), :to(240, 650)] + down
+  expect set_of(unrack + short_rep + failure).outcomes() == [:full, :failed]
+}
