@@ -97,8 +97,26 @@ static void test_deadlift(void) {
   barbell_drop_Tracker(&gym.tracker);
 }
 
+// Three hours of squats at 1,000 readings a second, as one set.
+static void test_long_set(void) {
+  Gym gym;
+  open_gym(&gym, (barbell_Setup){.exercise = barbell_Exercise_squat}, 1400);
+  move(&gym, 1480, 500);
+  for (int rep = 0; rep < 3600; rep++) {
+    hold(&gym, 1000);
+    move(&gym, 980, 1000);
+    move(&gym, 1480, rep < 3000 ? 1000 : 1500);
+  }
+
+  barbell_Summary summary = end_set(&gym);
+  CHECK(summary.full == 3600 && summary.partial == 0 && summary.failed == 0);
+  CHECK(summary.slowdown.is_some && summary.slowdown.value.tired_from.value == 3001);
+  barbell_drop_Tracker(&gym.tracker);
+}
+
 int main(void) {
   test_phases();
   test_bad_readings();
   test_deadlift();
+  test_long_set();
 }
