@@ -1,5 +1,8 @@
 // Turns the readings from a cord on a barbell into repetitions and sets.
 
+// A panic would abort the trainer's program.
+must not panic
+
 import ./src/attempt { Verdict, lowered_mm }
 import ./src/cord { Cord, Distance, Mount, Reading, max_length_mm }
 import ./src/day_range { DayRange }
@@ -44,6 +47,8 @@ export fn Tracker.new(setup: Setup) -> Tracker fails Refusal {
 
 // Begins a set. The reading has to be of the bar at rest, in the rack or on the floor.
 export fn Tracker.begin_set(edit self, at_rest: Reading) fails Refusal {
+  claim if fails { identical(self, old self) } else { @reported.is_empty() }
+
   if @set is not none { fail :set_under_way }
   zeroed = Cord.new(@setup.mount, at_rest)
   @set = OpenSet {
@@ -58,6 +63,8 @@ export fn Tracker.begin_set(edit self, at_rest: Reading) fails Refusal {
 // Takes the next reading, and returns the repetition that has just ended, if any. Push at least 25
 // readings a second, even while the bar is still.
 export fn Tracker.push(edit self, reading: Reading) -> Repetition? fails Refusal {
+  claim if fails { identical(self, old self) } else { @reported == with_new(old @reported, result) }
+
   edit set = @set else fail :no_set
   verdict = try set.follow(reading, @range.distance())
   @record(verdict)
@@ -66,12 +73,39 @@ export fn Tracker.push(edit self, reading: Reading) -> Repetition? fails Refusal
 // Ends the set, and returns its last repetition if that was still open. Call it once the bar is put
 // down, and before the cord is unclipped.
 export fn Tracker.end_set(edit self) -> Repetition? fails Refusal {
+  claim fails == (old @set is none)
+  claim if fails { identical(self, old self) } else { @reported == with_new(old @reported, result) }
+
   var set = @set.take() else fail :no_set
   @record(try set.last_verdict(@range.distance()))
 }
 
 // Sums up what `push` and `end_set` have returned since the latest set began.
-export fn Tracker.summary(self) -> Summary { Summary.new(@reported, @setup.loss_limit_percent) }
+export fn Tracker.summary(self) -> Summary {
+  claim result.full == @reported.count(rep => rep.outcome is :full)
+  claim result.partial == @reported.count(rep => rep.outcome is :partial)
+  claim result.failed == @reported.count(rep => rep.outcome is :failed)
+  claim result.full + result.partial + result.failed == @reported.size
+
+  // The best speed is that of a full repetition with no gap, and no other one of those is faster.
+  claim (result.slowdown is none) == @reported.all(rep => rep.outcome is not :full or rep.has_gap)
+  claim if result.slowdown is some(found) {
+    any rep in @reported {
+      rep.outcome is :full
+        and not rep.has_gap
+        and rep.number == found.best_number
+        and rep.mean_speed_mm_s == found.best_speed_mm_s
+    }
+  }
+
+  claim if result.slowdown is some(found) {
+    every rep in @reported {
+      if rep.outcome is :full and not rep.has_gap { rep.mean_speed_mm_s <= found.best_speed_mm_s }
+    }
+  }
+
+  Summary.new(@reported, @setup.loss_limit_percent)
+}
 
 // Returns what the bar is doing now.
 export fn Tracker.phase(self) -> Phase { @set?.motion.phase else :paused }
@@ -98,4 +132,8 @@ fn OpenSet.last_verdict(edit self, range: Distance?) -> Verdict? {
   }
 
   @judge.abandon(@cord.latest, range)
+}
+
+spec fn with_new(reported: [Repetition], returned: Repetition?) -> [Repetition] {
+  if returned is some(rep) { reported + [rep] } else { reported }
 }

@@ -52,6 +52,14 @@ pub fn Cord.new(mount: Mount, at_rest: Reading) -> Cord fails Refusal {
 }
 
 pub fn Cord.locate(edit self, reading: Reading) -> Point fails Refusal {
+  // A sound reading is never refused, if the bar has moved by under 10 m/s.
+  claim if old @latest.time < reading.time_us <= max_time_us and 0 <= reading.length_mm <= 10_000 {
+    if 100 * (@height_of(reading) - old @latest.height).abs()
+        <= reading.time_us - old @latest.time {
+      succeeds
+    }
+  }
+
   (time, length) = in_range(reading)
   if time <= @latest.time { fail :out_of_order }
 
@@ -66,6 +74,10 @@ pub fn Cord.locate(edit self, reading: Reading) -> Point fails Refusal {
 
   @latest = point
   point
+}
+
+pub spec fn Cord.height_of(self, reading: Reading) -> Int {
+  (reading.length_mm - @rest_length) * if @mount is :below { 1 } else { -1 }
 }
 
 fn in_range(reading: Reading) -> (Micros, Length) fails Refusal {

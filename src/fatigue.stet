@@ -20,6 +20,13 @@ pub data Slowdown {
 
 // Returns none if there's nothing to compare.
 pub fn slowdown(lifts: [Timed], limit: Int) -> Slowdown? {
+  claim (result is none) == lifts.is_empty()
+  claim if result is some(found) {
+    lifts.has(Timed { number: found.best_number, speed: found.best_speed_mm_s })
+      and lifts.all(lift => lift.speed <= found.best_speed_mm_s)
+      and found.last_loss_percent == loss(lifts[lifts.size - 1].speed, found.best_speed_mm_s)
+  }
+
   best_at = try lifts.find_min_by(lift => -lift.speed)
   best = lifts[best_at]
   last = lifts[lifts.size - 1]
@@ -39,5 +46,8 @@ pub fn slowdown(lifts: [Timed], limit: Int) -> Slowdown? {
 
 // How much slower a speed is than the best. It's rounded down, so a limit is never reached early.
 pub fn loss(speed: Speed, best: Speed) -> Percent {
+  claim if speed >= best { result == 0 }
+  claim if speed < best { result * best <= 100 * (best - speed) < (result + 1) * best }
+
   if speed >= best { 0 } else { (best - speed) * 100 / best }
 }

@@ -87,7 +87,9 @@ fn Trail.passing(self, distance: Int) -> Point {
 }
 
 // Returns the point that's `distance` along the straight line from one point to another.
-fn between(from: Point, to: Point, distance: Int) -> Point {
+fn between(from: Point, to: Point, distance: Distance) -> Point {
+  require distance < from.distance_to(to)
+
   whole = from.distance_to(to)
   Point {
     time: from.time + (to.time - from.time) / whole * distance,
