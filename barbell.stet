@@ -30,6 +30,9 @@ pub type Tracker {
   set: OpenSet? = none,
   reported: List<Repetition> = [],  // Since the latest set began.
 }
+  claim if @set is some(set) {
+    (set.judge is :from_top(_)) == (@setup.exercise is :squat | :bench_press)
+  }
 
 type OpenSet { cord: Cord, motion: Motion, judge: Judge }
 
@@ -48,6 +51,7 @@ export fn Tracker.new(setup: Setup) -> Tracker fails Refusal {
 // Begins a set. The reading has to be of the bar at rest, in the rack or on the floor.
 export fn Tracker.begin_set(edit self, at_rest: Reading) fails Refusal {
   claim if fails { identical(self, old self) } else { @reported.is_empty() }
+  claim if succeeds and @setup.exercise is not :deadlift { @is_at_rack(old @setup, at_rest) }
 
   if @set is not none { fail :set_under_way }
   zeroed = Cord.new(@setup.mount, at_rest)
@@ -65,6 +69,29 @@ export fn Tracker.begin_set(edit self, at_rest: Reading) fails Refusal {
 export fn Tracker.push(edit self, reading: Reading) -> Repetition? fails Refusal {
   claim if fails { identical(self, old self) } else { @reported == with_new(old @reported, result) }
 
+  // Nothing is reported for as long as the bar stays near the rack.
+  claim every setup: Setup {
+    every at_rest: Reading {
+      if (old self).is_at_rack(setup, at_rest) and is_near_rack(setup, at_rest, reading) {
+        @is_at_rack(setup, at_rest) and (fails or result is none)
+      }
+    }
+  }
+
+  // Even later in the set, no rise from the hooks is a squat or a bench press.
+  claim if succeeds and result is some(rep) and @setup.exercise is :squat | :bench_press {
+    rep.bottom_mm < -30
+  }
+
+  // After a lift is reported, the bar has to be lowered before another can be.
+  claim if succeeds and (old self).phase() is not :lowering {
+    if (old self).awaits_lowering() {
+      result is none and @awaits_lowering()
+    } else {
+      result is none or @awaits_lowering()
+    }
+  }
+
   edit set = @set else fail :no_set
   verdict = try set.follow(reading, @range.distance())
   @record(verdict)
@@ -75,6 +102,19 @@ export fn Tracker.push(edit self, reading: Reading) -> Repetition? fails Refusal
 export fn Tracker.end_set(edit self) -> Repetition? fails Refusal {
   claim fails == (old @set is none)
   claim if fails { identical(self, old self) } else { @reported == with_new(old @reported, result) }
+  claim every setup: Setup {
+    every at_rest: Reading {
+      if (old self).is_at_rack(setup, at_rest) { succeeds and result is none }
+    }
+  }
+
+  claim if succeeds and result is some(rep) and @setup.exercise is :squat | :bench_press {
+    rep.bottom_mm < -30
+  }
+
+  claim if (old self).awaits_lowering() and (old self).phase() is not :lowering {
+    succeeds and result is none
+  }
 
   var set = @set.take() else fail :no_set
   @record(try set.last_verdict(@range.distance()))
@@ -137,3 +177,36 @@ fn OpenSet.last_verdict(edit self, range: Distance?) -> Verdict? {
 spec fn with_new(reported: [Repetition], returned: Repetition?) -> [Repetition] {
   if returned is some(rep) { reported + [rep] } else { reported }
 }
+
+// Says whether a reading is one that unracking, walking out or racking the bar could make.
+pub spec fn is_near_rack(setup: Setup, at_rest: Reading, reading: Reading) -> Bool {
+  height = (reading.length_mm - at_rest.length_mm) * if setup.mount is :below { 1 } else { -1 }
+  match setup.exercise {
+    :squat => height >= -200
+    :bench_press => height >= -80
+    :overhead_press => height <= 200
+    :deadlift => false
+  }
+}
+
+// Says that a set began with this reading, and nothing in it has looked like an attempt.
+pub spec fn Tracker.is_at_rack(self, setup: Setup, at_rest: Reading) -> Bool {
+  set = @set else return false
+  if not set.cord.is_zeroed_at(setup.mount, at_rest) { return false }
+  match (setup.exercise, set.judge) {
+    (:squat, :from_top(rules)) => rules.is_at_rack(200) and set.motion.farthest() >= -200
+    (:bench_press, :from_top(rules)) => rules.is_at_rack(80) and set.motion.farthest() >= -80
+    (:overhead_press, :from_bottom(rules)) => rules.is_at_rack(200) and set.motion.farthest() <= 200
+    else => false
+  }
+}
+
+pub spec fn Tracker.awaits_lowering(self) -> Bool {
+  set = @set else return false
+  match set.judge {
+    :from_top(rules) => rules.awaits_lowering()
+    :from_bottom(rules) => rules.awaits_lowering()
+  }
+}
+
+pub spec fn Tracker.has_reported(self, reps: [Repetition]) -> Bool { @reported == reps }

@@ -80,6 +80,10 @@ pub spec fn Cord.height_of(self, reading: Reading) -> Int {
   (reading.length_mm - @rest_length) * if @mount is :below { 1 } else { -1 }
 }
 
+pub spec fn Cord.is_zeroed_at(self, mount: Mount, at_rest: Reading) -> Bool {
+  @mount == mount and @rest_length == at_rest.length_mm
+}
+
 fn in_range(reading: Reading) -> (Micros, Length) fails Refusal {
   time = Micros.of(reading.time_us) else fail :out_of_range
   length = Length.of(reading.length_mm) else fail :out_of_range

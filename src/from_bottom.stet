@@ -34,6 +34,7 @@ pub fn FromBottom.abandon(edit self, now: Point, range: Distance?) -> Verdict? {
 }
 
 fn FromBottom.lift(edit self, lift: Stroke, range: Distance?) -> Verdict? {
+  if @stage is :counted(_) { return none }
   if edit @rack is some(rack) {
     if @stage is :rising(rise) and rack.was_getting_set(rise, lift) { @stage = :ready(none) }
     if rack.is_unracking(lift) {
@@ -89,3 +90,11 @@ fn FromBottom.count(edit self, attempt: Attempt, outcome: Outcome) -> Verdict? {
   @stage = :counted(attempt.top.height)
   Verdict { attempt, outcome }
 }
+
+pub spec fn FromBottom.is_at_rack(self, reach: Int) -> Bool {
+  @rack is some(rack)
+    and rack.awaits_first_press()
+    and not (@stage is :rising(attempt) and attempt.top.height > reach)
+}
+
+pub spec fn FromBottom.awaits_lowering(self) -> Bool { @stage is :counted(_) }

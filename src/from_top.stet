@@ -20,9 +20,14 @@ pub type FromTop {
   top: Height = 0,          // Where the descent began, and so where the lift has to get back to.
   lockout: Height? = none,  // Where the last completed lift ended.
   stage: Stage = :up,
-}
+} where rack_reach >= hooks_mm
+  claim if @stage is :rising(attempt) { attempt.start.height < -hooks_mm }
 
-pub fn FromTop.new(rack_reach: Distance) -> FromTop { FromTop { rack_reach } }
+pub fn FromTop.new(rack_reach: Distance) -> FromTop {
+  require rack_reach >= hooks_mm
+
+  FromTop { rack_reach }
+}
 
 // Takes the next stroke, and returns the attempt that it ends, if any.
 pub fn FromTop.judge(edit self, stroke: Stroke, range: Distance?) -> Verdict? {
@@ -117,3 +122,9 @@ fn FromTop.is_deep(self, height: Height) -> Bool {
 
 // Says whether the bar is back at the hooks or the top, whichever is lower.
 fn FromTop.is_safe(self, height: Height) -> Bool { height >= min(0, @top) - hooks_mm }
+
+pub spec fn FromTop.is_at_rack(self, reach: Int) -> Bool {
+  @rack_reach == reach and @stage is :up and @lockout is none
+}
+
+pub spec fn FromTop.awaits_lowering(self) -> Bool { @stage is :up | :lost }

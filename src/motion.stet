@@ -21,6 +21,7 @@ pub type Motion {
   last_progress: Point,
   previous: Point,
 }
+  claim if @phase is :lifting { @trail.last.height > @trail.first.height }
 
 pub fn Motion.new(at_rest: Point) -> Motion {
   Motion { trail: Trail.new(at_rest), last_progress: at_rest, previous: at_rest }
@@ -29,13 +30,12 @@ pub fn Motion.new(at_rest: Point) -> Motion {
 // Follows the bar to its next point, and returns the stroke that this shows to be over, if any.
 pub fn Motion.follow(edit self, point: Point) -> Stroke? {
   var ended: Stroke? = none
-  heading = direction(@trail.last, point)
-  if @phase is not :paused and heading == @phase {
+  if @phase is not :paused and direction(@trail.last, point) == @phase {
     @trail.add(point)
     if @last_progress.distance_to(point) >= progress_mm { @last_progress = point }
   } else if @trail.last.distance_to(point) >= noise_mm {
     ended = @stroke_so_far()
-    @begin_stroke(heading, point)
+    @begin_stroke(point)
   }
 
   if @phase is not :paused and @last_progress.time_to(point) >= pause_time {
@@ -55,16 +55,19 @@ pub fn Motion.stroke_so_far(self) -> Stroke? {
 }
 
 // A stroke is noticed only once it's clear of the noise, so it began a little earlier.
-fn Motion.begin_stroke(edit self, phase: Phase, point: Point) {
+fn Motion.begin_stroke(edit self, point: Point) {
   origin = Point { ..@trail.last, time: max(@trail.last.time, @previous.time - pause_time) }
   @trail = Trail.new(origin)
   @trail.add(@previous)
   @trail.add(point)
   @last_progress = point
-  @phase = phase
+  @phase = direction(origin, point)
 }
 
 fn direction(from: Point, to: Point) -> Phase {
   if to.height > from.height { return :lifting }
   if to.height < from.height { :lowering } else { :paused }
 }
+
+// The height at which the stroke under way would end, if the bar went no further.
+pub spec fn Motion.farthest(self) -> Int { @trail.last.height }

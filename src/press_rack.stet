@@ -44,3 +44,7 @@ pub fn PressRack.is_cleared_by(self, attempt: Attempt) -> Bool {
 pub fn PressRack.was_getting_set(self, rise: Attempt, lift: Stroke) -> Bool {
   not @is_cleared_by(rise) and rise.top.time_to(lift.start) >= getting_set_time
 }
+
+pub spec fn PressRack.awaits_first_press(self) -> Bool {
+  not @has_pressed and (@shoulders else 0) >= 0
+}

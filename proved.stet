@@ -1,0 +1,61 @@
+// The spec's three rules, each proved of a whole run of calls such as a C program would make.
+
+import ./barbell { Setup, Tracker, is_near_rack }
+import ./src/cord { Reading }
+import ./src/report { Repetition }
+
+// Taking the bar off the rack never counts, whatever the bar does while it's near the rack.
+pub fn reports_while_unracking(setup: Setup, at_rest: Reading, readings: [Reading]) -> Bool {
+  proved require setup.exercise is not :deadlift
+  proved require every reading in readings { is_near_rack(setup, at_rest, reading) }
+  claim if succeeds { not result }
+
+  var tracker = Tracker.new(setup)
+  tracker.begin_set(at_rest)
+  for reading in readings {
+    invariant tracker.is_at_rack(setup, at_rest)
+
+    pushed = tracker.push(reading) catch _ { continue }
+    if pushed is not none { return true }
+  }
+
+  tracker.end_set() is not none
+}
+
+// A lift is reported at most once, however often and however long it stalls.
+pub fn reports_until_lowered(edit tracker: Tracker, readings: [Reading]) -> Int {
+  claim result <= 1
+
+  var count = 0
+  for reading in readings {
+    invariant count == 0 or (count == 1 and tracker.awaits_lowering())
+
+    if tracker.phase() is :lowering { return count }
+    pushed = tracker.push(reading) catch _ { continue }
+    if pushed is not none { count += 1 }
+  }
+
+  if tracker.phase() is :lowering { return count }
+  last = tracker.end_set() catch _ { return count }
+  if last is none { count } else { count + 1 }
+}
+
+// A summary's counts are those of the repetitions that the caller was given, whatever came before.
+pub fn summary_matches(edit tracker: Tracker, at_rest: Reading, readings: [Reading]) -> Bool {
+  claim if succeeds { result }
+
+  var given = List<Repetition>()
+  tracker.begin_set(at_rest)
+  for reading in readings {
+    invariant tracker.has_reported(given)
+
+    pushed = tracker.push(reading) catch _ { continue }
+    if pushed is some(rep) { given.push(rep) }
+  }
+
+  if tracker.end_set() is some(rep) { given.push(rep) }
+  summary = tracker.summary()
+  summary.full == given.count(rep => rep.outcome is :full)
+    and summary.partial == given.count(rep => rep.outcome is :partial)
+    and summary.failed == given.count(rep => rep.outcome is :failed)
+}
