@@ -28,3 +28,11 @@ test "a usual range is from 100 mm to the longest cord" {
   usual = each(100, 10_000)
   expect Tracker.new(Setup { exercise: :squat, usual_range_mm: usual }).range_mm() == usual
 }
+
+test "one wild reading from a slow device isn't a repetition" {
+  var tracker = Tracker.new(Setup { exercise: :deadlift })
+  tracker.begin_set(Reading { time_us: 0, length_mm: 300 })
+  expect tracker.push(Reading { time_us: 40_000, length_mm: each(0, 700) }) fails :too_fast
+  expect tracker.push(Reading { time_us: 80_000, length_mm: 300 }) is none
+  expect tracker.end_set() is none
+}

@@ -1,8 +1,8 @@
 // Joins the strokes of one try at lifting the bar, through any stalls.
 
-import ./cord { Distance, Micros, Point, millisecond }
+import ./cord { Distance, Micros, Point, Speed, millisecond, speed }
 import ./motion { pause_time }
-import ./stroke { Speed, Stroke, speed }
+import ./stroke { Stroke }
 
 pub type Outcome =
   | full     // It covered the day's range of movement.

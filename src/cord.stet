@@ -23,6 +23,9 @@ pub const hooks_mm = 30
 // Millimeters between two heights.
 pub type Distance = Int where 0 <= it <= 2 * max_length_mm
 
+// Millimeters a second.
+pub type Speed = Int where 0 <= it <= 2 * max_length_mm * second
+
 type Length = Int where 0 <= it <= max_length_mm
 
 // How much cord was out, and when.
@@ -37,13 +40,29 @@ pub fn Point.distance_to(self, other: Point) -> Distance { (other.height - @heig
 
 pub fn Point.time_to(self, other: Point) -> Micros { (other.time - @time).abs() }
 
-// A bar that's dropped from overhead lands at about 7 mm a millisecond.
-const max_mm_per_millisecond = 10
+// The mean speed between two points. No movement takes less than one tick of the clock.
+pub fn speed(from: Point, to: Point) -> Speed {
+  from.distance_to(to) * second / max(from.time_to(to), 1)
+}
+
+// A bar that's dropped from overhead lands at about 7 m/s.
+const max_speed = 10_000
+
+// From one reading to the next, a bar's mean speed may gain a sudden jolt and what 3 g would add.
+const jolt_speed = 1000
+const speed_gain_per_millisecond = 15
 
 // A coarse or noisy device may step this far between readings, however close together they are.
 const max_jitter_mm = 20
 
-pub type Cord { mount: Mount, rest_length: Length, pub readonly latest: Point }
+pub type Cord {
+  mount: Mount,
+  rest_length: Length,
+  pub readonly latest: Point,
+
+  // The speeds into the last two readings. One alone may span a bounce, and so be near zero.
+  recent_speeds: (Speed, Speed) = (0, 0),
+}
 
 // Begins with a reading of the bar at rest, which becomes height 0.
 pub fn Cord.new(mount: Mount, at_rest: Reading) -> Cord fails Refusal {
@@ -52,12 +71,17 @@ pub fn Cord.new(mount: Mount, at_rest: Reading) -> Cord fails Refusal {
 }
 
 pub fn Cord.locate(edit self, reading: Reading) -> Point fails Refusal {
-  // A sound reading is never refused, if the bar has moved by under 10 m/s.
+  // A sound reading is never refused, if the bar has moved at up to 1 m/s.
   claim if old @latest.time < reading.time_us <= max_time_us and 0 <= reading.length_mm <= 10_000 {
-    if 100 * (@height_of(reading) - old @latest.height).abs()
-        <= reading.time_us - old @latest.time {
-      succeeds
-    }
+    moved = (@height_of(reading) - old @latest.height).abs()
+    if 1000 * moved <= reading.time_us - old @latest.time { succeeds }
+  }
+
+  claim if succeeds {
+    result.time == reading.time_us
+      and result.time > old @latest.time
+      and result.height == @height_of(reading)
+      and 0 <= reading.length_mm <= 10_000
   }
 
   (time, length) = in_range(reading)
@@ -69,11 +93,20 @@ pub fn Cord.locate(edit self, reading: Reading) -> Point fails Refusal {
   }
 
   point = Point { time, height }
-  reach = max_jitter_mm + @latest.time_to(point) / millisecond * max_mm_per_millisecond
-  if @latest.distance_to(point) > reach { fail :too_fast }
+  if not @could_reach(point) { fail :too_fast }
 
+  @recent_speeds = (@recent_speeds.1, speed(@latest, point))
   @latest = point
   point
+}
+
+fn Cord.could_reach(self, point: Point) -> Bool {
+  elapsed_ms = @latest.time_to(point) / millisecond
+  if elapsed_ms >= 2000 { return true }  // That's time enough to get anywhere.
+
+  gain = jolt_speed + elapsed_ms * speed_gain_per_millisecond
+  fastest = min(max(@recent_speeds.0, @recent_speeds.1) + gain, max_speed)
+  @latest.distance_to(point) <= max_jitter_mm + elapsed_ms * fastest / 1000
 }
 
 pub spec fn Cord.height_of(self, reading: Reading) -> Int {

@@ -1,3 +1,5 @@
+import ./lifter { devices, perform }
+
 fn at(ms: Int, length_mm: Int) -> Reading { Reading { time_us: ms * 1000, length_mm } }
 
 test "height is measured from the first reading, and up is positive on either mount" {
@@ -22,6 +24,13 @@ test "time has to go forward" {
 
 test "a spike is refused, and the next good reading is taken" {
   var cord = Cord.new(:below, at(0, 900))
-  expect cord.locate(at(10, each(779, 1021))) fails :too_fast
-  expect cord.locate(at(10, 1020)).height == 120
+  expect cord.locate(at(10, each(779, 868, 932, 1021))) fails :too_fast
+  expect cord.locate(at(10, 931)).height == 31
+}
+
+test "a bar that's dropped from overhead is followed through its bounce" {
+  var cord = Cord.new(:below, at(0, 2500))
+  for point in perform([:fall(-2200, 670), :fly(-1700, 320), :fall(-2200, 320)], each(devices)) {
+    expect cord.locate(Reading { time_us: point.time, length_mm: 2500 + point.height }) == point
+  }
 }

@@ -1,6 +1,6 @@
 // Compares a set's later speeds with its best one.
 
-import ./stroke { Speed }
+import ./cord { Speed }
 
 pub type Percent = Int where 0 <= it <= 100
 

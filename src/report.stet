@@ -1,9 +1,8 @@
 // What the trainer is told about each repetition, and about the set.
 
 import ./attempt { Outcome, Verdict }
-import ./cord { Distance, Height, Micros }
+import ./cord { Distance, Height, Micros, Speed }
 import ./fatigue { Percent, Slowdown, Timed, loss, slowdown }
-import ./stroke { Speed }
 
 // One attempt at a lift. Its times are on the readings' clock.
 pub data Repetition {

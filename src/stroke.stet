@@ -1,9 +1,6 @@
 // Measures a stroke, which is one unbroken movement of the bar, up or down.
 
-import ./cord { Distance, Micros, Point, max_length_mm, millisecond, second }
-
-// Millimeters a second.
-pub type Speed = Int where 0 <= it <= 2 * max_length_mm * second
+import ./cord { Distance, Micros, Point, Speed, millisecond, speed }
 
 // The bar has to move this far before that can be told from noise.
 pub const noise_mm = 10
@@ -28,11 +25,6 @@ pub data Stroke {
 pub fn Stroke.is_upward(self) -> Bool { @end.height > @start.height }
 
 pub fn Stroke.distance(self) -> Distance { @start.distance_to(@end) }
-
-// The mean speed between two points. No movement takes less than one tick of the clock.
-pub fn speed(from: Point, to: Point) -> Speed {
-  from.distance_to(to) * second / max(from.time_to(to), 1)
-}
 
 // The points that a stroke has passed through.
 pub type Trail {

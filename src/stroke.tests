@@ -26,7 +26,7 @@ test "a falling bar arrives fast, and one that's lowered doesn't" {
 
 test "a stroke of two readings is a straight line across a gap" {
   var trail = Trail.new(Point { time: 0, height: 0 })
-  trail.add(Point { time: second, height: 100 })
+  trail.add(Point { time: 1_000_000, height: 100 })
   expect trail.measure() == Stroke {
     start: trail.first,
     end: trail.last,
