@@ -1,9 +1,44 @@
 # Notes
 
+## Open questions
+- **Is a short lift partial or failed?** A cord can't see intent. A lift that turns back before the
+  top is partial if it got half way (three quarters for a squat or bench press), never stalled,
+  averaged 0.25 m/s and hung for under 0.4 s. Otherwise it failed, even if it was held on purpose.
+- **Should a spotted lift count?** After a failed squat or bench press, nothing counts until the bar
+  is back up, so an unaided second try from the bottom is missed. Help that comes before a failure is
+  reported can't be seen, and that lift counts.
+- **What's the day's first lift compared with?** Without `usual_range_mm`, it's full if it gets back
+  to the top, or for a deadlift or press if it rises 200 mm. Reports are never revised. If it's over
+  a ninth longer than the rest, those are all partial until a new tracker is made.
+
 ## Rules that must always hold
 1. Taking the bar off the rack never counts as a repetition, and nor does putting it back.
 2. A lift that stalls and then continues counts once.
 3. The full, partial and failed attempts in a summary exactly match those already reported.
 4. A dropped bar's bounces never count as attempts.
 5. Later speeds are compared with the set's fastest full repetition, and with nothing else.
-6. A bad reading is refused, changes nothing, and never crashes the trainer's program.
+6. An impossible reading is refused, changes nothing, and never crashes the trainer's program.
+
+## Other rules
+- The bar is moving once it has gone 10 mm, and has paused when 5 mm takes it 0.25 s.
+- The day's range is the median of the nine longest full lifts. A full lift covers 90% of it.
+- A lift is reported when it stops or turns at 90% of the way to the top or more, so a stall above
+  that isn't measured. A shorter one, or a deadlift or press with no range to go by, is reported once
+  it's lowered.
+- A squat or bench press that got 85% of the way back up hasn't failed.
+- A stalled bar may sag by under 100 mm, and it's still the same attempt.
+- A bar that's still for 10 s ends its attempt, as ending the set does. A squat or bench press that's
+  left at the bottom has failed, with a range and speed of 0.
+- A set's first squat has to go over 200 mm below the hooks, and its first bench press over 80 mm.
+  Later ones need 30 mm, and 100 mm below lockout. So put the device where walking out shortens the
+  cord by less than the first figure.
+- A set's first rise from the hooks is an overhead press's unracking, so the lifter has to stop or dip
+  before pressing. The first press has to get 200 mm above the shoulders, and later ones 100 mm.
+- A deadlift that rises under 50 mm isn't an attempt.
+- A lift is bounced if it begins within 0.25 s of the bar landing at 0.6 m/s or more. If it also ends
+  within 0.35 s and two thirds of the fall, it's only a bounce.
+- Mean speed includes stalls. Losses are rounded down, and lifts before the best aren't fatigue.
+- A lift has a gap if the bar moved during 0.3 s without readings. It counts, but isn't compared.
+- A reading is too fast if, allowing 20 mm, it needs over 10 m/s, or a gain of more than 1 m/s and
+  3 g on the bar's recent speed. A wrong length that persists is believed once the bar could have got
+  there.
