@@ -1,15 +1,7 @@
 # Notes
 
 ## Open questions
-- **Is a short lift partial or failed?** A cord can't see intent. A lift that turns back before the
-  top is partial if it got half way (three quarters for a squat or bench press), never stalled,
-  averaged 0.25 m/s and hung for under 0.4 s. Otherwise it failed, even if it was held on purpose.
-- **Should a spotted lift count?** After a failed squat or bench press, nothing counts until the bar
-  is back up, so an unaided second try from the bottom is missed. Help that comes before a failure is
-  reported can't be seen, and that lift counts.
-- **What's the day's first lift compared with?** Without `usual_range_mm`, it's full if it gets back
-  to the top, or for a deadlift or press if it rises 200 mm. Reports are never revised. If it's over
-  a ninth longer than the rest, those are all partial until a new tracker is made.
+None.
 
 ## Rules that must always hold
 1. Taking the bar off the rack never counts as a repetition, and nor does putting it back.
@@ -20,6 +12,16 @@
 6. An impossible reading is refused, changes nothing, and never crashes the trainer's program.
 
 ## Other rules
+- A report is never revised.
+- A lift that turns back before the top is partial if it got half way (three quarters for a squat or
+  bench press), never stalled, averaged 0.25 m/s and hung for under 0.4 s. Otherwise it failed, even
+  if it was held on purpose.
+- After a failed squat or bench press, nothing counts until the bar is back up, so an unaided second
+  try from the bottom is missed. A spotter's help that comes before a failure is reported can't be
+  seen, and that lift counts.
+- Without `usual_range_mm`, the day's first lift is full if it gets back to the top, or for a deadlift
+  or press if it rises 200 mm. If it's over a ninth longer than the rest, none of those is full until
+  a new tracker is made.
 - The bar is moving once it has gone 10 mm, and has paused when 5 mm takes it 0.25 s.
 - The day's range is the median of the nine longest full lifts. A full lift covers 90% of it.
 - A lift is reported when it stops or turns at 90% of the way to the top or more, so a stall above
