@@ -1,0 +1,53 @@
+// However an overhead press's bar leaves the hooks, the presses after it are measured alone.
+
+import /barbell { Setup, Tracker }
+import /src/lifter { Move, devices, is_near, perform }
+import /src/report { Repetition }
+import ./gym { Played, play, play_set }
+
+const on_hooks = [Move.hold(1000)]
+const racked: List<Move> = [:to(0, 700), :hold(1000)]
+const in_two_stages: List<Move> = [:to(40, 400), :hold(600), :to(120, 500), :hold(1000)]
+const nudge: List<Move> = [:to(30, 300), :to(0, 300), :hold(600)]
+const walk_out: List<Move> = [:to(90, 500), :to(0, 2000), :hold(3000)]
+
+fn unrack(height: Int) -> List<Move> { [:to(height, 700), :hold(1000)] }
+
+fn presses(count: Int, shoulders: Int, rest_ms: Int = 500) -> List<Move> {
+  press: List<Move> = [:to(shoulders + 500, 1000), :hold(500), :to(shoulders, 1000), :hold(rest_ms)]
+  List.filled(count, press).flat_map(moves => moves)
+}
+
+fn set_of(moves: [Move]) -> Played { play(:overhead_press, on_hooks + moves, each(devices)) }
+
+fn is_clean(rep: Repetition) -> Bool {
+  rep.outcome is :full and is_near(rep.range_mm, 500, 5) and rep.stall_us == 0 and not rep.is_tired
+}
+
+fn Played.is_clean(self, count: Int) -> Bool { @reps.size == count and @reps.all(is_clean) }
+
+test "an unracking in two stages spoils neither its set nor the next" {
+  var tracker = Tracker.new(Setup { exercise: :overhead_press })
+  device = each(devices)
+  for way_out in [in_two_stages, unrack(120)] {
+    points = perform(on_hooks + way_out + presses(3, 120) + racked, device)
+    expect play_set(edit tracker, points).is_clean(3)
+    expect tracker.range_mm() is some(range) and is_near(range, 500, 5)
+  }
+}
+
+test "an unracking that follows a nudge is no part of a press" {
+  expect set_of(nudge + unrack(170) + presses(3, 170) + racked).is_clean(3)
+}
+
+test "a first press that stalls above the unracking's reach keeps its stall" {
+  stalled: List<Move> = [:to(190, 500), :hold(1000), :to(550, 1000), :hold(500), :to(50, 1000)]
+  reps =
+    set_of([Move.to(50, 500), :hold(1000)] + stalled + [:hold(500)] + presses(1, 50) + racked).reps
+  expect reps.size == 2 and reps[0].outcome is :full and is_near(reps[0].range_mm, 500, 5)
+  expect is_near(reps[0].stall_us, 1_000_000, 100_000) and is_clean(reps[1])
+}
+
+test "shoulders at the height of the hooks aren't taken for the rack" {
+  expect set_of(walk_out + presses(3, 0, rest_ms: 3500) + [:to(90, 2000)] + racked).is_clean(3)
+}
