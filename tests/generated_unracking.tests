@@ -1,0 +1,108 @@
+// Generated days of overhead presses, with the bar handled in the ways that README.md allows.
+
+import random
+import /barbell { Setup, Tracker }
+import /src/lifter { Device, Move, is_near, perform }
+import ./gym { play_set }
+
+// What has to be reported of a press.
+data Press { start_ms: Int, lifting_ms: Int, stall_ms: Int }
+
+// Any stage of unracking takes longer than this, so it would show in a press's times.
+const tolerance_ms = 250
+
+type Client {
+  shoulders: Int,
+  range: Int,
+  rng: random.Rng,
+  moves: List<Move> = [],
+  now_ms: Int = 0,
+  presses: List<Press> = [],
+}
+
+fn Client.go(edit self, height: Int, least_ms: Int, most_ms: Int) {
+  ms = @rng.between(least_ms, most_ms)
+  @moves.push(:to(height, ms))
+  @now_ms += ms
+}
+
+fn Client.wait(edit self, least_ms: Int, most_ms: Int) {
+  ms = @rng.between(least_ms, most_ms)
+  @moves.push(:hold(ms))
+  @now_ms += ms
+}
+
+fn Client.nudge(edit self) {
+  @go(@rng.between(10, 45), 200, 500)
+  @go(0, 200, 500)
+  @wait(1, 1500)
+}
+
+// A small, slow shift is lost in the noise, so a stop is either at the shoulders or clear of them.
+fn Client.stop_between(edit self, lowest: Int, highest: Int) {
+  height = @rng.between(lowest, highest)
+  @go(if is_near(height, @shoulders, 30) { @shoulders } else { height }, 400, 800)
+  @wait(1, 2500)
+}
+
+fn Client.unrack(edit self) {
+  if @rng.chance(0.3) { @nudge() }
+  if @shoulders <= 175 and @rng.chance(0.5) {
+    for _ in 0..@rng.between(1, 3) { @stop_between(20, 175) }
+  }
+
+  @go(@shoulders, 400, 800)
+  @wait(500, 3000)
+}
+
+fn Client.press(edit self) {
+  start_ms = @now_ms
+  var stall_ms = 0
+  if @rng.chance(0.3) {
+    @go(@rng.between(max(185, @shoulders + 60), @shoulders + @range * 7 / 10), 400, 800)
+    stall_ms = @rng.between(500, 1700)
+    @wait(stall_ms, stall_ms)
+  }
+
+  @go(@shoulders + @range, 600, 1200)
+  @presses.push(Press { start_ms, lifting_ms: @now_ms - start_ms, stall_ms })
+  @wait(1, 800)
+  @go(@shoulders, 700, 1200)
+  @wait(500, 2000)
+}
+
+fn Client.rack(edit self) {
+  @go(0, 500, 1200)
+  @wait(1000, if @rng.chance(0.2) { 12_000 } else { 2000 })
+}
+
+fn Client.do_set(edit self) {
+  @wait(1000, 1000)
+  @unrack()
+  for _ in 0..@rng.between(1, 2) { @press() }
+  @rack()
+}
+
+test "just the presses are reported, each from the shoulders to the top" (seed: u64) {
+  var rng = random.new(seed), tracker = Tracker.new(Setup { exercise: :overhead_press })
+  device = Device { period_ms: rng.between(2, 40), noise_mm: rng.below(3), seed }
+  shoulders = rng.between(50, 260)
+  range = rng.between(350, 750)
+
+  for _ in 0..2 {
+    var client = Client { shoulders, range, rng }
+    client.do_set()
+    rng = client.rng
+
+    reps = play_set(edit tracker, perform(client.moves, device)).reps
+    expect reps.size == client.presses.size
+    for i, press in client.presses {
+      expect reps[i].outcome is :full and is_near(reps[i].range_mm, range, 5)
+      expect is_near(reps[i].start_us / 1000, press.start_ms, tolerance_ms)
+      expect is_near(reps[i].lifting_us / 1000, press.lifting_ms, tolerance_ms)
+      expect is_near(reps[i].stall_us / 1000, press.stall_ms, tolerance_ms)
+    }
+
+    expect tracker.range_mm() is some(learned) and is_near(learned, range, 5)
+  }
+}
