@@ -4,7 +4,8 @@
 None.
 
 ## Rules that must always hold
-1. Taking the bar off the rack never counts as a repetition, and nor does putting it back.
+1. Taking the bar off the rack never counts as a repetition, and nor does putting it back. Within the
+   limit that README.md gives, it's no part of one either, or of the day's range.
 2. A lift that stalls and then continues counts once.
 3. The full, partial and failed attempts in a summary exactly match those already reported.
 4. A dropped bar's bounces never count as attempts.
@@ -34,8 +35,9 @@ None.
 - A set's first squat has to go over 200 mm below the hooks, and its first bench press over 80 mm.
   Later ones need 30 mm, and 100 mm below lockout. So put the device where walking out shortens the
   cord by less than the first figure.
-- A set's first rise from the hooks is an overhead press's unracking, so the lifter has to stop or dip
-  before pressing. The first press has to get 200 mm above the shoulders, and later ones 100 mm.
+- A set's first overhead press has to get 200 mm above where the bar was carried, and later ones
+  100 mm. A lower rise that's followed by a wait of 2 s was only the lifter getting set.
+- A press's bar that's lifted by under 50 mm, and comes back down, is still on the hooks.
 - A deadlift that rises under 50 mm isn't an attempt.
 - A lift is bounced if it begins within 0.25 s of the bar landing at 0.6 m/s or more. If it also ends
   within 0.35 s and two thirds of the fall, it's only a bounce.

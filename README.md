@@ -61,6 +61,18 @@ barbell_drop_Tracker(tracker);
 A cord can't see a spotter or an intention. NOTES.md says how such cases are decided, and gives the
 thresholds.
 
+## Unracking an overhead press
+
+Unracking and pressing both go up, so there's a rule. **The first rise from the hooks is the
+unracking, however high it goes. Until the next press, so is any further rise that stops within 18 cm
+above the hooks.** To pass on to a client:
+
+> Take the bar off the hooks in one movement. If you need more than one, finish them no more than
+> 18 cm above the hooks. Stop at your shoulders, and then press.
+
+An extra step that ends higher is taken for the start of a press. If the first press after unracking
+stalls lower than that, it counts once, but is measured from the stall, and so may be called short.
+
 ## What's proved
 
 The first three are in proved.stet, with the claims on `push` that they rest on.

@@ -23,7 +23,10 @@ pub fn FromBottom.new(rack: PressRack?) -> FromBottom { FromBottom { rack } }
 
 // Takes the next stroke, and returns the attempt that it ends, if any.
 pub fn FromBottom.judge(edit self, stroke: Stroke, range: Distance?) -> Verdict? {
-  if stroke.is_upward() { @lift(stroke, range) } else { @lower(stroke, range) }
+  if stroke.is_upward() { return @lift(stroke, range) }
+  verdict = @lower(stroke, range)
+  if edit @rack is some(rack) { rack.note_lowered(stroke) }
+  verdict
 }
 
 // Ends the attempt that's open, if any, because the bar has been left where it is.
@@ -37,8 +40,8 @@ fn FromBottom.lift(edit self, lift: Stroke, range: Distance?) -> Verdict? {
   if @stage is :counted(_) { return none }
   if edit @rack is some(rack) {
     if @stage is :rising(rise) and rack.was_getting_set(rise, lift) { @stage = :ready(none) }
-    if rack.is_unracking(lift) {
-      rack.note_carried(lift.end.height)
+    if rack.is_unracking(lift, @stage is :rising(_)) {
+      rack.note_unracked(lift)
       @stage = :ready(none)
       return none
     }
