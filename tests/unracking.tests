@@ -7,6 +7,7 @@ import ./gym { Played, play, play_set }
 
 const on_hooks = [Move.hold(1000)]
 const racked: List<Move> = [:to(0, 700), :hold(1000)]
+const long_rack: List<Move> = [:to(0, 700), :hold(5000)]
 const in_two_stages: List<Move> = [:to(40, 400), :hold(600), :to(120, 500), :hold(1000)]
 const nudge: List<Move> = [:to(30, 300), :to(0, 300), :hold(600)]
 const walk_out: List<Move> = [:to(90, 500), :to(0, 2000), :hold(3000)]
@@ -50,4 +51,49 @@ test "a first press that stalls above the unracking's reach keeps its stall" {
 
 test "shoulders at the height of the hooks aren't taken for the rack" {
   expect set_of(walk_out + presses(3, 0, rest_ms: 3500) + [:to(90, 2000)] + racked).is_clean(3)
+}
+
+test "unracking again is no part of the next press" {
+  shoulders = each(170, 240)
+  single = unrack(shoulders) + presses(1, shoulders) + long_rack
+  expect set_of(single + single).is_clean(2)
+}
+
+test "nor is easing the bar out again by small steps" {
+  eased: List<Move> = [:to(18, 300), :hold(600), :to(36, 300), :hold(600)]
+  again = racked + eased + unrack(120)
+  expect set_of(unrack(120) + presses(1, 120) + again + presses(1, 120)).is_clean(2)
+}
+
+test "lifting the bar off again and putting it back isn't an attempt" {
+  lift_off: List<Move> = [:to(240, 800), :hold(1000)]
+  expect set_of(unrack(80) + presses(1, 80) + long_rack + lift_off + racked).is_clean(1)
+}
+
+test "nor is it after a push press, or a press that's lowered straight into the hooks" {
+  pushed = [Move.to(-20, 400)] + presses(1, 100)
+  straight_in: List<Move> = [:to(600, 1000), :hold(500)]
+  moves = unrack(100) + each(pushed, straight_in) + racked + unrack(240) + racked
+  expect set_of(moves).outcomes() == [:full]
+}
+
+test "nor is it when the shoulders are below the hooks" {
+  out = unrack(90) + [:to(-160, 2000), :hold(1000)]
+  back = [Move.to(90, 2000)] + long_rack
+  lift_off = unrack(each(240, 340)) + racked
+  expect set_of(out + presses(1, -160) + back + lift_off + out + presses(1, -160) + back)
+    .is_clean(2)
+}
+
+test "a press that stalls at the height of the hooks hasn't been racked" {
+  stalled = [Move.to(each(0, 50), 500), :to(0, 400), :hold(1000)] + presses(1, -160)
+  played = set_of(unrack(90) + [:to(-160, 2000), :hold(1000)] + stalled + stalled)
+  expect played.outcomes() == [:full, :full] and played.summary.stalled == 2
+  expect played.reps.all(rep => is_near(rep.range_mm, 500, 5))
+}
+
+test "from shoulders at the height of the hooks, a stalled press counts once, and so does the next" {
+  stalled = [Move.to(each(120, 250), 500), :hold(1000)] + presses(1, 0, rest_ms: 3500)
+  expect set_of(walk_out + stalled + presses(2, 0, rest_ms: 3500)).outcomes()
+    == [:full, :full, :full]
 }
