@@ -38,6 +38,12 @@ fn Client.nudge(edit self) {
   @wait(1, 1500)
 }
 
+fn Client.lift_off(edit self) {
+  @go(@rng.between(55, @shoulders + @range), 700, 1500)
+  @wait(1, 1500)
+  @rack()
+}
+
 // A small, slow shift is lost in the noise, so a stop is either at the shoulders or clear of them.
 fn Client.stop_between(edit self, lowest: Int, highest: Int) {
   height = @rng.between(lowest, highest)
@@ -78,9 +84,12 @@ fn Client.rack(edit self) {
 
 fn Client.do_set(edit self) {
   @wait(1000, 1000)
-  @unrack()
-  for _ in 0..@rng.between(1, 2) { @press() }
-  @rack()
+  for round in 0..@rng.between(1, 3) {
+    if round > 0 and @rng.chance(0.4) { @lift_off() }
+    @unrack()
+    for _ in 0..@rng.between(1, 2) { @press() }
+    @rack()
+  }
 }
 
 test "just the presses are reported, each from the shoulders to the top" (seed: u64) {
