@@ -38,6 +38,8 @@ None.
 - A set's first overhead press has to get 200 mm above where the bar was carried, and later ones
   100 mm. A lower rise that's followed by a wait of 2 s was only the lifter getting set.
 - A press's bar that's lifted by under 50 mm, and comes back down, is still on the hooks.
+- It's back on the hooks once it has been lowered to within 30 mm of them and rested for 0.75 s, if
+  that's 40 mm or more from the shoulders. Those are where the set's first press was lowered to.
 - A deadlift that rises under 50 mm isn't an attempt.
 - A lift is bounced if it begins within 0.25 s of the bar landing at 0.6 m/s or more. If it also ends
   within 0.35 s and two thirds of the fall, it's only a bounce.

@@ -63,15 +63,20 @@ thresholds.
 
 ## Unracking an overhead press
 
-Unracking and pressing both go up, so there's a rule. **The first rise from the hooks is the
-unracking, however high it goes. Until the next press, so is any further rise that stops within 18 cm
-above the hooks.** To pass on to a client:
+Unracking and pressing both go up, so there's a rule. **Each time the bar leaves the hooks, its
+first rise is the unracking, however high it goes. Until the next press, so is any further rise that
+stops within 18 cm above the hooks.** To pass on to a client:
 
 > Take the bar off the hooks in one movement. If you need more than one, finish them no more than
-> 18 cm above the hooks. Stop at your shoulders, and then press.
+> 18 cm above the hooks. Stop at your shoulders, and then press. If you rack the bar, leave it there
+> for a second. Don't otherwise rest it at the height of the hooks.
 
 An extra step that ends higher is taken for the start of a press. If the first press after unracking
-stalls lower than that, it counts once, but is measured from the stall, and so may be called short.
+stalls lower than that, it counts once, but is measured from the stall, and so may be called short. A
+press from a second's pause at the bottom of a dip, at the height of the hooks, is taken for unracking.
+
+If the cord reads within 4 cm of the same at her shoulders as on the hooks, a racked bar looks like a
+held one. Her presses count, but so would a later unracking of over 18 cm.
 
 ## What's proved
 

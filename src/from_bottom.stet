@@ -40,7 +40,9 @@ fn FromBottom.lift(edit self, lift: Stroke, range: Distance?) -> Verdict? {
   if @stage is :counted(_) { return none }
   if edit @rack is some(rack) {
     if @stage is :rising(rise) and rack.was_getting_set(rise, lift) { @stage = :ready(none) }
-    if rack.is_unracking(lift, @stage is :rising(_)) {
+    is_attempt_open = @stage is :rising(_)
+    if not is_attempt_open { rack.note_rested(lift.start) }
+    if rack.is_unracking(lift, is_attempt_open) {
       rack.note_unracked(lift)
       @stage = :ready(none)
       return none

@@ -1,7 +1,7 @@
 // Tells an overhead press from handling the bar at the rack, since both of them begin with a rise.
 
 import ./attempt { Attempt, wobble_mm }
-import ./cord { Height, hooks_mm, second }
+import ./cord { Height, Point, hooks_mm, millisecond, second }
 import ./stroke { Stroke }
 
 // Up to this height, a stop on the way from the hooks is a stage of unracking, and not a stall.
@@ -14,7 +14,13 @@ const lip_mm = 50
 const first_clearance_mm = 200
 const clearance_mm = 100
 
+// A lifter brings the bar back to her shoulders to within less than this.
+const drift_mm = 40
+
 const getting_set_time = 2 * second
+
+// A bar that spends less time than this at the height of the hooks may be only in a dip.
+const racking_time = 750 * millisecond
 
 type Bar =
   | on_hooks
@@ -24,8 +30,10 @@ type Bar =
 
 pub type PressRack {
   bar: Bar = :on_hooks,
-  carried: Height = 0,  // How high the bar goes when it's only being carried.
-  has_pressed: Bool = false,
+  carried: Height = 0,           // How high the bar goes when it's only being carried.
+  pressed_from: Height? = none,  // Where the latest press began.
+  shoulders: Height? = none,     // Where a press has been lowered to.
+  landed: Point? = none,         // Where and when the bar last came down.
 }
 
 pub fn PressRack.new() -> PressRack { PressRack {} }
@@ -38,27 +46,45 @@ pub fn PressRack.is_unracking(self, lift: Stroke, is_attempt_open: Bool) -> Bool
     return @bar is not :pressed and not is_attempt_open and lift.end.height <= usual_unrack_mm
   }
 
-  (@bar is :on_hooks and not is_attempt_open) or lift.end.height <= usual_unrack_mm
+  (@bar is :on_hooks and not is_attempt_open)
+    or lift.end.height <= max(usual_unrack_mm, (@shoulders else @carried) + wobble_mm)
 }
 
 pub fn PressRack.note_unracked(edit self, lift: Stroke) {
-  @carried = max(@carried, lift.end.height)
-  @bar = if @bar is :on_hooks and lift.end.height < lip_mm { :nudged } else { :unracked }
+  was_racked = @bar is :on_hooks
+  @carried = if was_racked { max(lift.end.height, 0) } else { max(lift.end.height, @carried) }
+  @bar = if was_racked and lift.end.height < lip_mm { :nudged } else { :unracked }
 }
 
 pub fn PressRack.note_pressed(edit self, attempt: Attempt) {
-  if not @has_pressed { @carried = max(@carried, attempt.start.height) }
-  @has_pressed = true
+  if @pressed_from is none { @carried = max(@carried, attempt.start.height) }
+  @pressed_from = attempt.start.height
   @bar = :pressed
 }
 
 pub fn PressRack.note_lowered(edit self, lowering: Stroke) {
   bottom = lowering.end.height
   if @bar is :nudged and is_at_hooks(bottom) { @bar = :on_hooks }
+
+  // The bar may roll on the hooks, which doesn't cut its rest short.
+  if not (is_at_hooks(lowering.start.height) and is_at_hooks(bottom)) { @landed = lowering.end }
+  if @shoulders is none and @is_return_to_shoulders(bottom) { @shoulders = bottom }
+}
+
+// The bar is back on the hooks if it has rested at their height, and the shoulders are elsewhere.
+pub fn PressRack.note_rested(edit self, until: Point) {
+  landed = @landed else return
+  shoulders = @shoulders else return
+  is_on_hooks = is_at_hooks(landed.height)
+    and is_at_hooks(until.height)
+    and (until.height - shoulders).abs() >= drift_mm
+
+  if is_on_hooks and landed.time_to(until) >= racking_time { @bar = :on_hooks }
 }
 
 pub fn PressRack.is_cleared_by(self, attempt: Attempt) -> Bool {
-  clearance = if @has_pressed { clearance_mm } else { first_clearance_mm }
+  is_guess = @pressed_from is none or @is_in_doubt(attempt)
+  clearance = if is_guess { first_clearance_mm } else { clearance_mm }
   attempt.top.height > @carried + clearance
 }
 
@@ -67,6 +93,19 @@ pub fn PressRack.was_getting_set(self, rise: Attempt, lift: Stroke) -> Bool {
   not @is_cleared_by(rise) and rise.top.time_to(lift.start) >= getting_set_time
 }
 
+// Says whether a rise began from a rest that could be on the hooks, or on shoulders at their
+// height.
+fn PressRack.is_in_doubt(self, rise: Attempt) -> Bool {
+  is_dip = rise.descent is some(dip) and dip.end.time_to(rise.start) < racking_time
+  @shoulders is none and is_at_hooks(rise.start.height) and not is_dip
+}
+
+// A press may also stop on its way down, or be lowered straight into the hooks.
+fn PressRack.is_return_to_shoulders(self, bottom: Height) -> Bool {
+  from = @pressed_from else return false
+  bottom < from + first_clearance_mm and (is_at_hooks(from) or not is_at_hooks(bottom))
+}
+
 fn is_at_hooks(height: Height) -> Bool { height.abs() <= hooks_mm }
 
-pub spec fn PressRack.awaits_first_press(self) -> Bool { not @has_pressed and @carried >= 0 }
+pub spec fn PressRack.awaits_first_press(self) -> Bool { @pressed_from is none and @carried >= 0 }
