@@ -10,6 +10,7 @@ const racked: List<Move> = [:to(0, 700), :hold(1000)]
 const long_rack: List<Move> = [:to(0, 700), :hold(5000)]
 const in_two_stages: List<Move> = [:to(40, 400), :hold(600), :to(120, 500), :hold(1000)]
 const nudge: List<Move> = [:to(30, 300), :to(0, 300), :hold(600)]
+const overhead: List<Move> = [:to(580, 1300), :hold(500), :to(80, 1000), :hold(500)]
 const walk_out: List<Move> = [:to(90, 500), :to(0, 2000), :hold(3000)]
 
 fn unrack(height: Int) -> List<Move> { [:to(height, 700), :hold(1000)] }
@@ -96,4 +97,20 @@ test "from shoulders at the height of the hooks, a stalled press counts once, an
   stalled = [Move.to(each(120, 250), 500), :hold(1000)] + presses(1, 0, rest_ms: 3500)
   expect set_of(walk_out + stalled + presses(2, 0, rest_ms: 3500)).outcomes()
     == [:full, :full, :full]
+}
+
+test "presses count after an unracking that went overhead" {
+  expect set_of(overhead + presses(4, 80) + racked).is_clean(4)
+}
+
+test "so do a push press, a touch-and-go press and a failed one" {
+  out: List<Move> = [:to(580, 1300), :to(80, 1000)]
+  dip: List<Move> = each([], [:hold(500), :to(-20, 400)])
+  failure: List<Move> = [:to(250, 500), :hold(1500), :to(80, 1000)]
+  expect set_of(out + dip + presses(1, 80) + failure + racked).outcomes() == [:full, :failed]
+}
+
+test "so do presses from shoulders below the hooks" {
+  out = unrack(each(150, 240, 340)) + [:to(-160, 2000), :hold(1000)]
+  expect set_of(out + presses(2, -160) + [:to(150, 2000)] + racked).is_clean(2)
 }
