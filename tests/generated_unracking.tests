@@ -55,6 +55,8 @@ fn Client.unrack(edit self) {
   if @rng.chance(0.3) { @nudge() }
   if @shoulders <= 175 and @rng.chance(0.5) {
     for _ in 0..@rng.between(1, 3) { @stop_between(20, 175) }
+  } else if @rng.chance(0.5) {
+    @stop_between(@shoulders, @shoulders + @range)
   }
 
   @go(@shoulders, 400, 800)
