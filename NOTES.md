@@ -36,7 +36,9 @@ None.
   Later ones need 30 mm, and 100 mm below lockout. So put the device where walking out shortens the
   cord by less than the first figure.
 - A set's first overhead press has to get 200 mm above where the bar was carried, and later ones
-  100 mm. A lower rise that's followed by a wait of 2 s was only the lifter getting set.
+  100 mm. But 300 mm above both its start and the hooks is enough, unless it may be from the hooks. A
+  lower rise that's followed by a wait of 2 s was only the lifter getting set.
+- An unracking that's lowered by over 300 mm, to the shoulders, doesn't count as carrying the bar.
 - A press's bar that's lifted by under 50 mm, and comes back down, is still on the hooks.
 - It's back on the hooks once it has been lowered to within 30 mm of them and rested for 0.75 s, if
   that's 40 mm or more from the shoulders. Those are where the set's first press was lowered to.

@@ -76,7 +76,9 @@ stalls lower than that, it counts once, but is measured from the stall, and so m
 press from a second's pause at the bottom of a dip, at the height of the hooks, is taken for unracking.
 
 If the cord reads within 4 cm of the same at her shoulders as on the hooks, a racked bar looks like a
-held one. Her presses count, but so would a later unracking of over 18 cm.
+held one. Her presses count, but so would a later unracking of over 18 cm, and after an unracking to
+overhead they'd all be taken for more of the same. So she should lift the bar off by 5 to 18 cm, or
+you can move the device.
 
 ## What's proved
 

@@ -14,6 +14,9 @@ const lip_mm = 50
 const first_clearance_mm = 200
 const clearance_mm = 100
 
+// A movement of more than this, above the hooks, is between the shoulders and overhead.
+const overhead_mm = 300
+
 // A lifter brings the bar back to her shoulders to within less than this.
 const drift_mm = 40
 
@@ -69,6 +72,11 @@ pub fn PressRack.note_lowered(edit self, lowering: Stroke) {
   // The bar may roll on the hooks, which doesn't cut its rest short.
   if not (is_at_hooks(lowering.start.height) and is_at_hooks(bottom)) { @landed = lowering.end }
   if @shoulders is none and @is_return_to_shoulders(bottom) { @shoulders = bottom }
+
+  // The unracking went overhead. Racking the bar will still take it as high as a usual one.
+  if not is_at_hooks(bottom) and @carried > max(bottom, 0) + overhead_mm {
+    @carried = max(bottom, usual_unrack_mm - clearance_mm)
+  }
 }
 
 // The bar is back on the hooks if it has rested at their height, and the shoulders are elsewhere.
@@ -85,7 +93,11 @@ pub fn PressRack.note_rested(edit self, until: Point) {
 pub fn PressRack.is_cleared_by(self, attempt: Attempt) -> Bool {
   is_guess = @pressed_from is none or @is_in_doubt(attempt)
   clearance = if is_guess { first_clearance_mm } else { clearance_mm }
-  attempt.top.height > @carried + clearance
+  if attempt.top.height > @carried + clearance { return true }
+
+  // However high the bar was carried, a long rise is a press, unless it may be from the hooks.
+  may_be_from_hooks = @shoulders is none and is_at_hooks(attempt.start.height)
+  not may_be_from_hooks and attempt.top.height > max(attempt.start.height, 0) + overhead_mm
 }
 
 // Says whether a low rise was only the lifter getting set for `lift`, and not its first part.
