@@ -114,3 +114,15 @@ test "so do presses from shoulders below the hooks" {
   out = unrack(each(150, 240, 340)) + [:to(-160, 2000), :hold(1000)]
   expect set_of(out + presses(2, -160) + [:to(150, 2000)] + racked).is_clean(2)
 }
+
+test "an unracking that goes overhead doesn't count after a false start" {
+  expect set_of(unrack(each(60, 120, 240)) + racked + overhead + presses(2, 80) + racked)
+    .is_clean(2)
+}
+
+test "with the day's range known, a false start and a walk out are still told apart" {
+  var tracker = Tracker.new(Setup { exercise: :overhead_press, usual_range_mm: 500 })
+  moves =
+    each(unrack(90) + racked + overhead + presses(2, 80), walk_out + presses(2, 0, rest_ms: 3500))
+  expect play_set(edit tracker, perform(on_hooks + moves, each(devices))).is_clean(2)
+}
