@@ -63,6 +63,15 @@ fn Client.unrack(edit self) {
   @wait(500, 3000)
 }
 
+// Before a set's first press, a bar that's put back can't yet be told from one at the shoulders. So
+// if it then stops higher than 180 mm, it has to come down before it's pressed.
+fn Client.unrack_after_false_start(edit self) {
+  @lift_off()
+  if @shoulders > 175 or @rng.chance(0.5) { @stop_between(@shoulders + 110, @shoulders + @range) }
+  @go(@shoulders, 400, 800)
+  @wait(500, 3000)
+}
+
 fn Client.press(edit self) {
   start_ms = @now_ms
   var stall_ms = 0
@@ -88,7 +97,7 @@ fn Client.do_set(edit self) {
   @wait(1000, 1000)
   for round in 0..@rng.between(1, 3) {
     if round > 0 and @rng.chance(0.4) { @lift_off() }
-    @unrack()
+    if round == 0 and @rng.chance(0.3) { @unrack_after_false_start() } else { @unrack() }
     for _ in 0..@rng.between(1, 2) { @press() }
     @rack()
   }
