@@ -78,7 +78,8 @@ press from a second's pause at the bottom of a dip, at the height of the hooks, 
 If the cord reads within 4 cm of the same at her shoulders as on the hooks, a racked bar looks like a
 held one. Her presses count, but so would a later unracking of over 18 cm, and after an unracking to
 overhead they'd all be taken for more of the same. So she should lift the bar off by 5 to 18 cm, or
-you can move the device.
+you can move the device. For the same reason, if any client lifts the bar off and puts it back before
+a set's first press, her next rise should stop within 18 cm, or go overhead and then to her shoulders.
 
 ## What's proved
 

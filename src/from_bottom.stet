@@ -60,12 +60,14 @@ fn FromBottom.lift(edit self, lift: Stroke, range: Distance?) -> Verdict? {
   // Short of the day's range, or with none to go by, a stop may be only a stall.
   :rising(attempt) = @stage else return none
   if not covers(attempt.range(), try range) or attempt.is_rebound() { return none }
+  if @rack is some(rack) and rack.is_in_doubt(attempt) { return none }  // Its lowering will tell.
   @count(attempt, :full)
 }
 
 fn FromBottom.lower(edit self, lowering: Stroke, range: Distance?) -> Verdict? {
   verdict: Verdict? = match @stage {
     :rising(attempt) if not attempt.is_ended_by(lowering) => return none
+    :rising(attempt) if @rack is some(rack) and rack.was_unracking(attempt, lowering) => none
     :rising(attempt) => @given_up(attempt, lowering.start, range)
     :counted(top) if lowering.end.height > top - lowered_mm => return none
     :counted(_) | :ready(_) => none
@@ -79,6 +81,7 @@ fn FromBottom.lower(edit self, lowering: Stroke, range: Distance?) -> Verdict? {
 fn FromBottom.given_up(edit self, attempt: Attempt, at: Point, range: Distance?) -> Verdict? {
   if attempt.is_rebound() { return none }
   outcome: Outcome = match range {
+    some(goal) if covers(attempt.range(), goal) => :full
     some(goal) => attempt.short_outcome(goal / 2, at)
     none => if attempt.range() >= least_first_lift_mm { :full } else { :failed }
   }

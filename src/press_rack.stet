@@ -107,9 +107,17 @@ pub fn PressRack.was_getting_set(self, rise: Attempt, lift: Stroke) -> Bool {
 
 // Says whether a rise began from a rest that could be on the hooks, or on shoulders at their
 // height.
-fn PressRack.is_in_doubt(self, rise: Attempt) -> Bool {
+pub fn PressRack.is_in_doubt(self, rise: Attempt) -> Bool {
   is_dip = rise.descent is some(dip) and dip.end.time_to(rise.start) < racking_time
   @shoulders is none and is_at_hooks(rise.start.height) and not is_dip
+}
+
+// A press comes back to where it began, and an unracking comes down only as far as the shoulders.
+// One that stopped on the way up may have had a press in it, so that's left to count.
+pub fn PressRack.was_unracking(self, rise: Attempt, lowering: Stroke) -> Bool {
+  @is_in_doubt(rise)
+    and rise.longest_stall == 0
+    and lowering.end.height >= rise.start.height + drift_mm
 }
 
 // A press may also stop on its way down, or be lowered straight into the hooks.
