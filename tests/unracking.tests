@@ -8,7 +8,8 @@ import ./gym { Played, play, play_set }
 const on_hooks = [Move.hold(1000)]
 const racked: List<Move> = [:to(0, 700), :hold(1000)]
 const long_rack: List<Move> = [:to(0, 700), :hold(5000)]
-const in_two_stages: List<Move> = [:to(40, 400), :hold(600), :to(120, 500), :hold(1000)]
+const take_weight: List<Move> = [:to(40, 400), :hold(600)]
+const in_two_stages = take_weight + [:to(120, 500), :hold(1000)]
 const nudge: List<Move> = [:to(30, 300), :to(0, 300), :hold(600)]
 const overhead: List<Move> = [:to(580, 1300), :hold(500), :to(80, 1000), :hold(500)]
 const walk_out: List<Move> = [:to(90, 500), :to(0, 2000), :hold(3000)]
@@ -125,4 +126,9 @@ test "with the day's range known, a false start and a walk out are still told ap
   moves =
     each(unrack(90) + racked + overhead + presses(2, 80), walk_out + presses(2, 0, rest_ms: 3500))
   expect play_set(edit tracker, perform(on_hooks + moves, each(devices))).is_clean(2)
+}
+
+test "taking the weight first doesn't make a high unracking count" {
+  again = racked + take_weight + each(overhead, unrack(240) + racked + unrack(80))
+  expect set_of(take_weight + overhead + presses(1, 80) + again + presses(1, 80)).is_clean(2)
 }
