@@ -55,6 +55,9 @@ fn Client.unrack(edit self) {
   if @rng.chance(0.3) { @nudge() }
   if @shoulders <= 175 and @rng.chance(0.5) {
     for _ in 0..@rng.between(1, 3) { @stop_between(20, 175) }
+  } else if @shoulders >= 80 and @rng.chance(0.3) {
+    @stop_between(20, 40)
+    @stop_between(@shoulders + 110, @shoulders + @range)
   } else if @rng.chance(0.5) {
     @stop_between(@shoulders, @shoulders + @range)
   }
