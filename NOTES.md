@@ -39,11 +39,12 @@ None.
   100 mm. But 300 mm above both its start and the hooks is enough, unless it may be from the hooks. A
   lower rise that's followed by a wait of 2 s was only the lifter getting set.
 - An unracking that's lowered by over 300 mm, to the shoulders, doesn't count as carrying the bar.
-- A press's bar that's lifted by under 50 mm, and comes back down, is still on the hooks.
-- It's back on the hooks once it has been lowered to within 30 mm of them and rested for 0.75 s, if
-  that's 40 mm or more from the shoulders. Those are where the set's first press was lowered to.
-- Until they're known, a rise from a rest at the height of the hooks is reported only once it's
-  lowered. If it never stalled, and comes to a stop 40 mm or more above its start, it was an unracking.
+- A press's bar is back on the hooks once it has been lowered to within 30 mm of them and rested for
+  0.75 s, if that's 35 mm or more from the shoulders. Those are where the set's first press was
+  lowered to.
+- If it's lifted off by under 50 mm, it's still in the hooks, unless the shoulders may be there.
+- Until the shoulders are known, a later rise from a rest in the hooks is reported only once it's
+  lowered. If it never stalled, and comes to a stop 35 mm or more above its start, it was unracking.
 - A deadlift that rises under 50 mm isn't an attempt.
 - A lift is bounced if it begins within 0.25 s of the bar landing at 0.6 m/s or more. If it also ends
   within 0.35 s and two thirds of the fall, it's only a bounce.

@@ -18,7 +18,7 @@ const clearance_mm = 100
 const overhead_mm = 300
 
 // A lifter brings the bar back to her shoulders to within less than this.
-const drift_mm = 40
+const drift_mm = 35
 
 const getting_set_time = 2 * second
 
@@ -45,12 +45,13 @@ pub fn PressRack.new() -> PressRack { PressRack {} }
 // follow it, unless they continue an attempt.
 pub fn PressRack.is_unracking(self, lift: Stroke, is_attempt_open: Bool) -> Bool {
   if lift.distance() < wobble_mm or lift.start.height < -hooks_mm { return false }
-  if not is_at_hooks(lift.start.height) {
-    return @bar is not :pressed and not is_attempt_open and lift.end.height <= usual_unrack_mm
-  }
+  if not is_attempt_open and @is_racked_at(lift.start.height) { return true }
 
-  (@bar is :on_hooks and not is_attempt_open)
-    or lift.end.height <= max(usual_unrack_mm, (@shoulders else @carried) + wobble_mm)
+  if is_at_hooks(lift.start.height) {
+    lift.end.height <= max(usual_unrack_mm, (@shoulders else @carried) + wobble_mm)
+  } else {
+    @bar is not :pressed and not is_attempt_open and lift.end.height <= usual_unrack_mm
+  }
 }
 
 pub fn PressRack.note_unracked(edit self, lift: Stroke) {
@@ -82,10 +83,8 @@ pub fn PressRack.note_lowered(edit self, lowering: Stroke) {
 // The bar is back on the hooks if it has rested at their height, and the shoulders are elsewhere.
 pub fn PressRack.note_rested(edit self, until: Point) {
   landed = @landed else return
-  shoulders = @shoulders else return
-  is_on_hooks = is_at_hooks(landed.height)
-    and is_at_hooks(until.height)
-    and (until.height - shoulders).abs() >= drift_mm
+  is_on_hooks =
+    is_at_hooks(landed.height) and is_at_hooks(until.height) and @is_off_shoulders(until.height)
 
   if is_on_hooks and landed.time_to(until) >= racking_time { @bar = :on_hooks }
 }
@@ -105,11 +104,10 @@ pub fn PressRack.was_getting_set(self, rise: Attempt, lift: Stroke) -> Bool {
   not @is_cleared_by(rise) and rise.top.time_to(lift.start) >= getting_set_time
 }
 
-// Says whether a rise began from a rest that could be on the hooks, or on shoulders at their
-// height.
+// Says whether a rise began from a rest that could be in the hooks, or on shoulders that low.
 pub fn PressRack.is_in_doubt(self, rise: Attempt) -> Bool {
   is_dip = rise.descent is some(dip) and dip.end.time_to(rise.start) < racking_time
-  @shoulders is none and is_at_hooks(rise.start.height) and not is_dip
+  @shoulders is none and (is_at_hooks(rise.start.height) or @bar is :nudged) and not is_dip
 }
 
 // A press comes back to where it began, and an unracking comes down only as far as the shoulders.
@@ -118,6 +116,18 @@ pub fn PressRack.was_unracking(self, rise: Attempt, lowering: Stroke) -> Bool {
   @is_in_doubt(rise)
     and rise.longest_stall == 0
     and lowering.end.height >= rise.start.height + drift_mm
+}
+
+fn PressRack.is_racked_at(self, height: Height) -> Bool {
+  match @bar {
+    :on_hooks => is_at_hooks(height)
+    :nudged => @is_off_shoulders(@carried)
+    :unracked | :pressed => false
+  }
+}
+
+fn PressRack.is_off_shoulders(self, height: Height) -> Bool {
+  @shoulders is some(shoulders) and (height - shoulders).abs() >= drift_mm
 }
 
 // A press may also stop on its way down, or be lowered straight into the hooks.

@@ -1,7 +1,7 @@
 // However an overhead press's bar leaves the hooks, the presses after it are measured alone.
 
 import /barbell { Setup, Tracker }
-import /src/lifter { Move, devices, is_near, perform }
+import /src/lifter { Device, Move, devices, is_near, perform }
 import /src/report { Repetition }
 import ./gym { Played, play, play_set }
 
@@ -131,4 +131,10 @@ test "with the day's range known, a false start and a walk out are still told ap
 test "taking the weight first doesn't make a high unracking count" {
   again = racked + take_weight + each(overhead, unrack(240) + racked + unrack(80))
   expect set_of(take_weight + overhead + presses(1, 80) + again + presses(1, 80)).is_clean(2)
+}
+
+test "nor does it if she goes on just as the pause is noticed, which hides the first few mm" {
+  moves = [Move.hold(1000), :to(40, 588), :hold(179), :to(578, 609), :hold(462), :to(226, 718)]
+  device = Device { period_ms: 3, noise_mm: 1, seed: 8956394053817402007 }
+  expect play(:overhead_press, moves, device).reps.is_empty()
 }
