@@ -4,8 +4,8 @@
 None.
 
 ## Rules that must always hold
-1. Taking the bar off the rack never counts as a repetition, and nor does putting it back. Within the
-   limit that README.md gives, it's no part of one either, or of the day's range.
+1. Taking the bar off the rack never counts as a repetition, and nor does putting it back. Within
+   the limit that README.md gives, it's no part of one either, or of the day's range.
 2. A lift that stalls and then continues counts once.
 3. The full, partial and failed attempts in a summary exactly match those already reported.
 4. A dropped bar's bounces never count as attempts.
@@ -20,9 +20,9 @@ None.
 - After a failed squat or bench press, nothing counts until the bar is back up, so an unaided second
   try from the bottom is missed. A spotter's help that comes before a failure is reported can't be
   seen, and that lift counts.
-- Without `usual_range_mm`, the day's first lift is full if it gets back to the top, or for a deadlift
-  or press if it rises 200 mm. If it's over a ninth longer than the rest, none of those is full until
-  a new tracker is made.
+- Without `usual_range_mm`, the day's first lift is full if it gets back to the top, or for a
+  deadlift or press if it rises 200 mm. If it's over a ninth longer than the rest, none of those is
+  full until a new tracker is made.
 - The bar is moving once it has gone 10 mm, and has paused when 5 mm takes it 0.25 s.
 - The day's range is the median of the nine longest full lifts. A full lift covers 90% of it.
 - A lift is reported when it stops or turns at 90% of the way to the top or more, so a stall above

@@ -67,19 +67,22 @@ Unracking and pressing both go up, so there's a rule. **Each time the bar leaves
 first rise is the unracking, however high it goes. Until the next press, so is any further rise that
 stops within 18 cm above the hooks.** To pass on to a client:
 
-> Take the bar off the hooks in one movement. If you need more than one, finish them no more than
+> Take the bar off the hooks in one movement. If you need more than one, finish them less than
 > 18 cm above the hooks. Stop at your shoulders, and then press. If you rack the bar, leave it there
 > for a second. Don't otherwise rest it at the height of the hooks.
 
-An extra step that ends higher is taken for the start of a press. If the first press after unracking
-stalls lower than that, it counts once, but is measured from the stall, and so may be called short. A
-press from a second's pause at the bottom of a dip, at the height of the hooks, is taken for unracking.
+Outside that limit, the cord can't tell the two apart:
 
-If the cord reads within 4 cm of the same at her shoulders as on the hooks, a racked bar looks like a
-held one. Her presses count, but so would a later unracking of over 18 cm, and after an unracking to
-overhead they'd all be taken for more of the same. So she should lift the bar off by 5 to 18 cm, or
-you can move the device. For the same reason, if any client lifts the bar off and puts it back before
-a set's first press, her next rise should stop within 18 cm, or go overhead and then to her shoulders.
+- An extra step that ends higher than 18 cm may be taken for a press, or for the start of one.
+- If the first press after unracking stalls below 18 cm, it counts once, but is measured from the
+  stall, and so may be called partial or failed.
+- A press from a second's pause in a dip, at the height of the hooks, may be taken for unracking.
+- Until a press has been lowered to her shoulders, a bar that she puts back looks like one that's
+  held at the height of the hooks. So her next rise is an extra step, as above. It can still go
+  overhead, if it then comes down to her shoulders.
+- If her shoulders read within 5 cm of the hooks, as they can with a slanting cord, racking may not
+  be seen at all. She should always lift the bar off by 5 to 18 cm, and lower her first press in one
+  movement. Otherwise an unracking may count, or her presses may not. Moving the device avoids this.
 
 ## What's proved
 
@@ -100,6 +103,7 @@ The first three are in proved.stet, with the claims on `push` that they rest on.
 - That real lifts are found and rightly called full, partial or failed, and the phases themselves.
 - A stall in which the bar sags, bounces, and an overhead press's unracking when it's higher than
   200 mm or between repetitions. So is a second walkout in one set.
+- That unracking adds nothing to a press, and that the presses after it are each reported once.
 - Times, ranges, the day's range, and the figures for fatigue. Mean speeds are within 5% for smooth
   lifts.
 
