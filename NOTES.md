@@ -1,7 +1,11 @@
 # Notes
 
 ## Open questions
-None.
+- Which rule gives way when a press reads just as unracking does? That happens if the shoulders are
+  within 10 mm of the hooks after a lift-off of under 50 mm, or within 30 mm after one that went
+  overhead. Today rule 1 wins over rule 7, and those presses aren't reported. Rule 7 wins if the bar
+  was nudged and came down 10 to 30 mm from its place: lifting it overhead and back to there is a
+  press, even if it had only rolled on the hooks.
 
 ## Rules that must always hold
 1. Taking the bar off the rack never counts as a repetition, and nor does putting it back. Within
@@ -11,6 +15,8 @@ None.
 4. A dropped bar's bounces never count as attempts.
 5. Later speeds are compared with the set's fastest full repetition, and with nothing else.
 6. An impossible reading is refused, changes nothing, and never crashes the trainer's program.
+7. However the bar left the rack, clean presses from the shoulders afterward are each reported once,
+   within the limit that README.md gives.
 
 ## Other rules
 - A report is never revised.
@@ -43,6 +49,9 @@ None.
   0.75 s, if that's 35 mm or more from the shoulders. Those are where the set's first press was
   lowered to.
 - If it's lifted off by under 50 mm, it's still in the hooks, unless the shoulders may be there.
+- If it then comes down 10 to 30 mm from its place before the set's first press, its next rise is the
+  unracking, unless that's over 300 mm and is lowered to within 35 mm of its start, and not to that
+  place. Then it was a press, and is reported as it's lowered.
 - Until the shoulders are known, a later rise from a rest in the hooks is reported only once it's
   lowered. If it never stalled, and comes to a stop 35 mm or more above its start, it was unracking.
 - A deadlift that rises under 50 mm isn't an attempt.

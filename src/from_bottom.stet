@@ -24,6 +24,10 @@ pub fn FromBottom.new(rack: PressRack?) -> FromBottom { FromBottom { rack } }
 // Takes the next stroke, and returns the attempt that it ends, if any.
 pub fn FromBottom.judge(edit self, stroke: Stroke, range: Distance?) -> Verdict? {
   if stroke.is_upward() { return @lift(stroke, range) }
+  if edit @rack is some(rack) and rack.reclaim_press(stroke) is some(press) {
+    @stage = :rising(press)
+  }
+
   verdict = @lower(stroke, range)
   if edit @rack is some(rack) { rack.note_lowered(stroke) }
   verdict
@@ -39,11 +43,12 @@ pub fn FromBottom.abandon(edit self, now: Point, range: Distance?) -> Verdict? {
 fn FromBottom.lift(edit self, lift: Stroke, range: Distance?) -> Verdict? {
   if @stage is :counted(_) { return none }
   if edit @rack is some(rack) {
+    rack.note_lifted(lift)
     if @stage is :rising(rise) and rack.was_getting_set(rise, lift) { @stage = :ready(none) }
     is_attempt_open = @stage is :rising(_)
     if not is_attempt_open { rack.note_rested(lift.start) }
     if rack.is_unracking(lift, is_attempt_open) {
-      rack.note_unracked(lift)
+      rack.note_unracked(if @stage is :ready(descent) { descent } else { none }, lift)
       @stage = :ready(none)
       return none
     }

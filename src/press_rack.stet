@@ -2,7 +2,7 @@
 
 import ./attempt { Attempt, wobble_mm }
 import ./cord { Height, Point, hooks_mm, millisecond, second }
-import ./stroke { Stroke }
+import ./stroke { Stroke, noise_mm }
 
 // Up to this height, a stop on the way from the hooks is a stage of unracking, and not a stall.
 const usual_unrack_mm = 180
@@ -28,15 +28,17 @@ const racking_time = 750 * millisecond
 type Bar =
   | on_hooks
   | nudged    // It has been lifted, but not over the hooks' lip.
+  | shifted   // It was nudged, and then either rolled on the hooks or sank to low shoulders.
   | unracked  // It hasn't been pressed since.
   | pressed
 
 pub type PressRack {
   bar: Bar = :on_hooks,
-  carried: Height = 0,           // How high the bar goes when it's only being carried.
+  carried: Height = 0,  // How high the bar goes when it's only being carried.
   pressed_from: Height? = none,  // Where the latest press began.
-  shoulders: Height? = none,     // Where a press has been lowered to.
-  landed: Point? = none,         // Where and when the bar last came down.
+  shoulders: Height? = none,  // Where a press has been lowered to.
+  landed: Point? = none,  // Where and when the bar last came down.
+  doubtful: Attempt? = none,  // An unracking of a shifted bar, which may yet prove to be a press.
 }
 
 pub fn PressRack.new() -> PressRack { PressRack {} }
@@ -54,8 +56,16 @@ pub fn PressRack.is_unracking(self, lift: Stroke, is_attempt_open: Bool) -> Bool
   }
 }
 
-pub fn PressRack.note_unracked(edit self, lift: Stroke) {
-  was_racked = @bar is :on_hooks
+pub fn PressRack.note_lifted(edit self, lift: Stroke) {
+  if edit @doubtful is some(rise) { rise.resume(lift) }
+}
+
+pub fn PressRack.note_unracked(edit self, descent: Stroke?, lift: Stroke) {
+  if @bar is :shifted and lift.end.height > usual_unrack_mm {
+    @doubtful = Attempt.new(descent, lift)
+  }
+
+  was_racked = @bar is :on_hooks | :shifted
   @carried = if was_racked { max(lift.end.height, 0) } else { max(lift.end.height, @carried) }
   @bar = if was_racked and lift.end.height < lip_mm { :nudged } else { :unracked }
 }
@@ -64,11 +74,28 @@ pub fn PressRack.note_pressed(edit self, attempt: Attempt) {
   if @pressed_from is none { @carried = max(@carried, attempt.start.height) }
   @pressed_from = attempt.start.height
   @bar = :pressed
+  @doubtful = none
+}
+
+// Returns the doubtful unracking if this lowering shows that it was a press, by coming from
+// overhead to where it began, and not to the bar's own place on the hooks.
+pub fn PressRack.reclaim_press(edit self, lowering: Stroke) -> Attempt? {
+  rise = try @doubtful
+  if not rise.is_ended_by(lowering) { return none }
+  @doubtful = none
+
+  bottom = lowering.end.height
+  is_back = (bottom - rise.start.height).abs() < drift_mm and not is_in_place(bottom)
+  if not is_back or rise.range() <= overhead_mm { return none }
+  @carried = lip_mm
+  rise
 }
 
 pub fn PressRack.note_lowered(edit self, lowering: Stroke) {
   bottom = lowering.end.height
-  if @bar is :nudged and is_at_hooks(bottom) { @bar = :on_hooks }
+  if @bar is :nudged | :shifted and is_at_hooks(bottom) {
+    @bar = if @shoulders is none and not is_in_place(bottom) { :shifted } else { :on_hooks }
+  }
 
   // The bar may roll on the hooks, which doesn't cut its rest short.
   if not (is_at_hooks(lowering.start.height) and is_at_hooks(bottom)) { @landed = lowering.end }
@@ -120,7 +147,7 @@ pub fn PressRack.was_unracking(self, rise: Attempt, lowering: Stroke) -> Bool {
 
 fn PressRack.is_racked_at(self, height: Height) -> Bool {
   match @bar {
-    :on_hooks => is_at_hooks(height)
+    :on_hooks | :shifted => is_at_hooks(height)
     :nudged => @is_off_shoulders(@carried)
     :unracked | :pressed => false
   }
@@ -138,4 +165,10 @@ fn PressRack.is_return_to_shoulders(self, bottom: Height) -> Bool {
 
 fn is_at_hooks(height: Height) -> Bool { height.abs() <= hooks_mm }
 
-pub spec fn PressRack.awaits_first_press(self) -> Bool { @pressed_from is none and @carried >= 0 }
+// Says whether the bar is just where it was when the set began, as far as the noise lets that be
+// told.
+fn is_in_place(height: Height) -> Bool { height.abs() < noise_mm }
+
+pub spec fn PressRack.awaits_first_press(self) -> Bool {
+  @pressed_from is none and @carried >= 0 and @doubtful is none
+}

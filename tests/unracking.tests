@@ -138,3 +138,28 @@ test "nor does it if she goes on just as the pause is noticed, which hides the f
   device = Device { period_ms: 3, noise_mm: 1, seed: 8956394053817402007 }
   expect play(:overhead_press, moves, device).reps.is_empty()
 }
+
+// She takes the weight, and sinks to just off the hooks. Or the bar has only rolled on them.
+fn shift(height: Int) -> List<Move> { [:to(40, 500), :to(height, 600), :hold(1500)] }
+
+test "presses count from shoulders that are just off the hooks, after a low unracking" {
+  shoulders = each(22, 15, -15, -25)
+  expect set_of(shift(shoulders) + presses(5, shoulders)).is_clean(5)
+}
+
+test "the first of those may stall" {
+  stalled = [Move.to(each(200, 400), 600), :hold(2500)] + presses(1, 22)
+  reps = set_of(shift(22) + stalled + presses(1, 22)).reps
+  expect reps.size == 2 and reps[0].outcome is :full and is_near(reps[0].range_mm, 500, 5)
+  expect is_near(reps[0].stall_us, 2_500_000, 100_000) and is_clean(reps[1])
+}
+
+test "if the bar had only rolled on the hooks, the next rise is still the unracking" {
+  (out, shoulders) = each((unrack(240), 240), (unrack(260) + [:hold(12_000)], 260), (overhead, 80))
+  expect set_of(shift(22) + out + presses(2, shoulders) + racked).is_clean(2)
+}
+
+test "after a nudge, lifting the bar off and putting it back isn't a press" {
+  (rolled, height, back) = each((0, 580, 0), (0, 580, 22), (22, 580, 0), (22, 290, 22))
+  expect set_of(shift(rolled) + unrack(height) + [:to(back, 1000), :hold(1000)]).reps.is_empty()
+}
