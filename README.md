@@ -75,7 +75,8 @@ Outside that limit, the cord can't tell the two apart:
 
 - An extra step that ends higher than 18 cm may be taken for a press, or for the start of one.
 - If the first press after unracking stalls below 18 cm, it counts once, but is measured from the
-  stall, and so may be called partial or failed.
+  stall, and so may be called partial or failed. From shoulders at the height of the hooks, so is one
+  that stalls up to 2 cm above where the bar was lifted off to.
 - A press from a second's pause in a dip, at the height of the hooks, may be taken for unracking.
 - Until a press has been lowered to her shoulders, a bar that she puts back looks like one that's
   held at the height of the hooks. So her next rise is an extra step, as above. It can still go

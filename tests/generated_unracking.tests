@@ -3,10 +3,11 @@
 import random
 import /barbell { Setup, Tracker }
 import /src/lifter { Device, Move, is_near, perform }
+import /src/report { Repetition }
 import ./gym { play_set }
 
 // What has to be reported of a press.
-data Press { start_ms: Int, lifting_ms: Int, stall_ms: Int }
+data Press { start_ms: Int, lifting_ms: Int, stall_ms: Int, tolerance_mm: Int }
 
 // Any stage of unracking takes longer than this, so it would show in a press's times.
 const tolerance_ms = 250
@@ -18,6 +19,8 @@ type Client {
   moves: List<Move> = [],
   now_ms: Int = 0,
   presses: List<Press> = [],
+  lowest_stall: Int = 185,
+  unseen_mm: Int = 0,  // How much of her last movement may have been lost in the noise.
 }
 
 fn Client.go(edit self, height: Int, least_ms: Int, most_ms: Int) {
@@ -79,13 +82,14 @@ fn Client.press(edit self) {
   start_ms = @now_ms
   var stall_ms = 0
   if @rng.chance(0.3) {
-    @go(@rng.between(max(185, @shoulders + 60), @shoulders + @range * 7 / 10), 400, 800)
+    @go(@rng.between(max(@lowest_stall, @shoulders + 60), @shoulders + @range * 7 / 10), 400, 800)
     stall_ms = @rng.between(500, 1700)
     @wait(stall_ms, stall_ms)
   }
 
   @go(@shoulders + @range, 600, 1200)
-  @presses.push(Press { start_ms, lifting_ms: @now_ms - start_ms, stall_ms })
+  tolerance_mm = 5 + replace(edit @unseen_mm, 0)
+  @presses.push(Press { start_ms, lifting_ms: @now_ms - start_ms, stall_ms, tolerance_mm })
   @wait(1, 800)
   @go(@shoulders, 700, 1200)
   @wait(500, 2000)
@@ -106,6 +110,16 @@ fn Client.do_set(edit self) {
   }
 }
 
+fn Client.expect_presses(self, reps: [Repetition]) {
+  expect reps.size == @presses.size
+  for i, press in @presses {
+    expect reps[i].outcome is :full and is_near(reps[i].range_mm, @range, press.tolerance_mm)
+    expect is_near(reps[i].start_us / 1000, press.start_ms, tolerance_ms)
+    expect is_near(reps[i].lifting_us / 1000, press.lifting_ms, tolerance_ms)
+    expect is_near(reps[i].stall_us / 1000, press.stall_ms, tolerance_ms)
+  }
+}
+
 test "just the presses are reported, each from the shoulders to the top" (seed: u64) {
   var rng = random.new(seed), tracker = Tracker.new(Setup { exercise: :overhead_press })
   device = Device { period_ms: rng.between(2, 40), noise_mm: rng.below(3), seed }
@@ -117,15 +131,40 @@ test "just the presses are reported, each from the shoulders to the top" (seed: 
     client.do_set()
     rng = client.rng
 
-    reps = play_set(edit tracker, perform(client.moves, device)).reps
-    expect reps.size == client.presses.size
-    for i, press in client.presses {
-      expect reps[i].outcome is :full and is_near(reps[i].range_mm, range, 5)
-      expect is_near(reps[i].start_us / 1000, press.start_ms, tolerance_ms)
-      expect is_near(reps[i].lifting_us / 1000, press.lifting_ms, tolerance_ms)
-      expect is_near(reps[i].stall_us / 1000, press.stall_ms, tolerance_ms)
-    }
-
+    client.expect_presses(play_set(edit tracker, perform(client.moves, device)).reps)
     expect tracker.range_mm() is some(learned) and is_near(learned, range, 5)
+  }
+}
+
+// She lifts the bar off, and it comes down to her shoulders as she steps back. A lift-off of under
+// 35 mm may not be seen. Nor is one of under 50 mm told from a nudge, if it ends where it began.
+fn Client.unrack_to_low_shoulders(edit self) {
+  if @rng.chance(0.3) { @nudge() }
+  least = if is_near(@shoulders, 0, 12) { 55 } else { max(35, @shoulders) }
+  height = @rng.between(least, if @rng.chance(0.5) { max(least, 49) } else { 175 })
+  if is_near(height, @shoulders, 30) { @unseen_mm = 9 }
+  @lowest_stall = max(@lowest_stall, height + 25)
+  @go(height, 400, 800)
+  @wait(1, 1500)
+  @go(@shoulders, 400, 800)
+  @wait(500, 3000)
+}
+
+test "so they are from shoulders that are near the hooks, or below them" (seed: u64) {
+  var rng = random.new(seed), tracker = Tracker.new(Setup { exercise: :overhead_press })
+  device = Device { period_ms: rng.between(2, 40), noise_mm: rng.below(3), seed }
+  shoulders = rng.between(if rng.chance(0.8) { -40 } else { -160 }, 49)
+  range = rng.between(500, 750)
+
+  for _ in 0..2 {
+    var client = Client { shoulders, range, rng }
+    client.wait(1000, 1000)
+    client.unrack_to_low_shoulders()
+    for _ in 0..client.rng.between(1, 4) { client.press() }
+    client.go(client.rng.between(55, 95), 500, 1200)
+    client.rack()
+    rng = client.rng
+
+    client.expect_presses(play_set(edit tracker, perform(client.moves, device)).reps)
   }
 }

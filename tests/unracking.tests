@@ -163,3 +163,9 @@ test "after a nudge, lifting the bar off and putting it back isn't a press" {
   (rolled, height, back) = each((0, 580, 0), (0, 580, 22), (22, 580, 0), (22, 290, 22))
   expect set_of(shift(rolled) + unrack(height) + [:to(back, 1000), :hold(1000)]).reps.is_empty()
 }
+
+test "from low shoulders, a first press that stalls at the lift-off's height counts once" {
+  stalled = [Move.to(185, 500), :hold(1000)] + presses(1, 0)
+  reps = set_of(unrack(175) + [:to(0, 700), :hold(1500)] + stalled + presses(1, 0)).reps
+  expect reps.size == 2 and is_near(reps[0].bottom_mm, 185, 5) and is_clean(reps[1])
+}
