@@ -3,8 +3,9 @@
 import random
 import /barbell { Setup, Tracker }
 import /src/attempt { Outcome }
+import /src/cord { Mount }
 import /src/judge { Exercise }
-import /src/lifter { Device, Move, perform }
+import /src/lifter { Device, Move, is_near, perform }
 import ./gym { at_rest, play_set, reading_of }
 
 table Plan | outcome: Outcome {
@@ -14,22 +15,80 @@ table Plan | outcome: Outcome {
   missed   | :failed
 }
 
-// `held` is the height at which each repetition begins and ends.
-type Client { exercise: Exercise, held: Int, range: Int, rng: random.Rng, moves: List<Move> = [] }
+// A way of taking a squat's or a bench press's bar from the hooks to where it's held.
+type Unracking = plain | in_stages | high | after_nudge | after_false_start
+
+// What has to be reported of an attempt.
+data Planned { plan: Plan, bottom: Int, top: Int }
+
+type Client {
+  exercise: Exercise,
+  held: Int,  // The height at which each repetition begins and ends.
+  range: Int,
+  rng: random.Rng,
+  height: Int = 0,
+  moves: List<Move> = [],
+  planned: List<Planned> = [],
+}
+
+fn Client.lowers_first(self) -> Bool { @exercise is :squat | :bench_press }
 
 fn Client.go(edit self, height: Int, least_ms: Int, most_ms: Int) {
-  @moves.push(:to(height + @rng.between(-4, 4), @rng.between(least_ms, most_ms)))
+  @height = height + @rng.between(-4, 4)
+  @moves.push(:to(@height, @rng.between(least_ms, most_ms)))
 }
 
 fn Client.wait(edit self, least_ms: Int, most_ms: Int) {
   @moves.push(:hold(@rng.between(least_ms, most_ms)))
 }
 
-fn Client.carry_to(edit self, height: Int) {
-  if @exercise is :deadlift { return }
+fn Client.stop_between(edit self, lowest: Int, highest: Int) {
+  @go(@rng.between(lowest, highest), 500, 1200)
+  @wait(1, 1500)
+}
+
+fn Client.step_about(edit self) {
   for _ in 0..4 { @go(@held + @rng.between(-18, 18), 300, 700) }
-  @go(height, 300, 700)
+}
+
+fn Client.lift_off(edit self, way: Unracking) {
+  match way {
+    :plain => {}
+    :in_stages => @stop_between(15, 45)
+    :high => @stop_between(150, 600)
+    :after_nudge | :after_false_start => {
+      if way is :after_nudge { @stop_between(10, 45) } else { @stop_between(50, 600) }
+      @stop_between(-25, 25)
+    }
+  }
+
+  @stop_between(50, 150)
+}
+
+// generated_unracking.tests has the ways of unracking an overhead press.
+fn Client.get_set(edit self) {
+  if @exercise is :deadlift {
+    // She rolls the bar about, or pulls the slack out of it.
+    for _ in 0..@rng.below(3) {
+      @stop_between(5, 35)
+      @stop_between(0, 0)
+    }
+
+    return
+  }
+
+  if @lowers_first() { @lift_off(Unracking.all[@rng.below(Unracking.all.size)]) }
+  @step_about()
+  @go(@held, 300, 700)
   @wait(500, 12_000)
+}
+
+fn Client.rack(edit self) {
+  if @exercise is :deadlift { return }
+  @step_about()
+  if @lowers_first() { @stop_between(50, 150) }
+  @go(0, 300, 700)
+  @wait(1000, 12_000)
 }
 
 // A missed lift grinds or hangs. One that did neither would move just as a partial does.
@@ -43,47 +102,87 @@ fn Client.reach_sticking_point(edit self, bottom: Int, height: Int, plan: Plan) 
 }
 
 fn Client.attempt(edit self, plan: Plan) {
-  lowers_first = @exercise is :squat | :bench_press
-  rise = if plan is :short { @range * @rng.between(70, 80) / 100 } else { @range }
-  bottom = if lowers_first { @held - rise } else { @held }
-  sticking_point = bottom + rise * @rng.between(50, 70) / 100
-  if lowers_first { @go(bottom, 600, 3000) }
+  percent = if plan is :short { @rng.between(70, 80) } else { @rng.between(97, 103) }
+  rise = @range * percent / 100
+  if @lowers_first() { @go(@held - rise, 600, 3000) }
+  bottom = @height
   @wait(1, 1000)
 
+  var top = bottom + rise * @rng.between(50, 70) / 100
   if plan is :stalled | :missed {
-    @reach_sticking_point(bottom, sticking_point, plan)
-    @go(sticking_point - @rng.between(0, 60), 600, 3000)
+    @reach_sticking_point(bottom, top, plan)
+    top = @height
+    @go(top - @rng.between(0, 60), 600, 3000)
   }
 
-  match plan {
-    :clean | :stalled => @go(bottom + rise, 400, 2500)
-    :short => @go(bottom + rise, 400, 800)
-    :missed => {
-      @go(bottom, 400, 1000)
-      @wait(500, 12_000)
-    }
+  if plan is :missed {
+    @go(bottom, 400, 1000)
+    @wait(500, 12_000)
+  } else {
+    @go(bottom + rise, 400, if plan is :short { 800 } else { 2500 })
+    top = @height
   }
+
+  @planned.push(Planned { plan, bottom, top })
 
   // A bar that hangs short of the top and then comes down moves just as a missed lift does.
-  @wait(1, if plan is :short and not lowers_first { 200 } else { 1000 })
+  @wait(1, if plan is :short and not @lowers_first() { 200 } else { 1000 })
   @go(@held, 600, 2000)
 }
 
-test "every attempt is reported as what it was" (exercise: Exercise, seed: u64) {
-  var rng = random.new(seed)
-  plans = [Plan.clean] + List.filled_by(rng.below(8), _ => Plan.all[rng.below(4)])
-  held = if exercise is :deadlift { 0 } else { rng.between(50, 120) }
+// The day's first attempt shows the range. A set's first has to be long, to be told from unracking.
+fn Client.do_set(edit self, is_first_of_day: Bool) {
+  @get_set()
+  for number in 1..=@rng.between(1, 8) {
+    if number > 1 and @lowers_first() and @rng.chance(0.1) {
+      @rack()
+      @get_set()
+    }
+
+    must_be_clean = number == 1 and (is_first_of_day or @range < 550)
+    @attempt(if must_be_clean { :clean } else { Plan.all[@rng.below(4)] })
+  }
+
+  @rack()
+}
+
+// A slanting cord puts the bar below the hooks, by up to what NOTES.md allows for a walkout.
+fn held_height(exercise: Exercise, edit rng: random.Rng) -> Int {
+  match exercise {
+    :squat => rng.between(-170, 120)
+    :bench_press => rng.between(-50, 120)
+    :overhead_press => rng.between(50, 120)
+    :deadlift => 0
+  }
+}
+
+// A stop is placed to within the 10 mm that count as movement, and the noise.
+const tolerance_mm = 14
+
+test "every attempt is reported as what it was" (exercise: Exercise, mount: Mount, seed: u64) {
+  var rng = random.new(seed), tracker = Tracker.new(Setup { exercise, mount })
+  var full_ranges = List<Int>()
   device = Device { period_ms: rng.between(5, 40), noise_mm: rng.below(3), seed }
+  range = rng.between(350, 750)
 
-  var client = Client { exercise, held, range: rng.between(350, 750), rng }
-  client.carry_to(held)
-  for plan in plans { client.attempt(plan) }
-  client.carry_to(0)
+  for set in 0..rng.between(1, 3) {
+    held = held_height(exercise, edit rng)
+    var client = Client { exercise, held, range, rng }
+    client.do_set(is_first_of_day: set == 0)
+    rng = client.rng
 
-  var tracker = Tracker.new(Setup { exercise })
-  played = play_set(edit tracker, perform(client.moves, device))
-  expect played.outcomes() == plans.map(plan => plan.outcome)
-  expect played.summary.stalled == plans.count(plan => plan is :stalled)
+    played = play_set(edit tracker, perform(client.moves, device), mount)
+    expect played.outcomes() == client.planned.map(planned => planned.plan.outcome)
+    expect played.summary.stalled == client.planned.count(planned => planned.plan is :stalled)
+    for i, rep in played.reps {
+      expect is_near(rep.bottom_mm, client.planned[i].bottom, tolerance_mm)
+      expect is_near(rep.bottom_mm + rep.range_mm, client.planned[i].top, tolerance_mm)
+      if rep.outcome is :full { full_ranges.push(rep.range_mm) }
+    }
+
+    longest = full_ranges.sorted().reversed()
+    expect tracker.range_mm() == longest[min(longest.size, 9) / 2]
+  }
 }
 
 data Jerk { height: Int, ms: Int } where -900 <= height <= 900 and 1 <= ms <= 1500
@@ -98,4 +197,24 @@ test "however the bar moves, no two repetitions overlap" (exercise: Exercise, je
     expect rep.number == count and rep.start_us >= last_end
     last_end = rep.start_us + rep.lifting_us
   }
+}
+
+test "however the bar moves, it doesn't matter where the device is" (
+  exercise: Exercise,
+  jerks: List<Jerk>,
+) {
+  var below = Tracker.new(Setup { exercise })
+  var above = Tracker.new(Setup { exercise, mount: :above })
+  below.begin_set(at_rest)
+  above.begin_set(at_rest)
+  for point in perform(jerks.map(jerk => Move.to(jerk.height, jerk.ms))) {
+    pushed = below.push(reading_of(point)) catch :too_fast {
+      expect above.push(reading_of(point, :above)) fails :too_fast
+      continue
+    }
+
+    expect above.push(reading_of(point, :above)) == pushed and above.phase() == below.phase()
+  }
+
+  expect above.end_set() == below.end_set()
 }

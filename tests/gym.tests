@@ -2,15 +2,16 @@
 
 import /barbell { Setup, Tracker }
 import /src/attempt { Outcome }
-import /src/cord { Point, Reading }
+import /src/cord { Mount, Point, Reading }
 import /src/judge { Exercise }
 import /src/lifter { Device, Move, perform }
 import /src/report { Repetition, Summary }
 
 pub const at_rest = Reading { time_us: 0, length_mm: 3000 }
 
-pub fn reading_of(point: Point) -> Reading {
-  Reading { time_us: point.time, length_mm: at_rest.length_mm + point.height }
+pub fn reading_of(point: Point, mount: Mount = :below) -> Reading {
+  pulled_out = if mount is :below { point.height } else { -point.height }
+  Reading { time_us: point.time, length_mm: at_rest.length_mm + pulled_out }
 }
 
 // What the library said, and when it reported each repetition.
@@ -23,11 +24,11 @@ pub fn play(exercise: Exercise, moves: [Move], device: Device = Device {}) -> Pl
   play_set(edit tracker, perform(moves, device))
 }
 
-pub fn play_set(edit tracker: Tracker, points: [Point]) -> Played {
+pub fn play_set(edit tracker: Tracker, points: [Point], mount: Mount = :below) -> Played {
   var reps = List<Repetition>(), reported_ms = List<Int>()
   tracker.begin_set(at_rest)
   for point in points {
-    rep = tracker.push(reading_of(point)) else continue
+    rep = tracker.push(reading_of(point, mount)) else continue
     reps.push(rep)
     reported_ms.push(point.time / 1000)
   }
