@@ -1,0 +1,73 @@
+// Generated sets in which the bar is dropped, and bounces under gravity until it's at rest.
+
+import random
+import /barbell { Setup, Tracker }
+import /src/attempt { Outcome }
+import /src/lifter { Device, Move, perform }
+import ./gym { play_set }
+
+// How long a bar takes to fall this far from rest.
+fn fall_ms(distance: Int) -> Int { (distance * 2_000_000 / 9810).isqrt() }
+
+// Each bounce rises by `percent` of the fall before it.
+fn dropped(from: Int, floor: Int, percent: Int) -> List<Move> {
+  var moves: List<Move> = [:fall(floor, fall_ms(from - floor))]
+  var rise = (from - floor) * percent / 100
+  while rise > 0 {
+    moves += [:fly(floor + rise, fall_ms(rise)), :fall(floor, fall_ms(rise))]
+    rise = rise * percent / 100
+  }
+
+  moves
+}
+
+fn any_device(edit rng: random.Rng) -> Device {
+  Device { period_ms: rng.between(2, 40), noise_mm: rng.below(3), seed: rng.next() }
+}
+
+test "a deadlift counts once, however it bounces when it's dropped" (seed: u64) {
+  var rng = random.new(seed), moves = List<Move>(), planned = List<Outcome>()
+  range = rng.between(350, 900)
+  percent = rng.between(5, 55)
+  for number in 1..=rng.between(1, 5) {
+    is_missed = number > 1 and rng.chance(0.3)
+    top = if is_missed { range * rng.between(30, 70) / 100 } else { range }
+    moves += [:hold(rng.between(300, 2000)), :to(top, rng.between(700, 2000))]
+    moves.push(:hold(rng.between(if is_missed { 600 } else { 1 }, 1500)))
+    moves += dropped(top, 0, percent)
+    planned.push(if is_missed { :failed } else { :full })
+  }
+
+  var tracker = Tracker.new(Setup { exercise: :deadlift })
+  played = play_set(edit tracker, perform(moves + [:hold(500)], any_device(edit rng)))
+  expect played.outcomes() == planned and played.summary.bounced == 0
+}
+
+test "a squat that's dumped on the safeties is one failed attempt" (seed: u64) {
+  var rng = random.new(seed), tracker = Tracker.new(Setup { exercise: :squat })
+  bottom = -rng.between(300, 600)
+  var moves: List<Move> = [:to(80, 600), :to(bottom, 1200), :to(80, 1000), :hold(800)]
+
+  // She gives up on the way down, or at a sticking point on the way back up.
+  height = bottom * rng.between(20, 90) / 100
+  if rng.chance(0.5) { moves.push(:to(bottom, 1200)) }
+  moves += [:to(height, 1200), :hold(rng.between(600, 1500))]
+  moves += dropped(height, bottom - rng.between(20, 150), rng.between(5, 55))
+
+  played = play_set(edit tracker, perform(moves + [:hold(2000)], any_device(edit rng)))
+  expect played.outcomes() == [:full, :failed]
+}
+
+test "a press counts once if it's dropped on the hooks or the floor" (seed: u64) {
+  var rng = random.new(seed), tracker = Tracker.new(Setup { exercise: :overhead_press })
+  shoulders = rng.between(50, 175)
+  top = shoulders + rng.between(400, 650)
+  var moves: List<Move> = [:to(shoulders, 700), :hold(1000)]
+  if rng.chance(0.5) { moves += [:to(top, 1000), :to(shoulders, 1000), :hold(500)] }
+  count = moves.count(move => move == :to(top, 1000)) + 1
+
+  moves += [:to(top, 1000), :hold(rng.between(1, 1000))]
+  moves += dropped(top, if rng.chance(0.5) { 0 } else { -1200 }, rng.between(5, 55))
+  played = play_set(edit tracker, perform(moves + [:hold(2000)], any_device(edit rng)))
+  expect played.outcomes() == List.filled(count, Outcome.full)
+}
