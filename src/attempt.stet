@@ -52,6 +52,10 @@ pub fn Attempt.pinned(descent: Stroke) -> Attempt {
   Attempt { descent, start: descent.end, top: descent.end, peak_speed: 0 }
 }
 
+pub fn Attempt.without_rise(self) -> Attempt {
+  Attempt { descent: @descent, start: @start, top: @start, peak_speed: 0 }
+}
+
 pub fn Attempt.range(self) -> Distance { @start.distance_to(@top) }
 
 pub fn Attempt.mean_speed(self) -> Speed { speed(@start, @top) }

@@ -37,7 +37,7 @@ pub fn FromTop.judge(edit self, stroke: Stroke, range: Distance?) -> Verdict? {
 // Ends the attempt that's open, if any, because the bar has been left where it is.
 pub fn FromTop.abandon(edit self, now: Point, range: Distance?) -> Verdict? {
   attempt = match @stage {
-    :rising(begun) => begun
+    :rising(begun) => if begun.is_rebound() { begun.without_rise() } else { begun }
     :down(descent) if descent.end.height < -@rack_reach => Attempt.pinned(descent)
     :down(_) | :up | :lost => return none
   }
@@ -57,6 +57,7 @@ fn FromTop.lift(edit self, lift: Stroke, range: Distance?) -> Verdict? {
   }
 
   :rising(attempt) = @stage else return none
+  if attempt.is_rebound() { return none }
   if covers(attempt.range(), @depth(attempt)) { @complete(attempt, range) } else { none }
 }
 
@@ -80,21 +81,25 @@ fn FromTop.leave_top(edit self, lowering: Stroke) {
 
 // Judges a rise that was lowered again before it reached the top.
 fn FromTop.turn_back(edit self, attempt: Attempt, lowering: Stroke, range: Distance?) -> Verdict? {
-  if @is_nearly_up(attempt) {
+  if @is_nearly_up(attempt) and not attempt.is_rebound() {
     verdict = @complete(attempt, range)
     @leave_top(lowering)
     return verdict
   }
 
   if attempt.range() < least_attempt_mm or attempt.is_rebound() {
-    @stage =
-      :down(attempt.descent.map(first => Stroke { ..first, end: lowering.end }) else lowering)
+    @stage = :down(attempt.descent.map(first => joined(first, lowering)) else lowering)
     return none
   }
 
   outcome = attempt.short_outcome(@depth(attempt) * 3 / 4, lowering.start)
   @stage = if outcome is :failed { :lost } else { :down(lowering) }
   Verdict { attempt, outcome }
+}
+
+// A descent that a small rise interrupted has hit something if either part of it did.
+fn joined(first: Stroke, rest: Stroke) -> Stroke {
+  Stroke { ..first, end: rest.end, arrival_speed: max(first.arrival_speed, rest.arrival_speed) }
 }
 
 fn FromTop.complete(edit self, attempt: Attempt, range: Distance?) -> Verdict {

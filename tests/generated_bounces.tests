@@ -3,7 +3,7 @@
 import random
 import /barbell { Setup, Tracker }
 import /src/attempt { Outcome }
-import /src/lifter { Device, Move, perform }
+import /src/lifter { Device, Move, is_near, perform }
 import ./gym { play_set }
 
 // How long a bar takes to fall this far from rest.
@@ -56,6 +56,11 @@ test "a squat that's dumped on the safeties is one failed attempt" (seed: u64) {
 
   played = play_set(edit tracker, perform(moves + [:hold(2000)], any_device(edit rng)))
   expect played.outcomes() == [:full, :failed]
+
+  // What's measured is her own rise, if she made one. Its first 10 mm may be lost in the noise.
+  failure = played.reps[1]
+  expect failure.range_mm == 0
+    or (is_near(failure.bottom_mm, bottom, 14) and not failure.is_bounced)
 }
 
 test "a press counts once if it's dropped on the hooks or the floor" (seed: u64) {

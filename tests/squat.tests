@@ -86,3 +86,10 @@ test "a bar that's left on the safeties has failed after ten seconds, and only o
   played = set_of(down + [:hold(30_000)] + up + rerack + [:hold(30_000)])
   expect played.outcomes() == [:failed] and is_near(played.reported_ms[0], 14_150, 150)
 }
+
+test "a dumped bar's bounce isn't taken for her effort, even if the set ends in mid-bounce" {
+  effort: List<Move> = each([], [:to(-340, 600)])
+  landing: List<Move> = each([], [:fall(-570, 140), :hold(2000)])
+  played = set_of(rep + down + effort + [:fall(-570, 200), :fly(-450, 150)] + landing)
+  expect played.outcomes() == [:full, :failed] and played.reps[1].range_mm == 0
+}
