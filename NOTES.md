@@ -35,7 +35,8 @@
   that isn't measured. A shorter one, or a deadlift or press with no range to go by, is reported once
   it's lowered.
 - A squat or bench press that got 85% of the way back up hasn't failed.
-- A stalled bar may sag by under 100 mm, and it's still the same attempt.
+- A stalled bar may sag by under 100 mm, and it's still the same attempt, unless that takes it back to
+  within 20 mm of its start. A deadlift or press that has been reported is over by the same rule.
 - A bar that's still for 10 s ends its attempt, as ending the set does. A squat or bench press that's
   left at the bottom has failed, with a range and speed of 0.
 - A set's first squat has to go over 200 mm below the hooks, and its first bench press over 80 mm.

@@ -1,7 +1,7 @@
 // Finds the attempts in an exercise that begins by lifting, such as a deadlift or a press.
 
-import ./attempt { Attempt, Outcome, Verdict, lowered_mm }
-import ./cord { Distance, Height, Point }
+import ./attempt { Attempt, Outcome, Verdict }
+import ./cord { Distance, Point }
 import ./day_range { covers }
 import ./press_rack { PressRack }
 import ./stroke { Stroke }
@@ -15,7 +15,7 @@ const least_first_lift_mm = 200
 type Stage =
   | ready(Stroke?)  // The bar is down, and this is the stroke that brought it there.
   | rising(Attempt)
-  | counted(Height)  // The lift was reported at this height, and hasn't been lowered yet.
+  | counted(Attempt)  // This lift has been reported, and hasn't been lowered yet.
 
 pub type FromBottom { rack: PressRack?, stage: Stage = :ready(none) }
 
@@ -41,7 +41,11 @@ pub fn FromBottom.abandon(edit self, now: Point, range: Distance?) -> Verdict? {
 }
 
 fn FromBottom.lift(edit self, lift: Stroke, range: Distance?) -> Verdict? {
-  if @stage is :counted(_) { return none }
+  if edit @stage is :counted(attempt) {
+    attempt.resume(lift)
+    return none
+  }
+
   if edit @rack is some(rack) {
     rack.note_lifted(lift)
     if @stage is :rising(rise) and rack.was_getting_set(rise, lift) { @stage = :ready(none) }
@@ -71,10 +75,9 @@ fn FromBottom.lift(edit self, lift: Stroke, range: Distance?) -> Verdict? {
 
 fn FromBottom.lower(edit self, lowering: Stroke, range: Distance?) -> Verdict? {
   verdict: Verdict? = match @stage {
-    :rising(attempt) if not attempt.is_ended_by(lowering) => return none
+    :rising(attempt) | :counted(attempt) if not attempt.is_ended_by(lowering) => return none
     :rising(attempt) if @rack is some(rack) and rack.was_unracking(attempt, lowering) => none
     :rising(attempt) => @given_up(attempt, lowering.start, range)
-    :counted(top) if lowering.end.height > top - lowered_mm => return none
     :counted(_) | :ready(_) => none
   }
 
@@ -100,7 +103,7 @@ fn FromBottom.count(edit self, attempt: Attempt, outcome: Outcome) -> Verdict? {
     rack.note_pressed(attempt)
   }
 
-  @stage = :counted(attempt.top.height)
+  @stage = :counted(attempt)
   Verdict { attempt, outcome }
 }
 

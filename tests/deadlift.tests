@@ -75,3 +75,14 @@ test "ending the set reports a lift that's still open" {
   played = play(:deadlift, each(pull, [Move.to(550, 1000)]), each(devices))
   expect played.outcomes() == [:full] and played.reported_ms.is_empty()
 }
+
+test "a bar that's left just off the floor for ten seconds doesn't hide the lifts after it" {
+  left = [Move.to(each(60, 90), 500), :hold(11_000)] + put_down
+  expect play(:deadlift, left + rep + rep, each(devices)).outcomes() == [:failed, :full, :full]
+}
+
+test "if it's left on blocks, the next pull continues that lift, and later ones count" {
+  from_blocks = pull + [:to(90, 1000), :hold(500)]
+  moves = [Move.to(90, 500), :hold(11_000)] + from_blocks + from_blocks + from_blocks
+  expect play(:deadlift, moves, each(devices)).outcomes() == [:failed, :full, :full]
+}
