@@ -109,7 +109,7 @@ fn FromBottom.count(edit self, attempt: Attempt, outcome: Outcome) -> Verdict? {
 
 pub spec fn FromBottom.is_at_rack(self, reach: Int) -> Bool {
   @rack is some(rack)
-    and rack.awaits_first_press()
+    and rack.awaits_first_press(reach)
     and not (@stage is :rising(attempt) and attempt.top.height > reach)
 }
 

@@ -169,6 +169,8 @@ fn is_at_hooks(height: Height) -> Bool { height.abs() <= hooks_mm }
 // told.
 fn is_in_place(height: Height) -> Bool { height.abs() < noise_mm }
 
-pub spec fn PressRack.awaits_first_press(self) -> Bool {
-  @pressed_from is none and @carried >= 0 and @doubtful is none
+pub spec fn PressRack.awaits_first_press(self, reach: Int) -> Bool {
+  @pressed_from is none
+    and @carried >= 0
+    and not (@doubtful is some(rise) and rise.top.height > reach)
 }
