@@ -9,7 +9,7 @@ import ./src/day_range { DayRange }
 import ./src/judge { Exercise, Judge }
 import ./src/motion { Motion, Phase }
 import ./src/refusal { Refusal }
-import ./src/report { Repetition, Summary }
+import ./src/report { Repetition, Summary, are_rightly_compared, describes_later }
 
 pub data Setup {
   exercise: Exercise,
@@ -33,6 +33,9 @@ pub type Tracker {
   claim if @set is some(set) {
     (set.judge is :from_top(_)) == (@setup.exercise is :squat | :bench_press)
   }
+
+  // Each report has its own number, and its loss is from the fastest full repetition before it.
+  claim are_rightly_compared(@reported, @setup.loss_limit_percent)
 
 type OpenSet { cord: Cord, motion: Motion, judge: Judge }
 
@@ -125,6 +128,8 @@ export fn Tracker.summary(self) -> Summary {
   claim result.full == @reported.count(rep => rep.outcome is :full)
   claim result.partial == @reported.count(rep => rep.outcome is :partial)
   claim result.failed == @reported.count(rep => rep.outcome is :failed)
+  claim result.stalled == @reported.count(rep => rep.stall_us > 0)
+  claim result.bounced == @reported.count(rep => rep.is_bounced)
   claim result.full + result.partial + result.failed == @reported.size
 
   // The best speed is that of a full repetition with no gap, and no other one of those is faster.
@@ -143,6 +148,10 @@ export fn Tracker.summary(self) -> Summary {
       if rep.outcome is :full and not rep.has_gap { rep.mean_speed_mm_s <= found.best_speed_mm_s }
     }
   }
+
+  // The rest of the slowdown is about those that came after the best, and agrees with their
+  // reports.
+  claim if result.slowdown is some(found) { describes_later(found, @reported) }
 
   Summary.new(@reported, @setup.loss_limit_percent)
 }

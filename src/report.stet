@@ -1,8 +1,10 @@
 // What the trainer is told about each repetition, and about the set.
 
+part proofs/report
+
 import ./attempt { Outcome, Verdict }
 import ./cord { Distance, Height, Micros, Speed }
-import ./fatigue { Percent, Slowdown, Timed, loss, slowdown }
+import ./fatigue { Percent, Slowdown, Timed, loss, percent_slower, slowdown }
 
 // One attempt at a lift. Its times are on the readings' clock.
 pub data Repetition {
@@ -28,6 +30,8 @@ pub data Repetition {
 
 // Describes the attempt that comes after `earlier`.
 pub fn Repetition.new(verdict: Verdict, earlier: [Repetition], loss_limit: Int) -> Repetition {
+  claim result.is_rightly_compared(earlier, loss_limit)
+
   attempt = verdict.attempt
   measured = Repetition {
     number: earlier.size + 1,
@@ -71,6 +75,12 @@ pub data Summary {
 }
 
 pub fn Summary.new(reported: [Repetition], loss_limit: Int) -> Summary {
+  claim if are_rightly_compared(reported, loss_limit) and result.slowdown is some(found) {
+    describes_later(found, reported)
+  } by {
+    if result.slowdown is some(found) { slowdown_agrees(reported, loss_limit, found) }
+  }
+
   Summary {
     full: reported.count(rep => rep.outcome is :full),
     partial: reported.count(rep => rep.outcome is :partial),
@@ -79,4 +89,40 @@ pub fn Summary.new(reported: [Repetition], loss_limit: Int) -> Summary {
     bounced: reported.count(rep => rep.is_bounced),
     slowdown: slowdown(reported.filter_map(rep => rep.timed()), loss_limit),
   }
+}
+
+pub spec fn Repetition.is_compared(self) -> Bool { @outcome is :full and not @has_gap }
+
+// Says that a repetition's loss is from the fastest of the earlier ones that are compared, and that
+// it's marked as tired just when that loss reaches the limit.
+pub spec fn Repetition.is_rightly_compared(self, earlier: [Repetition], loss_limit: Int) -> Bool {
+  lost = @speed_loss_percent else return not @is_compared() and not @is_tired
+  if not @is_compared() or @is_tired != (lost >= loss_limit) { return false }
+  if earlier.all(rep => not rep.is_compared()) { return lost == 0 }
+  any best in earlier {
+    best.is_fastest_of(earlier) and lost == percent_slower(@mean_speed_mm_s, best.mean_speed_mm_s)
+  }
+}
+
+pub spec fn Repetition.is_fastest_of(self, reps: [Repetition]) -> Bool {
+  @is_compared()
+    and reps.all(rep => not rep.is_compared() or rep.mean_speed_mm_s <= @mean_speed_mm_s)
+}
+
+pub spec fn are_rightly_compared(reps: [Repetition], loss_limit: Int) -> Bool {
+  every at, rep in reps {
+    rep.number == at + 1 and rep.is_rightly_compared(reps[..at], loss_limit)
+  }
+}
+
+pub spec fn describes_later(found: Slowdown, reps: [Repetition]) -> Bool {
+  later = reps.filter(rep => rep.is_compared() and rep.number > found.best_number)
+  total_loss = later.sum(rep => percent_slower(rep.mean_speed_mm_s, found.best_speed_mm_s))
+  last_speed = later.last()?.mean_speed_mm_s else found.best_speed_mm_s
+
+  found.later_count == later.size
+    and found.mean_loss_percent == total_loss / max(later.size, 1)
+    and found.tired_from == later.first_where(rep => rep.is_tired)?.number
+    and found.last_speed_mm_s == last_speed
+    and found.last_loss_percent == percent_slower(last_speed, found.best_speed_mm_s)
 }
