@@ -5,7 +5,7 @@ must not panic
 
 import ./src/attempt { Verdict, lowered_mm }
 import ./src/cord { Cord, Distance, Mount, Reading, max_length_mm }
-import ./src/day_range { DayRange }
+import ./src/day_range { DayRange, is_range_of }
 import ./src/judge { Exercise, Judge }
 import ./src/motion { Motion, Phase }
 import ./src/refusal { Refusal }
@@ -40,6 +40,10 @@ pub type Tracker {
 type OpenSet { cord: Cord, motion: Motion, judge: Judge }
 
 export fn Tracker.new(setup: Setup) -> Tracker fails Refusal {
+  claim if succeeds {
+    result.range.full_lifts == if setup.usual_range_mm is some(usual) { [usual] } else { [] }
+  }
+
   if not 1 <= setup.loss_limit_percent <= 100 { fail :bad_loss_limit }
 
   var range = DayRange.new()
@@ -54,6 +58,7 @@ export fn Tracker.new(setup: Setup) -> Tracker fails Refusal {
 // Begins a set. The reading has to be of the bar at rest, in the rack or on the floor.
 export fn Tracker.begin_set(edit self, at_rest: Reading) fails Refusal {
   claim if fails { identical(self, old self) } else { @reported.is_empty() }
+  claim identical(@range, old @range)
   claim if succeeds and @setup.exercise is not :deadlift { @is_at_rack(old @setup, at_rest) }
 
   if @set is not none { fail :set_under_way }
@@ -71,6 +76,7 @@ export fn Tracker.begin_set(edit self, at_rest: Reading) fails Refusal {
 // readings a second, even while the bar is still.
 export fn Tracker.push(edit self, reading: Reading) -> Repetition? fails Refusal {
   claim if fails { identical(self, old self) } else { @reported == with_new(old @reported, result) }
+  claim if succeeds { @has_ranged(old self, result) }
 
   // Nothing is reported for as long as the bar stays near the rack.
   claim every setup: Setup {
@@ -105,6 +111,7 @@ export fn Tracker.push(edit self, reading: Reading) -> Repetition? fails Refusal
 export fn Tracker.end_set(edit self) -> Repetition? fails Refusal {
   claim fails == (old @set is none)
   claim if fails { identical(self, old self) } else { @reported == with_new(old @reported, result) }
+  claim if succeeds { @has_ranged(old self, result) }
   claim every setup: Setup {
     every at_rest: Reading {
       if (old self).is_at_rack(setup, at_rest) { succeeds and result is none }
@@ -160,7 +167,11 @@ export fn Tracker.summary(self) -> Summary {
 export fn Tracker.phase(self) -> Phase { @set?.motion.phase else :paused }
 
 // Returns the day's range of movement, once a full repetition has shown it.
-export fn Tracker.range_mm(self) -> Distance? { @range.distance() }
+export fn Tracker.range_mm(self) -> Distance? {
+  claim is_range_of(result, @range.full_lifts)
+
+  @range.distance()
+}
 
 fn Tracker.record(edit self, verdict: Verdict) -> Repetition {
   repetition = Repetition.new(verdict, @reported, @setup.loss_limit_percent)
@@ -185,6 +196,24 @@ fn OpenSet.last_verdict(edit self, range: Distance?) -> Verdict? {
 
 spec fn with_new(reported: [Repetition], returned: Repetition?) -> [Repetition] {
   if returned is some(rep) { reported + [rep] } else { reported }
+}
+
+// Says that a repetition was judged by the day's range as it was, and was learned from just if it
+// was full. A squat or a bench press also has to get back to the top, to be full.
+spec fn Tracker.has_ranged(self, before: Tracker, returned: Repetition?) -> Bool {
+  lifts = before.range.full_lifts
+  rep = returned else return @range.full_lifts == lifts
+  if before.range.distance() is some(goal) {
+    is_long_enough = 10 * rep.range_mm >= 9 * goal
+    if rep.outcome is :full and not is_long_enough { return false }
+    if rep.outcome is not :full
+        and is_long_enough
+        and @setup.exercise is :deadlift | :overhead_press {
+      return false
+    }
+  }
+
+  @range.full_lifts == if rep.outcome is :full { lifts + [rep.range_mm] } else { lifts }
 }
 
 // Says whether a reading is one that unracking, walking out or racking the bar could make.

@@ -6,17 +6,62 @@ const kept_count = 9
 
 // The range is the median of the day's longest full lifts. Taking the longest keeps a tired client
 // from wearing it down, and taking their median keeps one odd lift from stretching it.
-pub type DayRange { longest_first: List<Distance> = [] }
+pub type DayRange {
+  longest_first: List<Distance> = [],
+  pub readonly full_lifts: ProofOnly<List<Distance>> = proof_only([]),
+}
+  claim are_longest_of(@longest_first, @full_lifts)
 
-pub fn DayRange.new() -> DayRange { DayRange {} }
+pub fn DayRange.new() -> DayRange {
+  claim result.full_lifts.is_empty()
+
+  DayRange {}
+}
 
 pub fn DayRange.learn(edit self, full_lift: Distance) {
+  claim @full_lifts == old @full_lifts + [full_lift]
+
+  @full_lifts = proof_only(@full_lifts + [full_lift])
   @longest_first.push(full_lift)
   @longest_first.sort_by(range => -range)
   @longest_first.truncate(kept_count)
 }
 
-pub fn DayRange.distance(self) -> Distance? { @longest_first.get(@longest_first.size / 2) }
+pub fn DayRange.distance(self) -> Distance? {
+  claim is_range_of(result, @full_lifts) by {
+    if result is some(median) { ranks_in_middle(@longest_first, @full_lifts, median) }
+  }
+
+  @longest_first.get(@longest_first.size / 2)
+}
 
 // Says whether a rise is near enough to its goal to count as all of it.
 pub fn covers(rise: Distance, goal: Distance) -> Bool { 10 * rise >= 9 * goal }
+
+// Says that `range` is the median of the nine longest lifts, or the shorter of two middle ones.
+pub spec fn is_range_of(range: Distance?, lifts: [Distance]) -> Bool {
+  median = range else return lifts.is_empty()
+  lifts.count(lift => lift > median) <= min(lifts.size, 9) / 2 < lifts.count(lift => lift >= median)
+}
+
+spec fn are_longest_of(kept: [Distance], lifts: [Distance]) -> Bool {
+  kept.size == min(lifts.size, 9)
+    and (every i in 0..kept.size {
+      every j in i..kept.size { kept[i] >= kept[j] }
+    })
+    and every mm: Int { reaching(kept, mm) == min(reaching(lifts, mm), 9) }
+}
+
+spec fn reaching(lifts: [Distance], mm: Int) -> Int { lifts.count(lift => lift >= mm) }
+
+proof fn ranks_in_middle(kept: [Distance], lifts: [Distance], median: Distance) {
+  require are_longest_of(kept, lifts), kept.get(kept.size / 2) == median
+  claim is_range_of(median, lifts)
+
+  middle = kept.size / 2
+  prove reaching(kept[..middle + 1], median) == middle + 1
+  prove reaching(kept, median) > middle
+  prove reaching(kept[middle..], median + 1) == 0
+  prove reaching(kept, median + 1) <= middle
+  prove lifts.count(lift => lift > median) == reaching(lifts, median + 1)
+}
