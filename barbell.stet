@@ -174,6 +174,8 @@ export fn Tracker.range_mm(self) -> Distance? {
 }
 
 fn Tracker.record(edit self, verdict: Verdict) -> Repetition {
+  proved require not verdict.is_of_bounce()
+
   repetition = Repetition.new(verdict, @reported, @setup.loss_limit_percent)
   if repetition.outcome is :full { @range.learn(repetition.range_mm) }
   @reported.push(repetition)

@@ -96,3 +96,15 @@ pub fn Attempt.short_outcome(self, least_range: Int, given_up: Point) -> Outcome
 
   if has_struggled or @range() < least_range { :failed } else { :partial }
 }
+
+// Says that a rise was only the bar bouncing, in the figures that NOTES.md gives.
+pub spec fn is_bounce(fall: Stroke, start: Point, top: Point) -> Bool {
+  fall.arrival_speed >= 600
+    and 0 <= start.time - fall.end.time < 250_000
+    and 0 <= top.time - start.time <= 350_000
+    and 0 < 3 * (top.height - start.height) <= 2 * (fall.start.height - fall.end.height)
+}
+
+pub spec fn Verdict.is_of_bounce(self) -> Bool {
+  @attempt.descent is some(fall) and is_bounce(fall, @attempt.start, @attempt.top)
+}

@@ -18,6 +18,7 @@ type Stage =
   | counted(Attempt)  // This lift has been reported, and hasn't been lowered yet.
 
 pub type FromBottom { rack: PressRack?, stage: Stage = :ready(none) }
+  claim if @stage is :counted(_) and @rack is some(rack) { not rack.has_doubt() }
 
 pub fn FromBottom.new(rack: PressRack?) -> FromBottom { FromBottom { rack } }
 
@@ -114,3 +115,7 @@ pub spec fn FromBottom.is_at_rack(self, reach: Int) -> Bool {
 }
 
 pub spec fn FromBottom.awaits_lowering(self) -> Bool { @stage is :counted(_) }
+
+pub spec fn FromBottom.has_landed(self, fall: Stroke) -> Bool {
+  @stage is :ready(descent) and descent == fall and not (@rack is some(rack) and rack.has_doubt())
+}

@@ -31,6 +31,8 @@ pub fn Judge.new(exercise: Exercise) -> Judge {
 
 // Takes the next stroke, and returns the attempt that it ends, if any.
 pub fn Judge.judge(edit self, stroke: Stroke, range: Distance?) -> Verdict? {
+  claim if result is some(verdict) { not verdict.is_of_bounce() }
+
   match edit self {
     :from_top(rules) => rules.judge(stroke, range)
     :from_bottom(rules) => rules.judge(stroke, range)
@@ -39,8 +41,15 @@ pub fn Judge.judge(edit self, stroke: Stroke, range: Distance?) -> Verdict? {
 
 // Ends the attempt that's open, if any, because the bar has been left where it is.
 pub fn Judge.abandon(edit self, now: Point, range: Distance?) -> Verdict? {
+  claim if result is some(verdict) { not verdict.is_of_bounce() }
+
   match edit self {
     :from_top(rules) => rules.abandon(now, range)
     :from_bottom(rules) => rules.abandon(now, range)
   }
+}
+
+// Says that this is a deadlift's or a press's judge, and that the bar is down after `fall`.
+pub spec fn Judge.has_landed(self, fall: Stroke) -> Bool {
+  self is :from_bottom(rules) and rules.has_landed(fall)
 }

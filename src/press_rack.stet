@@ -174,3 +174,5 @@ pub spec fn PressRack.awaits_first_press(self, reach: Int) -> Bool {
     and @carried >= 0
     and not (@doubtful is some(rise) and rise.top.height > reach)
 }
+
+pub spec fn PressRack.has_doubt(self) -> Bool { @doubtful is not none }
