@@ -6,7 +6,7 @@ must not panic
 import ./src/attempt { Verdict, lowered_mm }
 import ./src/cord { Cord, Distance, Mount, Reading, max_length_mm }
 import ./src/day_range { DayRange, is_range_of }
-import ./src/judge { Exercise, Judge }
+import ./src/judge { Exercise, Judge, fits_range }
 import ./src/motion { Motion, Phase }
 import ./src/refusal { Refusal }
 import ./src/report { Repetition, Summary, are_rightly_compared, describes_later }
@@ -201,21 +201,13 @@ spec fn with_new(reported: [Repetition], returned: Repetition?) -> [Repetition] 
 }
 
 // Says that a repetition was judged by the day's range as it was, and was learned from just if it
-// was full. A squat or a bench press also has to get back to the top, to be full.
+// was full.
 spec fn Tracker.has_ranged(self, before: Tracker, returned: Repetition?) -> Bool {
   lifts = before.range.full_lifts
   rep = returned else return @range.full_lifts == lifts
-  if before.range.distance() is some(goal) {
-    is_long_enough = 10 * rep.range_mm >= 9 * goal
-    if rep.outcome is :full and not is_long_enough { return false }
-    if rep.outcome is not :full
-        and is_long_enough
-        and @setup.exercise is :deadlift | :overhead_press {
-      return false
-    }
-  }
-
-  @range.full_lifts == if rep.outcome is :full { lifts + [rep.range_mm] } else { lifts }
+  lowers_first = @setup.exercise is :squat | :bench_press
+  fits_range(rep.outcome, rep.range_mm, before.range.distance(), lowers_first)
+    and @range.full_lifts == if rep.outcome is :full { lifts + [rep.range_mm] } else { lifts }
 }
 
 // Says whether a reading is one that unracking, walking out or racking the bar could make.

@@ -1,6 +1,6 @@
 // Chooses the rules that an exercise's strokes are judged by.
 
-import ./attempt { Verdict }
+import ./attempt { Outcome, Verdict }
 import ./cord { Distance, Point }
 import ./from_bottom { FromBottom }
 import ./from_top { FromTop }
@@ -32,6 +32,9 @@ pub fn Judge.new(exercise: Exercise) -> Judge {
 // Takes the next stroke, and returns the attempt that it ends, if any.
 pub fn Judge.judge(edit self, stroke: Stroke, range: Distance?) -> Verdict? {
   claim if result is some(verdict) { not verdict.is_of_bounce() }
+  claim if result is some(verdict) {
+    fits_range(verdict.outcome, verdict.attempt.range(), range, self is :from_top(_))
+  }
 
   match edit self {
     :from_top(rules) => rules.judge(stroke, range)
@@ -42,6 +45,9 @@ pub fn Judge.judge(edit self, stroke: Stroke, range: Distance?) -> Verdict? {
 // Ends the attempt that's open, if any, because the bar has been left where it is.
 pub fn Judge.abandon(edit self, now: Point, range: Distance?) -> Verdict? {
   claim if result is some(verdict) { not verdict.is_of_bounce() }
+  claim if result is some(verdict) {
+    fits_range(verdict.outcome, verdict.attempt.range(), range, self is :from_top(_))
+  }
 
   match edit self {
     :from_top(rules) => rules.abandon(now, range)
@@ -52,4 +58,11 @@ pub fn Judge.abandon(edit self, now: Point, range: Distance?) -> Verdict? {
 // Says that this is a deadlift's or a press's judge, and that the bar is down after `fall`.
 pub spec fn Judge.has_landed(self, fall: Stroke) -> Bool {
   self is :from_bottom(rules) and rules.has_landed(fall)
+}
+
+// A lift is full just if it covers 90% of the day's range. One that was lowered first also has to
+// get back to the top.
+pub spec fn fits_range(outcome: Outcome, rise: Int, range: Distance?, lowers_first: Bool) -> Bool {
+  goal = range else return true
+  if outcome is :full { 10 * rise >= 9 * goal } else { 10 * rise < 9 * goal or lowers_first }
 }
