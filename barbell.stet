@@ -40,6 +40,8 @@ pub type Tracker {
 type OpenSet { cord: Cord, motion: Motion, judge: Judge }
 
 export fn Tracker.new(setup: Setup) -> Tracker fails Refusal {
+  claim succeeds
+    == (1 <= setup.loss_limit_percent <= 100 and 100 <= (setup.usual_range_mm else 100) <= 10_000)
   claim if succeeds {
     result.range.full_lifts == if setup.usual_range_mm is some(usual) { [usual] } else { [] }
   }
@@ -57,7 +59,9 @@ export fn Tracker.new(setup: Setup) -> Tracker fails Refusal {
 
 // Begins a set. The reading has to be of the bar at rest, in the rack or on the floor.
 export fn Tracker.begin_set(edit self, at_rest: Reading) fails Refusal {
+  claim succeeds == (old @set is none and at_rest.is_in_range())
   claim if fails { identical(self, old self) } else { @reported.is_empty() }
+  claim if succeeds { @last_reading() == at_rest }
   claim identical(@range, old @range)
   claim if succeeds and @setup.exercise is not :deadlift { @is_at_rack(old @setup, at_rest) }
 
@@ -77,6 +81,18 @@ export fn Tracker.begin_set(edit self, at_rest: Reading) fails Refusal {
 export fn Tracker.push(edit self, reading: Reading) -> Repetition? fails Refusal {
   claim if fails { identical(self, old self) } else { @reported == with_new(old @reported, result) }
   claim if succeeds { @has_ranged(old self, result) }
+
+  // An impossible reading is refused, and a sound one is taken.
+  claim match (old self).last_reading() {
+    some(last) => if succeeds {
+      reading.could_follow(last)
+    } else {
+      not reading.is_sound_after(last)
+    }
+    none => fails
+  }
+
+  claim if succeeds { @last_reading() == reading }
 
   // Nothing is reported for as long as the bar stays near the rack.
   claim every setup: Setup {
@@ -195,6 +211,9 @@ fn OpenSet.last_verdict(edit self, range: Distance?) -> Verdict? {
 
   @judge.abandon(@cord.latest, range)
 }
+
+// The latest reading that was taken, if a set is under way.
+pub spec fn Tracker.last_reading(self) -> Reading? { @set?.cord.last_reading() }
 
 spec fn with_new(reported: [Repetition], returned: Repetition?) -> [Repetition] {
   if returned is some(rep) { reported + [rep] } else { reported }

@@ -117,6 +117,29 @@ pub spec fn Cord.is_zeroed_at(self, mount: Mount, at_rest: Reading) -> Bool {
   @mount == mount and @rest_length == at_rest.length_mm
 }
 
+pub spec fn Cord.last_reading(self) -> Reading {
+  length_mm = @rest_length + if @mount is :below { @latest.height } else { -@latest.height }
+  Reading { time_us: @latest.time, length_mm }
+}
+
+pub spec fn Reading.is_in_range(self) -> Bool {
+  0 <= @time_us <= 1_000_000_000_000_000_000 and 0 <= @length_mm <= 10_000
+}
+
+// Says that a reading is later than the last, and needs no more than 10 m/s, allowing 20 mm.
+pub spec fn Reading.could_follow(self, last: Reading) -> Bool {
+  @is_in_range()
+    and @time_us > last.time_us
+    and 100 * ((@length_mm - last.length_mm).abs() - 20) <= @time_us - last.time_us
+}
+
+// Says that it's later than the last, and needs no more than 1 m/s, allowing 20 mm.
+pub spec fn Reading.is_sound_after(self, last: Reading) -> Bool {
+  @is_in_range()
+    and @time_us > last.time_us
+    and 1000 * ((@length_mm - last.length_mm).abs() - 20) <= @time_us - last.time_us
+}
+
 fn in_range(reading: Reading) -> (Micros, Length) fails Refusal {
   time = Micros.of(reading.time_us) else fail :out_of_range
   length = Length.of(reading.length_mm) else fail :out_of_range
