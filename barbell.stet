@@ -3,7 +3,7 @@
 // A panic would abort the trainer's program.
 must not panic
 
-import ./src/attempt { Verdict, lowered_mm }
+import ./src/attempt { Lift, Verdict, lowered_mm }
 import ./src/cord { Cord, Distance, Mount, Reading, max_length_mm }
 import ./src/day_range { DayRange, is_range_of }
 import ./src/judge { Exercise, Judge, fits_range }
@@ -117,6 +117,11 @@ export fn Tracker.push(edit self, reading: Reading) -> Repetition? fails Refusal
     }
   }
 
+  // A lift that's under way is reported once, and a sag neither ends it nor makes it fail.
+  claim every lift: Lift {
+    if succeeds and (old self).stays_in(lift, reading) { @has_followed(old self, lift, result) }
+  }
+
   edit set = @set else fail :no_set
   verdict = try set.follow(reading, @range.distance())
   @record(verdict)
@@ -140,6 +145,14 @@ export fn Tracker.end_set(edit self) -> Repetition? fails Refusal {
 
   claim if (old self).awaits_lowering() and (old self).phase() is not :lowering {
     succeeds and result is none
+  }
+
+  claim every lift: Lift {
+    if (old self).has_counted(lift) { succeeds and result is none }
+  }
+
+  claim every lift: Lift {
+    if (old self).owes_report_of(lift) { succeeds and result?.bottom_mm == lift.bottom }
   }
 
   var set = @set.take() else fail :no_set
@@ -261,3 +274,42 @@ pub spec fn Tracker.awaits_lowering(self) -> Bool {
 }
 
 pub spec fn Tracker.has_reported(self, reps: [Repetition]) -> Bool { @reported == reps }
+
+pub spec fn Tracker.is_zeroed_at(self, mount: Mount, at_rest: Reading) -> Bool {
+  @set is some(set) and set.cord.is_zeroed_at(mount, at_rest)
+}
+
+// Says that this lift is under way, and hasn't been reported.
+pub spec fn Tracker.owes_report_of(self, lift: Lift) -> Bool {
+  set = @set else return false
+  is_first_stroke = set.motion.phase is :lifting
+    and set.motion.origin().height == lift.bottom
+    and set.motion.origin().time >= lift.began_us
+    and set.judge.is_ready_for(lift, set.motion.farthest())
+
+  set.is_in(lift) and (is_first_stroke or set.judge.is_following(lift))
+}
+
+pub spec fn Tracker.has_counted(self, lift: Lift) -> Bool {
+  @set is some(set) and set.is_in(lift) and set.judge.has_counted(lift)
+}
+
+spec fn OpenSet.is_in(self, lift: Lift) -> Bool {
+  lift.bottom + 20 <= lift.sag_limit < @motion.farthest() <= lift.sag_limit + 100
+    and @motion.origin().height >= lift.bottom
+    and @motion.is_within_ten_seconds_of(lift.began_us)
+}
+
+spec fn Tracker.stays_in(self, lift: Lift, reading: Reading) -> Bool {
+  @set is some(set)
+    and set.cord.height_of(reading) > lift.sag_limit
+    and lift.began_us <= reading.time_us < lift.began_us + 10_000_000
+}
+
+spec fn Tracker.has_followed(self, before: Tracker, lift: Lift, returned: Repetition?) -> Bool {
+  after = lift.through(@set?.cord.latest.height else 0)
+  if before.has_counted(lift) { return returned is none and @has_counted(after) }
+  if not before.owes_report_of(lift) { return true }
+  rep = returned else return @owes_report_of(after)
+  @has_counted(after) and rep.bottom_mm == lift.bottom and rep.outcome is not :failed
+}

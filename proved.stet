@@ -1,8 +1,8 @@
-// The spec's three rules, each proved of a whole run of calls such as a C program would make.
+// The rules in NOTES.md, each proved of a whole run of calls such as a C program would make.
 
 import ./barbell { Setup, Tracker, is_near_rack }
-import ./src/attempt { is_bounce }
-import ./src/cord { Distance, Reading }
+import ./src/attempt { Lift, is_bounce }
+import ./src/cord { Distance, Mount, Reading }
 import ./src/judge { Judge }
 import ./src/report { Repetition }
 import ./src/stroke { Stroke }
@@ -41,6 +41,54 @@ pub fn reports_until_lowered(edit tracker: Tracker, readings: [Reading]) -> Int 
   if tracker.phase() is :lowering { return count }
   last = tracker.end_set() catch _ { return count }
   if last is none { count } else { count + 1 }
+}
+
+// A lift that's under way is reported exactly once, and from its bottom, however it stalls and
+// sags.
+pub fn reports_of_lift(
+  edit tracker: Tracker,
+  mount: Mount,
+  at_rest: Reading,
+  lift: Lift,
+  readings: [Reading],
+) -> List<Repetition> {
+  proved require tracker.is_zeroed_at(mount, at_rest) and tracker.owes_report_of(lift)
+  proved require every reading in readings {
+    height(mount, at_rest, reading) > lift.sag_limit
+      and lift.began_us <= reading.time_us < lift.began_us + 10_000_000
+  }
+
+  proved require every at, reading in readings {
+    every earlier in readings[..at] {
+      height(mount, at_rest, reading) > height(mount, at_rest, earlier) - 100
+    }
+  }
+
+  claim succeeds and result.size == 1 and result[0].bottom_mm == lift.bottom
+
+  var given = List<Repetition>()
+  spec var so_far = lift
+  for at, reading in readings {
+    invariant tracker.is_zeroed_at(mount, at_rest)
+    invariant so_far.bottom == lift.bottom and so_far.began_us == lift.began_us
+    invariant every later in readings[at..] { height(mount, at_rest, later) > so_far.sag_limit }
+    invariant if given.is_empty() {
+      tracker.owes_report_of(so_far)
+    } else {
+      tracker.has_counted(so_far) and given.size == 1 and given[0].bottom_mm == lift.bottom
+    }
+
+    pushed = tracker.push(reading) catch _ { continue }
+    spec so_far = so_far.through(height(mount, at_rest, reading))
+    if pushed is some(rep) { given.push(rep) }
+  }
+
+  if tracker.end_set() is some(rep) { given.push(rep) }
+  given
+}
+
+spec fn height(mount: Mount, at_rest: Reading, reading: Reading) -> Int {
+  (reading.length_mm - at_rest.length_mm) * if mount is :below { 1 } else { -1 }
 }
 
 // A summary's counts are those of the repetitions that the caller was given, whatever came before.

@@ -1,6 +1,6 @@
 // Joins the strokes of one try at lifting the bar, through any stalls.
 
-import ./cord { Distance, Micros, Point, Speed, millisecond, speed }
+import ./cord { Distance, Height, Micros, Point, Speed, millisecond, speed }
 import ./motion { pause_time }
 import ./stroke { Stroke }
 
@@ -107,4 +107,21 @@ pub spec fn is_bounce(fall: Stroke, start: Point, top: Point) -> Bool {
 
 pub spec fn Verdict.is_of_bounce(self) -> Bool {
   @attempt.descent is some(fall) and is_bounce(fall, @attempt.start, @attempt.top)
+}
+
+// How the claims see a lift that's under way. Any height above `sag_limit` is only a sag.
+pub data Lift { bottom: Height, began_us: Micros, sag_limit: Height }
+
+pub spec fn Lift.through(self, height: Height) -> Lift {
+  Lift { ..self, sag_limit: max(@sag_limit, height - 100) }
+}
+
+pub spec fn Attempt.is_of(self, lift: Lift) -> Bool {
+  @start.height == lift.bottom and lift.sag_limit >= max(lift.bottom + 20, @top.height - 100)
+}
+
+// Says that the bar landed gently, or had been down for a quarter of a second by `time`.
+pub spec fn is_settled(descent: Stroke?, time: Int) -> Bool {
+  fall = descent else return true
+  fall.arrival_speed < 600 or time - fall.end.time >= 250_000
 }

@@ -1,6 +1,6 @@
 // Finds the attempts in an exercise that begins by lifting, such as a deadlift or a press.
 
-import ./attempt { Attempt, Outcome, Verdict }
+import ./attempt { Attempt, Lift, Outcome, Verdict, is_settled }
 import ./cord { Distance, Point }
 import ./day_range { covers }
 import ./press_rack { PressRack }
@@ -118,4 +118,24 @@ pub spec fn FromBottom.awaits_lowering(self) -> Bool { @stage is :counted(_) }
 
 pub spec fn FromBottom.has_landed(self, fall: Stroke) -> Bool {
   @stage is :ready(descent) and descent == fall and not (@rack is some(rack) and rack.has_doubt())
+}
+
+pub spec fn FromBottom.is_ready_for(self, lift: Lift, top: Int) -> Bool {
+  @stage is :ready(descent) and is_settled(descent, lift.began_us) and @is_clear_of_rack(lift, top)
+}
+
+pub spec fn FromBottom.is_following(self, lift: Lift) -> Bool {
+  @stage is :rising(attempt)
+    and attempt.is_of(lift)
+    and is_settled(attempt.descent, attempt.start.time)
+    and @is_clear_of_rack(lift, attempt.top.height)
+}
+
+pub spec fn FromBottom.has_counted(self, lift: Lift) -> Bool {
+  @stage is :counted(attempt) and attempt.is_of(lift)
+}
+
+spec fn FromBottom.is_clear_of_rack(self, lift: Lift, top: Int) -> Bool {
+  rack = @rack else return true
+  rack.is_surely_press(lift.bottom, top)
 }

@@ -1,7 +1,7 @@
 // Finds the attempts in an exercise that's taken from a rack and lowered first, such as a squat.
 // A rise counts only if it begins well below the hooks, which unracking never does.
 
-import ./attempt { Attempt, Verdict, lowered_mm, wobble_mm }
+import ./attempt { Attempt, Lift, Verdict, lowered_mm, wobble_mm }
 import ./cord { Distance, Height, Point, hooks_mm }
 import ./day_range { covers }
 import ./stroke { Stroke }
@@ -133,3 +133,15 @@ pub spec fn FromTop.is_at_rack(self, reach: Int) -> Bool {
 }
 
 pub spec fn FromTop.awaits_lowering(self) -> Bool { @stage is :up | :lost }
+
+pub spec fn FromTop.is_ready_for(self, lift: Lift) -> Bool {
+  @stage is :down(_) and lift.bottom < -30
+}
+
+pub spec fn FromTop.is_following(self, lift: Lift) -> Bool {
+  @stage is :rising(attempt) and attempt.is_of(lift)
+}
+
+pub spec fn FromTop.has_counted(self, lift: Lift) -> Bool {
+  @stage is :up and @lockout is some(lockout) and lift.sag_limit >= lockout - 100
+}

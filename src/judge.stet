@@ -1,6 +1,6 @@
 // Chooses the rules that an exercise's strokes are judged by.
 
-import ./attempt { Outcome, Verdict }
+import ./attempt { Lift, Outcome, Verdict }
 import ./cord { Distance, Point }
 import ./from_bottom { FromBottom }
 import ./from_top { FromTop }
@@ -36,6 +36,13 @@ pub fn Judge.judge(edit self, stroke: Stroke, range: Distance?) -> Verdict? {
     fits_range(verdict.outcome, verdict.attempt.range(), range, self is :from_top(_))
   }
 
+  claim every lift: Lift {
+    if lift.bottom + 20 <= lift.sag_limit < stroke.end.height
+        and stroke.start.height >= lift.bottom {
+      @has_followed(old self, lift, stroke, result)
+    }
+  }
+
   match edit self {
     :from_top(rules) => rules.judge(stroke, range)
     :from_bottom(rules) => rules.judge(stroke, range)
@@ -65,4 +72,47 @@ pub spec fn Judge.has_landed(self, fall: Stroke) -> Bool {
 pub spec fn fits_range(outcome: Outcome, rise: Int, range: Distance?, lowers_first: Bool) -> Bool {
   goal = range else return true
   if outcome is :full { 10 * rise >= 9 * goal } else { 10 * rise < 9 * goal or lowers_first }
+}
+
+// Says that the bar is down, and that a rise to `top` would begin this lift.
+pub spec fn Judge.is_ready_for(self, lift: Lift, top: Int) -> Bool {
+  top >= lift.bottom + 50 and match self {
+    :from_top(rules) => rules.is_ready_for(lift)
+    :from_bottom(rules) => rules.is_ready_for(lift, top)
+  }
+}
+
+pub spec fn Judge.is_following(self, lift: Lift) -> Bool {
+  match self {
+    :from_top(rules) => rules.is_following(lift)
+    :from_bottom(rules) => rules.is_following(lift)
+  }
+}
+
+pub spec fn Judge.has_counted(self, lift: Lift) -> Bool {
+  match self {
+    :from_top(rules) => rules.has_counted(lift)
+    :from_bottom(rules) => rules.has_counted(lift)
+  }
+}
+
+// Says that a stroke of this lift has left it open or reported it, and never a second time.
+spec fn Judge.has_followed(
+  self,
+  before: Judge,
+  lift: Lift,
+  stroke: Stroke,
+  returned: Verdict?,
+) -> Bool {
+  after = lift.through(stroke.end.height)
+  is_first_stroke = before.is_ready_for(lift, stroke.end.height)
+    and stroke.start.height == lift.bottom
+    and stroke.start.time >= lift.began_us
+
+  if before.has_counted(lift) { return returned is none and @has_counted(after) }
+  if not is_first_stroke and not before.is_following(lift) { return true }
+  verdict = returned else return @is_following(after)
+  @has_counted(after)
+    and verdict.attempt.start.height == lift.bottom
+    and verdict.outcome is not :failed
 }

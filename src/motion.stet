@@ -71,3 +71,11 @@ fn direction(from: Point, to: Point) -> Phase {
 
 // The height at which the stroke under way would end, if the bar went no further.
 pub spec fn Motion.farthest(self) -> Int { @trail.last.height }
+
+// The place where the stroke under way began.
+pub spec fn Motion.origin(self) -> Point { @trail.first }
+
+// Says that the stroke under way, and its latest progress, are from these ten seconds.
+pub spec fn Motion.is_within_ten_seconds_of(self, time: Int) -> Bool {
+  time <= @trail.last.time and time <= @last_progress.time < time + 10_000_000
+}

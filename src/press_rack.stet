@@ -176,3 +176,11 @@ pub spec fn PressRack.awaits_first_press(self, reach: Int) -> Bool {
 }
 
 pub spec fn PressRack.has_doubt(self) -> Bool { @doubtful is not none }
+
+// Says that the bar has been unracked, and that this rise is too high to be any more of that.
+pub spec fn PressRack.is_surely_press(self, bottom: Int, top: Int) -> Bool {
+  @bar is :unracked | :pressed
+    and @doubtful is none
+    and bottom > 30
+    and top > max(180, @carried + if @pressed_from is none { 200 } else { 100 })
+}
