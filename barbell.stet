@@ -103,6 +103,13 @@ export fn Tracker.push(edit self, reading: Reading) -> Repetition? fails Refusal
     }
   }
 
+  // A press's first rise from the hooks is never reported, and doesn't begin an attempt.
+  claim if succeeds and (old self).has_nothing_open() {
+    if (old self).phase() is not :lifting or (old self).is_on_hooks() {
+      result is none and @has_nothing_open()
+    }
+  }
+
   // Even later in the set, no rise from the hooks is a squat or a bench press.
   claim if succeeds and result is some(rep) and @setup.exercise is :squat | :bench_press {
     rep.bottom_mm < -30
@@ -263,6 +270,22 @@ pub spec fn Tracker.is_at_rack(self, setup: Setup, at_rest: Reading) -> Bool {
     (:overhead_press, :from_bottom(rules)) => rules.is_at_rack(200) and set.motion.farthest() <= 200
     else => false
   }
+}
+
+// Says that a press's bar is on the hooks, or in its first rise from them.
+pub spec fn Tracker.is_on_hooks(self) -> Bool {
+  set = @set else return false
+  from = if set.motion.phase is :lifting {
+    set.motion.origin().height
+  } else {
+    set.motion.farthest()
+  }
+
+  set.judge.is_on_hooks() and from.abs() <= 30
+}
+
+pub spec fn Tracker.has_nothing_open(self) -> Bool {
+  @set is some(set) and set.judge.has_nothing_open()
 }
 
 pub spec fn Tracker.awaits_lowering(self) -> Bool {

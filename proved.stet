@@ -25,6 +25,35 @@ pub fn reports_while_unracking(setup: Setup, at_rest: Reading, readings: [Readin
   tracker.end_set() is not none
 }
 
+// A press's first rise from the hooks is never reported, however high it goes, and whether the bar
+// is then held, lowered or left.
+pub fn reports_before_second_rise(setup: Setup, at_rest: Reading, readings: [Reading]) -> Bool {
+  proved require setup.exercise is :overhead_press
+  claim if succeeds { not result }
+
+  var tracker = Tracker.new(setup), has_risen = false
+  tracker.begin_set(at_rest)
+  for reading in readings {
+    invariant tracker.is_zeroed_at(setup.mount, at_rest)
+    invariant tracker.has_nothing_open()
+    invariant if not has_risen { tracker.phase() is not :lifting }
+    invariant if not has_risen or tracker.phase() is :lifting { tracker.is_on_hooks() }
+
+    was_lifting = tracker.phase() is :lifting
+    pushed = tracker.push(reading) catch _ { continue }
+    if pushed is not none { return true }
+    if tracker.phase() is :lifting and not was_lifting {
+      if has_risen { return false }
+      has_risen = true
+    }
+
+    // A bar that sinks out of the hooks before it rises isn't rising from them.
+    if not has_risen and (reading.length_mm - at_rest.length_mm).abs() > 30 { return false }
+  }
+
+  tracker.end_set() is not none
+}
+
 // A lift is reported at most once, however often and however long it stalls.
 pub fn reports_until_lowered(edit tracker: Tracker, readings: [Reading]) -> Int {
   claim result <= 1

@@ -116,8 +116,14 @@ pub spec fn FromBottom.is_at_rack(self, reach: Int) -> Bool {
 
 pub spec fn FromBottom.awaits_lowering(self) -> Bool { @stage is :counted(_) }
 
+pub spec fn FromBottom.is_on_hooks(self) -> Bool { @rack is some(rack) and rack.is_on_hooks() }
+
+pub spec fn FromBottom.has_nothing_open(self) -> Bool {
+  @stage is :ready(_) and not (@rack is some(rack) and rack.has_doubt())
+}
+
 pub spec fn FromBottom.has_landed(self, fall: Stroke) -> Bool {
-  @stage is :ready(descent) and descent == fall and not (@rack is some(rack) and rack.has_doubt())
+  @has_nothing_open() and @stage == :ready(fall)
 }
 
 pub spec fn FromBottom.is_ready_for(self, lift: Lift, top: Int) -> Bool {

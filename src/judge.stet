@@ -62,6 +62,13 @@ pub fn Judge.abandon(edit self, now: Point, range: Distance?) -> Verdict? {
   }
 }
 
+pub spec fn Judge.is_on_hooks(self) -> Bool { self is :from_bottom(rules) and rules.is_on_hooks() }
+
+// Says that this is a deadlift's or a press's judge, and that no rise so far can yet be reported.
+pub spec fn Judge.has_nothing_open(self) -> Bool {
+  self is :from_bottom(rules) and rules.has_nothing_open()
+}
+
 // Says that this is a deadlift's or a press's judge, and that the bar is down after `fall`.
 pub spec fn Judge.has_landed(self, fall: Stroke) -> Bool {
   self is :from_bottom(rules) and rules.has_landed(fall)

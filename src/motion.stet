@@ -22,6 +22,7 @@ pub type Motion {
   previous: Point,
 }
   claim if @phase is :lifting { @trail.last.height > @trail.first.height }
+  claim if @phase is :lowering { @trail.last.height < @trail.first.height }
 
 pub fn Motion.new(at_rest: Point) -> Motion {
   Motion { trail: Trail.new(at_rest), last_progress: at_rest, previous: at_rest }

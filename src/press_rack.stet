@@ -175,6 +175,8 @@ pub spec fn PressRack.awaits_first_press(self, reach: Int) -> Bool {
     and not (@doubtful is some(rise) and rise.top.height > reach)
 }
 
+pub spec fn PressRack.is_on_hooks(self) -> Bool { @bar is :on_hooks }
+
 pub spec fn PressRack.has_doubt(self) -> Bool { @doubtful is not none }
 
 // Says that the bar has been unracked, and that this rise is too high to be any more of that.
