@@ -6,7 +6,7 @@ must not panic
 import ./src/attempt { Lift, Verdict, lowered_mm }
 import ./src/cord { Cord, Distance, Mount, Reading, max_length_mm }
 import ./src/day_range { DayRange, is_range_of }
-import ./src/judge { Exercise, Judge, fits_range }
+import ./src/judge { Exercise, Judge, fits_range, is_within_reach }
 import ./src/motion { Motion, Phase }
 import ./src/refusal { Refusal }
 import ./src/report { Repetition, Summary, are_rightly_compared, describes_later }
@@ -252,24 +252,14 @@ spec fn Tracker.has_ranged(self, before: Tracker, returned: Repetition?) -> Bool
 // Says whether a reading is one that unracking, walking out or racking the bar could make.
 pub spec fn is_near_rack(setup: Setup, at_rest: Reading, reading: Reading) -> Bool {
   height = (reading.length_mm - at_rest.length_mm) * if setup.mount is :below { 1 } else { -1 }
-  match setup.exercise {
-    :squat => height >= -200
-    :bench_press => height >= -80
-    :overhead_press => height <= 200
-    :deadlift => false
-  }
+  is_within_reach(setup.exercise, height)
 }
 
 // Says that a set began with this reading, and nothing in it has looked like an attempt.
 pub spec fn Tracker.is_at_rack(self, setup: Setup, at_rest: Reading) -> Bool {
   set = @set else return false
   if not set.cord.is_zeroed_at(setup.mount, at_rest) { return false }
-  match (setup.exercise, set.judge) {
-    (:squat, :from_top(rules)) => rules.is_at_rack(200) and set.motion.farthest() >= -200
-    (:bench_press, :from_top(rules)) => rules.is_at_rack(80) and set.motion.farthest() >= -80
-    (:overhead_press, :from_bottom(rules)) => rules.is_at_rack(200) and set.motion.farthest() <= 200
-    else => false
-  }
+  set.judge.is_at_rack(setup.exercise) and is_within_reach(setup.exercise, set.motion.farthest())
 }
 
 // Says that a press's bar is on the hooks, or in its first rise from them.
@@ -289,11 +279,7 @@ pub spec fn Tracker.has_nothing_open(self) -> Bool {
 }
 
 pub spec fn Tracker.awaits_lowering(self) -> Bool {
-  set = @set else return false
-  match set.judge {
-    :from_top(rules) => rules.awaits_lowering()
-    :from_bottom(rules) => rules.awaits_lowering()
-  }
+  @set is some(set) and set.judge.awaits_lowering()
 }
 
 pub spec fn Tracker.has_reported(self, reps: [Repetition]) -> Bool { @reported == reps }

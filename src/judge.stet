@@ -32,8 +32,15 @@ pub fn Judge.new(exercise: Exercise) -> Judge {
 // Takes the next stroke, and returns the attempt that it ends, if any.
 pub fn Judge.judge(edit self, stroke: Stroke, range: Distance?) -> Verdict? {
   claim if result is some(verdict) { not verdict.is_of_bounce() }
+  claim if result is some(verdict) and self is :from_top(_) { verdict.attempt.start.height < -30 }
   claim if result is some(verdict) {
     fits_range(verdict.outcome, verdict.attempt.range(), range, self is :from_top(_))
+  }
+
+  claim every exercise: Exercise {
+    if (old self).is_at_rack(exercise) and is_within_reach(exercise, stroke.end.height) {
+      result is none and @is_at_rack(exercise)
+    }
   }
 
   claim every lift: Lift {
@@ -52,6 +59,7 @@ pub fn Judge.judge(edit self, stroke: Stroke, range: Distance?) -> Verdict? {
 // Ends the attempt that's open, if any, because the bar has been left where it is.
 pub fn Judge.abandon(edit self, now: Point, range: Distance?) -> Verdict? {
   claim if result is some(verdict) { not verdict.is_of_bounce() }
+  claim if result is some(verdict) and self is :from_top(_) { verdict.attempt.start.height < -30 }
   claim if result is some(verdict) {
     fits_range(verdict.outcome, verdict.attempt.range(), range, self is :from_top(_))
   }
@@ -59,6 +67,33 @@ pub fn Judge.abandon(edit self, now: Point, range: Distance?) -> Verdict? {
   match edit self {
     :from_top(rules) => rules.abandon(now, range)
     :from_bottom(rules) => rules.abandon(now, range)
+  }
+}
+
+// Says whether unracking, walking out or racking the bar could take it to this height.
+pub spec fn is_within_reach(exercise: Exercise, height: Int) -> Bool {
+  match exercise {
+    :squat => height >= -200
+    :bench_press => height >= -80
+    :overhead_press => height <= 200
+    :deadlift => false
+  }
+}
+
+// Says that nothing in the set has looked like an attempt.
+pub spec fn Judge.is_at_rack(self, exercise: Exercise) -> Bool {
+  match (exercise, self) {
+    (:squat, :from_top(rules)) => rules.is_at_rack(200)
+    (:bench_press, :from_top(rules)) => rules.is_at_rack(80)
+    (:overhead_press, :from_bottom(rules)) => rules.is_at_rack(200)
+    else => false
+  }
+}
+
+pub spec fn Judge.awaits_lowering(self) -> Bool {
+  match self {
+    :from_top(rules) => rules.awaits_lowering()
+    :from_bottom(rules) => rules.awaits_lowering()
   }
 }
 

@@ -30,6 +30,18 @@ pub fn Motion.new(at_rest: Point) -> Motion {
 
 // Follows the bar to its next point, and returns the stroke that this shows to be over, if any.
 pub fn Motion.follow(edit self, point: Point) -> Stroke? {
+  // The bar is followed to within the noise, and a stroke's ends are heights that it was at.
+  claim (@farthest() - point.height).abs() < 10
+  claim @farthest() == point.height or @farthest() == (old self).farthest()
+  claim if result is some(stroke) {
+    stroke.start.height == (old self).origin().height
+      and (stroke.end.height == point.height or stroke.end.height == (old self).farthest())
+      and stroke.is_upward() == (old @phase is :lifting)
+  }
+
+  // No stroke is lost or returned twice.
+  claim (result is not none) == (old @phase is not :paused and @phase != old @phase)
+
   var ended: Stroke? = none
   if @phase is not :paused and direction(@trail.last, point) == @phase {
     @trail.add(point)
