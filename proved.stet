@@ -1,9 +1,11 @@
 // The rules in NOTES.md, each proved of a whole run of calls such as a C program would make.
 
+part proofs/strokes
+
 import ./barbell { Setup, Tracker, is_near_rack }
-import ./src/attempt { Lift, is_bounce }
+import ./src/attempt { Lift, Verdict, is_bounce }
 import ./src/cord { Distance, Mount, Reading }
-import ./src/judge { Judge }
+import ./src/judge { Exercise, Judge, is_within_reach }
 import ./src/report { Repetition }
 import ./src/stroke { Stroke }
 
@@ -138,43 +140,4 @@ pub fn summary_matches(edit tracker: Tracker, at_rest: Reading, readings: [Readi
   summary.full == given.count(rep => rep.outcome is :full)
     and summary.partial == given.count(rep => rep.outcome is :partial)
     and summary.failed == given.count(rep => rep.outcome is :failed)
-}
-
-pub data Bounce { rise: Stroke, fall: Stroke }
-
-// Once a deadlift or a press has been dropped, none of its bounces counts, whatever came before.
-pub fn reports_while_bouncing(
-  edit judge: Judge,
-  range: Distance?,
-  lift: Stroke,
-  drop: Stroke,
-  bounces: [Bounce],
-) -> Bool {
-  proved require judge is :from_bottom(_)
-  proved require lift.is_upward()
-    and drop.end.height <= min(lift.end.height - 120, drop.start.height)
-  proved require every at, bounce in bounces { follows(bounce, fall_before(at, drop, bounces)) }
-  claim not result
-
-  _ = judge.judge(lift, range)
-  _ = judge.judge(drop, range)
-  for at, bounce in bounces {
-    invariant judge.has_landed(fall_before(at, drop, bounces))
-
-    if judge.judge(bounce.rise, range) is not none { return true }
-    if judge.judge(bounce.fall, range) is not none { return true }
-  }
-
-  judge.abandon(drop.end, range) is not none
-}
-
-spec fn fall_before(at: Int, drop: Stroke, bounces: [Bounce]) -> Stroke {
-  bounces.get(at - 1)?.fall else drop
-}
-
-// The last bounces are too gentle to be recognized, but they're also too low to be attempts.
-spec fn follows(bounce: Bounce, landing: Stroke) -> Bool {
-  Bounce { rise, fall } = bounce
-  (is_bounce(landing, rise.start, rise.end) or 0 < rise.end.height - rise.start.height < 50)
-    and fall.end.height <= min(rise.start.height + 20, fall.start.height)
 }

@@ -145,3 +145,12 @@ spec fn FromBottom.is_clear_of_rack(self, lift: Lift, top: Int) -> Bool {
   rack = @rack else return true
   rack.is_surely_press(lift.bottom, top)
 }
+
+pub spec fn FromBottom.awaits_lift(self, is_press: Bool) -> Bool {
+  @has_nothing_open()
+    and if @rack is some(rack) { is_press and rack.awaits_press() } else { not is_press }
+}
+
+pub spec fn FromBottom.has_shoulders_clear_of(self, height: Int) -> Bool {
+  @rack is some(rack) and rack.has_shoulders_clear_of(height)
+}

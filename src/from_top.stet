@@ -145,3 +145,7 @@ pub spec fn FromTop.is_following(self, lift: Lift) -> Bool {
 pub spec fn FromTop.has_counted(self, lift: Lift) -> Bool {
   @stage is :up and @lockout is some(lockout) and lift.sag_limit >= lockout - 100
 }
+
+pub spec fn FromTop.awaits_descent(self) -> Bool {
+  @stage is :up and @rack_reach <= 200 and (@lockout else 0) >= -100
+}

@@ -158,3 +158,16 @@ spec fn Judge.has_followed(
     and verdict.attempt.start.height == lift.bottom
     and verdict.outcome is not :failed
 }
+
+// Says that the bar is where a repetition of this exercise begins, with nothing left to report.
+pub spec fn Judge.awaits_clean_lift(self, exercise: Exercise) -> Bool {
+  match self {
+    :from_top(rules) => exercise is :squat | :bench_press and rules.awaits_descent()
+    :from_bottom(rules) =>
+      rules.awaits_lift(exercise is :overhead_press) and exercise is :overhead_press | :deadlift
+  }
+}
+
+pub spec fn Judge.has_shoulders_clear_of(self, height: Int) -> Bool {
+  self is :from_bottom(rules) and rules.has_shoulders_clear_of(height)
+}

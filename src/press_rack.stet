@@ -186,3 +186,11 @@ pub spec fn PressRack.is_surely_press(self, bottom: Int, top: Int) -> Bool {
     and bottom > 30
     and top > max(180, @carried + if @pressed_from is none { 200 } else { 100 })
 }
+
+pub spec fn PressRack.awaits_press(self) -> Bool {
+  if @pressed_from is none { @bar is not :pressed and @shoulders is none } else { @bar is :pressed }
+}
+
+pub spec fn PressRack.has_shoulders_clear_of(self, height: Int) -> Bool {
+  @shoulders is some(shoulders) and (height - shoulders).abs() >= 35
+}

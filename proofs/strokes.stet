@@ -1,0 +1,125 @@
+// The rules that are proved of a run of strokes, as the judge is given them.
+
+part of proved
+
+pub data Bounce { rise: Stroke, fall: Stroke }
+
+// Once a deadlift or a press has been dropped, none of its bounces counts, whatever came before.
+pub fn reports_while_bouncing(
+  edit judge: Judge,
+  range: Distance?,
+  lift: Stroke,
+  drop: Stroke,
+  bounces: [Bounce],
+) -> Bool {
+  proved require judge is :from_bottom(_)
+  proved require lift.is_upward()
+    and drop.end.height <= min(lift.end.height - 120, drop.start.height)
+  proved require every at, bounce in bounces { follows(bounce, fall_before(at, drop, bounces)) }
+  claim not result
+
+  _ = judge.judge(lift, range)
+  _ = judge.judge(drop, range)
+  for at, bounce in bounces {
+    invariant judge.has_landed(fall_before(at, drop, bounces))
+
+    if judge.judge(bounce.rise, range) is not none { return true }
+    if judge.judge(bounce.fall, range) is not none { return true }
+  }
+
+  judge.abandon(drop.end, range) is not none
+}
+
+spec fn fall_before(at: Int, drop: Stroke, bounces: [Bounce]) -> Stroke {
+  bounces.get(at - 1)?.fall else drop
+}
+
+// The last bounces are too gentle to be recognized, but they're also too low to be attempts.
+spec fn follows(bounce: Bounce, landing: Stroke) -> Bool {
+  Bounce { rise, fall } = bounce
+  (is_bounce(landing, rise.start, rise.end) or 0 < rise.end.height - rise.start.height < 50)
+    and fall.end.height <= min(rise.start.height + 20, fall.start.height)
+}
+
+// A lowering and then a lift, for a squat or a bench press, and otherwise the reverse.
+pub data Cycle { first: Stroke, second: Stroke }
+
+// However the bar left the rack, each clean lift afterward is reported once, and is measured alone.
+pub fn counts_each_lift(
+  exercise: Exercise,
+  range: Distance?,
+  handling: [Stroke],
+  cycles: [Cycle],
+) -> Bool {
+  proved require every at, stroke in handling { is_handling(exercise, at, stroke) }
+  proved require exercise is not :overhead_press or not handling.is_empty()
+  proved require every cycle in cycles { is_clean(exercise, cycle) }
+  claim result
+
+  var judge = Judge.new(exercise)
+  for at, stroke in handling {
+    invariant judge.awaits_clean_lift(exercise)
+    invariant exercise is :deadlift or judge.is_at_rack(exercise)
+    invariant at > 0 or exercise is not :overhead_press or judge.is_on_hooks()
+
+    if judge.judge(stroke, range) is not none { return false }
+  }
+
+  for cycle in cycles {
+    invariant judge.awaits_clean_lift(exercise)
+
+    early = judge.judge(cycle.first, range)
+    late = judge.judge(cycle.second, range)
+    if early is not none and late is not none { return false }
+    attempt = (early else late)?.attempt else return false
+    lift = if cycle.first.is_upward() { cycle.first } else { cycle.second }
+    if attempt.start != lift.start or attempt.top != lift.end { return false }
+    if attempt.longest_stall > 0 { return false }
+  }
+
+  true
+}
+
+// A press's first rise may go to any height, and its later ones to README.md's limit of 18 cm.
+spec fn is_handling(exercise: Exercise, at: Int, stroke: Stroke) -> Bool {
+  (from, to) = (stroke.start.height, stroke.end.height)
+  match exercise {
+    :squat | :bench_press => is_within_reach(exercise, to)
+    :overhead_press if at == 0 => from.abs() <= 30 and to > from
+    :overhead_press => to < from or (from >= -30 and to <= 180)
+    :deadlift => to - from < 50
+  }
+}
+
+// A clean lift is one stroke, which takes longer than a bounce could.
+spec fn is_clean(exercise: Exercise, cycle: Cycle) -> Bool {
+  Cycle { first, second } = cycle
+  (from, turn, to) = (first.start.height, first.end.height, second.end.height)
+  lift = if exercise is :squat | :bench_press { second } else { first }
+  if second.start.height != turn or lift.end.time - lift.start.time <= 350_000 { return false }
+
+  match exercise {
+    :squat | :bench_press => from - turn >= 100
+      and turn < -200
+      and min(from, to) >= -100
+      and 10 * (to - turn) >= 9 * (from - turn)
+    :overhead_press => min(from, to) > 30 and turn - from > 300 and (to - from).abs() < 35
+    :deadlift => turn - from >= 50 and to - from <= 20
+  }
+}
+
+// Once the shoulders are known, a bar that rests on the hooks is unracked afresh, to any height.
+pub fn counts_later_unracking(
+  edit judge: Judge,
+  range: Distance?,
+  racking: Stroke,
+  rise: Stroke,
+) -> Bool {
+  proved require judge.has_nothing_open() and judge.has_shoulders_clear_of(rise.start.height)
+  proved require racking.start.height > 30 and racking.end.height.abs() <= 30
+  proved require rise.start.time - racking.end.time >= 750_000
+  proved require rise.start.height.abs() <= 30 and rise.is_upward()
+  claim not result and judge.has_nothing_open()
+
+  judge.judge(racking, range) is not none or judge.judge(rise, range) is not none
+}
