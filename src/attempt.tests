@@ -12,6 +12,13 @@ test "a stall is part of the lift's time, and a wobble at the top isn't" {
   expect attempt.longest_stall == 1_000_000 and attempt.peak_speed == 900
 }
 
+test "the longest of several stalls is kept" {
+  var attempt = Attempt.new(none, moving(at(0, 0), at(500, 200)))
+  attempt.resume(moving(at(1500, 200), at(2000, 350)))
+  attempt.resume(moving(at(2400, 350), at(3000, 500)))
+  expect attempt.longest_stall == 1_000_000
+}
+
 test "an attempt lasts until the bar is lowered, or is back where it began" {
   (top, limit) = each((300, 200), (60, 20))
   attempt = Attempt.new(none, moving(at(0, 0), at(500, top)))
@@ -26,6 +33,11 @@ test "a rebound is a quick, smaller rise straight after an impact" {
     (3000, moving(at(300, 0), at(640, 480)), true, false),
     (3000, moving(at(900, 0), at(1080, 150)), false, false),
     (300, moving(at(300, 0), at(480, 150)), false, false),
+    (600, moving(at(549, 0), at(899, 333)), true, true),
+    (599, moving(at(549, 0), at(899, 333)), false, false),
+    (600, moving(at(550, 0), at(899, 333)), false, false),
+    (600, moving(at(549, 0), at(900, 333)), true, false),
+    (600, moving(at(549, 0), at(899, 334)), true, false),
   )
 
   attempt = Attempt.new(moving(at(0, 500), at(300, 0), landing), lift)

@@ -144,11 +144,18 @@ fn shift(height: Int) -> List<Move> { [:to(40, 500), :to(height, 600), :hold(150
 
 test "presses count from shoulders that are just off the hooks, after a low unracking" {
   shoulders = each(22, 15, -15, -25)
-  expect set_of(shift(shoulders) + presses(5, shoulders)).is_clean(5)
+  played = set_of(shift(shoulders) + presses(5, shoulders))
+  expect played.is_clean(5) and is_near(played.reps[0].pause_us, 1_500_000, 250_000)
 }
 
-test "the first of those may stall" {
-  stalled = [Move.to(each(200, 400), 600), :hold(2500)] + presses(1, 22)
+test "she may take the weight more than once" {
+  again: List<Move> = [:to(46, 300), :to(22, 300), :hold(1500)]
+  expect set_of(shift(22) + again + presses(2, 22)).is_clean(2)
+}
+
+test "her first press may stall, and sag" {
+  (stall, sag) = each((200, 200), (400, 400), (400, 340))
+  stalled = [Move.to(stall, 600), :hold(2000), :to(sag, 500)] + presses(1, 22)
   reps = set_of(shift(22) + stalled + presses(1, 22)).reps
   expect reps.size == 2 and reps[0].outcome is :full and is_near(reps[0].range_mm, 500, 5)
   expect is_near(reps[0].stall_us, 2_500_000, 100_000) and is_clean(reps[1])
@@ -162,6 +169,16 @@ test "if the bar had only rolled on the hooks, the next rise is still the unrack
 test "after a nudge, lifting the bar off and putting it back isn't a press" {
   (rolled, height, back) = each((0, 580, 0), (0, 580, 22), (22, 580, 0), (22, 290, 22))
   expect set_of(shift(rolled) + unrack(height) + [:to(back, 1000), :hold(1000)]).reps.is_empty()
+}
+
+test "nor is it once a bar that rolled is back in its place" {
+  back: List<Move> = each([:to(0, 300), :hold(1000)], shift(0))
+  expect set_of(shift(22) + back + unrack(580) + [:to(22, 1000), :hold(1000)]).reps.is_empty()
+}
+
+test "nor is it once the shoulders are known, however the bar rolls" {
+  lift_off = shift(22) + unrack(580) + [:to(22, 1000), :hold(1000)]
+  expect set_of(unrack(120) + presses(1, 120) + racked + lift_off).is_clean(1)
 }
 
 test "from low shoulders, a first press that stalls at the lift-off's height counts once" {

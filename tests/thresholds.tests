@@ -1,0 +1,94 @@
+// The figures in NOTES.md, each tried from both sides on a device with no noise.
+
+import /barbell { Setup, Tracker }
+import /src/attempt { Outcome }
+import /src/judge { Exercise }
+import /src/lifter { Move, is_near, perform }
+import ./gym { play, play_set }
+
+// The day's range is 500 mm.
+fn outcomes(exercise: Exercise, moves: [Move]) -> List<Outcome> {
+  var tracker = Tracker.new(Setup { exercise, usual_range_mm: 500 })
+  play_set(edit tracker, perform(moves)).outcomes()
+}
+
+const squat_down: List<Move> = [:to(80, 600), :hold(500), :to(-420, 1200)]
+const squat = squat_down + [:to(80, 1000), :hold(500)]
+const press: List<Move> = [:to(100, 600), :hold(500), :to(600, 1000), :to(100, 1000), :hold(500)]
+
+test "a squat that got 85% of the way up hasn't failed, whether it's then lowered or left" {
+  (rise, outcome) = each((428, Outcome.partial), (422, Outcome.failed))
+  ending: List<Move> = each([], [:hold(11_000)], [:to(-600, 1200)])
+  moves: List<Move> = [:to(-100, 600), :hold(500), :to(-600, 1200), :to(-600 + rise, 1000)]
+  expect outcomes(:squat, moves + [:hold(1000)] + ending)[0] == outcome
+}
+
+test "a brisk squat that turns back is partial from three quarters of the way up" {
+  (rise, outcome) = each((378, Outcome.partial), (372, Outcome.failed))
+  expect outcomes(:squat, squat_down + [:to(-420 + rise, 700), :to(-420, 700)])[0] == outcome
+}
+
+test "a brisk deadlift is partial from half way" {
+  (rise, outcome) = each((253, Outcome.partial), (247, Outcome.failed))
+  expect outcomes(:deadlift, [:to(rise, 600), :to(0, 600)]) == [outcome]
+}
+
+test "with no range to go by, a deadlift is full from 200 mm" {
+  (rise, outcome) = each((203, Outcome.full), (197, Outcome.failed))
+  expect play(:deadlift, [:to(rise, 600), :to(0, 600)]).outcomes() == [outcome]
+}
+
+test "a squat that's back at the hooks hasn't failed, however high its descent began" {
+  (top, outcome) = each((-27, Outcome.partial), (-40, Outcome.failed))
+  moves: List<Move> = [:to(200, 700), :to(-300, 1200), :to(top, 1000), :hold(1000)]
+  expect outcomes(:squat, moves) == [outcome]
+}
+
+test "after a squat, a bar that's left within a walkout of the hooks hasn't failed" {
+  expect outcomes(:squat, squat + [:to(-190, 1000), :hold(11_000)]) == [:full]
+  expect outcomes(:squat, squat + [:to(-210, 1000), :hold(11_000)]) == [:full, :failed]
+}
+
+test "a squat that runs on into racking doesn't make the next walkout a squat" {
+  out: List<Move> = [:to(85, 500), :to(-160, 2000), :hold(1000)]
+  back: List<Move> = [:to(85, 2000), :to(0, 500), :hold(1000)]
+  expect outcomes(:squat, out + [:to(-660, 1200)] + back + out + back) == [:full]
+}
+
+test "a descent that stops on the way is one lowering" {
+  moves = squat_down + [:hold(1000), :to(-520, 800), :to(80, 1000)]
+  [rep] = play(:squat, moves).reps else panic("there's one squat")
+  expect is_near(rep.lowering_us, 3_000_000, 100_000) and is_near(rep.range_mm, 600, 5)
+}
+
+test "a later press has to get 100 mm above where the bar is carried" {
+  expect outcomes(:overhead_press, press + [:to(195, 500), :to(100, 500)]) == [:full]
+  expect outcomes(:overhead_press, press + [:to(205, 500), :to(100, 500)]) == [:full, :failed]
+}
+
+test "a lower rise is only getting set if the press comes 2 s later" {
+  (wait_ms, bottom) = each((1850, 100), (2100, 170))
+  moves = press + [:to(170, 500), :hold(wait_ms), :to(600, 1000), :to(100, 1000)]
+  expect is_near(play(:overhead_press, moves).reps[1].bottom_mm, bottom, 5)
+}
+
+test "a press's bar is back on the hooks after 0.75 s" {
+  (rest_ms, count) = each((600, 2), (850, 1))
+  moves = press + [:to(0, 500), :hold(rest_ms), :to(600, 1000), :to(100, 1000)]
+  expect outcomes(:overhead_press, moves).size == count
+}
+
+test "a lift has a gap if readings were missing for 0.3 s, in its descent or after a stall" {
+  moves = squat_down + [:to(-200, 700), :hold(1000), :to(80, 1000)]
+  from = each(1_500_000, 4_300_000)
+  (silence, has_gap) = each((290_000, false), (300_000, true))
+  points = perform(moves).filter(point => not from < point.time < from + silence)
+  var tracker = Tracker.new(Setup { exercise: :squat })
+  expect play_set(edit tracker, points).reps.map(rep => rep.has_gap) == [has_gap]
+}
+
+test "a bar that creeps back to the hooks, too slowly to be lifted, wasn't a bench press" {
+  var moves: List<Move> = [:to(-100, 800), :hold(500)]
+  for height in -88..0 by 12 { moves += [:to(height, 200), :hold(600)] }
+  expect outcomes(:bench_press, moves + [:to(80, 600)]).is_empty()
+}
