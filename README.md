@@ -81,32 +81,65 @@ Outside that limit, the cord can't tell the two apart:
 - Until a press has been lowered to her shoulders, a bar that she puts back looks like one that's
   held at the height of the hooks. So her next rise is an extra step, as above. It can still go
   overhead, if it then comes down to her shoulders.
+- Until then, a nudge that leaves the bar 1 to 3 cm from its place may have taken it to low
+  shoulders. So if she lifts it overhead and brings it back there, that's a press.
 - If her shoulders read within 5 cm of the hooks, as they can with a slanting cord, racking may not
   be seen at all. She should always lift the bar off by 5 to 18 cm, and lower her first press in one
   movement. Otherwise an unracking may count, or her presses may not. Moving the device avoids this.
 
 ## What's proved
 
-The first three are in proved.stet, with the claims on `push` that they rest on.
+These hold for any readings. The claims are on the calls in barbell.stet, and those about a run of
+calls are in proved.stet.
 
 - **Unracking.** Nothing is reported in a set while the bar has stayed near the rack: no more than
   200 mm below the hooks for a squat, 80 mm below for a bench press, or 200 mm above for an overhead
-  press. No squat or bench press is ever reported as beginning at the hooks or above them.
+  press. No squat or bench press is ever reported as beginning at the hooks or above them. If a set
+  of presses begins with a rise from the hooks, nothing is reported before the bar rises again,
+  however high it went.
 - **Stalls.** While the phase is lifting or paused, at most one repetition is reported, however
   often and however long the bar stalls.
+- **Stalls that sag.** Once the library has seen a lift get under way, it's reported exactly once,
+  and from its bottom, if it sags by under 100 mm, stays over 20 mm above its start, and takes under
+  10 s. Under way means 50 mm up, and not straight from a hard landing. A press also has to be from
+  over 30 mm above the hooks, and past both 18 cm and the clearance in NOTES.md.
 - **Summaries.** The full, partial and failed counts are exactly those of the repetitions returned
-  since the set began.
-- A summary's best speed is that of the set's fastest full repetition with no missing readings.
-- A refused call changes nothing, and no reading makes the library panic.
+  since the set began. So are the stalled and bounced counts.
+- **Fatigue.** Only full repetitions with no missing readings are compared. Each one's loss is from
+  the fastest of those before it in the set, and it's marked tired just when that reaches the limit.
+  A summary's best is the fastest of them all. Its mean loss, last loss and `tired_from` are those
+  of the ones after the best.
+- **The day's range** is the median of the nine longest full lifts in all the day's sets, counting
+  the usual range as one. Once it's known, no lift is full without covering 90% of it, and any
+  reported deadlift or press that does is full.
+- **Refusals.** A reading is refused if it's out of range, out of order or needs over 10 m/s, and is
+  otherwise taken during a set if it needs 1 m/s or less. Both allow 20 mm. A refused call changes
+  nothing, and no reading makes the library panic.
+
+The rest are proved of *strokes*, the unbroken movements up or down that the readings are cut into.
+Cutting and timing those is only tested. Most of these claims are in proofs/strokes.stet.
+
+- **Bounces.** No report is of a rise that the landing recorded before it explains, by the figures
+  in NOTES.md. After a deadlift or a press is dropped by 120 mm or more, no run of such bounces, or
+  of ones under 50 mm, gives a report.
+- **Clean lifts are each reported once,** with none of the set's unracking in them, however that was
+  done within the limits above. A clean lift is one stroke of over 0.35 s. A press has to rise by
+  over 300 mm, from shoulders over 30 mm above the hooks, and come back to them. Any stage of its
+  unracking that rises has to start no lower than the hooks. A squat or bench press has to go over
+  200 mm below the hooks, from and to no more than 100 mm below them.
+- **Unracking a press again.** Once the shoulders are known, and are 35 mm or more from the bar's
+  place on the hooks, its first rise after it's lowered there from the shoulders and rests for
+  0.75 s isn't reported, however high.
 
 ## What's only tested
 
-- That real lifts are found and rightly called full, partial or failed, and the phases themselves.
-- A stall in which the bar sags, bounces, and an overhead press's unracking when it's higher than
-  200 mm or between repetitions. So is a second walkout in one set.
-- That unracking adds nothing to a press, and that the presses after it are each reported once.
-- Times, ranges, the day's range, and the figures for fatigue. Mean speeds are within 5% for smooth
-  lifts.
+- That real lifts are found, the phases themselves, and whether a short lift is partial or failed.
+- Presses from shoulders within 30 mm of the hooks or below them, a press's low stall, a lift that's
+  bounced, and the lifts after a mid-set racking or a second walkout.
+- That a dumped squat or bench press is one failed attempt, however it bounces.
+- Times, ranges and speeds, from which the losses and the day's range are worked out. Mean speeds
+  are within 5% for smooth lifts.
+- Which readings between 1 and 10 m/s are refused, and that either mount gives the same answers.
 
 All tests use a simulated lifter. **The thresholds haven't been tried on a real device's readings.**
 
