@@ -32,34 +32,34 @@
 - The bar is moving once it has gone 10 mm, and has paused when 5 mm takes it 0.25 s.
 - The day's range is the median of the nine longest full lifts. A full lift covers 90% of it.
 - A lift is reported when it stops or turns at 90% of the way to the top or more, so a stall above
-  that isn't measured. A shorter one, or a deadlift or press with no range to go by, is reported once
-  it's lowered.
+  that isn't measured. A shorter one, or a deadlift or press with no range to go by, is reported
+  once it's lowered.
 - A squat or bench press that got 85% of the way back up hasn't failed.
-- A stalled bar may sag by under 100 mm, and it's still the same attempt, unless that takes it back to
-  within 20 mm of its start. A deadlift or press that has been reported is over by the same rule.
-- A bar that's still for 10 s ends its attempt, as ending the set does. A squat or bench press that's
-  left at the bottom has failed, with a range and speed of 0.
+- A stalled bar may sag by under 100 mm, and it's still the same attempt, unless that takes it back
+  to within 20 mm of its start. A deadlift or press that has been reported is over by the same rule.
+- A bar that's still for 10 s ends its attempt, as ending the set does. A squat or bench press
+  that's left at the bottom has failed, with a range and speed of 0.
 - A set's first squat has to go over 200 mm below the hooks, and its first bench press over 80 mm.
   Later ones need 30 mm, and 100 mm below lockout. So put the device where walking out shortens the
   cord by less than the first figure.
-- A set's first overhead press has to get 200 mm above where the bar was carried, and later ones
-  100 mm. But 300 mm above both its start and the hooks is enough, unless it may be from the hooks. A
+- A set's first overhead press has to get 200 mm above where the bar was carried, and later ones 100
+  mm. But 300 mm above both its start and the hooks is enough, unless it may be from the hooks. A
   lower rise that's followed by a wait of 2 s was only the lifter getting set.
 - An unracking that's lowered by over 300 mm, to the shoulders, doesn't count as carrying the bar.
 - A press's bar is back on the hooks once it has been lowered to within 30 mm of them and rested for
   0.75 s, if that's 35 mm or more from the shoulders. Those are where the set's first press was
   lowered to.
 - If it's lifted off by under 50 mm, it's still in the hooks, unless the shoulders may be there.
-- If it then comes down 10 to 30 mm from its place before the set's first press, its next rise is the
-  unracking, unless that's over 300 mm and is lowered to within 35 mm of its start, and not to that
-  place. Then it was a press, and is reported as it's lowered.
+- If it then comes down 10 to 30 mm from its place before the set's first press, its next rise is
+  the unracking, unless that's over 300 mm and is lowered to within 35 mm of its start, and not to
+  that place. Then it was a press, and is reported as it's lowered.
 - Until the shoulders are known, a later rise from a rest in the hooks is reported only once it's
   lowered. If it never stalled, and comes to a stop 35 mm or more above its start, it was unracking.
 - A deadlift that rises under 50 mm isn't an attempt.
-- A lift is bounced if it begins within 0.25 s of the bar landing at 0.6 m/s or more. If it also ends
-  within 0.35 s and two thirds of the fall, it's only a bounce.
+- A lift is bounced if it begins within 0.25 s of the bar landing at 0.6 m/s or more. If it also
+  ends within 0.35 s and two thirds of the fall, it's only a bounce.
 - Mean speed includes stalls. Losses are rounded down, and lifts before the best aren't fatigue.
 - A lift has a gap if the bar moved during 0.3 s without readings. It counts, but isn't compared.
-- A reading is too fast if, allowing 20 mm, it needs over 10 m/s, or a gain of more than 1 m/s and
-  3 g on the bar's recent speed. A wrong length that persists is believed once the bar could have got
+- A reading is too fast if, allowing 20 mm, it needs over 10 m/s, or a gain of more than 1 m/s and 3
+  g on the bar's recent speed. A wrong length that persists is believed once the bar could have got
   there.

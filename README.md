@@ -75,8 +75,8 @@ Outside that limit, the cord can't tell the two apart:
 
 - An extra step that ends higher than 18 cm may be taken for a press, or for the start of one.
 - If the first press after unracking stalls below 18 cm, it counts once, but is measured from the
-  stall, and so may be called partial or failed. From shoulders at the height of the hooks, so is one
-  that stalls up to 2 cm above where the bar was lifted off to.
+  stall, and so may be called partial or failed. From shoulders at the height of the hooks, so is
+  one that stalls up to 2 cm above where the bar was lifted off to.
 - A press from a second's pause in a dip, at the height of the hooks, may be taken for unracking.
 - Until a press has been lowered to her shoulders, a bar that she puts back looks like one that's
   held at the height of the hooks. So her next rise is an extra step, as above. It can still go
@@ -120,13 +120,14 @@ The rest are proved of *strokes*, the unbroken movements up or down that the rea
 Cutting and timing those is only tested. Most of these claims are in proofs/strokes.stet.
 
 - **Bounces.** No report is of a rise that the landing recorded before it explains, by the figures
-  in NOTES.md. After a deadlift or a press is dropped by 120 mm or more, no run of such bounces, or
-  of ones under 50 mm, gives a report.
+  in NOTES.md. After a deadlift or a press is dropped by 120 mm or more from the top of a rise, no
+  run of such bounces, or of ones under 50 mm, gives a report.
 - **Clean lifts are each reported once,** with none of the set's unracking in them, however that was
   done within the limits above. A clean lift is one stroke of over 0.35 s. A press has to rise by
   over 300 mm, from shoulders over 30 mm above the hooks, and come back to them. Any stage of its
   unracking that rises has to start no lower than the hooks. A squat or bench press has to go over
-  200 mm below the hooks, from and to no more than 100 mm below them.
+  200 mm below the hooks, from and to no more than 100 mm below them, and 90% of the way back up. A
+  deadlift has to rise 50 mm, and be put back down.
 - **Unracking a press again.** Once the shoulders are known, and are 35 mm or more from the bar's
   place on the hooks, its first rise after it's lowered there from the shoulders and rests for
   0.75 s isn't reported, however high.
