@@ -60,8 +60,5 @@ proof fn ranks_in_middle(kept: [Distance], lifts: [Distance], median: Distance) 
 
   middle = kept.size / 2
   prove reaching(kept[..middle + 1], median) == middle + 1
-  prove reaching(kept, median) > middle
   prove reaching(kept[middle..], median + 1) == 0
-  prove reaching(kept, median + 1) <= middle
-  prove lifts.count(lift => lift > median) == reaching(lifts, median + 1)
 }

@@ -33,9 +33,6 @@ proof fn loses_to_best(reps: [Repetition], loss_limit: Int, best: Repetition, re
   require are_rightly_compared(reps, loss_limit), reps.has(best), best.is_fastest_of(reps)
   require reps.has(rep), rep.is_compared(), rep.number > best.number
   claim rep.is_tired == (percent_slower(rep.mean_speed_mm_s, best.mean_speed_mm_s) >= loss_limit)
-
-  prove reps[rep.number - 1] == rep
-  prove reps[..rep.number - 1][best.number - 1] == best
 }
 
 spec fn are_timed_as(reps: [Repetition], lifts: [Timed]) -> Bool {
