@@ -36,12 +36,14 @@ pub type Tracker {
 
   // Each report has its own number, and its loss is from the fastest full repetition before it.
   claim are_rightly_compared(@reported, @setup.loss_limit_percent)
+  claim every method { @setup == old @setup }
 
 type OpenSet { cord: Cord, motion: Motion, judge: Judge }
 
 export fn Tracker.new(setup: Setup) -> Tracker fails Refusal {
   claim succeeds
     == (1 <= setup.loss_limit_percent <= 100 and 100 <= (setup.usual_range_mm else 100) <= 10_000)
+  claim if succeeds { result.setup == setup }
   claim if succeeds {
     result.range.full_lifts == if setup.usual_range_mm is some(usual) { [usual] } else { [] }
   }
