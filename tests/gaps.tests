@@ -1,8 +1,10 @@
 // Sets in which the device falls silent for a while.
 
+import random
 import /barbell { Setup, Tracker }
 import /src/judge { Exercise }
-import /src/lifter { Move, perform }
+import /src/lifter { Device, Move, is_near, perform }
+import /src/report { Repetition }
 import ./gym { Played, play_set }
 
 // The day's range is 500 mm, and there are no readings between the two times.
@@ -34,4 +36,58 @@ test "so has a squat whose bottom was hidden, after a small rise" {
 test "a gap in the lowering doesn't spoil the lift before it" {
   moves: List<Move> = [:to(350, 600), :to(0, 2000), :hold(500)]
   expect play_with_gap(:deadlift, moves, 1600, 2000).reps.map(rep => rep.has_gap) == [false]
+}
+
+// Three lifts of 500 mm, which may stall. Unracking takes the first 2 s.
+fn any_set(exercise: Exercise, edit rng: random.Rng) -> List<Move> {
+  held = if exercise is :deadlift { 0 } else { 100 }
+  lowers_first = exercise is :squat | :bench_press
+  bottom = if lowers_first { held - 500 } else { held }
+  var moves: List<Move> = [:to(held, 1000), :hold(1000)]
+  for _ in 0..3 {
+    lowering: List<Move> = [:to(bottom, rng.between(600, 2000)), :hold(rng.between(1, 800))]
+    if lowers_first { moves += lowering }
+    if rng.chance(0.3) {
+      moves += [:to(bottom + rng.between(220, 350), 600), :hold(700)]
+    }
+
+    moves += [:to(bottom + 500, rng.between(500, 1500)), :hold(rng.between(1, 800))]
+    if not lowers_first { moves += lowering }
+  }
+
+  moves + [:hold(500)]
+}
+
+fn is_same_lift(rep: Repetition, other: Repetition) -> Bool {
+  rep.outcome == other.outcome
+    and is_near(rep.start_us, other.start_us, 100_000)
+    and is_near(rep.lifting_us, other.lifting_us, 100_000)
+    and is_near(rep.range_mm, other.range_mm, 14)
+}
+
+test "a lift with no gap is just as it would have been with every reading" (
+  exercise: Exercise,
+  seed: u64,
+) {
+  var rng = random.new(seed)
+  device = Device { period_ms: rng.between(5, 40), noise_mm: rng.below(3), seed }
+  points = perform(any_set(exercise, edit rng), device)
+  var tracker = Tracker.new(Setup { exercise, usual_range_mm: 500 })
+  whole = play_set(edit tracker, points).reps
+  expect whole.size == 3 and whole.all(rep => not rep.has_gap)
+
+  for _ in 0..10 {
+    from = rng.between(2000 / device.period_ms, points.size - 1)
+    to = min(from + rng.between(340, 1500) / device.period_ms, points.size - 1)
+    is_gap = points[from].time_to(points[to]) >= 300_000
+
+    // If the bar was still, and is in the same place afterward, nothing shows that it moved.
+    was_moving = points[from].distance_to(points[from - 100 / device.period_ms]) >= 25
+    if not is_gap or not (was_moving or points[from].distance_to(points[to]) >= 25) { continue }
+
+    tracker = Tracker.new(Setup { exercise, usual_range_mm: 500 })
+    for rep in play_set(edit tracker, points[..from + 1] + points[to..]).reps {
+      expect rep.has_gap or whole.any(other => is_same_lift(rep, other))
+    }
+  }
 }
