@@ -59,7 +59,9 @@
 - A lift is bounced if it begins within 0.25 s of the bar landing at 0.6 m/s or more. If it also
   ends within 0.35 s and two thirds of the fall, it's only a bounce.
 - Mean speed includes stalls. Losses are rounded down, and lifts before the best aren't fatigue.
-- A lift has a gap if the bar moved during 0.3 s without readings. It counts, but isn't compared.
+- A lift has a gap if readings stopped for 0.3 s while the bar was moving, or it had moved by the
+  time they came back, anywhere from the lowering before it until it's reported or lowered. It
+  counts, but isn't compared.
 - A reading is too fast if, allowing 20 mm, it needs over 10 m/s, or a gain of more than 1 m/s and 3
   g on the bar's recent speed. A wrong length that persists is believed once the bar could have got
   there.

@@ -43,17 +43,18 @@ pub fn Attempt.new(descent: Stroke?, lift: Stroke) -> Attempt {
     start: lift.start,
     top: lift.end,
     peak_speed: lift.peak_speed,
-    has_gap: lift.has_gap or descent?.has_gap == true,  // That may have hidden the true bottom.
+    has_gap: lift.has_gap() or descent?.has_gap() == true,  // That may have hidden the true bottom.
   }
 }
 
 // An attempt in which the bar never left the bottom.
 pub fn Attempt.pinned(descent: Stroke) -> Attempt {
-  Attempt { descent, start: descent.end, top: descent.end, peak_speed: 0 }
+  bottom = descent.end
+  Attempt { descent, start: bottom, top: bottom, peak_speed: 0, has_gap: descent.has_gap() }
 }
 
 pub fn Attempt.without_rise(self) -> Attempt {
-  Attempt { descent: @descent, start: @start, top: @start, peak_speed: 0 }
+  Attempt { descent: @descent, start: @start, top: @start, peak_speed: 0, has_gap: @has_gap }
 }
 
 pub fn Attempt.range(self) -> Distance { @start.distance_to(@top) }
@@ -65,12 +66,20 @@ pub fn Attempt.resume(edit self, lift: Stroke) {
   if lift.end.height < @top.height + wobble_mm { return }
   @longest_stall = max(@longest_stall, @top.time_to(lift.start))
   @peak_speed = max(@peak_speed, lift.peak_speed)
-  @has_gap = @has_gap or lift.has_gap
   @top = lift.end
 }
 
-pub fn Attempt.is_ended_by(self, lowering: Stroke) -> Bool {
-  lowering.end.height <= max(@top.height - lowered_mm, @start.height + wobble_mm)
+// Readings that go missing before the bar has been lowered may hide the true top, whichever way the
+// bar is next seen to go.
+pub fn Attempt.note_gap(edit self, stroke: Stroke) {
+  gap_from = stroke.gap_from else return
+  if stroke.is_upward() or not @is_over_at(gap_from) { @has_gap = true }
+}
+
+pub fn Attempt.is_ended_by(self, lowering: Stroke) -> Bool { @is_over_at(lowering.end.height) }
+
+fn Attempt.is_over_at(self, height: Height) -> Bool {
+  height <= max(@top.height - lowered_mm, @start.height + wobble_mm)
 }
 
 // Says whether the bar came straight back up from an impact.

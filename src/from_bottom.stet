@@ -24,6 +24,8 @@ pub fn FromBottom.new(rack: PressRack?) -> FromBottom { FromBottom { rack } }
 
 // Takes the next stroke, and returns the attempt that it ends, if any.
 pub fn FromBottom.judge(edit self, stroke: Stroke, range: Distance?) -> Verdict? {
+  if edit @stage is :rising(attempt) { attempt.note_gap(stroke) }
+  if edit @rack is some(rack) { rack.follow_doubtful(stroke) }
   if stroke.is_upward() { return @lift(stroke, range) }
   if edit @rack is some(rack) and rack.reclaim_press(stroke) is some(press) {
     @stage = :rising(press)
@@ -48,7 +50,6 @@ fn FromBottom.lift(edit self, lift: Stroke, range: Distance?) -> Verdict? {
   }
 
   if edit @rack is some(rack) {
-    rack.note_lifted(lift)
     if @stage is :rising(rise) and rack.was_getting_set(rise, lift) { @stage = :ready(none) }
     is_attempt_open = @stage is :rising(_)
     if not is_attempt_open { rack.note_rested(lift.start) }

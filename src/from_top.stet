@@ -31,6 +31,7 @@ pub fn FromTop.new(rack_reach: Distance) -> FromTop {
 
 // Takes the next stroke, and returns the attempt that it ends, if any.
 pub fn FromTop.judge(edit self, stroke: Stroke, range: Distance?) -> Verdict? {
+  if edit @stage is :rising(attempt) { attempt.note_gap(stroke) }
   if stroke.is_upward() { @lift(stroke, range) } else { @lower(stroke, range) }
 }
 
@@ -97,9 +98,14 @@ fn FromTop.turn_back(edit self, attempt: Attempt, lowering: Stroke, range: Dista
   Verdict { attempt, outcome }
 }
 
-// A descent that a small rise interrupted has hit something if either part of it did.
+// A descent that a small rise interrupted has hit something, or has a gap, if either part does.
 fn joined(first: Stroke, rest: Stroke) -> Stroke {
-  Stroke { ..first, end: rest.end, arrival_speed: max(first.arrival_speed, rest.arrival_speed) }
+  Stroke {
+    ..first,
+    end: rest.end,
+    arrival_speed: max(first.arrival_speed, rest.arrival_speed),
+    gap_from: first.gap_from else rest.gap_from,
+  }
 }
 
 fn FromTop.complete(edit self, attempt: Attempt, range: Distance?) -> Verdict {

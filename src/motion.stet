@@ -42,6 +42,9 @@ pub fn Motion.follow(edit self, point: Point) -> Stroke? {
   // No stroke is lost or returned twice.
   claim (result is not none) == (old @phase is not :paused and @phase != old @phase)
 
+  // Wherever a moving bar is seen next, it may have gone further in between.
+  if @phase is not :paused { @trail.note_silence(@previous, point) }
+
   var ended: Stroke? = none
   if @phase is not :paused and direction(@trail.last, point) == @phase {
     @trail.add(point)

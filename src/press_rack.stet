@@ -56,8 +56,10 @@ pub fn PressRack.is_unracking(self, lift: Stroke, is_attempt_open: Bool) -> Bool
   }
 }
 
-pub fn PressRack.note_lifted(edit self, lift: Stroke) {
-  if edit @doubtful is some(rise) { rise.resume(lift) }
+pub fn PressRack.follow_doubtful(edit self, stroke: Stroke) {
+  edit rise = @doubtful else return
+  rise.note_gap(stroke)
+  if stroke.is_upward() { rise.resume(stroke) }
 }
 
 pub fn PressRack.note_unracked(edit self, descent: Stroke?, lift: Stroke) {

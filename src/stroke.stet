@@ -1,6 +1,6 @@
 // Measures a stroke, which is one unbroken movement of the bar, up or down.
 
-import ./cord { Distance, Micros, Point, Speed, millisecond, speed }
+import ./cord { Distance, Height, Micros, Point, Speed, millisecond, speed }
 
 // The bar has to move this far before that can be told from noise.
 pub const noise_mm = 10
@@ -19,8 +19,10 @@ pub data Stroke {
   end: Point,
   peak_speed: Speed,
   arrival_speed: Speed,
-  has_gap: Bool = false,
+  gap_from: Height? = none,  // Where the bar was when readings first went missing.
 }
+
+pub fn Stroke.has_gap(self) -> Bool { @gap_from is not none }
 
 pub fn Stroke.is_upward(self) -> Bool { @end.height > @start.height }
 
@@ -31,15 +33,20 @@ pub type Trail {
   pub readonly first: Point,
   pub readonly last: Point,
   points: List<Point>,
-  has_gap: Bool = false,
+  gap_from: Height? = none,
 }
 
 pub fn Trail.new(first: Point) -> Trail { Trail { first, last: first, points: [first] } }
 
 pub fn Trail.add(edit self, point: Point) {
-  if @last.time_to(point) >= gap_time and @last.distance_to(point) >= noise_mm { @has_gap = true }
+  if @last.distance_to(point) >= noise_mm { @note_silence(@last, point) }
   @points.push(point)
   @last = point
+}
+
+// Takes two points that the bar moved between, and notes a gap if they're too long apart.
+pub fn Trail.note_silence(edit self, from: Point, to: Point) {
+  if from.time_to(to) >= gap_time { @gap_from = @gap_from else from.height }
 }
 
 // The slow ends of a stroke are lost in noise, and leaving them out would overstate its speed by a
@@ -56,7 +63,7 @@ pub fn Trail.measure(self) -> Stroke {
     end: Point { time: end, height: @last.height },
     peak_speed: @peak_speed(),
     arrival_speed: speed(@passing(distance - arrival_mm), @passing(distance - edge)),
-    has_gap: @has_gap,
+    gap_from: @gap_from,
   }
 }
 

@@ -32,6 +32,6 @@ test "a stroke of two readings is a straight line across a gap" {
     end: trail.last,
     peak_speed: 100,
     arrival_speed: 100,
-    has_gap: true,
+    gap_from: 0,
   }
 }
