@@ -1,8 +1,9 @@
 // Squats and bench presses. The hooks are at height 0, and the lifter holds the bar at 80.
 
+import /barbell { Setup, Tracker }
 import /src/judge { Exercise }
-import /src/lifter { Move, devices, is_near }
-import ./gym { Played, play }
+import /src/lifter { Move, devices, is_near, perform }
+import ./gym { Played, play, play_set }
 
 const unrack: List<Move> = [:hold(500), :to(100, 500), :to(60, 400), :to(80, 400), :hold(1000)]
 const rerack: List<Move> = [:to(55, 400), :to(95, 400), :to(0, 500), :hold(1000)]
@@ -92,4 +93,25 @@ test "a dumped bar's bounce isn't taken for her effort, even if the set ends in 
   landing: List<Move> = each([], [:fall(-570, 140), :hold(2000)])
   played = set_of(rep + down + effort + [:fall(-570, 200), :fly(-450, 150)] + landing)
   expect played.outcomes() == [:full, :failed] and played.reps[1].range_mm == 0
+}
+
+// Bench presses of 350 mm. The cord slants to the rack, so lockout reads 50 mm below the hooks.
+const lift_off: List<Move> = [:hold(500), :to(40, 400)]
+const bench: List<Move> = [:to(-400, 1200), :to(-50, 1000), :hold(800)]
+
+fn benches(moves: [Move], usual_range_mm: Int?) -> Played {
+  var tracker = Tracker.new(Setup { exercise: :bench_press, usual_range_mm })
+  play_set(edit tracker, perform(moves, each(devices)))
+}
+
+test "a lift that's lowered straight from the lift-off is full if it covers the day's range" {
+  racked = lift_off + [:to(0, 400), :hold(1000)]
+  played = benches(lift_off + bench + bench + racked + lift_off + bench + racked, 350)
+  expect played.outcomes() == [:full, :full, :full]
+  expect played.reps.all(lift => is_near(lift.range_mm, 350, 5) and lift.stall_us == 0)
+}
+
+test "with no range to go by it reads as a failure and a rescue, but the rest of the set counts" {
+  played = benches(lift_off + bench + bench + bench + bench, none)
+  expect played.outcomes() == [:failed, :full, :full]
 }
