@@ -65,8 +65,9 @@ fn Client.lift_off(edit self, way: Unracking) {
   @stop_between(50, 150)
 }
 
-// generated_unracking.tests has the ways of unracking an overhead press.
-fn Client.get_set(edit self) {
+// generated_unracking.tests has the ways of unracking an overhead press. A hasty client goes
+// straight down from the lift-off.
+fn Client.get_set(edit self, is_hasty: Bool) {
   if @exercise is :deadlift {
     // She rolls the bar about, or pulls the slack out of it.
     for _ in 0..@rng.below(3) {
@@ -78,6 +79,7 @@ fn Client.get_set(edit self) {
   }
 
   if @lowers_first() { @lift_off(Unracking.all[@rng.below(Unracking.all.size)]) }
+  if is_hasty { return }
   @step_about()
   @go(@held, 300, 700)
   @wait(500, 12_000)
@@ -130,16 +132,18 @@ fn Client.attempt(edit self, plan: Plan) {
   @go(@held, 600, 2000)
 }
 
-// The day's first attempt shows the range. A set's first has to be long, to be told from unracking.
+// The day's first attempt shows the range. A set's first has to be long, to be told from unracking,
+// and only the range can show that a hasty one got back to the top.
 fn Client.do_set(edit self, is_first_of_day: Bool) {
-  @get_set()
   for number in 1..=@rng.between(1, 8) {
-    if number > 1 and @lowers_first() and @rng.chance(0.1) {
-      @rack()
-      @get_set()
+    var must_be_clean = number == 1 and (is_first_of_day or @range < 550)
+    if number == 1 or (@lowers_first() and @rng.chance(0.1)) {
+      if number > 1 { @rack() }
+      is_hasty = @lowers_first() and (number > 1 or not is_first_of_day) and @rng.chance(0.3)
+      @get_set(is_hasty)
+      if is_hasty { must_be_clean = true }
     }
 
-    must_be_clean = number == 1 and (is_first_of_day or @range < 550)
     @attempt(if must_be_clean { :clean } else { Plan.all[@rng.below(4)] })
   }
 
