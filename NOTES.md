@@ -35,6 +35,10 @@
   that isn't measured. A shorter one, or a deadlift or press with no range to go by, is reported
   once it's lowered.
 - A squat or bench press that got 85% of the way back up hasn't failed.
+- Since it may have been lowered straight from the rack, it's also back up once it covers the day's
+  range and may be at lockout. That's no more than 20 mm below the set's last lockout, or before
+  there is one, 200 mm below the hooks for a squat and 80 mm for a bench press. A failed lift's bar
+  is back up once it may be at lockout, and is no more than 20 mm below where it failed.
 - A stalled bar may sag by under 100 mm, and it's still the same attempt, unless that takes it back
   to within 20 mm of its start. A deadlift or press that has been reported is over by the same rule.
 - A bar that's still for 10 s ends its attempt, as ending the set does. A squat or bench press

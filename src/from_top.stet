@@ -13,7 +13,7 @@ type Stage =
   | up            // The bar is in the rack, or held at the top.
   | down(Stroke)  // This stroke brought it to the bottom.
   | rising(Attempt)
-  | lost  // An attempt has failed, so the next rise is a rescue.
+  | lost(Height)  // An attempt has failed at this height, so the next rise is a rescue.
 
 pub type FromTop {
   rack_reach: Distance,     // How far below the hooks the bar may seem to go as it's carried out.
@@ -40,11 +40,11 @@ pub fn FromTop.abandon(edit self, now: Point, range: Distance?) -> Verdict? {
   attempt = match @stage {
     :rising(begun) => if begun.is_rebound() { begun.without_rise() } else { begun }
     :down(descent) if descent.end.height < -@rack_reach => Attempt.pinned(descent)
-    :down(_) | :up | :lost => return none
+    :down(_) | :up | :lost(_) => return none
   }
 
   if @is_nearly_up(attempt) or @is_safe(now.height) { return @complete(attempt, range) }
-  @stage = :lost
+  @stage = :lost(attempt.top.height)
   Verdict { attempt, outcome: :failed }
 }
 
@@ -53,13 +53,13 @@ fn FromTop.lift(edit self, lift: Stroke, range: Distance?) -> Verdict? {
     :down(_) if lift.start.height >= -hooks_mm => @stage = :up  // It crept back up to the rack.
     :down(descent) if lift.distance() >= wobble_mm => @stage = :rising(Attempt.new(descent, lift))
     :rising(attempt) => attempt.resume(lift)
-    :lost if @is_safe(lift.end.height) => @stage = :up
-    :up | :down(_) | :lost => {}
+    :lost(failed_at) if @is_rescued(failed_at, lift.end.height) => @stage = :up
+    :up | :down(_) | :lost(_) => {}
   }
 
   :rising(attempt) = @stage else return none
   if attempt.is_rebound() { return none }
-  if covers(attempt.range(), @depth(attempt)) { @complete(attempt, range) } else { none }
+  if @is_up(attempt, range) { @complete(attempt, range) } else { none }
 }
 
 fn FromTop.lower(edit self, lowering: Stroke, range: Distance?) -> Verdict? {
@@ -69,7 +69,7 @@ fn FromTop.lower(edit self, lowering: Stroke, range: Distance?) -> Verdict? {
       @stage = :down(Stroke { ..lowering, start: descent.start })
     }
     :rising(attempt) if attempt.is_ended_by(lowering) => return @turn_back(attempt, lowering, range)
-    :down(_) | :rising(_) | :lost => {}
+    :down(_) | :rising(_) | :lost(_) => {}
   }
 
   none
@@ -94,7 +94,7 @@ fn FromTop.turn_back(edit self, attempt: Attempt, lowering: Stroke, range: Dista
   }
 
   outcome = attempt.short_outcome(@depth(attempt) * 3 / 4, lowering.start)
-  @stage = if outcome is :failed { :lost } else { :down(lowering) }
+  @stage = if outcome is :failed { :lost(attempt.top.height) } else { :down(lowering) }
   Verdict { attempt, outcome }
 }
 
@@ -117,6 +117,18 @@ fn FromTop.complete(edit self, attempt: Attempt, range: Distance?) -> Verdict {
 
 fn FromTop.depth(self, attempt: Attempt) -> Distance { (@top - attempt.start.height).abs() }
 
+// A descent straight from the rack begins above lockout, and then only the day's range shows that
+// the lift is complete.
+fn FromTop.is_up(self, attempt: Attempt, range: Distance?) -> Bool {
+  if covers(attempt.range(), @depth(attempt)) { return true }
+  range is some(goal) and covers(attempt.range(), goal) and @may_be_lockout(attempt.top.height)
+}
+
+// Until a lift has shown where the lifter holds the bar, that's anywhere within reach of the rack.
+fn FromTop.may_be_lockout(self, height: Height) -> Bool {
+  height >= if @lockout is some(lockout) { lockout - wobble_mm } else { -@rack_reach }
+}
+
 // This is more lenient than `covers`, since a descent straight from the rack begins above lockout.
 fn FromTop.is_nearly_up(self, attempt: Attempt) -> Bool {
   100 * attempt.range() >= 85 * @depth(attempt)
@@ -134,11 +146,17 @@ fn FromTop.is_deep(self, height: Height) -> Bool {
 // Says whether the bar is back at the hooks or the top, whichever is lower.
 fn FromTop.is_safe(self, height: Height) -> Bool { height >= min(0, @top) - hooks_mm }
 
+// If lockout is below the hooks and the descent began above it, the bar may never again be
+// `is_safe`.
+fn FromTop.is_rescued(self, failed_at: Height, height: Height) -> Bool {
+  @is_safe(height) or (@may_be_lockout(height) and height >= failed_at - wobble_mm)
+}
+
 pub spec fn FromTop.is_at_rack(self, reach: Int) -> Bool {
   @rack_reach == reach and @stage is :up and @lockout is none
 }
 
-pub spec fn FromTop.awaits_lowering(self) -> Bool { @stage is :up | :lost }
+pub spec fn FromTop.awaits_lowering(self) -> Bool { @stage is :up | :lost(_) }
 
 pub spec fn FromTop.is_ready_for(self, lift: Lift) -> Bool {
   @stage is :down(_) and lift.bottom < -30

@@ -92,3 +92,22 @@ test "a bar that creeps back to the hooks, too slowly to be lifted, wasn't a ben
   for height in -88..0 by 12 { moves += [:to(height, 200), :hold(600)] }
   expect outcomes(:bench_press, moves + [:to(80, 600)]).is_empty()
 }
+
+test "a lift that covers the day's range is up only if it may be at lockout" {
+  (exercise, before, lowest) = each(
+    (Exercise.squat, List<Move>(), -200),
+    (Exercise.bench_press, List<Move>(), -80),
+    (Exercise.squat, squat, 60),
+  )
+
+  (top, outcome) = each((lowest + 3, Outcome.full), (lowest - 3, Outcome.failed))
+  moves: List<Move> = [:to(200, 700), :to(top - 500, 1500), :to(top, 1000), :hold(1000)]
+  at = if before.is_empty() { 0 } else { 1 }
+  expect outcomes(exercise, before + moves + [:to(top - 500, 1000)])[at] == outcome
+}
+
+test "a second try that gets less far than a failure doesn't make the rescue count" {
+  failure: List<Move> = [:to(-120, 900), :hold(700), :to(-420, 700)]
+  second_try: List<Move> = [:to(-143, 900), :hold(700), :to(-420, 700)]
+  expect outcomes(:squat, squat_down + failure + second_try + [:to(80, 1000)]) == [:failed]
+}
