@@ -95,6 +95,19 @@ test "a dumped bar's bounce isn't taken for her effort, even if the set ends in 
   expect played.outcomes() == [:full, :failed] and played.reps[1].range_mm == 0
 }
 
+// She stops on the way down, and sticks just under that height on the way up.
+const stuck: List<Move> = [:to(-25, 500), :hold(600), :to(-420, 800), :to(-50, 1500), :hold(800)]
+
+test "a stop on the way down isn't taken for the top" {
+  finished = set_of(rep + stuck + up)
+  expect finished.outcomes() == [:full, :full] and is_near(finished.reps[1].range_mm, 500, 5)
+  expect is_near(finished.reps[1].stall_us, 800_000, 150_000)
+}
+
+test "so a failure after one is reported once, and its rescue doesn't count" {
+  expect set_of(rep + stuck + down + [:hold(2000)] + each([], up)).outcomes() == [:full, :failed]
+}
+
 // Bench presses of 350 mm. The cord slants to the rack, so lockout reads 50 mm below the hooks.
 const lift_off: List<Move> = [:hold(500), :to(40, 400)]
 const bench: List<Move> = [:to(-400, 1200), :to(-50, 1000), :hold(800)]
