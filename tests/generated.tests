@@ -103,10 +103,17 @@ fn Client.reach_sticking_point(edit self, bottom: Int, height: Int, plan: Plan) 
   }
 }
 
+// Before a lift has shown her lockout, a stop on the way down may be the end of the walkout.
+fn Client.descend(edit self, depth: Int) {
+  has_locked_out = @planned.any(planned => planned.plan is not :missed)
+  if has_locked_out and @rng.chance(0.3) { @stop_between(@held - depth + 50, @held - 20) }
+  @go(@held - depth, 600, 3000)
+}
+
 fn Client.attempt(edit self, plan: Plan) {
   percent = if plan is :short { @rng.between(70, 80) } else { @rng.between(97, 103) }
   rise = @range * percent / 100
-  if @lowers_first() { @go(@held - rise, 600, 3000) }
+  if @lowers_first() { @descend(rise) }
   bottom = @height
   @wait(1, 1000)
 
