@@ -34,6 +34,9 @@
 - A lift is reported when it stops or turns at 90% of the way to the top or more, so a stall above
   that isn't measured. A shorter one, or a deadlift or press with no range to go by, is reported
   once it's lowered.
+- A squat's or bench press's top is where its descent began. If the bar stopped on the way down, and
+  the rest didn't cover the day's range, it's the set's last lockout. Before there is one, a stop
+  within 200 mm of the hooks (80 mm for a bench press) is the end of the walkout, and so is the top.
 - A squat or bench press that got 85% of the way back up hasn't failed.
 - Since it may have been lowered straight from the rack, it's also back up once it covers the day's
   range and may be at lockout. That's no more than 20 mm below the set's last lockout, or before

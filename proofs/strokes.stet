@@ -54,6 +54,7 @@ pub fn counts_each_lift(
   proved require every at, stroke in handling { is_handling(exercise, at, stroke) }
   proved require exercise is not :overhead_press or not handling.is_empty()
   proved require every cycle in cycles { is_clean(exercise, cycle) }
+  proved require every at in 1..cycles.size { is_whole_descent(cycles[at - 1], cycles[at], range) }
   claim result
 
   var judge = Judge.new(exercise)
@@ -65,8 +66,11 @@ pub fn counts_each_lift(
     if judge.judge(stroke, range) is not none { return false }
   }
 
-  for cycle in cycles {
+  for at, cycle in cycles {
     invariant judge.awaits_clean_lift(exercise)
+    invariant if judge.lockout() is some(lockout) {
+      at > 0 and lockout <= cycles[at - 1].second.end.height
+    }
 
     early = judge.judge(cycle.first, range)
     late = judge.judge(cycle.second, range)
@@ -106,6 +110,12 @@ spec fn is_clean(exercise: Exercise, cycle: Cycle) -> Bool {
     :overhead_press => min(from, to) > 30 and turn - from > 300 and (to - from).abs() < 35
     :deadlift => turn - from >= 50 and to - from <= 20
   }
+}
+
+// A short lowering from below where the last lift ended may be only the rest of a descent.
+spec fn is_whole_descent(last: Cycle, cycle: Cycle, range: Distance?) -> Bool {
+  (from, turn) = (cycle.first.start.height, cycle.first.end.height)
+  turn > from or from >= last.second.end.height or 10 * (from - turn) >= 9 * (range else 0)
 }
 
 // Once the shoulders are known, a bar that rests on the hooks is unracked afresh, to any height.

@@ -16,9 +16,9 @@ type Stage =
   | lost(Height)  // An attempt has failed at this height, so the next rise is a rescue.
 
 pub type FromTop {
-  rack_reach: Distance,     // How far below the hooks the bar may seem to go as it's carried out.
-  top: Height = 0,          // Where the descent began, and so where the lift has to get back to.
-  lockout: Height? = none,  // Where the last completed lift ended.
+  rack_reach: Distance,  // How far below the hooks the bar may seem to go as it's carried out.
+  top: Height = 0,  // Where the descent began, and so where the lift has to get back to.
+  pub readonly lockout: Height? = none,  // Where the last completed lift ended.
   stage: Stage = :up,
 } where rack_reach >= hooks_mm
   claim if @stage is :rising(attempt) { attempt.start.height < -hooks_mm }
@@ -64,7 +64,7 @@ fn FromTop.lift(edit self, lift: Stroke, range: Distance?) -> Verdict? {
 
 fn FromTop.lower(edit self, lowering: Stroke, range: Distance?) -> Verdict? {
   match @stage {
-    :up => @leave_top(lowering)
+    :up => @leave_top(lowering, range)
     :down(descent) if lowering.end.height <= descent.end.height - wobble_mm => {
       @stage = :down(Stroke { ..lowering, start: descent.start })
     }
@@ -75,8 +75,14 @@ fn FromTop.lower(edit self, lowering: Stroke, range: Distance?) -> Verdict? {
   none
 }
 
-fn FromTop.leave_top(edit self, lowering: Stroke) {
+fn FromTop.leave_top(edit self, lowering: Stroke, range: Distance?) {
   if lowering.distance() >= lowered_mm { @top = lowering.start.height }
+
+  // A short lowering from below lockout is the rest of a descent that stopped on the way.
+  if @lockout is some(lockout) and is_shallow(lowering.distance(), range) {
+    @top = max(@top, lockout)
+  }
+
   if @is_deep(lowering.end.height) { @stage = :down(lowering) }
 }
 
@@ -84,7 +90,7 @@ fn FromTop.leave_top(edit self, lowering: Stroke) {
 fn FromTop.turn_back(edit self, attempt: Attempt, lowering: Stroke, range: Distance?) -> Verdict? {
   if @is_nearly_up(attempt) and not attempt.is_rebound() {
     verdict = @complete(attempt, range)
-    @leave_top(lowering)
+    @leave_top(lowering, range)
     return verdict
   }
 
@@ -111,8 +117,11 @@ fn joined(first: Stroke, rest: Stroke) -> Stroke {
 fn FromTop.complete(edit self, attempt: Attempt, range: Distance?) -> Verdict {
   @lockout = min(attempt.top.height, @top)  // The lift may have run on into racking the bar.
   @stage = :up
-  is_shallow = range is some(goal) and not covers(attempt.range(), goal)
-  Verdict { attempt, outcome: if is_shallow { :partial } else { :full } }
+  Verdict { attempt, outcome: if is_shallow(attempt.range(), range) { :partial } else { :full } }
+}
+
+fn is_shallow(depth: Distance, range: Distance?) -> Bool {
+  range is some(goal) and not covers(depth, goal)
 }
 
 fn FromTop.depth(self, attempt: Attempt) -> Distance { (@top - attempt.start.height).abs() }

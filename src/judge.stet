@@ -1,7 +1,7 @@
 // Chooses the rules that an exercise's strokes are judged by.
 
 import ./attempt { Lift, Outcome, Verdict }
-import ./cord { Distance, Point }
+import ./cord { Distance, Height, Point }
 import ./from_bottom { FromBottom }
 import ./from_top { FromTop }
 import ./press_rack { PressRack }
@@ -166,6 +166,10 @@ pub spec fn Judge.awaits_clean_lift(self, exercise: Exercise) -> Bool {
     :from_bottom(rules) =>
       rules.awaits_lift(exercise is :overhead_press) and exercise is :overhead_press | :deadlift
   }
+}
+
+pub spec fn Judge.lockout(self) -> Height? {
+  if self is :from_top(rules) { rules.lockout } else { none }
 }
 
 pub spec fn Judge.has_shoulders_clear_of(self, height: Int) -> Bool {

@@ -111,3 +111,9 @@ test "a second try that gets less far than a failure doesn't make the rescue cou
   second_try: List<Move> = [:to(-143, 900), :hold(700), :to(-420, 700)]
   expect outcomes(:squat, squat_down + failure + second_try + [:to(80, 1000)]) == [:failed]
 }
+
+test "a squat that covers the day's range needn't get back to a lockout from before it was racked" {
+  lower_walkout: List<Move> = [:to(0, 500), :hold(1000), :to(85, 500), :to(-25, 900), :hold(1000)]
+  moves = squat + lower_walkout + [:to(-525, 1200), :to(-25, 1000), :to(-525, 1200), :to(-25, 1000)]
+  expect outcomes(:squat, moves) == [:full, :full, :full]
+}
