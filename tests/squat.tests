@@ -128,3 +128,15 @@ test "with no range to go by it reads as a failure and a rescue, but the rest of
   played = benches(lift_off + bench + bench + bench + bench, none)
   expect played.outcomes() == [:failed, :full, :full]
 }
+
+test "racking is no part of a lift that runs on into it, or of the day's range" {
+  var tracker = Tracker.new(Setup { exercise: :bench_press })
+  hand_off = lift_off + [:to(-50, 700), :hold(1000)]
+  walk_in: List<Move> = [:to(40, 700), :to(0, 400), :hold(1000)]
+  points = perform(hand_off + bench + [:to(-400, 1200), :to(-50, 1000)] + walk_in, each(devices))
+  for _ in 0..6 {
+    played = play_set(edit tracker, points)
+    expect played.outcomes() == [:full, :full] and is_near(played.reps[1].range_mm, 350, 5)
+    expect is_near(played.reps[1].mean_speed_mm_s, 350, 35) and not played.reps[1].is_tired
+  }
+}
