@@ -126,9 +126,9 @@ Cutting and timing those is only tested. Most of these claims are in proofs/stro
   done within the limits above. A clean lift is one stroke of over 0.35 s. A press has to rise by
   over 300 mm, from shoulders over 30 mm above the hooks, and come back to them. Any stage of its
   unracking that rises has to start no lower than the hooks. A squat or bench press has to go over
-  200 mm below the hooks, from and to no more than 100 mm below them, and 90% of the way back up. A
-  shallow one has to begin no lower than the last one ended. A deadlift has to rise 50 mm, and be
-  put back down.
+  200 mm below the hooks, from and to no more than 100 mm below them, and 90% to 111% of the way
+  back up. A shallow one has to begin no lower than the last one ended. A deadlift has to rise
+  50 mm, and be put back down.
 - **Unracking a press again.** Once the shoulders are known, and are 35 mm or more from the bar's
   place on the hooks, its first rise after it's lowered there from the shoulders and rests for
   0.75 s isn't reported, however high.

@@ -107,6 +107,7 @@ spec fn is_clean(exercise: Exercise, cycle: Cycle) -> Bool {
       and turn < -200
       and min(from, to) >= -100
       and 10 * (to - turn) >= 9 * (from - turn)
+      and 9 * (to - turn) <= 10 * (from - turn)
     :overhead_press => min(from, to) > 30 and turn - from > 300 and (to - from).abs() < 35
     :deadlift => turn - from >= 50 and to - from <= 20
   }

@@ -37,7 +37,7 @@ pub data Attempt {
 // An attempt that has ended.
 pub data Verdict { attempt: Attempt, outcome: Outcome }
 
-pub fn Attempt.new(descent: Stroke?, lift: Stroke) -> Attempt {
+pub fn Attempt.new(take descent: Stroke?, lift: Stroke) -> Attempt {
   Attempt {
     descent,
     start: lift.start,

@@ -38,7 +38,7 @@ pub fn FromBottom.judge(edit self, stroke: Stroke, range: Distance?) -> Verdict?
 
 // Ends the attempt that's open, if any, because the bar has been left where it is.
 pub fn FromBottom.abandon(edit self, now: Point, range: Distance?) -> Verdict? {
-  :rising(attempt) = @stage else return none
+  :rising(attempt) = copy @stage else return none
   @stage = :ready(none)
   @given_up(attempt, now, range)
 }

@@ -48,18 +48,30 @@ pub fn FromTop.abandon(edit self, now: Point, range: Distance?) -> Verdict? {
   Verdict { attempt, outcome: :failed }
 }
 
-fn FromTop.lift(edit self, lift: Stroke, range: Distance?) -> Verdict? {
+fn FromTop.lift(edit self, rise: Stroke, range: Distance?) -> Verdict? {
+  lift = if @runs_into_racking(rise, range) { rise.up_to(@top) } else { rise }
   match edit @stage {
-    :down(_) if lift.start.height >= -hooks_mm => @stage = :up  // It crept back up to the rack.
-    :down(descent) if lift.distance() >= wobble_mm => @stage = :rising(Attempt.new(descent, lift))
+    :down(_) if rise.start.height >= -hooks_mm => @stage = :up  // It crept back up to the rack.
+    :down(descent) if rise.distance() >= wobble_mm => @stage = :rising(Attempt.new(descent, lift))
     :rising(attempt) => attempt.resume(lift)
-    :lost(failed_at) if @is_rescued(failed_at, lift.end.height) => @stage = :up
+    :lost(failed_at) if @is_rescued(failed_at, rise.end.height) => @stage = :up
     :up | :down(_) | :lost(_) => {}
   }
 
   :rising(attempt) = @stage else return none
   if attempt.is_rebound() { return none }
   if @is_up(attempt, range) { @complete(attempt, range) } else { none }
+}
+
+// Says that a full descent has been lifted so far past its top that the rest was the way to the
+// hooks. If the descent was shallow, or there's no range to go by, it may have stopped at that top.
+fn FromTop.runs_into_racking(self, rise: Stroke, range: Distance?) -> Bool {
+  goal = range else return false
+  bottom = if @stage is :rising(attempt) { attempt.start } else { rise.start }
+  (depth, whole) = ((@top - bottom.height).abs(), bottom.distance_to(rise.end))
+  rise.start.height < @top < rise.end.height
+    and covers(depth, goal)
+    and not covers(max(depth, goal), whole)
 }
 
 fn FromTop.lower(edit self, lowering: Stroke, range: Distance?) -> Verdict? {

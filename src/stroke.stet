@@ -20,6 +20,7 @@ pub data Stroke {
   peak_speed: Speed,
   arrival_speed: Speed,
   gap_from: Height? = none,  // Where the bar was when readings first went missing.
+  path: List<Point> = [],    // The points that it was measured from.
 }
 
 pub fn Stroke.has_gap(self) -> Bool { @gap_from is not none }
@@ -27,6 +28,20 @@ pub fn Stroke.has_gap(self) -> Bool { @gap_from is not none }
 pub fn Stroke.is_upward(self) -> Bool { @end.height > @start.height }
 
 pub fn Stroke.distance(self) -> Distance { @start.distance_to(@end) }
+
+// Measures a rise again, as if it had ended at `height`.
+pub fn Stroke.up_to(self, height: Height) -> Stroke {
+  claim result.start.height == @start.height and result.end.height == height
+
+  var trail = Trail.new(@path.first() else @start)
+  for point in @path {
+    trail.add(point)
+    if point.height >= height { break }
+  }
+
+  part = trail.measure()
+  Stroke { ..part, start: @start, end: Point { ..part.end, height }, gap_from: @gap_from }
+}
 
 // The points that a stroke has passed through.
 pub type Trail {
@@ -64,6 +79,7 @@ pub fn Trail.measure(self) -> Stroke {
     peak_speed: @peak_speed(),
     arrival_speed: speed(@passing(distance - arrival_mm), @passing(distance - edge)),
     gap_from: @gap_from,
+    path: @points,
   }
 }
 

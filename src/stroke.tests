@@ -24,6 +24,11 @@ test "a falling bar arrives fast, and one that's lowered doesn't" {
   expect measured([:to(-400, 800)], device).arrival_speed < 450
 }
 
+test "the first part of a rise is timed as if the bar had gone no further" {
+  part = measured([:hold(200), :to(400, 1000), :to(600, 1000)], each(devices)).up_to(400)
+  expect part.end.height == 400 and is_near(speed(part.start, part.end), 400, 20)
+}
+
 test "a stroke of two readings is a straight line across a gap" {
   var trail = Trail.new(Point { time: 0, height: 0 })
   trail.add(Point { time: 1_000_000, height: 100 })
@@ -33,5 +38,6 @@ test "a stroke of two readings is a straight line across a gap" {
     peak_speed: 100,
     arrival_speed: 100,
     gap_from: 0,
+    path: [trail.first, trail.last],
   }
 }
