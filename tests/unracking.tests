@@ -186,3 +186,14 @@ test "from low shoulders, a first press that stalls at the lift-off's height cou
   reps = set_of(unrack(175) + [:to(0, 700), :hold(1500)] + stalled + presses(1, 0)).reps
   expect reps.size == 2 and is_near(reps[0].bottom_mm, 185, 5) and is_clean(reps[1])
 }
+
+test "putting the bar back isn't an attempt, even if it goes higher than it did coming out" {
+  shoulders = each(60, -160)
+  out = unrack(60) + [:to(shoulders, 1500), :hold(1000)]
+  expect set_of(out + presses(2, shoulders) + [:to(175, 1500)] + racked).is_clean(2)
+}
+
+test "but a press that gets as high and comes back to the shoulders has failed" {
+  failure: List<Move> = [:to(175, 1500), :to(60, 700), :hold(1000)]
+  expect set_of(unrack(60) + presses(1, 60) + failure + racked).outcomes() == [:full, :failed]
+}
