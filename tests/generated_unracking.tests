@@ -100,13 +100,23 @@ fn Client.rack(edit self) {
   @wait(1000, if @rng.chance(0.2) { 12_000 } else { 2000 })
 }
 
+// She may lift the bar over the hooks' lip, by as much as README.md allows for taking it out.
+fn Client.put_back(edit self) {
+  if @shoulders < 50 or (@shoulders < 175 and @rng.chance(0.5)) {
+    @go(@rng.between(max(@shoulders, 55), 175), 500, 1200)
+    @wait(1, 1500)
+  }
+
+  @rack()
+}
+
 fn Client.do_set(edit self) {
   @wait(1000, 1000)
   for round in 0..@rng.between(1, 3) {
     if round > 0 and @rng.chance(0.4) { @lift_off() }
     if round == 0 and @rng.chance(0.3) { @unrack_after_false_start() } else { @unrack() }
     for _ in 0..@rng.between(1, 2) { @press() }
-    @rack()
+    @put_back()
   }
 }
 
@@ -161,8 +171,7 @@ test "so they are from shoulders that are near the hooks, or below them" (seed: 
     client.wait(1000, 1000)
     client.unrack_to_low_shoulders()
     for _ in 0..client.rng.between(1, 4) { client.press() }
-    client.go(client.rng.between(55, 95), 500, 1200)
-    client.rack()
+    client.put_back()
     rng = client.rng
 
     client.expect_presses(play_set(edit tracker, perform(client.moves, device)).reps)
