@@ -3,7 +3,7 @@
 import ./attempt { Attempt, Lift, Outcome, Verdict, is_settled }
 import ./cord { Distance, Point }
 import ./day_range { covers }
-import ./press_rack { PressRack }
+import ./press_rack { PressRack, is_racking }
 import ./stroke { Stroke }
 
 // Rolling the bar, bracing or pulling out the slack raises it by less than this.
@@ -79,6 +79,7 @@ fn FromBottom.lower(edit self, lowering: Stroke, range: Distance?) -> Verdict? {
   verdict: Verdict? = match @stage {
     :rising(attempt) | :counted(attempt) if not attempt.is_ended_by(lowering) => return none
     :rising(attempt) if @rack is some(rack) and rack.was_unracking(attempt, lowering) => none
+    :rising(attempt) if @rack is not none and is_racking(attempt, lowering) => none
     :rising(attempt) => @given_up(attempt, lowering.start, range)
     :counted(_) | :ready(_) => none
   }

@@ -147,6 +147,11 @@ pub fn PressRack.was_unracking(self, rise: Attempt, lowering: Stroke) -> Bool {
     and lowering.end.height >= rise.start.height + drift_mm
 }
 
+// Putting the bar back may take it as high as a stage of unracking, and then down to the hooks.
+pub fn is_racking(rise: Attempt, lowering: Stroke) -> Bool {
+  rise.top.height <= usual_unrack_mm and is_at_hooks(lowering.end.height)
+}
+
 fn PressRack.is_racked_at(self, height: Height) -> Bool {
   match @bar {
     :on_hooks | :shifted => is_at_hooks(height)
