@@ -86,3 +86,21 @@ test "if it's left on blocks, the next pull continues that lift, and later ones 
   moves = [Move.to(90, 500), :hold(11_000)] + from_blocks + from_blocks + from_blocks
   expect play(:deadlift, moves, each(devices)).outcomes() == [:failed, :full, :full]
 }
+
+const inched: List<Move> = [:to(40, 400), :hold(400), :to(80, 400), :hold(400)]
+
+test "a lift that's inched off the floor is measured from there, and is full" {
+  played = play(:deadlift, rep + inched + [:to(550, 1000), :hold(500)] + put_down, each(devices))
+  expect played.outcomes() == [:full, :full] and played.summary.stalled == 1
+  expect is_near(played.reps[1].range_mm, 550, 5)
+}
+
+test "one that's inched up and gets no further has failed" {
+  moves = rep + inched + [:to(120, 400), :hold(1000)] + put_down
+  expect play(:deadlift, moves, each(devices)).outcomes() == [:full, :failed]
+}
+
+test "rolling the bar and pulling out the slack don't add up to a lift, if they're 2 s apart" {
+  played = play(:deadlift, [:to(35, 400), :hold(2200), :to(60, 300)] + rep, each(devices))
+  expect played.outcomes() == [:full] and played.reps[0].stall_us == 0
+}

@@ -56,3 +56,8 @@ test "a press that grinds past halfway, and sinks without stopping, has failed" 
   failure = [Move.to(296, 960), :to(240, 650)] + down
   expect set_of(unrack + short_rep + failure).outcomes() == [:full, :failed]
 }
+
+test "one that's inched off the shoulders is measured from there" {
+  inched: List<Move> = [:to(140, 400), :hold(400), :to(180, 400), :hold(400)]
+  expect set_of(unrack + rep + inched + rep + rerack).is_full_presses(2)
+}
