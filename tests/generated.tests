@@ -6,7 +6,7 @@ import /src/attempt { Outcome }
 import /src/cord { Mount }
 import /src/judge { Exercise }
 import /src/lifter { Device, Move, is_near, perform }
-import ./gym { at_rest, play_set, reading_of }
+import ./gym { at_rest, play, play_set, reading_of }
 
 table Plan | outcome: Outcome {
   clean    | :full
@@ -259,4 +259,28 @@ test "however soon she racks the bar, that's no part of her last lift" (is_squat
   arrival = rise.find_where(point => point.height >= top) else panic("she gets to the top")
   below = rise[..arrival].last_where(point => point.height < top - 15) else panic("she rises")
   expect below.time <= last.start_us + last.lifting_us <= rise[arrival].time
+}
+
+// A first stall that's followed by one long pull may be only the slack coming out of the bar.
+test "a lift counts once, from its bottom, however it's inched up" (is_press: Bool, seed: u64) {
+  var rng = random.new(seed)
+  exercise: Exercise = if is_press { :overhead_press } else { :deadlift }
+  device = Device { period_ms: rng.between(5, 40), noise_mm: rng.below(3), seed }
+  (bottom, range) = (held_height(exercise, edit rng), rng.between(450, 750))
+  lowering: List<Move> = [:hold(800), :to(bottom, 1000), :hold(rng.between(500, 3000))]
+  var moves = [Move.to(bottom, 700), :hold(1000), :to(bottom + range, 1000)] + lowering
+
+  is_missed = rng.chance(0.3)
+  inched_to = bottom + rng.between(if is_missed { 150 } else { 65 }, 250)
+  var height = bottom
+  while height < inched_to {
+    // A press that only wobbles for 2 s, by under 20 mm, was getting set.
+    height += rng.between(if is_press { 25 } else { 15 }, 45)
+    moves += [:to(height, rng.between(200, 500)), :hold(rng.between(600, 900))]
+  }
+
+  if not is_missed { moves.push(:to(bottom + range, 1000)) }
+  [_, rep] = play(exercise, moves + lowering, device).reps else panic("she made two attempts")
+  expect rep.outcome == if is_missed { :failed } else { :full }
+  expect is_near(rep.bottom_mm, bottom, tolerance_mm) and rep.stall_us > 0
 }
