@@ -66,7 +66,9 @@
   that place. Then it was a press, and is reported as it's lowered.
 - Until the shoulders are known, a later rise from a rest in the hooks is reported only once it's
   lowered. If it never stalled, and comes to a stop 35 mm or more above its start, it was unracking.
-- A deadlift that rises under 50 mm isn't an attempt.
+- A deadlift that rises under 50 mm isn't an attempt. Smaller rises add up to one, if they're under
+  2 s apart and the bar doesn't come down between them, and so do a press's once the bar has been
+  pressed. Until they do, one pull of 50 mm or more begins the lift afresh.
 - A lift is bounced if it begins within 0.25 s of the bar landing at 0.6 m/s or more. If it also
   ends within 0.35 s and two thirds of the fall, it's only a bounce.
 - Mean speed includes stalls. Losses are rounded down, and lifts before the best aren't fatigue.

@@ -48,10 +48,11 @@ pub data Cycle { first: Stroke, second: Stroke }
 pub fn counts_each_lift(
   exercise: Exercise,
   range: Distance?,
+  floor: Height,
   handling: [Stroke],
   cycles: [Cycle],
 ) -> Bool {
-  proved require every at, stroke in handling { is_handling(exercise, at, stroke) }
+  proved require every at, stroke in handling { is_handling(exercise, floor, at, stroke) }
   proved require exercise is not :overhead_press or not handling.is_empty()
   proved require every cycle in cycles { is_clean(exercise, cycle) }
   proved require every at in 1..cycles.size { is_whole_descent(cycles[at - 1], cycles[at], range) }
@@ -62,6 +63,7 @@ pub fn counts_each_lift(
     invariant judge.awaits_clean_lift(exercise)
     invariant exercise is :deadlift or judge.is_at_rack(exercise)
     invariant at > 0 or exercise is not :overhead_press or judge.is_on_hooks()
+    invariant if judge.low_rise_from() is some(from) { floor <= from < floor + 50 }
 
     if judge.judge(stroke, range) is not none { return false }
   }
@@ -85,13 +87,13 @@ pub fn counts_each_lift(
 }
 
 // A press's first rise may go to any height, and its later ones to README.md's limit of 18 cm.
-spec fn is_handling(exercise: Exercise, at: Int, stroke: Stroke) -> Bool {
+spec fn is_handling(exercise: Exercise, floor: Int, at: Int, stroke: Stroke) -> Bool {
   (from, to) = (stroke.start.height, stroke.end.height)
   match exercise {
     :squat | :bench_press => is_within_reach(exercise, to)
     :overhead_press if at == 0 => from.abs() <= 30 and to > from
     :overhead_press => to < from or (from >= -30 and to <= 180)
-    :deadlift => to - from < 50
+    :deadlift => to <= from or (from >= floor and to < floor + 50)
   }
 }
 

@@ -1,6 +1,6 @@
 // Joins the strokes of one try at lifting the bar, through any stalls.
 
-import ./cord { Distance, Height, Micros, Point, Speed, millisecond, speed }
+import ./cord { Distance, Height, Micros, Point, Speed, millisecond, second, speed }
 import ./motion { pause_time }
 import ./stroke { Stroke }
 
@@ -14,6 +14,9 @@ pub const wobble_mm = 20
 
 // A bar that comes down this far has been lowered. Anything less is a sag.
 pub const lowered_mm = 100
+
+// A low rise that's followed by a wait this long was only the lifter getting set.
+pub const getting_set_time = 2 * second
 
 // A bar that arrives at the bottom this fast has hit something.
 const impact_speed = 600
@@ -63,7 +66,10 @@ pub fn Attempt.mean_speed(self) -> Speed { speed(@start, @top) }
 
 // Carries on after a stall. A wobble is left out, or a hold at the top would count as lifting time.
 pub fn Attempt.resume(edit self, lift: Stroke) {
-  if lift.end.height < @top.height + wobble_mm { return }
+  if lift.end.height >= @top.height + wobble_mm { @extend(lift) }
+}
+
+pub fn Attempt.extend(edit self, lift: Stroke) {
   @longest_stall = max(@longest_stall, @top.time_to(lift.start))
   @peak_speed = max(@peak_speed, lift.peak_speed)
   @top = lift.end

@@ -1,6 +1,6 @@
 // Finds the attempts in an exercise that begins by lifting, such as a deadlift or a press.
 
-import ./attempt { Attempt, Lift, Outcome, Verdict, is_settled }
+import ./attempt { Attempt, Lift, Outcome, Verdict, getting_set_time, is_settled }
 import ./cord { Distance, Point }
 import ./day_range { covers }
 import ./press_rack { PressRack, is_racking }
@@ -17,7 +17,12 @@ type Stage =
   | rising(Attempt)
   | counted(Attempt)  // This lift has been reported, and hasn't been lowered yet.
 
-pub type FromBottom { rack: PressRack?, stage: Stage = :ready(none) }
+pub type FromBottom {
+  rack: PressRack?,
+  stage: Stage = :ready(none),
+  // The latest strokes, if they're too low to be an attempt.
+  pub readonly low_rise: Attempt? = none,
+}
   claim if @stage is :counted(_) and @rack is some(rack) { not rack.has_doubt() }
 
 pub fn FromBottom.new(rack: PressRack?) -> FromBottom { FromBottom { rack } }
@@ -26,7 +31,8 @@ pub fn FromBottom.new(rack: PressRack?) -> FromBottom { FromBottom { rack } }
 pub fn FromBottom.judge(edit self, stroke: Stroke, range: Distance?) -> Verdict? {
   if edit @stage is :rising(attempt) { attempt.note_gap(stroke) }
   if edit @rack is some(rack) { rack.follow_doubtful(stroke) }
-  if stroke.is_upward() { return @lift(stroke, range) }
+  low_rise = @low_rise.take()
+  if stroke.is_upward() { return @lift(low_rise, stroke, range) }
   if edit @rack is some(rack) and rack.reclaim_press(stroke) is some(press) {
     @stage = :rising(press)
   }
@@ -43,7 +49,7 @@ pub fn FromBottom.abandon(edit self, now: Point, range: Distance?) -> Verdict? {
   @given_up(attempt, now, range)
 }
 
-fn FromBottom.lift(edit self, lift: Stroke, range: Distance?) -> Verdict? {
+fn FromBottom.lift(edit self, take low_rise: Attempt?, lift: Stroke, range: Distance?) -> Verdict? {
   if edit @stage is :counted(attempt) {
     attempt.resume(lift)
     return none
@@ -64,6 +70,11 @@ fn FromBottom.lift(edit self, lift: Stroke, range: Distance?) -> Verdict? {
     :ready(descent) if lift.distance() >= least_attempt_mm => {
       @stage = :rising(Attempt.new(descent, lift))
     }
+    // Before the first press, small rises are the last of the unracking.
+    :ready(descent) if (@rack?.is_pressed() else true) => {
+      rise = inched(low_rise, descent, lift)
+      if rise.range() >= least_attempt_mm { @stage = :rising(rise) } else { @low_rise = rise }
+    }
     :rising(attempt) => attempt.resume(lift)
     :ready(_) | :counted(_) => {}
   }
@@ -73,6 +84,15 @@ fn FromBottom.lift(edit self, lift: Stroke, range: Distance?) -> Verdict? {
   if not covers(attempt.range(), try range) or attempt.is_rebound() { return none }
   if @rack is some(rack) and rack.is_in_doubt(attempt) { return none }  // Its lowering will tell.
   @count(attempt, :full)
+}
+
+// Joins a small stroke to the low rise before it, unless that was only the lifter getting set.
+fn inched(take low_rise: Attempt?, descent: Stroke?, lift: Stroke) -> Attempt {
+  var rise = low_rise else return Attempt.new(descent, lift)
+  if rise.top.time_to(lift.start) >= getting_set_time { return Attempt.new(descent, lift) }
+  rise.note_gap(lift)
+  rise.extend(lift)
+  rise
 }
 
 fn FromBottom.lower(edit self, lowering: Stroke, range: Distance?) -> Verdict? {
@@ -125,7 +145,7 @@ pub spec fn FromBottom.has_nothing_open(self) -> Bool {
 }
 
 pub spec fn FromBottom.has_landed(self, fall: Stroke) -> Bool {
-  @has_nothing_open() and @stage == :ready(fall)
+  @has_nothing_open() and @stage == :ready(fall) and @low_rise is none
 }
 
 pub spec fn FromBottom.is_ready_for(self, lift: Lift, top: Int) -> Bool {

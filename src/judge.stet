@@ -172,6 +172,10 @@ pub spec fn Judge.lockout(self) -> Height? {
   if self is :from_top(rules) { rules.lockout } else { none }
 }
 
+pub spec fn Judge.low_rise_from(self) -> Height? {
+  if self is :from_bottom(rules) { rules.low_rise?.start.height } else { none }
+}
+
 pub spec fn Judge.has_shoulders_clear_of(self, height: Int) -> Bool {
   self is :from_bottom(rules) and rules.has_shoulders_clear_of(height)
 }

@@ -1,7 +1,7 @@
 // Tells an overhead press from handling the bar at the rack, since both of them begin with a rise.
 
-import ./attempt { Attempt, wobble_mm }
-import ./cord { Height, Point, hooks_mm, millisecond, second }
+import ./attempt { Attempt, getting_set_time, wobble_mm }
+import ./cord { Height, Point, hooks_mm, millisecond }
 import ./stroke { Stroke, noise_mm }
 
 // Up to this height, a stop on the way from the hooks is a stage of unracking, and not a stall.
@@ -19,8 +19,6 @@ const overhead_mm = 300
 
 // A lifter brings the bar back to her shoulders to within less than this.
 const drift_mm = 35
-
-const getting_set_time = 2 * second
 
 // A bar that spends less time than this at the height of the hooks may be only in a dip.
 const racking_time = 750 * millisecond
@@ -117,6 +115,9 @@ pub fn PressRack.note_rested(edit self, until: Point) {
 
   if is_on_hooks and landed.time_to(until) >= racking_time { @bar = :on_hooks }
 }
+
+// Says that the bar has been pressed since it last left the hooks.
+pub fn PressRack.is_pressed(self) -> Bool { @bar is :pressed }
 
 pub fn PressRack.is_cleared_by(self, attempt: Attempt) -> Bool {
   is_guess = @pressed_from is none or @is_in_doubt(attempt)

@@ -117,3 +117,9 @@ test "a squat that covers the day's range needn't get back to a lockout from bef
   moves = squat + lower_walkout + [:to(-525, 1200), :to(-25, 1000), :to(-525, 1200), :to(-25, 1000)]
   expect outcomes(:squat, moves) == [:full, :full, :full]
 }
+
+test "a deadlift's stall under 50 mm is taken for the slack, if one long pull follows it" {
+  (stall, bottom) = each((47, 47), (53, 0))
+  moves: List<Move> = [:to(stall, 400), :hold(600), :to(500, 1000), :to(0, 1000)]
+  expect is_near(play(:deadlift, moves).reps[0].bottom_mm, bottom, 2)
+}
