@@ -140,3 +140,8 @@ test "racking is no part of a lift that runs on into it, or of the day's range" 
     expect is_near(played.reps[1].mean_speed_mm_s, 350, 35) and not played.reps[1].is_tired
   }
 }
+
+test "locking out after a lift that fell short isn't racking, even if that one set the day's range" {
+  played = set_of(down + [:to(20, 900)] + rep + rep + rerack)
+  expect played.reps.size == 3 and is_near(played.reps[1].range_mm, 500, 5)
+}
