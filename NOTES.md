@@ -37,8 +37,8 @@
 - A squat's or bench press's top is where its descent began. If the bar stopped on the way down, and
   the rest didn't cover the day's range, it's the set's last lockout. Before there is one, a stop
   within 200 mm of the hooks (80 mm for a bench press) is the end of the walkout, and so is the top.
-- If its descent covered the day's range, and it rises by over a ninth more than both, it ran on
-  into racking the bar. It's then measured only as far as its top.
+- If its descent covered the day's range, and it rises by over a ninth more than both, and than the
+  way to the last lift's top, it ran on into racking. It's then measured only as far as its top.
 - A squat or bench press that got 85% of the way back up hasn't failed.
 - Since it may have been lowered straight from the rack, it's also back up once it covers the day's
   range and may be at lockout. That's no more than 20 mm below the set's last lockout, or before

@@ -19,6 +19,7 @@ pub type FromTop {
   rack_reach: Distance,  // How far below the hooks the bar may seem to go as it's carried out.
   top: Height = 0,  // Where the descent began, and so where the lift has to get back to.
   pub readonly lockout: Height? = none,  // Where the last completed lift ended.
+  last_top: Height? = none,  // Where that lift's descent began.
   stage: Stage = :up,
 } where rack_reach >= hooks_mm
   claim if @stage is :rising(attempt) { attempt.start.height < -hooks_mm }
@@ -68,10 +69,12 @@ fn FromTop.lift(edit self, rise: Stroke, range: Distance?) -> Verdict? {
 fn FromTop.runs_into_racking(self, rise: Stroke, range: Distance?) -> Bool {
   goal = range else return false
   bottom = if @stage is :rising(attempt) { attempt.start } else { rise.start }
-  (depth, whole) = ((@top - bottom.height).abs(), bottom.distance_to(rise.end))
-  rise.start.height < @top < rise.end.height
-    and covers(depth, goal)
-    and not covers(max(depth, goal), whole)
+  depth = (@top - bottom.height).abs()
+  if not rise.start.height < @top < rise.end.height or not covers(depth, goal) { return false }
+
+  // If the last lift wasn't locked out, this one may rise as far as that should have.
+  owed = ((@last_top else @top) - bottom.height).abs()
+  not covers(max(max(depth, owed), goal), bottom.distance_to(rise.end))
 }
 
 fn FromTop.lower(edit self, lowering: Stroke, range: Distance?) -> Verdict? {
@@ -128,6 +131,7 @@ fn joined(first: Stroke, rest: Stroke) -> Stroke {
 
 fn FromTop.complete(edit self, attempt: Attempt, range: Distance?) -> Verdict {
   @lockout = min(attempt.top.height, @top)  // The lift may have run on into racking the bar.
+  @last_top = @top
   @stage = :up
   Verdict { attempt, outcome: if is_shallow(attempt.range(), range) { :partial } else { :full } }
 }
