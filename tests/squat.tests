@@ -145,3 +145,11 @@ test "locking out after a lift that fell short isn't racking, even if that one s
   played = set_of(down + [:to(20, 900)] + rep + rep + rerack)
   expect played.reps.size == 3 and is_near(played.reps[1].range_mm, 500, 5)
 }
+
+test "a second walkout isn't taken for the start of a descent that stops early" {
+  out: List<Move> = [:to(85, 500), :to(-160, 2000), :hold(1000)]
+  first: List<Move> = [:to(-660, 1200), :to(-160, 1000), :hold(800), :to(85, 2000), :to(0, 500)]
+  shallow: List<Move> = [:to(-200, 400), :hold(600), :to(-280, 500), :hold(600), :to(-500, 800)]
+  moves = out + first + out + shallow + [:to(-160, 800), :hold(800)]
+  expect play(:squat, moves, each(devices)).outcomes() == [:full, :partial]
+}
