@@ -91,11 +91,11 @@ fn FromTop.lower(edit self, lowering: Stroke, range: Distance?) -> Verdict? {
 }
 
 fn FromTop.leave_top(edit self, lowering: Stroke, range: Distance?) {
-  if lowering.distance() >= lowered_mm { @top = lowering.start.height }
-
-  // A short lowering from below lockout is the rest of a descent that stopped on the way.
   if @lockout is some(lockout) and is_shallow(lowering.distance(), range) {
-    @top = max(@top, lockout)
+    // If it's from below lockout, it's the rest of a descent that stopped on the way.
+    @top = max(lowering.start.height, lockout)
+  } else if lowering.distance() >= lowered_mm {
+    @top = lowering.start.height
   }
 
   if @is_deep(lowering.end.height) { @stage = :down(lowering) }
