@@ -6,6 +6,20 @@
   overhead. Today rule 1 wins over rule 7, and those presses aren't reported. Rule 7 wins if the bar
   was nudged and came down 10 to 30 mm from its place: lifting it overhead and back to there is a
   press, even if it had only rolled on the hooks.
+- Should the day's range give way to a run of shorter lifts? Today a first lift of 570 mm makes
+  every 500 mm one partial for the rest of the day, so no fatigue is shown. A first squat that runs
+  on into racking does that too. The other way, a tired client could wear the range down.
+- Should a wrong reading that the bar could have made be doubted? Today one spike of 70 mm at 25
+  readings a second is a failed deadlift. A length that's 500 mm short for 0.2 s is a full one at
+  3 m/s, and later ones are then tired. One time far in the future gets the rest of the set refused.
+  Doubting them needs limits from a real device, and would delay or drop some true readings.
+- Is a deadlift's stall under 50 mm part of the lift? Today it's the slack coming out of the bar, so
+  a 420 mm lift that stalls at 45 mm and is held at the top has failed. The other way, a client who
+  takes out the slack and waits would look stalled and tired.
+- Should the trainer be able to give the height of lockout? Until a set's first squat or bench press
+  shows it, it's guessed, and README.md lists what a wrong guess does. One guess is a choice: a
+  first lift that covers the day's range and stops within reach of the hooks is full. So if that
+  range is much too short, a failure there is reported as full.
 
 ## Rules that must always hold
 1. Taking the bar off the rack never counts as a repetition, and nor does putting it back. Within
@@ -37,8 +51,9 @@
 - A squat's or bench press's top is where its descent began. If the bar stopped on the way down, and
   the rest didn't cover the day's range, it's the set's last lockout. Before there is one, a stop
   within 200 mm of the hooks (80 mm for a bench press) is the end of the walkout, and so is the top.
-- If its descent covered the day's range, and it rises by over a ninth more than both, and than the
-  way to the last lift's top, it ran on into racking. It's then measured only as far as its top.
+- One whose descent covered the day's range may run on into racking, and is then measured only as
+  far as its top. That's if it rises by over a ninth more than each of these: its descent, the day's
+  range, and the way to the last lift's top.
 - A squat or bench press that got 85% of the way back up hasn't failed.
 - Since it may have been lowered straight from the rack, it's also back up once it covers the day's
   range and may be at lockout. That's no more than 20 mm below the set's last lockout, or before
@@ -49,13 +64,13 @@
 - A bar that's still for 10 s ends its attempt, as ending the set does. A squat or bench press
   that's left at the bottom has failed, with a range and speed of 0.
 - A set's first squat has to go over 200 mm below the hooks, and its first bench press over 80 mm.
-  Later ones need 30 mm, and 100 mm below lockout. So put the device where walking out shortens the
-  cord by less than the first figure.
+  Later ones need 30 mm, and 100 mm below lockout. So put the device where walking out reads as a
+  descent of less than the first figure.
 - A set's first overhead press has to get 200 mm above where the bar was carried, and later ones 100
   mm. But 300 mm above both its start and the hooks is enough, unless it may be from the hooks. A
   lower rise that's followed by a wait of 2 s was only the lifter getting set.
-- A press's rise to no more than 180 mm above the hooks, that's then lowered to within 30 mm of them,
-  was racking the bar, unless it has already been reported.
+- A press's rise to no more than 180 mm above the hooks, that's then lowered to within 30 mm of
+  them, was racking the bar, unless it has already been reported.
 - An unracking that's lowered by over 300 mm, to the shoulders, doesn't count as carrying the bar.
 - A press's bar is back on the hooks once it has been lowered to within 30 mm of them and rested for
   0.75 s, if that's 35 mm or more from the shoulders. Those are where the set's first press was
@@ -71,6 +86,8 @@
   pressed. Until they do, one pull of 50 mm or more begins the lift afresh.
 - A lift is bounced if it begins within 0.25 s of the bar landing at 0.6 m/s or more. If it also
   ends within 0.35 s and two thirds of the fall, it's only a bounce.
+- A lowering that stops or bounces is timed only from there, unless a squat or bench press was
+  already deep enough to count.
 - Mean speed includes stalls. Losses are rounded down, and lifts before the best aren't fatigue.
 - A lift has a gap if readings stopped for 0.3 s while the bar was moving, or it had moved by the
   time they came back, anywhere from the lowering before it until it's reported or lowered. It

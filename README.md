@@ -61,6 +61,27 @@ barbell_drop_Tracker(tracker);
 A cord can't see a spotter or an intention. NOTES.md says how such cases are decided, and gives the
 thresholds.
 
+## Unracking a squat or bench press
+
+A cord that slants to the rack makes walking out look like a descent, and walking in like a lift. To
+pass on to a client:
+
+> Stop at lockout before your first repetition, and take that one down in one movement. Stop at
+> lockout again before you rack the bar. If you take it out again, stand in the same place.
+
+Giving `usual_range_mm` covers most lapses. These are left:
+
+- If she goes straight down from the lift-off before the day's range is known, her first lift may be
+  called failed, and her second missed.
+- If she stops in her first descent, within 20 cm of the hooks (8 cm for a bench press), that's
+  taken for the top. A lift that stalls or fails there is reported as complete.
+- If a lift runs on into racking, that's left out only if it adds over a ninth to a full descent,
+  and the day's range is known. Otherwise the lift reads long and slow, and a shallow one may be
+  full.
+- If a second walkout reads over 10 cm lower than the first, the rest of the set may be missed.
+- A set's first squat has to get 20 cm below the hooks, or nothing counts. Walking out toward a
+  device that's above the bar reads as a rise, so put such a device over the rack.
+
 ## Unracking an overhead press
 
 Unracking and pressing both go up, so there's a rule. **Each time the bar leaves the hooks, its
@@ -68,8 +89,9 @@ first rise is the unracking, however high it goes. Until the next press, so is a
 stops within 18 cm above the hooks.** To pass on to a client:
 
 > Take the bar off the hooks in one movement. If you need more than one, finish them less than
-> 18 cm above the hooks. Stop at your shoulders, and then press. If you rack the bar, leave it there
-> for a second. Don't otherwise rest it at the height of the hooks.
+> 18 cm above the hooks. Stop at your shoulders, and then press. To rack the bar, lift it no higher
+> than that, lower it in one movement, and leave it there for two seconds. Don't otherwise rest it
+> at the height of the hooks.
 
 Outside that limit, the cord can't tell the two apart:
 
@@ -77,10 +99,11 @@ Outside that limit, the cord can't tell the two apart:
 - If the first press after unracking stalls below 18 cm, it counts once, but is measured from the
   stall, and so may be called partial or failed. From shoulders at the height of the hooks, so is
   one that stalls up to 2 cm above where the bar was lifted off to.
+- A press that fails below 18 cm and comes down to the hooks is taken for racking.
 - A press from a second's pause in a dip, at the height of the hooks, may be taken for unracking.
 - Until a press has been lowered to her shoulders, a bar that she puts back looks like one that's
   held at the height of the hooks. So her next rise is an extra step, as above. It can still go
-  overhead, if it then comes down to her shoulders.
+  overhead, if it comes down to her shoulders within 10 s.
 - Until then, a nudge that leaves the bar 1 to 3 cm from its place may have taken it to low
   shoulders. So if she lifts it overhead and brings it back there, that's a press.
 - If her shoulders read within 5 cm of the hooks, as they can with a slanting cord, racking may not
@@ -101,14 +124,14 @@ calls are in proved.stet.
   often and however long the bar stalls.
 - **Stalls that sag.** Once the library has seen a lift get under way, it's reported exactly once,
   and from its bottom, if it sags by under 100 mm, stays over 20 mm above its start, and takes under
-  10 s. Under way means 50 mm up, and not straight from a hard landing. A press also has to be from
-  over 30 mm above the hooks, and past both 18 cm and the clearance in NOTES.md.
+  10 s. Under way means 50 mm up in one movement, and not straight from a hard landing. A press also
+  has to be from over 30 mm above the hooks, and past both 18 cm and the clearance in NOTES.md.
 - **Summaries.** The full, partial and failed counts are exactly those of the repetitions returned
   since the set began. So are the stalled and bounced counts.
-- **Fatigue.** Only full repetitions with no missing readings are compared. Each one's loss is from
-  the fastest of those before it in the set, and it's marked tired just when that reaches the limit.
-  A summary's best is the fastest of them all. Its mean loss, last loss and `tired_from` are those
-  of the ones after the best.
+- **Fatigue.** Only full repetitions that aren't marked `has_gap` are compared. Each one's loss is
+  from the fastest of those before it in the set, and it's marked tired just when that reaches the
+  limit. A summary's best is the fastest of them all. Its mean loss, last loss and `tired_from` are
+  those of the ones after the best.
 - **The day's range** is the median of the nine longest full lifts in all the day's sets, counting
   the usual range as one. Once it's known, no lift is full without covering 90% of it, and any
   reported deadlift or press that does is full.
@@ -128,7 +151,7 @@ Cutting and timing those is only tested. Most of these claims are in proofs/stro
   unracking that rises has to start no lower than the hooks. A squat or bench press has to go over
   200 mm below the hooks, from and to no more than 100 mm below them, and 90% to 111% of the way
   back up. A shallow one has to begin no lower than the last one ended. A deadlift has to rise
-  50 mm, and be put back down.
+  50 mm and be put back down, and any handling before the first has to stay lower than that.
 - **Unracking a press again.** Once the shoulders are known, and are 35 mm or more from the bar's
   place on the hooks, its first rise after it's lowered there from the shoulders and rests for
   0.75 s isn't reported, however high.
@@ -136,11 +159,15 @@ Cutting and timing those is only tested. Most of these claims are in proofs/stro
 ## What's only tested
 
 - That real lifts are found, the phases themselves, and whether a short lift is partial or failed.
+- That a good squat or bench press is called full, and that putting the bar back is no part of a
+  lift.
 - Presses from shoulders within 30 mm of the hooks or below them, a press's low stall, a lift that's
-  bounced, and the lifts after a mid-set racking or a second walkout.
+  bounced or inched up, and the lifts after a mid-set racking or a second walkout.
+- That a lift with missing readings is marked `has_gap`.
 - That a dumped squat or bench press is one failed attempt, however it bounces.
 - Times, ranges and speeds, from which the losses and the day's range are worked out. Mean speeds
-  are within 5% for smooth lifts.
+  are within about 5% for the simulated lifter. A lift that starts and ends more gently reads about
+  10% fast.
 - Which readings between 1 and 10 m/s are refused, and that either mount gives the same answers.
 
 All tests use a simulated lifter. **The thresholds haven't been tried on a real device's readings.**
