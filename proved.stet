@@ -4,7 +4,7 @@ part proofs/strokes
 
 import ./barbell { Setup, Tracker, is_near_rack }
 import ./src/attempt { Lift, Verdict, is_bounce }
-import ./src/cord { Distance, Height, Mount, Reading }
+import ./src/cord { Distance, Height, Mount, Point, Reading }
 import ./src/judge { Exercise, Judge, is_within_reach }
 import ./src/report { Repetition }
 import ./src/stroke { Stroke }

@@ -121,6 +121,52 @@ spec fn is_whole_descent(last: Cycle, cycle: Cycle, range: Distance?) -> Bool {
   turn > from or from >= last.second.end.height or 10 * (from - turn) >= 9 * (range else 0)
 }
 
+// The bar makes a stroke, or is left where it is.
+pub type Event = moved(Stroke) | left(Point)
+
+// When the day's range is known, bringing the bar up after a failed squat or bench press isn't a
+// repetition, however many tries came between. Returns none if `failure` doesn't end a failed lift
+// from `bottom`.
+pub fn counts_rescue(
+  edit judge: Judge,
+  range: Distance,
+  top: Height,
+  bottom: Height,
+  failure: Event,
+  tries: [Event],
+  rescue: Stroke,
+) -> Bool? {
+  proved require judge.top() == top
+  proved require every event in tries { falls_short(event, top, bottom, range) }
+  claim result != true
+
+  Verdict { attempt, outcome } = try verdict_on(edit judge, failure, range)
+  if outcome is not :failed or attempt.start.height != bottom { return none }
+
+  for event in tries {
+    invariant judge.top() == top and judge.awaits_rescue()
+
+    if verdict_on(edit judge, event, range) is not none { return true }
+  }
+
+  judge.judge(rescue, range) is not none
+}
+
+fn verdict_on(edit judge: Judge, event: Event, range: Distance) -> Verdict? {
+  match event {
+    :moved(stroke) => judge.judge(stroke, range)
+    :left(now) => judge.abandon(now, range)
+  }
+}
+
+// Says that a rise ends over 30 mm below both the top and the hooks, and under 90% of the day's
+// range above the failed lift's bottom. The bar may be lowered or left anywhere.
+spec fn falls_short(event: Event, top: Int, bottom: Int, range: Int) -> Bool {
+  :moved(stroke) = event else return true
+  to = stroke.end.height
+  not stroke.is_upward() or (to < top - 30 and to < -30 and 10 * (to - bottom) < 9 * range)
+}
+
 // Once the shoulders are known, a bar that rests on the hooks is unracked afresh, to any height.
 pub fn counts_later_unracking(
   edit judge: Judge,

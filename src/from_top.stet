@@ -17,7 +17,7 @@ type Stage =
 
 pub type FromTop {
   rack_reach: Distance,  // How far below the hooks the bar may seem to go as it's carried out.
-  top: Height = 0,  // Where the descent began, and so where the lift has to get back to.
+  pub readonly top: Height = 0,  // Where the descent began, and so where the lift has to end.
   pub readonly lockout: Height? = none,  // Where the last completed lift ended.
   last_top: Height? = none,  // Where that lift's descent began.
   stage: Stage = :up,
@@ -182,6 +182,8 @@ pub spec fn FromTop.is_at_rack(self, reach: Int) -> Bool {
 }
 
 pub spec fn FromTop.awaits_lowering(self) -> Bool { @stage is :up | :lost(_) }
+
+pub spec fn FromTop.awaits_rescue(self) -> Bool { @stage is :lost(_) }
 
 pub spec fn FromTop.is_ready_for(self, lift: Lift) -> Bool {
   @stage is :down(_) and lift.bottom < -30

@@ -1,6 +1,8 @@
 // Squats and bench presses that fail, are tried again, and are brought up by a spotter.
 
+import random
 import /barbell { Setup, Tracker }
+import /src/attempt { Outcome }
 import /src/judge { Exercise }
 import /src/lifter { Device, Move, devices, is_near, perform }
 import ./gym { Played, play_set }
@@ -58,4 +60,61 @@ test "good lifts to a lockout below the hooks aren't taken for tries" {
 test "with no range to go by, a try that gets as high as the failure is taken for the rescue" {
   expect set_of(:bench_press, none, hasty_benches()).outcomes() == [:failed, :full, :full]
   expect set_of(:squat, none, two_tries(80, -420, -120, -120)).outcomes() == [:failed, :full]
+}
+
+// Any number of tries that get no higher than `highest`. The bar may sink lower than it first went,
+// lie there for a long time, or not sink at all before it rises again.
+fn any_tries(bottom: Int, highest: Int, edit rng: random.Rng) -> List<Move> {
+  var moves = List<Move>()
+  for _ in 0..rng.below(5) {
+    height = if rng.chance(0.3) { highest } else { rng.between(bottom, highest) }
+    moves += [:to(height, rng.between(700, 2000)), :hold(rng.between(1, 1500))]
+    if rng.chance(0.8) {
+      moves += [:to(bottom - rng.below(200), 1000), :hold(rng.between(1, 12_000))]
+    }
+  }
+
+  moves
+}
+
+test "a failure is reported once, and the lifts after its rescue count" (
+  is_squat: Bool,
+  seed: u64,
+) {
+  var rng = random.new(seed), moves = List<Move>(), planned = List<Outcome>()
+  exercise: Exercise = if is_squat { :squat } else { :bench_press }
+  device = Device { period_ms: rng.between(2, 40), noise_mm: rng.below(3), seed }
+  (held, range) = (rng.between(if is_squat { -170 } else { -50 }, 120), rng.between(350, 750))
+  for _ in 0..rng.between(1, 2) {
+    // She may go straight down from the lift-off, and may make some good lifts first.
+    var top = rng.between(50, 150)
+    moves += [:hold(1000), :to(top, 600)]
+    if rng.chance(0.7) {
+      top = held
+      moves += [:to(held, 800), :hold(1000)]
+    }
+
+    for is_missed in List.filled(rng.below(2), false) + [true] + List.filled(rng.below(3), false) {
+      bottom = held - range * rng.between(98, 102) / 100
+      moves.push(:to(bottom, 1200))
+      if is_missed {
+        // She's pinned at the bottom, or sticks on the way up.
+        sticking_point = bottom + range * rng.between(40, 75) / 100
+        moves += if rng.chance(0.2) { [:hold(11_000)] } else { stuck_at(sticking_point, bottom) }
+
+        // The 20 mm are for the noise, and for the range that her good lifts have shown.
+        highest = min(min(top, 0) - 30, bottom + range * 9 / 10) - 20
+        moves += any_tries(bottom, highest, edit rng)
+      }
+
+      moves += [:to(held, 1200), :hold(1000)]
+      planned.push(if is_missed { :failed } else { :full })
+      top = held
+    }
+
+    moves += racked
+  }
+
+  var tracker = Tracker.new(Setup { exercise, usual_range_mm: range })
+  expect play_set(edit tracker, perform(moves, device)).outcomes() == planned
 }
