@@ -1,6 +1,10 @@
 # Notes
 
 ## Open questions
+- Should a rescue that reads as a try cost the lifts after it? Say that lockout is over 30 mm below
+  the hooks, and she goes straight down from the lift-off, by under 90% of her range from lockout,
+  and fails. Bringing the bar back to lockout is then a try by rule 8, and so is each good lift
+  after it. Today rule 8 wins, and nothing counts until the bar has been back to the hooks.
 - Which rule gives way when a press reads just as unracking does? That happens if the shoulders are
   within 10 mm of the hooks after a lift-off of under 50 mm, or within 30 mm after one that went
   overhead. Today rule 1 wins over rule 7, and those presses aren't reported. Rule 7 wins if the bar
@@ -31,6 +35,9 @@
 6. An impossible reading is refused, changes nothing, and never crashes the trainer's program.
 7. However the bar left the rack, clean presses from the shoulders afterward are each reported once,
    within the limit that README.md gives.
+8. When the day's range is known, bringing the bar up after a failed squat or bench press isn't a
+   repetition, however many tries came between. A try is a rise that ends over 30 mm below both the
+   top and the hooks, and under 90% of that range above the failed lift's bottom.
 
 ## Other rules
 - A report is never revised.
@@ -57,8 +64,10 @@
 - A squat or bench press that got 85% of the way back up hasn't failed.
 - Since it may have been lowered straight from the rack, it's also back up once it covers the day's
   range and may be at lockout. That's no more than 20 mm below the set's last lockout, or before
-  there is one, 200 mm below the hooks for a squat and 80 mm for a bench press. A failed lift's bar
-  is back up once it may be at lockout, and is no more than 20 mm below where it failed.
+  there is one, 200 mm below the hooks for a squat and 80 mm for a bench press.
+- A failed lift's bar is back up once it's no more than 30 mm below the top or the hooks. It also is
+  if it may be at lockout, is no more than 20 mm below where it failed, and is 90% of the day's
+  range above that lift's bottom. With no range to go by, the first two of those are enough.
 - A stalled bar may sag by under 100 mm, and it's still the same attempt, unless that takes it back
   to within 20 mm of its start. A deadlift or press that has been reported is over by the same rule.
 - A bar that's still for 10 s ends its attempt, as ending the set does. A squat or bench press

@@ -82,6 +82,20 @@ Giving `usual_range_mm` covers most lapses. These are left:
 - A set's first squat has to get 20 cm below the hooks, or nothing counts. Walking out toward a
   device that's above the bar reads as a rise, so put such a device over the rack.
 
+## Failing a squat or bench press
+
+After a failed lift, nothing counts until the bar is back up, so a spotter's rescue isn't a
+repetition. **A second try doesn't bring it back up if it ends over 3 cm below both the top and the
+hooks, and under 90% of the day's range above the failed lift's bottom.** The limits are:
+
+- That needs the day's range, so give `usual_range_mm` before a heavy single. With no range to go
+  by, a second try that gets about as high as the failure, and within 20 cm of the hooks (8 cm for a
+  bench press), is taken for the rescue. The real rescue is then reported as a full lift.
+- A second try that gets higher than the rule says may be taken for the rescue in the same way.
+- If she goes straight down from the lift-off, and not to her full depth, a rescue to a lockout over
+  3 cm below the hooks reads as a try. So do the lifts after it, until she racks the bar. A shallow
+  lift like that may itself be called failed.
+
 ## Unracking an overhead press
 
 Unracking and pressing both go up, so there's a rule. **Each time the bar leaves the hooks, its
@@ -152,6 +166,9 @@ Cutting and timing those is only tested. Most of these claims are in proofs/stro
   200 mm below the hooks, from and to no more than 100 mm below them, and 90% to 111% of the way
   back up. A shallow one has to begin no lower than the last one ended. A deadlift has to rise
   50 mm and be put back down, and any handling before the first has to stay lower than that.
+- **Rescues.** When the day's range is known, nothing is reported after a failed squat or bench
+  press for any number of tries that fall short as above, or for the rise that follows them. The top
+  is the one that the library found for that lift.
 - **Unracking a press again.** Once the shoulders are known, and are 35 mm or more from the bar's
   place on the hooks, its first rise after it's lowered there from the shoulders and rests for
   0.75 s isn't reported, however high.
@@ -163,6 +180,7 @@ Cutting and timing those is only tested. Most of these claims are in proofs/stro
   lift.
 - Presses from shoulders within 30 mm of the hooks or below them, a press's low stall, a lift that's
   bounced or inched up, and the lifts after a mid-set racking or a second walkout.
+- That the lifts after a rescue count, and that a lift's top is found.
 - That a lift with missing readings is marked `has_gap`.
 - That a dumped squat or bench press is one failed attempt, however it bounces.
 - Times, ranges and speeds, from which the losses and the day's range are worked out. Mean speeds

@@ -144,7 +144,7 @@ pub fn counts_rescue(
   if outcome is not :failed or attempt.start.height != bottom { return none }
 
   for event in tries {
-    invariant judge.top() == top and judge.awaits_rescue()
+    invariant judge.top() == top and judge.awaits_rescue(bottom)
 
     if verdict_on(edit judge, event, range) is not none { return true }
   }

@@ -13,7 +13,14 @@ type Stage =
   | up            // The bar is in the rack, or held at the top.
   | down(Stroke)  // This stroke brought it to the bottom.
   | rising(Attempt)
-  | lost(Height)  // An attempt has failed at this height, so the next rise is a rescue.
+  | lost(Failure)  // Nothing counts until the bar has been brought back up.
+
+// Where a failed attempt began, and how high it got.
+type Failure { bottom: Height, reached: Height }
+
+fn Failure.new(attempt: Attempt) -> Failure {
+  Failure { bottom: attempt.start.height, reached: attempt.top.height }
+}
 
 pub type FromTop {
   rack_reach: Distance,  // How far below the hooks the bar may seem to go as it's carried out.
@@ -45,7 +52,7 @@ pub fn FromTop.abandon(edit self, now: Point, range: Distance?) -> Verdict? {
   }
 
   if @is_nearly_up(attempt) or @is_safe(now.height) { return @complete(attempt, range) }
-  @stage = :lost(attempt.top.height)
+  @stage = :lost(Failure.new(attempt))
   Verdict { attempt, outcome: :failed }
 }
 
@@ -55,7 +62,7 @@ fn FromTop.lift(edit self, rise: Stroke, range: Distance?) -> Verdict? {
     :down(_) if rise.start.height >= -hooks_mm => @stage = :up  // It crept back up to the rack.
     :down(descent) if rise.distance() >= wobble_mm => @stage = :rising(Attempt.new(descent, lift))
     :rising(attempt) => attempt.resume(lift)
-    :lost(failed_at) if @is_rescued(failed_at, rise.end.height) => @stage = :up
+    :lost(failure) if @is_rescued(failure, rise.end.height, range) => @stage = :up
     :up | :down(_) | :lost(_) => {}
   }
 
@@ -115,7 +122,7 @@ fn FromTop.turn_back(edit self, attempt: Attempt, lowering: Stroke, range: Dista
   }
 
   outcome = attempt.short_outcome(@depth(attempt) * 3 / 4, lowering.start)
-  @stage = if outcome is :failed { :lost(attempt.top.height) } else { :down(lowering) }
+  @stage = if outcome is :failed { :lost(Failure.new(attempt)) } else { :down(lowering) }
   Verdict { attempt, outcome }
 }
 
@@ -172,9 +179,12 @@ fn FromTop.is_deep(self, height: Height) -> Bool {
 fn FromTop.is_safe(self, height: Height) -> Bool { height >= min(0, @top) - hooks_mm }
 
 // If lockout is below the hooks and the descent began above it, the bar may never again be
-// `is_safe`.
-fn FromTop.is_rescued(self, failed_at: Height, height: Height) -> Bool {
-  @is_safe(height) or (@may_be_lockout(height) and height >= failed_at - wobble_mm)
+// `is_safe`. Then only the day's range can tell a rescue from a second try.
+fn FromTop.is_rescued(self, failure: Failure, height: Height, range: Distance?) -> Bool {
+  if @is_safe(height) { return true }
+  if not @may_be_lockout(height) or height < failure.reached - wobble_mm { return false }
+  goal = range else return true
+  height >= failure.bottom and covers(height - failure.bottom, goal)
 }
 
 pub spec fn FromTop.is_at_rack(self, reach: Int) -> Bool {
@@ -183,7 +193,9 @@ pub spec fn FromTop.is_at_rack(self, reach: Int) -> Bool {
 
 pub spec fn FromTop.awaits_lowering(self) -> Bool { @stage is :up | :lost(_) }
 
-pub spec fn FromTop.awaits_rescue(self) -> Bool { @stage is :lost(_) }
+pub spec fn FromTop.awaits_rescue(self, bottom: Int) -> Bool {
+  @stage is :lost(failure) and failure.bottom == bottom
+}
 
 pub spec fn FromTop.is_ready_for(self, lift: Lift) -> Bool {
   @stage is :down(_) and lift.bottom < -30

@@ -173,9 +173,13 @@ pub spec fn Judge.lockout(self) -> Height? {
 }
 
 // Where a squat's or a bench press's lift has to get back to.
-pub spec fn Judge.top(self) -> Height? { if self is :from_top(rules) { rules.top } else { none } }
+pub spec fn Judge.top(self) -> Height? {
+  if self is :from_top(rules) { rules.top } else { none }
+}
 
-pub spec fn Judge.awaits_rescue(self) -> Bool { self is :from_top(rules) and rules.awaits_rescue() }
+pub spec fn Judge.awaits_rescue(self, bottom: Int) -> Bool {
+  self is :from_top(rules) and rules.awaits_rescue(bottom)
+}
 
 pub spec fn Judge.low_rise_from(self) -> Height? {
   if self is :from_bottom(rules) { rules.low_rise?.start.height } else { none }

@@ -118,3 +118,11 @@ test "a failure is reported once, and the lifts after its rescue count" (
   var tracker = Tracker.new(Setup { exercise, usual_range_mm: range })
   expect play_set(edit tracker, perform(moves, device)).outcomes() == planned
 }
+
+test "a rescue to a lockout below the hooks reads as a try, after a hasty descent that was shallow" {
+  (bottom, outcomes) = each((-400, [Outcome.failed, :full][..]), (-340, [Outcome.failed][..]))
+  up: List<Move> = [:to(-50, 1000), :hold(1000)]
+  moves =
+    [Move.to(40, 500), :to(bottom, 1500)] + stuck_at(-180, bottom) + up + [:to(-400, 1200)] + up
+  expect set_of(:bench_press, 350, moves).outcomes() == outcomes
+}

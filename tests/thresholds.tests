@@ -112,6 +112,15 @@ test "a second try that gets less far than a failure doesn't make the rescue cou
   expect outcomes(:squat, squat_down + failure + second_try + [:to(80, 1000)]) == [:failed]
 }
 
+test "a try is taken for the rescue within 30 mm of the top or the hooks, or at 90% of the range" {
+  (top, bottom, lowest) = each((80, -420, -30), (-100, -520, -130), (80, -600, -150))
+  (height, count) = each((lowest, 2), (lowest - 1, 1))
+  failure: List<Move> = [:to(bottom, 1200), :to(bottom + 250, 1500), :to(bottom, 1000)]
+  second_try: List<Move> = [:to(height, 700), :to(bottom, 1000)]
+  moves = [Move.to(top, 600), :hold(500)] + failure + second_try + [:to(top, 1000), :hold(500)]
+  expect outcomes(:squat, moves).size == count
+}
+
 test "a squat that covers the day's range needn't get back to a lockout from before it was racked" {
   lower_walkout: List<Move> = [:to(0, 500), :hold(1000), :to(85, 500), :to(-25, 900), :hold(1000)]
   moves = squat + lower_walkout + [:to(-525, 1200), :to(-25, 1000), :to(-525, 1200), :to(-25, 1000)]
