@@ -126,3 +126,10 @@ test "a rescue to a lockout below the hooks reads as a try, after a hasty descen
     [Move.to(40, 500), :to(bottom, 1500)] + stuck_at(-180, bottom) + up + [:to(-400, 1200)] + up
   expect set_of(:bench_press, 350, moves).outcomes() == outcomes
 }
+
+test "a rescue doesn't count if it sags once it's as high as the hooks" {
+  squat: List<Move> = [:to(-420, 1200), :to(80, 1000), :hold(500)]
+  rescue: List<Move> = [:to(-20, 1500), :to(-60, 500), :to(80, 800), :hold(1000)]
+  moves = [Move.to(80, 600)] + squat + [:to(-420, 1200)] + stuck_at(-120, -420) + rescue + squat
+  expect set_of(:squat, 500, moves).outcomes() == [:full, :failed, :full]
+}
