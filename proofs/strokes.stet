@@ -125,8 +125,8 @@ spec fn is_whole_descent(last: Cycle, cycle: Cycle, range: Distance?) -> Bool {
 pub type Event = moved(Stroke) | left(Point)
 
 // When the day's range is known, bringing the bar up after a failed squat or bench press isn't a
-// repetition, however many tries came between. Returns none if `failure` doesn't end a failed lift
-// from `bottom`.
+// repetition, however many tries came between, and however it stalls and sags. Returns none if
+// `failure` doesn't end a failed lift from `bottom`.
 pub fn counts_rescue(
   edit judge: Judge,
   range: Distance,
@@ -134,10 +134,14 @@ pub fn counts_rescue(
   bottom: Height,
   failure: Event,
   tries: [Event],
-  rescue: Stroke,
+  rescue: [Stroke],
 ) -> Bool? {
   proved require judge.top() == top
   proved require every event in tries { falls_short(event, top, bottom, range) }
+  proved require every at, stroke in rescue {
+    every earlier in rescue[..at] { stroke.end.height > earlier.end.height - 100 }
+  }
+
   claim result != true
 
   Verdict { attempt, outcome } = try verdict_on(edit judge, failure, range)
@@ -149,7 +153,13 @@ pub fn counts_rescue(
     if verdict_on(edit judge, event, range) is not none { return true }
   }
 
-  judge.judge(rescue, range) is not none
+  for stroke in rescue {
+    invariant judge.awaits_lowering()
+
+    if judge.judge(stroke, range) is not none { return true }
+  }
+
+  false
 }
 
 fn verdict_on(edit judge: Judge, event: Event, range: Distance) -> Verdict? {

@@ -105,6 +105,12 @@ test "a failure is reported once, and the lifts after its rescue count" (
         // The 20 mm are for the noise, and for the range that her good lifts have shown.
         highest = min(min(top, 0) - 30, bottom + range * 9 / 10) - 20
         moves += any_tries(bottom, highest, edit rng)
+
+        // The rescue may sag on its way.
+        if rng.chance(0.5) {
+          height = held - rng.below(150)
+          moves += [:to(height, 1200), :to(height - rng.below(85), 600)]
+        }
       }
 
       moves += [:to(held, 1200), :hold(1000)]
