@@ -68,6 +68,8 @@
 - A failed lift's bar is back up once it's no more than 30 mm below the top or the hooks. It also is
   if it may be at lockout, is no more than 20 mm below where it failed, and is 90% of the day's
   range above that lift's bottom. With no range to go by, the first two of those are enough.
+- When the day's range is known, a bar that's back up may sag by under 100 mm, and it's still the
+  rescue.
 - A stalled bar may sag by under 100 mm, and it's still the same attempt, unless that takes it back
   to within 20 mm of its start. A deadlift or press that has been reported is over by the same rule.
 - A bar that's still for 10 s ends its attempt, as ending the set does. A squat or bench press

@@ -167,8 +167,8 @@ Cutting and timing those is only tested. Most of these claims are in proofs/stro
   back up. A shallow one has to begin no lower than the last one ended. A deadlift has to rise
   50 mm and be put back down, and any handling before the first has to stay lower than that.
 - **Rescues.** When the day's range is known, nothing is reported after a failed squat or bench
-  press for any number of tries that fall short as above, or for the rise that follows them. The top
-  is the one that the library found for that lift.
+  press for any number of tries that fall short as above, or for the rescue that follows them, if
+  that sags by under 100 mm. The top is the one that the library found for that lift.
 - **Unracking a press again.** Once the shoulders are known, and are 35 mm or more from the bar's
   place on the hooks, its first rise after it's lowered there from the shoulders and rests for
   0.75 s isn't reported, however high.

@@ -153,8 +153,8 @@ pub fn counts_rescue(
     if verdict_on(edit judge, event, range) is not none { return true }
   }
 
-  for stroke in rescue {
-    invariant judge.awaits_lowering()
+  for at, stroke in rescue {
+    invariant every later in rescue[at..] { judge.is_in_rescue_at(later.end.height) }
 
     if judge.judge(stroke, range) is not none { return true }
   }

@@ -13,7 +13,8 @@ type Stage =
   | up            // The bar is in the rack, or held at the top.
   | down(Stroke)  // This stroke brought it to the bottom.
   | rising(Attempt)
-  | lost(Failure)  // Nothing counts until the bar has been brought back up.
+  | lost(Failure)    // An attempt has failed, and nothing counts until the bar is back up.
+  | rescued(Height)  // The rescue has got this high, and may still sag.
 
 // Where a failed attempt began, and how high it got.
 type Failure { bottom: Height, reached: Height }
@@ -48,7 +49,7 @@ pub fn FromTop.abandon(edit self, now: Point, range: Distance?) -> Verdict? {
   attempt = match @stage {
     :rising(begun) => if begun.is_rebound() { begun.without_rise() } else { begun }
     :down(descent) if descent.end.height < -@rack_reach => Attempt.pinned(descent)
-    :down(_) | :up | :lost(_) => return none
+    :down(_) | :up | :lost(_) | :rescued(_) => return none
   }
 
   if @is_nearly_up(attempt) or @is_safe(now.height) { return @complete(attempt, range) }
@@ -62,7 +63,10 @@ fn FromTop.lift(edit self, rise: Stroke, range: Distance?) -> Verdict? {
     :down(_) if rise.start.height >= -hooks_mm => @stage = :up  // It crept back up to the rack.
     :down(descent) if rise.distance() >= wobble_mm => @stage = :rising(Attempt.new(descent, lift))
     :rising(attempt) => attempt.resume(lift)
-    :lost(failure) if @is_rescued(failure, rise.end.height, range) => @stage = :up
+    :lost(failure) if @is_rescued(failure, rise.end.height, range) => {
+      @stage = if range is none { :up } else { :rescued(rise.end.height) }
+    }
+    :rescued(highest) => @stage = :rescued(max(highest, rise.end.height))
     :up | :down(_) | :lost(_) => {}
   }
 
@@ -87,11 +91,15 @@ fn FromTop.runs_into_racking(self, rise: Stroke, range: Distance?) -> Bool {
 fn FromTop.lower(edit self, lowering: Stroke, range: Distance?) -> Verdict? {
   match @stage {
     :up => @leave_top(lowering, range)
+    :rescued(highest) if lowering.end.height <= highest - lowered_mm => {
+      @stage = :up
+      @leave_top(lowering, range)
+    }
     :down(descent) if lowering.end.height <= descent.end.height - wobble_mm => {
       @stage = :down(Stroke { ..lowering, start: descent.start })
     }
     :rising(attempt) if attempt.is_ended_by(lowering) => return @turn_back(attempt, lowering, range)
-    :down(_) | :rising(_) | :lost(_) => {}
+    :down(_) | :rising(_) | :lost(_) | :rescued(_) => {}
   }
 
   none
@@ -191,10 +199,15 @@ pub spec fn FromTop.is_at_rack(self, reach: Int) -> Bool {
   @rack_reach == reach and @stage is :up and @lockout is none
 }
 
-pub spec fn FromTop.awaits_lowering(self) -> Bool { @stage is :up | :lost(_) }
+pub spec fn FromTop.awaits_lowering(self) -> Bool { @stage is :up | :lost(_) | :rescued(_) }
 
 pub spec fn FromTop.awaits_rescue(self, bottom: Int) -> Bool {
   @stage is :lost(failure) and failure.bottom == bottom
+}
+
+// Says that a failed lift's bar may sink to this height, and still be on its way back up.
+pub spec fn FromTop.is_in_rescue_at(self, height: Int) -> Bool {
+  @stage is :lost(_) or (@stage is :rescued(highest) and height > highest - 100)
 }
 
 pub spec fn FromTop.is_ready_for(self, lift: Lift) -> Bool {

@@ -181,6 +181,10 @@ pub spec fn Judge.awaits_rescue(self, bottom: Int) -> Bool {
   self is :from_top(rules) and rules.awaits_rescue(bottom)
 }
 
+pub spec fn Judge.is_in_rescue_at(self, height: Int) -> Bool {
+  self is :from_top(rules) and rules.is_in_rescue_at(height)
+}
+
 pub spec fn Judge.low_rise_from(self) -> Height? {
   if self is :from_bottom(rules) { rules.low_rise?.start.height } else { none }
 }

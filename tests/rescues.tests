@@ -99,7 +99,7 @@ test "a failure is reported once, and the lifts after its rescue count" (
       moves.push(:to(bottom, 1200))
       if is_missed {
         // She's pinned at the bottom, or sticks on the way up.
-        sticking_point = bottom + range * rng.between(40, 75) / 100
+        sticking_point = bottom + min(range, top - bottom) * rng.between(40, 75) / 100
         moves += if rng.chance(0.2) { [:hold(11_000)] } else { stuck_at(sticking_point, bottom) }
 
         // The 20 mm are for the noise, and for the range that her good lifts have shown.

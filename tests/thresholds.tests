@@ -121,6 +121,13 @@ test "a try is taken for the rescue within 30 mm of the top or the hooks, or at 
   expect outcomes(:squat, moves).size == count
 }
 
+test "a bar that's back up is still being rescued until it sinks by 100 mm" {
+  (sag, count) = each((99, 2), (100, 3))
+  failure: List<Move> = [:to(-420, 1200), :to(-120, 1500), :to(-420, 1000)]
+  rescue: List<Move> = [:to(-20, 1000), :hold(500), :to(20, 400), :to(20 - sag, 500), :to(80, 800)]
+  expect outcomes(:squat, squat + failure + rescue).size == count
+}
+
 test "a squat that covers the day's range needn't get back to a lockout from before it was racked" {
   lower_walkout: List<Move> = [:to(0, 500), :hold(1000), :to(85, 500), :to(-25, 900), :hold(1000)]
   moves = squat + lower_walkout + [:to(-525, 1200), :to(-25, 1000), :to(-525, 1200), :to(-25, 1000)]
