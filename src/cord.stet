@@ -126,17 +126,17 @@ pub spec fn Reading.is_in_range(self) -> Bool {
   0 <= @time_us <= 1_000_000_000_000_000_000 and 0 <= @length_mm <= 10_000
 }
 
-// Says that a reading is later than the last, and needs no more than 10 m/s, allowing 20 mm.
+// Says that a reading is up to 60 s after the last, and needs no more than 10 m/s, allowing 20 mm.
 pub spec fn Reading.could_follow(self, last: Reading) -> Bool {
   @is_in_range()
-    and @time_us > last.time_us
+    and 0 < @time_us - last.time_us <= 60_000_000
     and 100 * ((@length_mm - last.length_mm).abs() - 20) <= @time_us - last.time_us
 }
 
-// Says that it's later than the last, and needs no more than 1 m/s, allowing 20 mm.
+// Says that it's up to 60 s after the last, and needs no more than 1 m/s, allowing 20 mm.
 pub spec fn Reading.is_sound_after(self, last: Reading) -> Bool {
   @is_in_range()
-    and @time_us > last.time_us
+    and 0 < @time_us - last.time_us <= 60_000_000
     and 1000 * ((@length_mm - last.length_mm).abs() - 20) <= @time_us - last.time_us
 }
 

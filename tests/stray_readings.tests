@@ -1,7 +1,9 @@
 // Sets in which the device gives a reading that can't be right.
 
+import random
 import /barbell { Setup, Tracker }
-import /src/cord { Point, Reading, second }
+import /src/cord { Point, Reading, max_time_us, second }
+import /src/judge { Exercise }
 import /src/lifter { Device, Move, devices, is_near, perform }
 import /src/report { Repetition }
 import ./gym { at_rest, play, reading_of }
@@ -29,4 +31,40 @@ test "a time that's an hour ahead doesn't lose the rest of the set" {
 
   without = play(:deadlift, moves, device)
   expect reps == without.reps and tracker.summary() == without.summary
+}
+
+// A reading that can't follow `last`. If its time is wrong, its length may be anything.
+fn any_stray(last: Reading, edit rng: random.Rng) -> Reading {
+  length_mm = if rng.chance(0.5) { last.length_mm } else { rng.between(-100, 10_100) }
+  too_late = last.time_us + 60 * second + 1
+  match rng.below(5) {
+    0 => Reading { time_us: too_late, length_mm }
+    1 => Reading { time_us: rng.between(too_late, too_late + 3600 * second), length_mm }
+    2 => Reading { time_us: rng.between(too_late, 2 * max_time_us), length_mm }
+    3 => Reading { time_us: rng.between(-second, last.time_us), length_mm }
+    else => Reading { time_us: last.time_us + 1000, length_mm: last.length_mm + 500 }
+  }
+}
+
+test "a set goes on as if its impossible readings had never been pushed" (
+  exercise: Exercise,
+  seed: u64,
+) {
+  var rng = random.new(seed), moves = List<Move>()
+  device = Device { period_ms: rng.between(2, 40), noise_mm: rng.below(3), seed }
+  for _ in 0..12 {
+    moves += [:to(rng.between(-500, 600), rng.between(900, 2000)), :hold(rng.between(1, 1000))]
+  }
+
+  var spoiled = Tracker.new(Setup { exercise }), clean = Tracker.new(Setup { exercise })
+  var last = at_rest
+  spoiled.begin_set(at_rest)
+  clean.begin_set(at_rest)
+  for point in perform(moves, device) {
+    while rng.chance(0.02) { expect spoiled.push(any_stray(last, edit rng)) fails _ }
+    last = reading_of(point)
+    expect spoiled.push(last) == clean.push(last) and spoiled.phase() == clean.phase()
+  }
+
+  expect spoiled.end_set() == clean.end_set() and spoiled.summary() == clean.summary()
 }
