@@ -15,7 +15,7 @@
   on into racking does that too. The other way, a tired client could wear the range down.
 - Should a wrong reading that the bar could have made be doubted? Today one spike of 70 mm at 25
   readings a second is a failed deadlift. A length that's 500 mm short for 0.2 s is a full one at
-  3 m/s, and later ones are then tired. One time far in the future gets the rest of the set refused.
+  3 m/s, and later ones are then tired.
   Doubting them needs limits from a real device, and would delay or drop some true readings.
 - Is a deadlift's stall under 50 mm part of the lift? Today it's the slack coming out of the bar, so
   a 420 mm lift that stalls at 45 mm and is held at the top has failed. The other way, a client who
@@ -32,7 +32,8 @@
 3. The full, partial and failed attempts in a summary exactly match those already reported.
 4. A dropped bar's bounces never count as attempts.
 5. Later speeds are compared with the set's fastest full repetition, and with nothing else.
-6. An impossible reading is refused, changes nothing, and never crashes the trainer's program.
+6. An impossible reading is refused and changes nothing, so the set goes on as if it had never been
+   pushed. It never crashes the trainer's program.
 7. However the bar left the rack, clean presses from the shoulders afterward are each reported once,
    within the limit that README.md gives.
 8. When the day's range is known, bringing the bar up after a failed squat or bench press isn't a

@@ -54,12 +54,22 @@ barbell_drop_Tracker(tracker);
 - **Begin each set with the bar at rest in the rack or on the floor,** since unracking is recognized
   from there. End it before you unclip the cord.
 - Push at least 25 readings a second, in microseconds and millimeters, even while the bar is still.
-  Noise of 2 mm either way is fine. If a reading is refused, carry on with the next.
+  Noise of 2 mm either way is fine. If a reading is refused, carry on with the next. But if the
+  device was really silent for over 60 s, each one is refused as `too_late`, until you end the set
+  and begin another.
 - `phase`, `range_mm` and `summary` can be called at any time, for a live display.
 - Only the tracker has to be freed. Use it from one thread at a time.
 
 A cord can't see a spotter or an intention. NOTES.md says how such cases are decided, and gives the
 thresholds.
+
+## Wrong readings
+
+A reading that's over 60 s later than the last good one is refused, so one stray time doesn't lose
+the set. The limits are:
+
+- A wrong time that's less far ahead, or one that begins a set, still costs the readings until the
+  clock catches up. If the one that begins a set is over 60 s behind, the set has to be begun again.
 
 ## Unracking a squat or bench press
 
@@ -149,9 +159,10 @@ calls are in proved.stet.
 - **The day's range** is the median of the nine longest full lifts in all the day's sets, counting
   the usual range as one. Once it's known, no lift is full without covering 90% of it, and any
   reported deadlift or press that does is full.
-- **Refusals.** A reading is refused if it's out of range, out of order or needs over 10 m/s, and is
-  otherwise taken during a set if it needs 1 m/s or less. Both allow 20 mm. A refused call changes
-  nothing, and no reading makes the library panic.
+- **Refusals.** A reading is refused if it's out of range, out of order, over 60 s later than the
+  last good one or needs over 10 m/s, and is otherwise taken during a set if it needs 1 m/s or less.
+  Both speeds allow 20 mm. The refusal is `too_late` just for those late ones that are in range. A
+  refused call changes nothing, and no reading makes the library panic.
 
 The rest are proved of *strokes*, the unbroken movements up or down that the readings are cut into.
 Cutting and timing those is only tested. Most of these claims are in proofs/strokes.stet.

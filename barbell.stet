@@ -96,6 +96,11 @@ export fn Tracker.push(edit self, reading: Reading) -> Repetition? fails Refusal
 
   claim if succeeds { @last_reading() == reading }
 
+  // A time that's too far ahead has its own refusal, unless the reading is out of range.
+  claim if (old self).last_reading() is some(last) {
+    (fails :too_late) == (reading.is_in_range() and reading.time_us - last.time_us > 60_000_000)
+  }
+
   // Nothing is reported for as long as the bar stays near the rack.
   claim every setup: Setup {
     every at_rest: Reading {

@@ -55,6 +55,10 @@ const speed_gain_per_millisecond = 15
 // A coarse or noisy device may step this far between readings, however close together they are.
 const max_jitter_mm = 20
 
+// A time that's further ahead is the device's error. If it were taken, the good readings after it
+// would all be out of order.
+const max_silence = 60 * second
+
 pub type Cord {
   mount: Mount,
   rest_length: Length,
@@ -71,10 +75,10 @@ pub fn Cord.new(mount: Mount, at_rest: Reading) -> Cord fails Refusal {
 }
 
 pub fn Cord.locate(edit self, reading: Reading) -> Point fails Refusal {
-  // A sound reading is never refused, if the bar has moved at up to 1 m/s.
+  // A sound reading is never refused, if the bar has moved at up to 1 m/s for up to 60 s.
   claim if old @latest.time < reading.time_us <= max_time_us and 0 <= reading.length_mm <= 10_000 {
     moved = (@height_of(reading) - old @latest.height).abs()
-    if 1000 * moved <= reading.time_us - old @latest.time { succeeds }
+    if 1000 * moved <= reading.time_us - old @latest.time <= 60_000_000 { succeeds }
   }
 
   claim if succeeds {
@@ -86,6 +90,7 @@ pub fn Cord.locate(edit self, reading: Reading) -> Point fails Refusal {
 
   (time, length) = in_range(reading)
   if time <= @latest.time { fail :out_of_order }
+  if time - @latest.time > max_silence { fail :too_late }
 
   height = match @mount {
     :below => length - @rest_length

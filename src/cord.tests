@@ -14,7 +14,16 @@ test "a reading out of range is refused" {
   var cord = Cord.new(:below, at(0, 0))
   expect Cord.new(:below, bad) fails :out_of_range
   expect cord.locate(bad) fails :out_of_range
+}
+
+test "the latest time and the longest length are taken" {
+  var cord = Cord.new(:below, Reading { time_us: max_time_us - 60 * second, length_mm: 0 })
   expect cord.locate(Reading { time_us: max_time_us, length_mm: 10_000 }).height == 10_000
+}
+
+test "a reading that's both too late and out of range is refused as out of range" {
+  var cord = Cord.new(:below, at(0, 900))
+  expect cord.locate(at(90_000, each(-1, 10_001))) fails :out_of_range
 }
 
 test "time has to go forward" {

@@ -1,4 +1,5 @@
 // Every call fails with the same type, so that a C program has just one list of cases to handle.
+// A case's position is its value in C, so add new ones at the end.
 
 // Why a call was refused. A call that's refused changes nothing.
 pub type Refusal =
@@ -9,6 +10,7 @@ pub type Refusal =
   | too_fast        // No bar could have moved so far since the last good reading.
   | no_set          // No set is under way.
   | set_under_way   // The last set hasn't been ended, and its summary would be lost.
+  | too_late        // A reading's time is over 60 s later than that of the last good one.
 
 // Returns a message for the display. It's never freed, and has no zero byte after it.
 export fn Refusal.message(self) -> Str {
@@ -20,5 +22,6 @@ export fn Refusal.message(self) -> Str {
     :too_fast => "no bar moves that fast"
     :no_set => "no set is under way"
     :set_under_way => "a set is already under way"
+    :too_late => "over 60 s since the last good reading: if the device was really silent for so long, end the set and begin another"
   }
 }

@@ -22,3 +22,8 @@ best: number 2, at 0.67 m/s
 later: 36% slower on average, and the last 66%
 tired from number 5
 END
+
+printf '0 1400\n90000000 1400\n' | dist/trainer squat > dist/shown.txt 2> dist/refused.txt
+diff - dist/refused.txt <<'END'
+refused: over 60 s since the last good reading: if the device was really silent for so long, end the set and begin another
+END

@@ -20,7 +20,7 @@ test "a time that's an hour ahead doesn't lose the rest of the set" {
   tracker.begin_set(at_rest)
   for at, point in points {
     if at == stray_at {
-      _ = tracker.push(reading_of(Point { ..point, time: 3600 * second })) catch _ { none }
+      expect tracker.push(reading_of(Point { ..point, time: 3600 * second })) fails :too_late
     }
 
     if tracker.push(reading_of(point)) is some(rep) { reps.push(rep) }
@@ -31,6 +31,35 @@ test "a time that's an hour ahead doesn't lose the rest of the set" {
 
   without = play(:deadlift, moves, device)
   expect reps == without.reps and tracker.summary() == without.summary
+}
+
+fn still(time_us: Int) -> Reading { Reading { ..at_rest, time_us } }
+
+test "a reading may be up to 60 s later than the last good one" {
+  var tracker = Tracker.new(Setup { exercise: each(Exercise.all) })
+  tracker.begin_set(at_rest)
+  expect tracker.push(still(60_000_001)) fails :too_late
+  expect tracker.push(still(60_000_000)) is none
+  expect tracker.push(still(60_010_000)) is none
+}
+
+test "after a longer silence, the set has to be ended and another begun" {
+  var tracker = Tracker.new(Setup { exercise: each(Exercise.all) })
+  tracker.begin_set(at_rest)
+  expect tracker.push(still(90_000_000)) fails :too_late
+  expect tracker.push(still(90_010_000)) fails :too_late
+  expect tracker.end_set() is none
+  tracker.begin_set(still(90_020_000))
+  expect tracker.push(still(90_030_000)) is none
+}
+
+test "a wrong time that's less far ahead, or begins a set, costs readings until the clock is there" {
+  var tracker = Tracker.new(Setup { exercise: :deadlift })
+  (wrong, begins_set) = each((30 * second, false), (3600 * second, true))
+  tracker.begin_set(if begins_set { still(wrong) } else { at_rest })
+  if not begins_set { expect tracker.push(still(wrong)) is none }
+  expect tracker.push(still(each(10_000, wrong))) fails :out_of_order
+  expect tracker.push(still(wrong + 10_000)) is none
 }
 
 // A reading that can't follow `last`. If its time is wrong, its length may be anything.

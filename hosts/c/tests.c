@@ -81,7 +81,17 @@ static void test_bad_readings(void) {
   CHECK(refuses(&gym, 1000, INT64_MIN, barbell_Refusal_out_of_range));
   CHECK(refuses(&gym, 0, 1400, barbell_Refusal_out_of_order));
   CHECK(refuses(&gym, 1000, 0, barbell_Refusal_too_fast));
+  CHECK(refuses(&gym, 60000001, 1400, barbell_Refusal_too_late));
+  hold(&gym, 10);
   barbell_drop_Tracker(&gym.tracker);
+}
+
+// A program that has already been built, or has logged a refusal, relies on these values.
+static void test_refusals(void) {
+  CHECK(barbell_Refusal_bad_loss_limit == 0 && barbell_Refusal_bad_range == 1);
+  CHECK(barbell_Refusal_out_of_range == 2 && barbell_Refusal_out_of_order == 3);
+  CHECK(barbell_Refusal_too_fast == 4 && barbell_Refusal_no_set == 5);
+  CHECK(barbell_Refusal_set_under_way == 6 && barbell_Refusal_too_late == 7);
 }
 
 static void test_deadlift(void) {
@@ -117,6 +127,7 @@ static void test_long_set(void) {
 int main(void) {
   test_phases();
   test_bad_readings();
+  test_refusals();
   test_deadlift();
   test_long_set();
 }
