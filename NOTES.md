@@ -39,6 +39,7 @@
 8. When the day's range is known, bringing the bar up after a failed squat or bench press isn't a
    repetition, however many tries came between. A try is a rise that ends over 30 mm below both the
    top and the hooks, and under 90% of that range above the failed lift's bottom.
+9. A lift that runs on into racking counts once.
 
 ## Other rules
 - A report is never revised.

@@ -174,9 +174,11 @@ Cutting and timing those is only tested. Most of these claims are in proofs/stro
   done within the limits above. A clean lift is one stroke of over 0.35 s. A press has to rise by
   over 300 mm, from shoulders over 30 mm above the hooks, and come back to them. Any stage of its
   unracking that rises has to start no lower than the hooks. A squat or bench press has to go over
-  200 mm below the hooks, from and to no more than 100 mm below them, and 90% to 111% of the way
+  200 mm below the hooks, from and to no more than 100 mm below them, and at least 90% of the way
   back up. A shallow one has to begin no lower than the last one ended. A deadlift has to rise
   50 mm and be put back down, and any handling before the first has to stay lower than that.
+  Each is measured from its bottom, with no stall, and to its end. But a squat or bench press that
+  rises over a ninth beyond its descent may be measured only to where that descent began.
 - **Rescues.** When the day's range is known, nothing is reported after a failed squat or bench
   press for any number of tries that fall short as above, or for the rescue that follows them, if
   that sags by under 100 mm. The top is the one that the library found for that lift.

@@ -45,6 +45,7 @@ spec fn follows(bounce: Bounce, landing: Stroke) -> Bool {
 pub data Cycle { first: Stroke, second: Stroke }
 
 // However the bar left the rack, each clean lift afterward is reported once, and is measured alone.
+// One that runs on into racking may be measured only as far as where its descent began.
 pub fn counts_each_lift(
   exercise: Exercise,
   range: Distance?,
@@ -75,15 +76,24 @@ pub fn counts_each_lift(
     }
 
     early = judge.judge(cycle.first, range)
+
+    // A clean descent sets the top, so a lift that's cut there still covers it.
+    prove if judge.top() is some(top) { early is none and top == cycle.first.start.height }
     late = judge.judge(cycle.second, range)
     if early is not none and late is not none { return false }
     attempt = (early else late)?.attempt else return false
     lift = if cycle.first.is_upward() { cycle.first } else { cycle.second }
-    if attempt.start != lift.start or attempt.top != lift.end { return false }
-    if attempt.longest_stall > 0 { return false }
+    if attempt.start != lift.start or attempt.longest_stall > 0 { return false }
+    is_cut_at_top = runs_on(cycle) and attempt.top.height == cycle.first.start.height
+    if attempt.top != lift.end and not is_cut_at_top { return false }
   }
 
   true
+}
+
+// Says that a squat or bench press rises by over a ninth beyond its descent, as into racking.
+fn runs_on(cycle: Cycle) -> Bool {
+  not cycle.first.is_upward() and 9 * cycle.second.distance() > 10 * cycle.first.distance()
 }
 
 // A press's first rise may go to any height, and its later ones to README.md's limit of 18 cm.
@@ -109,7 +119,6 @@ spec fn is_clean(exercise: Exercise, cycle: Cycle) -> Bool {
       and turn < -200
       and min(from, to) >= -100
       and 10 * (to - turn) >= 9 * (from - turn)
-      and 9 * (to - turn) <= 10 * (from - turn)
     :overhead_press => min(from, to) > 30 and turn - from > 300 and (to - from).abs() < 35
     :deadlift => turn - from >= 50 and to - from <= 20
   }

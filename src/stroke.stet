@@ -31,7 +31,7 @@ pub fn Stroke.distance(self) -> Distance { @start.distance_to(@end) }
 
 // Measures a rise again, as if it had ended at `height`.
 pub fn Stroke.up_to(self, height: Height) -> Stroke {
-  claim result.start.height == @start.height and result.end.height == height
+  claim result.start == @start and result.end.height == height
 
   var trail = Trail.new(@path.first() else @start)
   for point in @path {

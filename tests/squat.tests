@@ -141,6 +141,14 @@ test "racking is no part of a lift that runs on into it, or of the day's range" 
   }
 }
 
+test "a lift that runs on into racking counts once, and so do the lifts after it" {
+  run_on = down + [:to(200, 1300), :to(0, 600), :hold(1000)]
+  before = each([], rep)
+  played = set_of(before + run_on + unrack + rep + rep + rerack)
+  expect played.reps.size == if before.is_empty() { 3 } else { 4 }
+  expect played.reps.all(lift => is_near(lift.bottom_mm, -420, 5) and lift.stall_us == 0)
+}
+
 test "locking out after a lift that fell short isn't racking, even if that one set the day's range" {
   played = set_of(down + [:to(20, 900)] + rep + rep + rerack)
   expect played.reps.size == 3 and is_near(played.reps[1].range_mm, 500, 5)
