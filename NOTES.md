@@ -5,25 +5,6 @@
   the hooks, and she goes straight down from the lift-off, by under 90% of her range from lockout,
   and fails. Bringing the bar back to lockout is then a try by rule 8, and so is each good lift
   after it. Today rule 8 wins, and nothing counts until the bar has been back to the hooks.
-- Which rule gives way when a press reads just as unracking does? That happens if the shoulders are
-  within 10 mm of the hooks after a lift-off of under 50 mm, or within 30 mm after one that went
-  overhead. Today rule 1 wins over rule 7, and those presses aren't reported. Rule 7 wins if the bar
-  was nudged and came down 10 to 30 mm from its place: lifting it overhead and back to there is a
-  press, even if it had only rolled on the hooks.
-- Should the day's range give way to a run of shorter lifts? Today a first lift of 570 mm makes
-  every 500 mm one partial for the rest of the day, so no fatigue is shown. A first squat that runs
-  on into racking does that too. The other way, a tired client could wear the range down.
-- Should a wrong reading that the bar could have made be doubted? Today one spike of 70 mm at 25
-  readings a second is a failed deadlift. A length that's 500 mm short for 0.2 s is a full one at
-  3 m/s, and later ones are then tired.
-  Doubting them needs limits from a real device, and would delay or drop some true readings.
-- Is a deadlift's stall under 50 mm part of the lift? Today it's the slack coming out of the bar, so
-  a 420 mm lift that stalls at 45 mm and is held at the top has failed. The other way, a client who
-  takes out the slack and waits would look stalled and tired.
-- Should the trainer be able to give the height of lockout? Until a set's first squat or bench press
-  shows it, it's guessed, and README.md lists what a wrong guess does. One guess is a choice: a
-  first lift that covers the day's range and stops within reach of the hooks is full. So if that
-  range is much too short, a failure there is reported as full.
 
 ## Rules that must always hold
 1. Taking the bar off the rack never counts as a repetition, and nor does putting it back. Within
@@ -43,6 +24,14 @@
 
 ## Other rules
 - A report is never revised.
+- Where a press reads just as unracking does, rule 1 wins over rule 7, and it isn't reported. The
+  exception is a bar that was nudged 10 to 30 mm from its place, as below.
+- The day's range doesn't give way to shorter lifts by itself, so that the trainer sees when a
+  client cuts her depth.
+- A wrong length that the bar could have made is believed.
+- A deadlift's stall under 50 mm, with one long pull after it, is the slack coming out.
+- The trainer doesn't give the height of lockout. It's guessed until a set's first squat or bench
+  press shows it.
 - A lift that turns back before the top is partial if it got half way (three quarters for a squat or
   bench press), never stalled, averaged 0.25 m/s and hung for under 0.4 s. Otherwise it failed, even
   if it was held on purpose.

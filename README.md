@@ -70,6 +70,24 @@ the set. The limits are:
 
 - A wrong time that's less far ahead, or one that begins a set, still costs the readings until the
   clock catches up. If the one that begins a set is over 60 s behind, the set has to be begun again.
+- A wrong length that the bar could have made is believed. At 25 readings a second, one spike of
+  7 cm is a failed deadlift. A longer fault can be a very fast full lift, and then later ones look
+  tired.
+
+## The day's range
+
+The range doesn't give way to shorter lifts by itself, so you can see when a client cuts her depth.
+But a first lift that's too long sets it too. After one of 570 mm, or a first squat that ran on into
+racking, her usual 500 mm lifts are partial or failed all day, and no fatigue is shown.
+
+**If that happens, end the set, read its summary and drop the tracker. Then make a new one, with her
+real range as `usual_range_mm`.** Giving that from the start keeps one long lift from setting it.
+
+## Starting a deadlift
+
+A stall under 5 cm, with one long pull after it, is the slack coming out of the bar. The lift is
+measured from there, so it may fall short of the day's range. A 420 mm lift that stalls at 45 mm and
+is held at the top is reported as failed.
 
 ## Unracking a squat or bench press
 
@@ -79,10 +97,13 @@ pass on to a client:
 > Stop at lockout before your first repetition, and take that one down in one movement. Stop at
 > lockout again before you rack the bar. If you take it out again, stand in the same place.
 
-Giving `usual_range_mm` covers most lapses. These are left:
+You don't give the height of lockout, so it's guessed until a set's first lift shows it. Giving
+`usual_range_mm` covers most lapses. These are left:
 
 - If she goes straight down from the lift-off before the day's range is known, her first lift may be
   called failed, and her second missed.
+- A first lift that covers the day's range, and stops within 20 cm of the hooks (8 cm for a bench
+  press), is full. So if that range is much too short, a failure there is reported as full.
 - If she stops in her first descent, within 20 cm of the hooks (8 cm for a bench press), that's
   taken for the top. A lift that stalls or fails there is reported as complete.
 - If a lift runs on into racking, that's left out only if it adds over a ninth to a full descent,
@@ -130,6 +151,8 @@ Outside that limit, the cord can't tell the two apart:
   overhead, if it comes down to her shoulders within 10 s.
 - Until then, a nudge that leaves the bar 1 to 3 cm from its place may have taken it to low
   shoulders. So if she lifts it overhead and brings it back there, that's a press.
+- Her presses aren't reported if her shoulders are within 1 cm of the hooks after a lift-off of
+  under 5 cm, or within 3 cm after one that went overhead.
 - If her shoulders read within 5 cm of the hooks, as they can with a slanting cord, racking may not
   be seen at all. She should always lift the bar off by 5 to 18 cm, and lower her first press in one
   movement. Otherwise an unracking may count, or her presses may not. Moving the device avoids this.

@@ -1,0 +1,54 @@
+// Cases that the cord can't decide, with the answers that the owner has settled on.
+
+import /barbell { Setup, Tracker }
+import /src/cord { Point }
+import /src/lifter { Device, Move, devices, is_near, perform }
+import ./gym { play, play_set }
+
+fn deadlift(height: Int) -> List<Move> { [:to(height, 1000), :hold(500), :to(0, 1000), :hold(500)] }
+
+fn press_from(shoulders: Int) -> List<Move> {
+  [:to(shoulders, 1000), :hold(1500), :to(shoulders + 500, 1000), :hold(500)]
+}
+
+test "presses that read just as unracking does aren't reported" {
+  (lift_off, shoulders) = each((40, 5), (580, 25))
+  press = press_from(shoulders)
+  moves = [Move.hold(1000), :to(lift_off, 1000)] + press + press + press + [:to(shoulders, 1000)]
+  expect play(:overhead_press, moves, each(devices)).reps.is_empty()
+}
+
+test "after a first lift that was too long, the day's range is put right only by a new tracker" {
+  var tracker = Tracker.new(Setup { exercise: :deadlift })
+  expect play_set(edit tracker, perform(deadlift(570))).outcomes() == [:full]
+
+  points = perform([:to(500, 1000), :to(0, 1000), :hold(500), :to(500, 1000), :to(0, 1000)])
+  for _ in 0..10 {
+    expect play_set(edit tracker, points).outcomes() == [:partial, :partial]
+  }
+
+  expect tracker.range_mm() == 570
+
+  tracker = Tracker.new(Setup { exercise: :deadlift, usual_range_mm: 500 })
+  expect play_set(edit tracker, points).outcomes() == [:full, :full]
+}
+
+test "a wrong length that the bar could have made is believed" {
+  var tracker = Tracker.new(Setup { exercise: :deadlift })
+  points = perform([:hold(2000)], Device { period_ms: 40 })
+  spiked =
+    points.map(point => Point { ..point, height: if point.time == 1_000_000 { 70 } else { 0 } })
+  expect play_set(edit tracker, spiked).outcomes() == [:failed]
+}
+
+test "a short deadlift that stalls under 50 mm has failed, since that was the slack" {
+  var tracker = Tracker.new(Setup { exercise: :deadlift, usual_range_mm: 420 })
+  played = play_set(edit tracker, perform([Move.to(45, 400), :hold(600)] + deadlift(420)))
+  expect played.outcomes() == [:failed] and is_near(played.reps[0].bottom_mm, 45, 2)
+}
+
+test "if the day's range is much too short, a first squat that fails near the top is full" {
+  var tracker = Tracker.new(Setup { exercise: :squat, usual_range_mm: 340 })
+  moves: List<Move> = [:to(80, 600), :to(-420, 1200), :to(-100, 1500), :hold(700), :to(-420, 1000)]
+  expect play_set(edit tracker, perform(moves)).outcomes()[0] == :full
+}
