@@ -123,6 +123,7 @@ hooks, and under 90% of the day's range above the failed lift's bottom.** The li
   by, a second try that gets about as high as the failure, and within 20 cm of the hooks (8 cm for a
   bench press), is taken for the rescue. The real rescue is then reported as a full lift.
 - A second try that gets higher than the rule says may be taken for the rescue in the same way.
+- Once the bar is back up, sinking by 10 cm or more begins a new lift, even in a spotter's hands.
 - If she goes straight down from the lift-off, and not to her full depth, a rescue to a lockout over
   3 cm below the hooks reads as a try. So do the lifts after it, until she racks the bar. A shallow
   lift like that may itself be called failed.
