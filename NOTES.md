@@ -1,10 +1,7 @@
 # Notes
 
 ## Open questions
-- Should a rescue that reads as a try cost the lifts after it? Say that lockout is over 30 mm below
-  the hooks, and she goes straight down from the lift-off, by under 90% of her range from lockout,
-  and fails. Bringing the bar back to lockout is then a try by rule 8, and so is each good lift
-  after it. Today rule 8 wins, and nothing counts until the bar has been back to the hooks.
+None.
 
 ## Rules that must always hold
 1. Taking the bar off the rack never counts as a repetition, and nor does putting it back. Within
@@ -12,7 +9,8 @@
 2. A lift that stalls and then continues counts once.
 3. The full, partial and failed attempts in a summary exactly match those already reported.
 4. A dropped bar's bounces never count as attempts.
-5. Later speeds are compared with the set's fastest full repetition, and with nothing else.
+5. In a repetition's loss and a set's summary, later speeds are compared with the set's fastest full
+   repetition, and with nothing else.
 6. An impossible reading is refused and changes nothing, so the set goes on as if it had never been
    pushed. It never crashes the trainer's program.
 7. However the bar left the rack, clean presses from the shoulders afterward are each reported once,
@@ -21,11 +19,18 @@
    repetition, however many tries came between. A try is a rise that ends over 30 mm below both the
    top and the hooks, and under 90% of that range above the failed lift's bottom.
 9. A lift that runs on into racking counts once.
+10. An estimate is never under the heaviest load that she lifted in full, and never reaches a
+    heavier one at which she failed.
+11. The day's counts exactly match the attempts already reported in all its sets.
+12. Loads change no repetition and no set's summary. A corrected load gives the same answers as if
+    it had been given from the start.
 
 ## Other rules
 - A report is never revised.
 - Where a press reads just as unracking does, rule 1 wins over rule 7, and it isn't reported. The
   exception is a bar that was nudged 10 to 30 mm from its place, as below.
+- Where a real rescue reads as a try, rule 8 wins, and nothing counts until the bar has been back to
+  the hooks.
 - The day's range doesn't give way to shorter lifts by itself, so that the trainer sees when a
   client cuts her depth.
 - A wrong length that the bar could have made is believed.
@@ -97,3 +102,13 @@
 - A reading is too fast if, allowing 20 mm, it needs over 10 m/s, or a gain of more than 1 m/s and 3
   g on the bar's recent speed. A wrong length that persists is believed once the bar could have got
   there.
+- Sets are numbered from 1 as they begin, empty ones too, and can be read at any time.
+- A load is from 1,000 to 1,000,000 g, and can be given or corrected once its set has begun. If both
+  the number and the load are wrong, the number is refused.
+- A set's loss is its best's, from the fastest best among the earlier sets of exactly its load. It's
+  tired when that reaches the loss limit.
+- The volume is each set's load times its full repetitions. One with a gap counts there, and for the
+  heaviest load.
+- The estimate is where the least-squares line through the three heaviest loads with a best reaches
+  the exercise's slowest speed, rounded down to a kilogram. There's none if the line doesn't fall,
+  or that's over 1.5 times the heaviest of the three. It's then moved as rule 10 needs.
