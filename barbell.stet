@@ -5,6 +5,7 @@ must not panic
 
 import ./src/attempt { Lift, Verdict, lowered_mm }
 import ./src/cord { Cord, Distance, Mount, Reading, max_length_mm }
+import ./src/day { SetLog, SetReport }
 import ./src/day_range { DayRange, is_range_of }
 import ./src/judge { Exercise, Judge, fits_range, is_within_reach }
 import ./src/motion { Motion, Phase }
@@ -28,14 +29,17 @@ pub type Tracker {
   setup: Setup,
   range: DayRange,
   set: OpenSet? = none,
-  reported: List<Repetition> = [],  // Since the latest set began.
+  day: List<SetLog> = [],  // Each set that has begun, including one that's under way.
 }
+  claim @set is none or not @day.is_empty()
   claim if @set is some(set) {
     (set.judge is :from_top(_)) == (@setup.exercise is :squat | :bench_press)
   }
 
   // Each report has its own number, and its loss is from the fastest full repetition before it.
-  claim are_rightly_compared(@reported, @setup.loss_limit_percent)
+  claim every log in @day {
+    are_rightly_compared(log.reported, @setup.loss_limit_percent)
+  }
   claim every method { @setup == old @setup }
 
 type OpenSet { cord: Cord, motion: Motion, judge: Judge }
@@ -43,7 +47,7 @@ type OpenSet { cord: Cord, motion: Motion, judge: Judge }
 export fn Tracker.new(setup: Setup) -> Tracker fails Refusal {
   claim succeeds
     == (1 <= setup.loss_limit_percent <= 100 and 100 <= (setup.usual_range_mm else 100) <= 10_000)
-  claim if succeeds { result.setup == setup }
+  claim if succeeds { result.setup == setup and result.day.is_empty() }
   claim if succeeds {
     result.range.full_lifts == if setup.usual_range_mm is some(usual) { [usual] } else { [] }
   }
@@ -59,10 +63,11 @@ export fn Tracker.new(setup: Setup) -> Tracker fails Refusal {
   Tracker { setup, range }
 }
 
-// Begins a set. The reading has to be of the bar at rest, in the rack or on the floor.
+// Begins a set, which gets the next number, from 1. The reading has to be of the bar at rest, in
+// the rack or on the floor.
 export fn Tracker.begin_set(edit self, at_rest: Reading) fails Refusal {
   claim succeeds == (old @set is none and at_rest.is_in_range())
-  claim if fails { identical(self, old self) } else { @reported.is_empty() }
+  claim if fails { identical(self, old self) } else { @day == old @day + [SetLog {}] }
   claim if succeeds { @last_reading() == at_rest }
   claim identical(@range, old @range)
   claim if succeeds and @setup.exercise is not :deadlift { @is_at_rack(old @setup, at_rest) }
@@ -75,13 +80,13 @@ export fn Tracker.begin_set(edit self, at_rest: Reading) fails Refusal {
     judge: Judge.new(@setup.exercise),
   }
 
-  @reported.clear()
+  @day.push(SetLog {})
 }
 
 // Takes the next reading, and returns the repetition that has just ended, if any. Push at least 25
 // readings a second, even while the bar is still.
 export fn Tracker.push(edit self, reading: Reading) -> Repetition? fails Refusal {
-  claim if fails { identical(self, old self) } else { @reported == with_new(old @reported, result) }
+  claim if fails { identical(self, old self) } else { @has_logged(old self, result) }
   claim if succeeds { @has_ranged(old self, result) }
 
   // An impossible reading is refused, and a sound one is taken.
@@ -145,7 +150,7 @@ export fn Tracker.push(edit self, reading: Reading) -> Repetition? fails Refusal
 // down, and before the cord is unclipped.
 export fn Tracker.end_set(edit self) -> Repetition? fails Refusal {
   claim fails == (old @set is none)
-  claim if fails { identical(self, old self) } else { @reported == with_new(old @reported, result) }
+  claim if fails { identical(self, old self) } else { @has_logged(old self, result) }
   claim if succeeds { @has_ranged(old self, result) }
   claim every setup: Setup {
     every at_rest: Reading {
@@ -175,17 +180,17 @@ export fn Tracker.end_set(edit self) -> Repetition? fails Refusal {
 
 // Sums up what `push` and `end_set` have returned since the latest set began.
 export fn Tracker.summary(self) -> Summary {
-  claim result.full == @reported.count(rep => rep.outcome is :full)
-  claim result.partial == @reported.count(rep => rep.outcome is :partial)
-  claim result.failed == @reported.count(rep => rep.outcome is :failed)
-  claim result.stalled == @reported.count(rep => rep.stall_us > 0)
-  claim result.bounced == @reported.count(rep => rep.is_bounced)
-  claim result.full + result.partial + result.failed == @reported.size
+  claim result.full == @reported().count(rep => rep.outcome is :full)
+  claim result.partial == @reported().count(rep => rep.outcome is :partial)
+  claim result.failed == @reported().count(rep => rep.outcome is :failed)
+  claim result.stalled == @reported().count(rep => rep.stall_us > 0)
+  claim result.bounced == @reported().count(rep => rep.is_bounced)
+  claim result.full + result.partial + result.failed == @reported().size
 
   // The best speed is that of a full repetition with no gap, and no other one of those is faster.
-  claim (result.slowdown is none) == @reported.all(rep => rep.outcome is not :full or rep.has_gap)
+  claim (result.slowdown is none) == @reported().all(rep => rep.outcome is not :full or rep.has_gap)
   claim if result.slowdown is some(found) {
-    any rep in @reported {
+    any rep in @reported() {
       rep.outcome is :full
         and not rep.has_gap
         and rep.number == found.best_number
@@ -194,16 +199,27 @@ export fn Tracker.summary(self) -> Summary {
   }
 
   claim if result.slowdown is some(found) {
-    every rep in @reported {
+    every rep in @reported() {
       if rep.outcome is :full and not rep.has_gap { rep.mean_speed_mm_s <= found.best_speed_mm_s }
     }
   }
 
   // The rest of the slowdown is about those that came after the best, and agrees with their
   // reports.
-  claim if result.slowdown is some(found) { describes_later(found, @reported) }
+  claim if result.slowdown is some(found) { describes_later(found, @reported()) }
 
-  Summary.new(@reported, @setup.loss_limit_percent)
+  Summary.new(@reported(), @setup.loss_limit_percent)
+}
+
+// Reads any of the day's sets by its number. The answer is live for the set under way.
+export fn Tracker.read_set(self, number: Int) -> SetReport fails Refusal {
+  claim if 1 <= number <= @day.size { succeeds } else { fails :bad_set_number }
+  claim if succeeds {
+    result.summary == Summary.new(@day[number - 1].reported, @setup.loss_limit_percent)
+  }
+
+  at = @index_of_set(number)
+  SetReport.new(@day[at], @setup.loss_limit_percent)
 }
 
 // Returns what the bar is doing now.
@@ -216,12 +232,23 @@ export fn Tracker.range_mm(self) -> Distance? {
   @range.distance()
 }
 
-fn Tracker.record(edit self, verdict: Verdict) -> Repetition {
-  proved require not verdict.is_of_bounce()
+fn Tracker.index_of_set(self, number: Int) -> Size fails Refusal {
+  if not 1 <= number <= @day.size { fail :bad_set_number }
+  number - 1
+}
 
-  repetition = Repetition.new(verdict, @reported, @setup.loss_limit_percent)
+// Returns what has been reported since the latest set began.
+fn Tracker.reported(self) -> [Repetition] {
+  latest = @day.last() else return []
+  latest.reported
+}
+
+fn Tracker.record(edit self, verdict: Verdict) -> Repetition {
+  proved require not verdict.is_of_bounce() and not @day.is_empty()
+
+  repetition = Repetition.new(verdict, @reported(), @setup.loss_limit_percent)
   if repetition.outcome is :full { @range.learn(repetition.range_mm) }
-  @reported.push(repetition)
+  @day[@day.size - 1].reported.push(repetition)
   repetition
 }
 
@@ -241,6 +268,13 @@ fn OpenSet.last_verdict(edit self, range: Distance?) -> Verdict? {
 
 // The latest reading that was taken, if a set is under way.
 pub spec fn Tracker.last_reading(self) -> Reading? { @set?.cord.last_reading() }
+
+// Says that the latest set gained what a call returned, and that the day is otherwise as it was.
+spec fn Tracker.has_logged(self, before: Tracker, returned: Repetition?) -> Bool {
+  @day.size == before.day.size
+    and @reported() == with_new(before.reported(), returned)
+    and every at, log in before.day { at == @day.size - 1 or @day[at] == log }
+}
 
 spec fn with_new(reported: [Repetition], returned: Repetition?) -> [Repetition] {
   if returned is some(rep) { reported + [rep] } else { reported }
@@ -289,7 +323,7 @@ pub spec fn Tracker.awaits_lowering(self) -> Bool {
   @set is some(set) and set.judge.awaits_lowering()
 }
 
-pub spec fn Tracker.has_reported(self, reps: [Repetition]) -> Bool { @reported == reps }
+pub spec fn Tracker.has_reported(self, reps: [Repetition]) -> Bool { @reported() == reps }
 
 pub spec fn Tracker.is_zeroed_at(self, mount: Mount, at_rest: Reading) -> Bool {
   @set is some(set) and set.cord.is_zeroed_at(mount, at_rest)

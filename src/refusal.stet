@@ -9,8 +9,9 @@ pub type Refusal =
   | out_of_order    // A reading's time isn't later than that of the last good one.
   | too_fast        // No bar could have moved so far since the last good reading.
   | no_set          // No set is under way.
-  | set_under_way   // The last set hasn't been ended, and its summary would be lost.
+  | set_under_way   // The last set hasn't been ended.
   | too_late        // A reading's time is over 60 s later than that of the last good one.
+  | bad_set_number  // No set with that number has begun.
 
 // Returns a message for the display. It's never freed, and has no zero byte after it.
 export fn Refusal.message(self) -> Str {
@@ -23,5 +24,6 @@ export fn Refusal.message(self) -> Str {
     :no_set => "no set is under way"
     :set_under_way => "a set is already under way"
     :too_late => "over 60 s since the last good reading: if the device was really silent for so long, end the set and begin another"
+    :bad_set_number => "no set has that number"
   }
 }
