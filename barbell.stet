@@ -5,7 +5,7 @@ must not panic
 
 import ./src/attempt { Lift, Verdict, lowered_mm }
 import ./src/cord { Cord, Distance, Mount, Reading, max_length_mm }
-import ./src/day { SetLog, SetReport }
+import ./src/day { Load, SetLog, SetReport }
 import ./src/day_range { DayRange, is_range_of }
 import ./src/judge { Exercise, Judge, fits_range, is_within_reach }
 import ./src/motion { Motion, Phase }
@@ -211,9 +211,21 @@ export fn Tracker.summary(self) -> Summary {
   Summary.new(@reported(), @setup.loss_limit_percent)
 }
 
+// Gives or corrects a set's load, in grams, during the set or later.
+export fn Tracker.give_load(edit self, number: Int, load_g: Int) fails Refusal {
+  claim (fails :bad_set_number) == not 1 <= number <= old @day.size
+  claim (fails :bad_load) == (1 <= number <= old @day.size and not 1000 <= load_g <= 1_000_000)
+  claim succeeds == (1 <= number <= old @day.size and 1000 <= load_g <= 1_000_000)
+  claim if fails { identical(self, old self) } else { @has_loaded(old self, number, load_g) }
+
+  at = @index_of_set(number)
+  @day[at].load_g = Load.of(load_g) else fail :bad_load
+}
+
 // Reads any of the day's sets by its number. The answer is live for the set under way.
 export fn Tracker.read_set(self, number: Int) -> SetReport fails Refusal {
   claim if 1 <= number <= @day.size { succeeds } else { fails :bad_set_number }
+  claim if succeeds { result.load_g == @day[number - 1].load_g }
   claim if succeeds {
     result.summary == Summary.new(@day[number - 1].reported, @setup.loss_limit_percent)
   }
@@ -273,7 +285,19 @@ pub spec fn Tracker.last_reading(self) -> Reading? { @set?.cord.last_reading() }
 spec fn Tracker.has_logged(self, before: Tracker, returned: Repetition?) -> Bool {
   @day.size == before.day.size
     and @reported() == with_new(before.reported(), returned)
+    and @day.last()?.load_g == before.day.last()?.load_g
     and every at, log in before.day { at == @day.size - 1 or @day[at] == log }
+}
+
+// Says that one set has this load, and that nothing else has changed.
+spec fn Tracker.has_loaded(self, before: Tracker, number: Int, load_g: Int) -> Bool {
+  identical(@set, before.set)
+    and identical(@range, before.range)
+    and @day.size == before.day.size
+    and every at, log in before.day {
+      @day[at].reported == log.reported
+        and if at == number - 1 { @day[at].load_g == load_g } else { @day[at].load_g == log.load_g }
+    }
 }
 
 spec fn with_new(reported: [Repetition], returned: Repetition?) -> [Repetition] {

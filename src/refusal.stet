@@ -12,6 +12,7 @@ pub type Refusal =
   | set_under_way   // The last set hasn't been ended.
   | too_late        // A reading's time is over 60 s later than that of the last good one.
   | bad_set_number  // No set with that number has begun.
+  | bad_load        // A load isn't from 1,000 to 1,000,000 grams.
 
 // Returns a message for the display. It's never freed, and has no zero byte after it.
 export fn Refusal.message(self) -> Str {
@@ -25,5 +26,6 @@ export fn Refusal.message(self) -> Str {
     :set_under_way => "a set is already under way"
     :too_late => "over 60 s since the last good reading: if the device was really silent for so long, end the set and begin another"
     :bad_set_number => "no set has that number"
+    :bad_load => "the load has to be from 1000 to 1000000 grams"
   }
 }

@@ -33,3 +33,35 @@ test "the set under way is read live" {
 
   expect reported == 2
 }
+
+test "a set has no load until one in range is given" {
+  var tracker = deadlifts()
+  tracker.begin_set(at_rest)
+  wrong = each(Int.min_value(), 0, 999, 1_000_001, Int.max_value())
+  expect tracker.give_load(1, wrong) fails :bad_load
+  expect tracker.read_set(1).load_g is none
+
+  for load_g in [1000, 1_000_000] {
+    tracker.give_load(1, load_g)
+    expect tracker.give_load(1, wrong) fails :bad_load
+    expect tracker.read_set(1).load_g == load_g
+  }
+}
+
+test "a load for a number that no set has is refused for its number, even if it's wrong too" {
+  var tracker = deadlifts()
+  load_g = each(0, 100_000)
+  expect tracker.give_load(1, load_g) fails :bad_set_number
+  tracker.begin_set(at_rest)
+  expect tracker.give_load(each(0, 2), load_g) fails :bad_set_number
+}
+
+test "a load can be corrected later, and changes no other set and no summary" {
+  var tracker = deadlifts()
+  first = do_set(edit tracker, [:at_580, :at_387])
+  tracker.give_load(1, 100_000)
+  _ = do_set(edit tracker, [:at_483])
+  tracker.give_load(1, 90_000)
+  expect tracker.read_set(1).load_g == 90_000 and tracker.read_set(1).summary == first.summary
+  expect tracker.read_set(2).load_g is none
+}

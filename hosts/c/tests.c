@@ -92,6 +92,7 @@ static void test_refusals(void) {
   CHECK(barbell_Refusal_out_of_range == 2 && barbell_Refusal_out_of_order == 3);
   CHECK(barbell_Refusal_too_fast == 4 && barbell_Refusal_no_set == 5);
   CHECK(barbell_Refusal_set_under_way == 6 && barbell_Refusal_too_late == 7);
+  CHECK(barbell_Refusal_bad_set_number == 8 && barbell_Refusal_bad_load == 9);
 }
 
 static void test_deadlift(void) {
