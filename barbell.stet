@@ -230,8 +230,12 @@ export fn Tracker.read_set(self, number: Int) -> SetReport fails Refusal {
     result.summary == Summary.new(@day[number - 1].reported, @setup.loss_limit_percent)
   }
 
+  claim if succeeds {
+    result.is_rightly_compared(@day[number - 1], @day[..number - 1], @setup.loss_limit_percent)
+  }
+
   at = @index_of_set(number)
-  SetReport.new(@day[at], @setup.loss_limit_percent)
+  SetReport.new(@day[at], @day[..at], @setup.loss_limit_percent)
 }
 
 // Returns what the bar is doing now.

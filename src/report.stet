@@ -50,10 +50,13 @@ pub fn Repetition.new(verdict: Verdict, earlier: [Repetition], loss_limit: Int) 
   }
 
   lift = measured.timed() else return measured
-  best = earlier.filter_map(rep => rep.timed()?.speed).max() else lift.speed
+  best = best_speed(earlier) else lift.speed
   lost = loss(lift.speed, best)
   Repetition { ..measured, speed_loss_percent: lost, is_tired: lost >= loss_limit }
 }
+
+// Returns the speed of the fastest of these that can be compared.
+pub fn best_speed(reps: [Repetition]) -> Speed? { reps.filter_map(rep => rep.timed()?.speed).max() }
 
 // Returns none for a speed that can't be compared, because it's over a shorter range or is a guess.
 fn Repetition.timed(self) -> Timed? {

@@ -1,7 +1,23 @@
 // The day's sets, as the trainer reads them.
 
+import /barbell { Setup, Tracker }
 import ./gym { at_rest, reading_of }
-import ./workout { deadlifts, do_set, points_of }
+import ./workout { Planned, day_of, deadlifts, do_set, points_of }
+
+const six_sets: List<Planned> = [
+  (100_000, [:at_580, :at_483]),
+  (100_000, [:at_483]),
+  (102_500, [:at_290]),
+  (100_000, [:at_387]),
+  (100_000, [:at_774]),
+  (100_000, [:at_580]),
+]
+
+fn losses(tracker: Tracker, count: Size) -> List<Int?> {
+  var found = List<Int?>()
+  for number in 1..=count { found.push(tracker.read_set(number).speed_loss_percent) }
+  found
+}
 
 test "each set keeps its number and the summary that it ended with, even an empty one" {
   var tracker = deadlifts()
@@ -64,4 +80,38 @@ test "a load can be corrected later, and changes no other set and no summary" {
   tracker.give_load(1, 90_000)
   expect tracker.read_set(1).load_g == 90_000 and tracker.read_set(1).summary == first.summary
   expect tracker.read_set(2).load_g is none
+}
+
+test "a set's loss is from the fastest earlier best at exactly its load" {
+  tracker = day_of(six_sets)
+  expect losses(tracker, 6) == [none, 16, none, 33, 0, 25]
+  number = each(1..=6)
+  expect tracker.read_set(number).is_tired == (number is 4 | 6)
+}
+
+test "a repetition and a summary compare only within their set" {
+  var tracker = day_of(six_sets[..3])
+  played = do_set(edit tracker, [:at_387])
+  tracker.give_load(4, 100_000)
+  expect played.reps.map(rep => (rep.speed_loss_percent, rep.is_tired)) == [(0, false)]
+  expect tracker.read_set(4).is_tired and tracker.read_set(4).summary == played.summary
+  expect played.summary.slowdown?.tired_from is none
+}
+
+test "a set is tired as soon as its loss reaches the limit" {
+  (limit, is_tired) = each((16, true), (17, false))
+  tracker = day_of(six_sets[..2], Setup { exercise: :deadlift, loss_limit_percent: limit })
+  expect tracker.read_set(2).is_tired == is_tired
+}
+
+test "sets with no load or no best aren't compared" {
+  tracker = day_of([
+    (none, [:at_774]),
+    (none, [:at_483]),
+    (100_000, [:gap, :short, :miss]),
+    (100_000, [:at_387]),
+    (100_000, [:gap]),
+  ])
+
+  expect losses(tracker, 5) == [none, none, none, none, none]
 }

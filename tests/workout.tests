@@ -68,6 +68,19 @@ pub fn do_set(edit tracker: Tracker, efforts: [Effort], exercise: Exercise = :de
   play_set(edit tracker, points_of(efforts, exercise))
 }
 
+// A set's load in grams, and its lifts.
+pub type Planned = (Int?, List<Effort>)
+
+pub fn day_of(sets: [Planned], setup: Setup = Setup { exercise: :deadlift }) -> Tracker {
+  var tracker = Tracker.new(setup)
+  for at, (load_g, efforts) in sets {
+    _ = do_set(edit tracker, efforts, setup.exercise)
+    if load_g is some(grams) { tracker.give_load(at + 1, grams) }
+  }
+
+  tracker
+}
+
 test "each full lift is reported with the speed that it's named by" {
   exercise = each(Exercise.all)
   var tracker = Tracker.new(Setup { exercise })
