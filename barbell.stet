@@ -5,7 +5,7 @@ must not panic
 
 import ./src/attempt { Lift, Verdict, lowered_mm }
 import ./src/cord { Cord, Distance, Mount, Reading, max_length_mm }
-import ./src/day { Load, SetLog, SetReport }
+import ./src/day { DaySummary, Load, SetLog, SetReport }
 import ./src/day_range { DayRange, is_range_of }
 import ./src/judge { Exercise, Judge, fits_range, is_within_reach }
 import ./src/motion { Motion, Phase }
@@ -236,6 +236,13 @@ export fn Tracker.read_set(self, number: Int) -> SetReport fails Refusal {
 
   at = @index_of_set(number)
   SetReport.new(@day[at], @day[..at], @setup.loss_limit_percent)
+}
+
+// Sums up all the day's sets, including the one under way.
+export fn Tracker.day_summary(self) -> DaySummary {
+  claim result.is_of(@day)
+
+  DaySummary.new(@day)
 }
 
 // Returns what the bar is doing now.

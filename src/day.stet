@@ -1,5 +1,6 @@
 // Keeps the day's sets, and says what the trainer is told about them.
 
+import ./attempt { Outcome }
 import ./cord { Speed }
 import ./fatigue { Percent, loss, percent_slower }
 import ./report { Repetition, Summary, best_speed }
@@ -11,6 +12,8 @@ pub type Load = Int where 1000 <= it <= 1_000_000
 pub data SetLog { load_g: Load? = none, reported: List<Repetition> = [] }
 
 fn SetLog.best(self) -> Speed? { best_speed(@reported) }
+
+fn SetLog.count(self, outcome: Outcome) -> Size { @reported.count(rep => rep.outcome == outcome) }
 
 // One of the day's sets.
 pub data SetReport {
@@ -43,6 +46,74 @@ fn SetLog.loss_from(self, earlier: [SetLog]) -> Percent? {
 
 fn fastest_at(load_g: Load, sets: [SetLog]) -> Speed? {
   sets.filter_map(set => if set.load_g == load_g { set.best() } else { none }).max()
+}
+
+// Sums up the attempts that have been reported in all the day's sets.
+pub data DaySummary {
+  sets: Int,
+  full: Int,
+  partial: Int,
+  failed: Int,
+
+  // Each set's load times its full repetitions. There is none only if that's past 64 bits, which
+  // takes over nine million million repetitions.
+  volume_g: Int?,
+  sets_without_load: Int,  // How many have an attempt but no load, and so aren't in the volume.
+  heaviest_g: Load?,       // The heaviest load with a full repetition, if any.
+}
+
+pub fn DaySummary.new(sets: [SetLog]) -> DaySummary {
+  claim result.is_of(sets)
+
+  outcomes = sets.flat_map(set => set.reported.map(rep => rep.outcome))
+  DaySummary {
+    sets: sets.size,
+    full: outcomes.count(outcome => outcome is :full),
+    partial: outcomes.count(outcome => outcome is :partial),
+    failed: outcomes.count(outcome => outcome is :failed),
+    volume_g: Int.of(volume(sets)),
+    sets_without_load: sets.count(set => set.load_g is none and not set.reported.is_empty()),
+    heaviest_g: loads_with(:full, sets).max(),
+  }
+}
+
+fn volume(sets: [SetLog]) -> i128 {
+  var total: i128 = 0
+  for set in sets {
+    if set.load_g is some(load_g) { total += i128(load_g) * set.count(:full) }
+  }
+
+  total
+}
+
+fn loads_with(outcome: Outcome, sets: [SetLog]) -> List<Load> {
+  sets.filter_map(set => if set.count(outcome) > 0 { set.load_g } else { none })
+}
+
+pub spec fn DaySummary.is_of(self, sets: [SetLog]) -> Bool {
+  grams = sets.sum(set => (set.load_g else 0) * set.reported.count(rep => rep.outcome is :full))
+
+  @sets == sets.size
+    and @full == total_of(:full, sets)
+    and @partial == total_of(:partial, sets)
+    and @failed == total_of(:failed, sets)
+    and (if @volume_g is some(volume_g) { volume_g == grams } else { grams > Int.max_value() })
+    and @sets_without_load == sets.count(set => set.load_g is none and set.reported.size > 0)
+    and is_heaviest_of(@heaviest_g, sets)
+}
+
+pub spec fn total_of(outcome: Outcome, sets: [SetLog]) -> Int {
+  sets.sum(set => set.reported.count(rep => rep.outcome == outcome))
+}
+
+pub spec fn SetLog.has(self, outcome: Outcome) -> Bool {
+  @reported.any(rep => rep.outcome == outcome)
+}
+
+spec fn is_heaviest_of(heaviest_g: Load?, sets: [SetLog]) -> Bool {
+  heaviest = heaviest_g else return sets.all(set => set.load_g is none or not set.has(:full))
+  sets.any(set => set.load_g == heaviest and set.has(:full))
+    and sets.all(set => (set.load_g else 0) <= heaviest or not set.has(:full))
 }
 
 // Says that a set's loss is its summary's best's, from the fastest at its load in the earlier sets,

@@ -1,6 +1,7 @@
 // The day's sets, as the trainer reads them.
 
 import /barbell { Setup, Tracker }
+import /src/day { DaySummary }
 import ./gym { at_rest, reading_of }
 import ./workout { Planned, day_of, deadlifts, do_set, points_of }
 
@@ -35,6 +36,7 @@ test "a number that no set has is refused" {
   tracker.begin_set(at_rest)
   expect tracker.begin_set(at_rest) fails :set_under_way
   expect tracker.read_set(1) succeeds
+  expect tracker.day_summary().sets == 1
   expect tracker.read_set(each(Int.min_value(), -1, 0, 2, Int.max_value())) fails :bad_set_number
 }
 
@@ -114,4 +116,70 @@ test "sets with no load or no best aren't compared" {
   ])
 
   expect losses(tracker, 5) == [none, none, none, none, none]
+}
+
+test "before any set, the day is empty" {
+  expect deadlifts().day_summary() == DaySummary {
+    sets: 0,
+    full: 0,
+    partial: 0,
+    failed: 0,
+    volume_g: 0,
+    sets_without_load: 0,
+    heaviest_g: none,
+  }
+}
+
+test "the volume adds up each set's load times its full repetitions" {
+  day = day_of(six_sets).day_summary()
+  expect (day.volume_g, day.heaviest_g) == (702_500, 102_500)
+}
+
+test "a full lift with missing readings can be the heaviest, and a short or failed one can't" {
+  day = day_of([(100_000, [:at_580]), (110_000, [:gap]), (120_000, [:short, :miss])]).day_summary()
+  expect (day.volume_g, day.heaviest_g) == (210_000, 110_000)
+}
+
+test "sets count with or without a load, and the day follows each load that's given or corrected" {
+  var tracker =
+    day_of([(100_000, [:at_580]), (none, [:at_483, :short, :miss]), (none, []), (100_000, [:gap])])
+
+  var day = tracker.day_summary()
+  expect (day.sets, day.full, day.partial, day.failed) == (4, 3, 1, 1)
+  expect (day.volume_g, day.sets_without_load) == (200_000, 1)
+  expect losses(tracker, 4) == [none, none, none, none]
+
+  tracker.give_load(2, 100_000)
+  day = tracker.day_summary()
+  expect tracker.read_set(2).speed_loss_percent == 16
+  expect (day.volume_g, day.sets_without_load) == (300_000, 0)
+
+  tracker.give_load(1, 90_000)
+  expect tracker.read_set(2).speed_loss_percent is none
+  expect tracker.day_summary().volume_g == 290_000
+}
+
+test "a set's loss and the day's summary change as soon as a lift is reported" {
+  var tracker = day_of([(100_000, [:at_580])]), seen = List<(Int, Int?, Bool, Int, Int, Int?)>()
+  tracker.begin_set(at_rest)
+  tracker.give_load(2, 100_000)
+  for point in points_of([:at_387, :at_580]) {
+    if tracker.push(reading_of(point)) is none { continue }
+    set = tracker.read_set(2)
+    day = tracker.day_summary()
+    seen.push(
+      (set.summary.full, set.speed_loss_percent, set.is_tired, day.sets, day.full, day.volume_g)
+    )
+  }
+
+  expect seen == [(1, 33, true, 2, 2, 200_000), (2, 0, false, 2, 3, 300_000)]
+}
+
+test "a lift that only the end of its set reports is in the day" {
+  var tracker = deadlifts()
+  tracker.begin_set(at_rest)
+  for point in points_of([:at_580])[..250] { expect tracker.push(reading_of(point)) is none }
+  expect tracker.day_summary().full == 0
+  expect tracker.end_set()?.outcome == :full
+  expect tracker.day_summary().full == 1
 }
