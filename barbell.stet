@@ -5,7 +5,7 @@ must not panic
 
 import ./src/attempt { Lift, Verdict, lowered_mm }
 import ./src/cord { Cord, Distance, Mount, Reading, max_length_mm }
-import ./src/day { DaySummary, Load, SetLog, SetReport }
+import ./src/day { DaySummary, Load, SetLog, SetReport, agrees_with_lifts }
 import ./src/day_range { DayRange, is_range_of }
 import ./src/judge { Exercise, Judge, fits_range, is_within_reach }
 import ./src/motion { Motion, Phase }
@@ -241,8 +241,9 @@ export fn Tracker.read_set(self, number: Int) -> SetReport fails Refusal {
 // Sums up all the day's sets, including the one under way.
 export fn Tracker.day_summary(self) -> DaySummary {
   claim result.is_of(@day)
+  claim if result.estimate_g is some(grams) { agrees_with_lifts(grams, @day) }
 
-  DaySummary.new(@day)
+  DaySummary.new(@day, @setup.exercise)
 }
 
 // Returns what the bar is doing now.

@@ -2,7 +2,9 @@
 
 import ./attempt { Outcome }
 import ./cord { Speed }
+import ./estimate { Best, estimate }
 import ./fatigue { Percent, loss, percent_slower }
+import ./judge { Exercise }
 import ./report { Repetition, Summary, best_speed }
 
 // The grams on the bar.
@@ -60,12 +62,17 @@ pub data DaySummary {
   volume_g: Int?,
   sets_without_load: Int,  // How many have an attempt but no load, and so aren't in the volume.
   heaviest_g: Load?,       // The heaviest load with a full repetition, if any.
+
+  // Her one-repetition maximum, if there's an estimate. It needs lifts made as fast as she can.
+  estimate_g: Int?,
 }
 
-pub fn DaySummary.new(sets: [SetLog]) -> DaySummary {
+pub fn DaySummary.new(sets: [SetLog], exercise: Exercise) -> DaySummary {
   claim result.is_of(sets)
+  claim if result.estimate_g is some(grams) { agrees_with_lifts(grams, sets) }
 
   outcomes = sets.flat_map(set => set.reported.map(rep => rep.outcome))
+  heaviest_g = loads_with(:full, sets).max()
   DaySummary {
     sets: sets.size,
     full: outcomes.count(outcome => outcome is :full),
@@ -73,8 +80,14 @@ pub fn DaySummary.new(sets: [SetLog]) -> DaySummary {
     failed: outcomes.count(outcome => outcome is :failed),
     volume_g: Int.of(volume(sets)),
     sets_without_load: sets.count(set => set.load_g is none and not set.reported.is_empty()),
-    heaviest_g: loads_with(:full, sets).max(),
+    heaviest_g,
+    estimate_g: estimate_from(sets, heaviest_g, exercise),
   }
+}
+
+fn estimate_from(sets: [SetLog], heaviest_g: Load?, exercise: Exercise) -> Int? {
+  bests = sets.filter_map(set => Best { load_g: try set.load_g, speed: try set.best() })
+  estimate(exercise, bests, try heaviest_g, loads_with(:failed, sets))
 }
 
 fn volume(sets: [SetLog]) -> i128 {
@@ -114,6 +127,22 @@ spec fn is_heaviest_of(heaviest_g: Load?, sets: [SetLog]) -> Bool {
   heaviest = heaviest_g else return sets.all(set => set.load_g is none or not set.has(:full))
   sets.any(set => set.load_g == heaviest and set.has(:full))
     and sets.all(set => (set.load_g else 0) <= heaviest or not set.has(:full))
+}
+
+// Says that an estimate is under no load that she lifted in full, and reaches none that's heavier
+// than all of those and at which she failed.
+pub spec fn agrees_with_lifts(estimate_g: Int, sets: [SetLog]) -> Bool {
+  every set in sets {
+    if set.load_g is some(load_g) {
+      (not set.has(:full) or estimate_g >= load_g)
+        and (not set.has(:failed) or estimate_g < load_g or has_lifted(load_g, sets))
+    }
+  }
+}
+
+// Says that she lifted this load in full, or a heavier one.
+spec fn has_lifted(load_g: Int, sets: [SetLog]) -> Bool {
+  sets.any(set => set.has(:full) and (set.load_g else 0) >= load_g)
 }
 
 // Says that a set's loss is its summary's best's, from the fastest at its load in the earlier sets,

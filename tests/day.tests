@@ -127,12 +127,13 @@ test "before any set, the day is empty" {
     volume_g: 0,
     sets_without_load: 0,
     heaviest_g: none,
+    estimate_g: none,
   }
 }
 
 test "the volume adds up each set's load times its full repetitions" {
   day = day_of(six_sets).day_summary()
-  expect (day.volume_g, day.heaviest_g) == (702_500, 102_500)
+  expect (day.volume_g, day.heaviest_g, day.estimate_g) == (702_500, 102_500, none)
 }
 
 test "a full lift with missing readings can be the heaviest, and a short or failed one can't" {
