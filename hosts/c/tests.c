@@ -125,10 +125,39 @@ static void test_long_set(void) {
   barbell_drop_Tracker(&gym.tracker);
 }
 
+// Two thousand sets of one deadlift, at the heaviest loads that can be given.
+static void test_long_day(void) {
+  Gym gym;
+  open_gym(&gym, (barbell_Setup){.exercise = barbell_Exercise_deadlift}, 200);
+  barbell_Tracker *tracker = &gym.tracker;
+  for (int set = 0; set < 2000; set++) {
+    if (set > 0) CHECK(barbell_Tracker_begin_set(tracker, &gym.now).kind == barbell_NothingOrRefusal_ok);
+    CHECK(barbell_Tracker_give_load(tracker, set + 1, 1000000 - set % 4 * 100000).kind ==
+          barbell_NothingOrRefusal_ok);
+    move(&gym, 750, (set < 1996 ? 1600 : 2400) - set % 4 * 300);
+    move(&gym, 200, 1000);
+    CHECK(barbell_Tracker_end_set(tracker).kind == barbell_RepetitionOrNoneOrRefusal_ok);
+  }
+
+  for (int number = 1; number <= 2000; number++) {
+    barbell_SetReportOrRefusal read = barbell_Tracker_read_set(tracker, number);
+    CHECK(read.kind == barbell_SetReportOrRefusal_ok && read.ok.summary.full == 1);
+    CHECK(read.ok.speed_loss_percent.is_some == (number > 4) && read.ok.is_tired == (number > 1996));
+  }
+
+  CHECK(barbell_Tracker_read_set(tracker, INT64_MAX).failed == barbell_Refusal_bad_set_number);
+  CHECK(barbell_Tracker_give_load(tracker, 1, INT64_MIN).failed == barbell_Refusal_bad_load);
+  barbell_DaySummary day = barbell_Tracker_day_summary(tracker);
+  CHECK(day.sets == 2000 && day.full == 2000 && day.volume_g.value == 1700000000);
+  CHECK(day.heaviest_g.value == 1000000 && day.estimate_g.is_some && day.estimate_g.value > 1000000);
+  barbell_drop_Tracker(tracker);
+}
+
 int main(void) {
   test_phases();
   test_bad_readings();
   test_refusals();
   test_deadlift();
   test_long_set();
+  test_long_day();
 }
