@@ -3,9 +3,9 @@
 // A panic would abort the trainer's program.
 must not panic
 
-import ./src/attempt { Lift, Verdict, lowered_mm }
+import ./src/attempt { Lift, Outcome, Verdict, lowered_mm }
 import ./src/cord { Cord, Distance, Mount, Reading, max_length_mm }
-import ./src/day { DaySummary, Load, SetLog, SetReport, agrees_with_lifts }
+import ./src/day { DaySummary, Load, SetLog, SetReport, agrees_with_lifts, total_of }
 import ./src/day_range { DayRange, is_range_of }
 import ./src/judge { Exercise, Judge, fits_range, is_within_reach }
 import ./src/motion { Motion, Phase }
@@ -360,6 +360,9 @@ pub spec fn Tracker.awaits_lowering(self) -> Bool {
 }
 
 pub spec fn Tracker.has_reported(self, reps: [Repetition]) -> Bool { @reported() == reps }
+
+// How many attempts with this outcome all the day's sets have.
+pub spec fn Tracker.day_count(self, outcome: Outcome) -> Int { total_of(outcome, @day) }
 
 pub spec fn Tracker.is_zeroed_at(self, mount: Mount, at_rest: Reading) -> Bool {
   @set is some(set) and set.cord.is_zeroed_at(mount, at_rest)

@@ -3,7 +3,7 @@
 part proofs/strokes
 
 import ./barbell { Setup, Tracker, is_near_rack }
-import ./src/attempt { Lift, Verdict, is_bounce }
+import ./src/attempt { Lift, Outcome, Verdict, is_bounce }
 import ./src/cord { Distance, Height, Mount, Point, Reading }
 import ./src/judge { Exercise, Judge, is_within_reach }
 import ./src/report { Repetition }
@@ -140,4 +140,42 @@ pub fn summary_matches(edit tracker: Tracker, at_rest: Reading, readings: [Readi
   summary.full == given.count(rep => rep.outcome is :full)
     and summary.partial == given.count(rep => rep.outcome is :partial)
     and summary.failed == given.count(rep => rep.outcome is :failed)
+}
+
+pub type Call = begin_set(Reading) | push(Reading) | end_set | give_load(Int, Int)
+
+// Makes a call, which may be refused, and returns the repetition that it reports.
+fn make(edit tracker: Tracker, call: Call) -> Repetition? {
+  claim every outcome: Outcome {
+    tracker.day_count(outcome)
+      == (old tracker).day_count(outcome) + if result?.outcome == outcome { 1 } else { 0 }
+  }
+
+  match call {
+    :begin_set(at_rest) => tracker.begin_set(at_rest) catch _ {}
+    :push(reading) => return tracker.push(reading) catch _ { none }
+    :end_set => return tracker.end_set() catch _ { none }
+    :give_load(number, load_g) => tracker.give_load(number, load_g) catch _ {}
+  }
+
+  none
+}
+
+// The day's counts are those of the repetitions that the caller was given, after any calls.
+pub fn day_matches(setup: Setup, calls: [Call]) -> Bool {
+  claim if succeeds { result }
+
+  var tracker = Tracker.new(setup), given = List<Repetition>()
+  for call in calls {
+    invariant every outcome: Outcome {
+      tracker.day_count(outcome) == given.count(rep => rep.outcome == outcome)
+    }
+
+    if make(edit tracker, call) is some(rep) { given.push(rep) }
+  }
+
+  day = tracker.day_summary()
+  day.full == given.count(rep => rep.outcome == :full)
+    and day.partial == given.count(rep => rep.outcome == :partial)
+    and day.failed == given.count(rep => rep.outcome == :failed)
 }

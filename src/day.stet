@@ -47,6 +47,12 @@ fn SetLog.loss_from(self, earlier: [SetLog]) -> Percent? {
 }
 
 fn fastest_at(load_g: Load, sets: [SetLog]) -> Speed? {
+  claim if result is some(speed) {
+    is_fastest_at(load_g, speed, sets)
+  } else {
+    not has_best_at(load_g, sets)
+  }
+
   sets.filter_map(set => if set.load_g == load_g { set.best() } else { none }).max()
 }
 
@@ -71,7 +77,7 @@ pub fn DaySummary.new(sets: [SetLog], exercise: Exercise) -> DaySummary {
   claim result.is_of(sets)
   claim if result.estimate_g is some(grams) { agrees_with_lifts(grams, sets) }
 
-  outcomes = sets.flat_map(set => set.reported.map(rep => rep.outcome))
+  outcomes = all_outcomes(sets)
   heaviest_g = loads_with(:full, sets).max()
   DaySummary {
     sets: sets.size,
@@ -90,9 +96,21 @@ fn estimate_from(sets: [SetLog], heaviest_g: Load?, exercise: Exercise) -> Int? 
   estimate(exercise, bests, try heaviest_g, loads_with(:failed, sets))
 }
 
+fn all_outcomes(sets: [SetLog]) -> List<Outcome> {
+  claim every outcome: Outcome {
+    result.count(each => each == outcome) == total_of(outcome, sets)
+  }
+
+  sets.flat_map(set => set.reported.map(rep => rep.outcome))
+}
+
 fn volume(sets: [SetLog]) -> i128 {
+  claim result == volume_of(sets)
+
   var total: i128 = 0
-  for set in sets {
+  for at, set in sets {
+    invariant total == volume_of(sets[..at]) and 0 <= total <= at * 1_000_000 * (1 << 48)
+
     if set.load_g is some(load_g) { total += i128(load_g) * set.count(:full) }
   }
 
@@ -100,11 +118,16 @@ fn volume(sets: [SetLog]) -> i128 {
 }
 
 fn loads_with(outcome: Outcome, sets: [SetLog]) -> List<Load> {
+  claim every load_g in result { sets.any(set => set.load_g == load_g and set.has(outcome)) }
+  claim every set in sets {
+    if set.has(outcome) and set.load_g is some(load_g) { result.has(load_g) }
+  }
+
   sets.filter_map(set => if set.count(outcome) > 0 { set.load_g } else { none })
 }
 
 pub spec fn DaySummary.is_of(self, sets: [SetLog]) -> Bool {
-  grams = sets.sum(set => (set.load_g else 0) * set.reported.count(rep => rep.outcome is :full))
+  grams = volume_of(sets)
 
   @sets == sets.size
     and @full == total_of(:full, sets)
@@ -113,6 +136,10 @@ pub spec fn DaySummary.is_of(self, sets: [SetLog]) -> Bool {
     and (if @volume_g is some(volume_g) { volume_g == grams } else { grams > Int.max_value() })
     and @sets_without_load == sets.count(set => set.load_g is none and set.reported.size > 0)
     and is_heaviest_of(@heaviest_g, sets)
+}
+
+spec fn volume_of(sets: [SetLog]) -> Int {
+  sets.sum(set => (set.load_g else 0) * set.reported.count(rep => rep.outcome == :full))
 }
 
 pub spec fn total_of(outcome: Outcome, sets: [SetLog]) -> Int {

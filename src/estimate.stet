@@ -43,6 +43,13 @@ fn heaviest_under(limit_g: Int, bests: [Best]) -> Best? {
 // down to a whole kilogram, or none if it doesn't fall. A line that's nearly level may get there
 // very far away, on either side.
 fn load_at(speed: Speed, a: Best, b: Best, c: Best) -> i128? {
+  claim (result is none) == (covariance(a, b, c) >= 0)
+  claim if result is some(grams) {
+    grams % 1000 == 0
+      and is_as_fast(grams, speed, a, b, c)
+      and not is_as_fast(grams + 1000, speed, a, b, c)
+  }
+
   // The line goes through the mean of the points, and its slope is -fall / spread. Nothing is
   // divided until the end, so that the rounding is exact.
   fall = fall_between(a, b) + fall_between(a, c) + fall_between(b, c)
@@ -61,4 +68,23 @@ fn spread_between(a: Best, b: Best) -> i128 { (a.load_g - b.load_g) * (a.load_g 
 fn keep_under_failures(figure: i128, heaviest_g: Load, failed: [Load]) -> i128 {
   too_heavy = failed.filter(load_g => load_g > heaviest_g).min() else return figure
   if figure >= too_heavy { (too_heavy - 1) / kilogram * kilogram } else { figure }
+}
+
+// Says that at this load, the least-squares line is at `speed` or above it. That line is the mean
+// speed plus covariance / variance for each gram over the mean load.
+spec fn is_as_fast(grams: Int, speed: Int, a: Best, b: Best, c: Best) -> Bool {
+  (a.speed + b.speed + c.speed - 3 * speed) * variance(a, b, c)
+      + (3 * grams - a.load_g - b.load_g - c.load_g) * covariance(a, b, c)
+    >= 0
+}
+
+// Both of these are nine times the usual figure, to keep them whole.
+spec fn covariance(a: Best, b: Best, c: Best) -> Int {
+  3 * (a.load_g * a.speed + b.load_g * b.speed + c.load_g * c.speed)
+    - (a.load_g + b.load_g + c.load_g) * (a.speed + b.speed + c.speed)
+}
+
+spec fn variance(a: Best, b: Best, c: Best) -> Int {
+  3 * (a.load_g * a.load_g + b.load_g * b.load_g + c.load_g * c.load_g)
+    - (a.load_g + b.load_g + c.load_g) * (a.load_g + b.load_g + c.load_g)
 }

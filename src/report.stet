@@ -56,7 +56,14 @@ pub fn Repetition.new(verdict: Verdict, earlier: [Repetition], loss_limit: Int) 
 }
 
 // Returns the speed of the fastest of these that can be compared.
-pub fn best_speed(reps: [Repetition]) -> Speed? { reps.filter_map(rep => rep.timed()?.speed).max() }
+pub fn best_speed(reps: [Repetition]) -> Speed? {
+  claim (result is none) == reps.all(rep => not rep.is_compared())
+  claim if result is some(speed) {
+    reps.any(rep => rep.is_fastest_of(reps) and rep.mean_speed_mm_s == speed)
+  }
+
+  reps.filter_map(rep => rep.timed()?.speed).max()
+}
 
 // Returns none for a speed that can't be compared, because it's over a shorter range or is a guess.
 fn Repetition.timed(self) -> Timed? {
