@@ -179,3 +179,32 @@ pub fn day_matches(setup: Setup, calls: [Call]) -> Bool {
     and day.partial == given.count(rep => rep.outcome == :partial)
     and day.failed == given.count(rep => rep.outcome == :failed)
 }
+
+// A load that's given before a call leaves the same report and the same tracker as one given after.
+// So no load changes a repetition, and it doesn't matter when a load is given.
+pub fn load_can_wait(tracker: Tracker, number: Int, load_g: Int, call: Call) -> ProofOnly<Bool> {
+  proved require if call is :give_load(other, _) { other != number }
+  claim if succeeds { result }
+
+  var early = copy tracker, late = copy tracker
+  early.give_load(number, load_g)
+  is_same_report = make(edit early, call) == make(edit late, call)
+  late.give_load(number, load_g)
+  proof_only(is_same_report and identical(early, late))
+}
+
+// A correction leaves no trace of the wrong load.
+pub fn correction_is_whole(
+  tracker: Tracker,
+  number: Int,
+  wrong_g: Int,
+  load_g: Int,
+) -> ProofOnly<Bool> {
+  claim if succeeds { result }
+
+  var corrected = copy tracker, right = copy tracker
+  corrected.give_load(number, wrong_g)
+  corrected.give_load(number, load_g)
+  right.give_load(number, load_g)
+  proof_only(identical(corrected, right))
+}
