@@ -1,8 +1,8 @@
 # barbell
 
 A library for C that turns the readings from a cord on a barbell into repetitions and sets, with
-lifting speed, range and signs of fatigue. It follows squats, bench presses, overhead presses and
-deadlifts.
+lifting speed, range and signs of fatigue. It keeps the day's sets with their loads, and estimates
+the client's maximum. It follows squats, bench presses, overhead presses and deadlifts.
 
 ## Try it
 
@@ -28,10 +28,28 @@ later: 36% slower on average, and the last 66%
 tired from number 5
 ```
 
+For a day of sets, put a line `set GRAMS` before each one's readings, or just `set` if it has no load
+yet. A line `load NUMBER GRAMS` gives or corrects a load later. Each set is printed as it goes, and
+then the day.
+
+```sh
+(echo set 100000; dist/device; echo set; dist/device; echo load 2 102500) | dist/trainer squat
+```
+```
+...
+the day: 2 sets, 10 full, 2 partial, 2 failed
+set 1, 100 kg: 5 full, 1 partial, 1 failed, best 0.67 m/s
+set 2, 102.5 kg: 5 full, 1 partial, 1 failed, best 0.67 m/s
+volume: 1012.5 kg
+sets with an attempt but no load: 0
+heaviest: 102.5 kg
+estimated maximum: none
+```
+
 ## Calling it
 
-Make one tracker for each client and exercise, and keep it for the day, since it learns their range
-of movement. dist/c/barbell.h describes every call and field.
+Make one tracker for each client and exercise, and keep it for the day, since it holds their sets
+and learns their range of movement. dist/c/barbell.h describes every call and field.
 
 ```c
 barbell_Setup setup = {.exercise = barbell_Exercise_squat, .loss_limit_percent = 20};
@@ -39,13 +57,20 @@ barbell_TrackerOrRefusal made = barbell_Tracker_new(&setup);
 if (made.kind != barbell_TrackerOrRefusal_ok) return 1;
 barbell_Tracker *tracker = &made.ok;
 
-// read_device, show_answer and show_summary are yours. trainer.c has one of each.
+// read_device and the show_ functions are yours.
 barbell_Reading reading;
 if (read_device(&reading) &&
     barbell_Tracker_begin_set(tracker, &reading).kind == barbell_NothingOrRefusal_ok) {
+  barbell_NothingOrRefusal given = barbell_Tracker_give_load(tracker, 1, 100000);  // Set 1, in grams.
+  if (given.kind == barbell_NothingOrRefusal_failed) show_refusal(given.failed);
   while (read_device(&reading)) show_answer(barbell_Tracker_push(tracker, &reading));
   show_answer(barbell_Tracker_end_set(tracker));  // It may return one last repetition.
   show_summary(barbell_Tracker_summary(tracker));
+}
+
+barbell_DaySummary day = barbell_Tracker_day_summary(tracker);
+for (int64_t number = 1; number <= day.sets; number++) {
+  show_set(barbell_Tracker_read_set(tracker, number).ok);
 }
 
 barbell_drop_Tracker(tracker);
@@ -57,11 +82,44 @@ barbell_drop_Tracker(tracker);
   Noise of 2 mm either way is fine. If a reading is refused, carry on with the next. But if the
   device was really silent for over 60 s, each one is refused as `too_late`, until you end the set
   and begin another.
-- `phase`, `range_mm` and `summary` can be called at any time, for a live display.
+- `phase`, `range_mm`, `summary`, `read_set` and `day_summary` can be called at any time, for a live
+  display.
 - Only the tracker has to be freed. Use it from one thread at a time.
 
 A cord can't see a spotter or an intention. NOTES.md says how such cases are decided, and gives the
 thresholds.
+
+## Sets and loads
+
+Sets are numbered from 1 as they begin, empty ones too. `give_load` gives or corrects the load of
+any set that has begun, from 1,000 to 1,000,000 g. A wrong number is refused as `bad_set_number`,
+and otherwise a wrong load as `bad_load`.
+
+`read_set` returns a set's load and summary. It also has the loss of the set's best speed from the
+fastest best among the earlier sets of exactly that load, and is marked tired when that reaches the
+loss limit.
+
+`day_summary` has the counts of all the sets, the volume, the heaviest load with a full repetition,
+and the estimate. A set with no load is in the counts alone, so see `sets_without_load`. `volume_g`
+is optional only in case it passes 64 bits, which no real day can.
+
+## The estimate
+
+**The estimate needs lifts made as fast as she can.** It comes from how her speed falls as the load
+rises, so an easy-paced set makes it wrong.
+
+A least-squares line is fitted to the three heaviest different loads that have a best, each with its
+fastest. The estimate is the load at which that reaches 300 mm/s for a squat, 170 for a bench press,
+190 for an overhead press or 150 for a deadlift, rounded down to a kilogram. There's none with fewer
+than three such loads, if the line doesn't fall, or if it's over one and a half times the heaviest
+of the three.
+
+What she really did outranks the line. If the figure reaches a load at which she failed, and that's
+heavier than all that she lifted in full, it's lowered to the last whole kilogram under that. It's
+then raised to the heaviest load that she lifted in full, if it's under that.
+
+It goes by what was reported, so the limits below apply to it too. A lift that a spotter helped may
+be full, and a failure in a set with no load isn't seen.
 
 ## Wrong readings
 
@@ -80,8 +138,9 @@ The range doesn't give way to shorter lifts by itself, so you can see when a cli
 But a first lift that's too long sets it too. After one of 570 mm, or a first squat that ran on into
 racking, her usual 500 mm lifts are partial or failed all day, and no fatigue is shown.
 
-**If that happens, end the set, read its summary and drop the tracker. Then make a new one, with her
-real range as `usual_range_mm`.** Giving that from the start keeps one long lift from setting it.
+**If that happens, end the set, read the day's sets and drop the tracker. Then make a new one, with
+her real range as `usual_range_mm`.** The new one's day begins with no sets. Giving the range from
+the start keeps one long lift from setting it.
 
 ## Starting a deadlift
 
@@ -180,6 +239,18 @@ calls are in proved.stet.
   from the fastest of those before it in the set, and it's marked tired just when that reaches the
   limit. A summary's best is the fastest of them all. Its mean loss, last loss and `tired_from` are
   those of the ones after the best.
+- **Sets.** Each set that begins gets the next number and no load, and keeps the repetitions that
+  were returned during it. Reading it gives their summary and its latest load. A number or a load is
+  refused just as above.
+- **Loads** change no repetition and no set's summary. Once a set has begun, it makes no difference
+  when its load is given, or whether a wrong one was given first.
+- **Slowing between sets.** A set has a loss just when it has a load, a best and an earlier best at
+  that load. It's from the fastest of those, and the set is tired just when it reaches the limit.
+- **The day's summary.** Its counts are exactly those of the repetitions returned in all its sets.
+  The volume, the number of sets with an attempt but no load, and the heaviest load are exact too.
+- **An estimate** is never under the heaviest load that she lifted in full, and never reaches a
+  heavier one at which she failed. For any three points, whether their line falls and the kilogram
+  at which it reaches a speed are exact. The rest of the estimate is only tested.
 - **The day's range** is the median of the nine longest full lifts in all the day's sets, counting
   the usual range as one. Once it's known, no lift is full without covering 90% of it, and any
   reported deadlift or press that does is full.
@@ -223,6 +294,9 @@ Cutting and timing those is only tested. Most of these claims are in proofs/stro
 - Times, ranges and speeds, from which the losses and the day's range are worked out. Mean speeds
   are within about 5% for the simulated lifter. A lift that starts and ends more gently reads about
   10% fast.
+- Which three points and which speed the estimate uses, when there is none, and how far a failure
+  lowers it or a heavier lift raises it. Generated days are compared with a slow model.
+- What the small caller prints.
 - Which readings between 1 and 10 m/s are refused, and that either mount gives the same answers.
 
 All tests use a simulated lifter. **The thresholds haven't been tried on a real device's readings.**
