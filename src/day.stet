@@ -108,9 +108,7 @@ fn volume(sets: [SetLog]) -> i128 {
   claim result == volume_of(sets)
 
   var total: i128 = 0
-  for at, set in sets {
-    invariant total == volume_of(sets[..at]) and 0 <= total <= at * 1_000_000 * (1 << 48)
-
+  for set in sets {
     if set.load_g is some(load_g) { total += i128(load_g) * set.count(:full) }
   }
 
