@@ -102,13 +102,10 @@ None.
 - A reading is too fast if, allowing 20 mm, it needs over 10 m/s, or a gain of more than 1 m/s and 3
   g on the bar's recent speed. A wrong length that persists is believed once the bar could have got
   there.
-- Sets are numbered from 1 as they begin, empty ones too, and can be read at any time.
-- A load is from 1,000 to 1,000,000 g, and can be given or corrected once its set has begun. If both
-  the number and the load are wrong, the number is refused.
-- A set's loss is its best's, from the fastest best among the earlier sets of exactly its load. It's
-  tired when that reaches the loss limit.
-- The volume is each set's load times its full repetitions. One with a gap counts there, and for the
-  heaviest load.
-- The estimate is where the least-squares line through the three heaviest loads with a best reaches
-  the exercise's slowest speed, rounded down to a kilogram. There's none if the line doesn't fall,
-  or that's over 1.5 times the heaviest of the three. It's then moved as rule 10 needs.
+- A full repetition with a gap counts in the volume and for the heaviest load, but gives no best.
+- A load can be corrected, but not taken away.
+- Only a failed attempt lowers an estimate, and a partial one doesn't.
+- The limit of one and a half times is tested before a failure lowers the figure. An estimate may be
+  over 1,000 kg.
+- In the small caller, a set whose load is wrong still begins, with no load. A `set` line with no
+  good reading after it begins none.

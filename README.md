@@ -28,9 +28,9 @@ later: 36% slower on average, and the last 66%
 tired from number 5
 ```
 
-For a day of sets, put a line `set GRAMS` before each one's readings, or just `set` if it has no load
-yet. A line `load NUMBER GRAMS` gives or corrects a load later. Each set is printed as it goes, and
-then the day.
+For a day of sets, put a line `set GRAMS` before each one's readings, or just `set` if it has no
+load yet. A line `load NUMBER GRAMS` gives or corrects a load later. Each set is printed as it goes,
+and then the day. One set with no load is printed as above.
 
 ```sh
 (echo set 100000; dist/device; echo set; dist/device; echo load 2 102500) | dist/trainer squat
@@ -61,7 +61,7 @@ barbell_Tracker *tracker = &made.ok;
 barbell_Reading reading;
 if (read_device(&reading) &&
     barbell_Tracker_begin_set(tracker, &reading).kind == barbell_NothingOrRefusal_ok) {
-  barbell_NothingOrRefusal given = barbell_Tracker_give_load(tracker, 1, 100000);  // Set 1, in grams.
+  barbell_NothingOrRefusal given = barbell_Tracker_give_load(tracker, 1, 100000);  // 100 kg.
   if (given.kind == barbell_NothingOrRefusal_failed) show_refusal(given.failed);
   while (read_device(&reading)) show_answer(barbell_Tracker_push(tracker, &reading));
   show_answer(barbell_Tracker_end_set(tracker));  // It may return one last repetition.
