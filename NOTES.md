@@ -23,7 +23,10 @@ None.
     heavier one at which she failed.
 11. The day's counts exactly match the attempts already reported in all its sets.
 12. Loads change no repetition and no set's summary. A corrected load gives the same answers as if
-    it had been given from the start.
+    it had been given from the start, in the sets that carry it too.
+13. A load that the trainer gave a set is never replaced by a carried one.
+14. A set counts the same whether its load was carried or given.
+15. Unless the trainer asks for loads to be carried, a set has only the load that she gave it.
 
 ## Other rules
 - A report is never revised.
@@ -107,5 +110,5 @@ None.
 - Only a failed attempt lowers an estimate, and a partial one doesn't.
 - The limit of one and a half times is tested before a failure lowers the figure. An estimate may be
   over 1,000 kg.
-- In the small caller, a set whose load is wrong still begins, with no load. A `set` line with no
-  good reading after it begins none.
+- In the small caller, a set whose load is wrong still begins, as if its line gave none. A `set`
+  line with no good reading after it begins none, so its load isn't carried.
