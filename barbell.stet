@@ -22,6 +22,9 @@ pub data Setup {
   // The client's usual range of movement, if it's known. It counts as one full repetition toward
   // the day's range, so that a short first attempt is recognized.
   usual_range_mm: Int? = none,
+
+  // A set that's given no load has that of the set before it.
+  carries_loads: Bool = false,
 }
 
 // Follows one client through the day's sets of one exercise.
@@ -80,7 +83,7 @@ export fn Tracker.begin_set(edit self, at_rest: Reading) fails Refusal {
     judge: Judge.new(@setup.exercise),
   }
 
-  @day.push(SetLog {})
+  @day.push(SetLog { load_g: if @setup.carries_loads { @day.last()?.load_g } else { none } })
 }
 
 // Takes the next reading, and returns the repetition that has just ended, if any. Push at least 25
@@ -220,6 +223,7 @@ export fn Tracker.give_load(edit self, number: Int, load_g: Int) fails Refusal {
 
   at = @index_of_set(number)
   @day[at].load_g = Load.of(load_g) else fail :bad_load
+  @day[at].is_load_given = true
 }
 
 // Reads any of the day's sets by its number. The answer is live for the set under way.

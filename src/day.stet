@@ -11,7 +11,11 @@ import ./report { Repetition, Summary, best_speed }
 pub type Load = Int where 1000 <= it <= 1_000_000
 
 // All that's kept of a set. The rest is worked out when it's read, so a load can be corrected.
-pub data SetLog { load_g: Load? = none, reported: List<Repetition> = [] }
+pub data SetLog {
+  load_g: Load? = none,
+  is_load_given: Bool = false,  // Otherwise any load that it has was carried.
+  reported: List<Repetition> = [],
+}
 
 fn SetLog.best(self) -> Speed? { best_speed(@reported) }
 
@@ -19,13 +23,14 @@ fn SetLog.count(self, outcome: Outcome) -> Size { @reported.count(rep => rep.out
 
 // One of the day's sets.
 pub data SetReport {
-  load_g: Load?,  // There is none until it's given.
+  load_g: Load?,  // There is none until it's given or carried.
   summary: Summary,
 
   // How much slower its best was than the fastest best among the earlier sets of exactly its load.
   // There is none without a load, a best and such an earlier best.
   speed_loss_percent: Percent?,
-  is_tired: Bool,  // That loss has reached the setup's limit.
+  is_tired: Bool,         // That loss has reached the setup's limit.
+  is_load_carried: Bool,  // It has a load, which came from the set before it.
 }
 
 // Describes the set that comes after `earlier`.
@@ -38,6 +43,7 @@ pub fn SetReport.new(set: SetLog, earlier: [SetLog], loss_limit: Int) -> SetRepo
     summary: Summary.new(set.reported, loss_limit),
     speed_loss_percent: lost,
     is_tired: lost is some(percent) and percent >= loss_limit,
+    is_load_carried: set.load_g is not none and not set.is_load_given,
   }
 }
 

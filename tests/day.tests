@@ -3,7 +3,7 @@
 import /barbell { Setup, Tracker }
 import /src/day { DaySummary }
 import ./gym { at_rest, reading_of }
-import ./workout { Planned, day_of, deadlifts, do_set, points_of }
+import ./workout { Planned, day_of, deadlifts, do_set, losses, points_of }
 
 const six_sets: List<Planned> = [
   (100_000, [:at_580, :at_483]),
@@ -13,12 +13,6 @@ const six_sets: List<Planned> = [
   (100_000, [:at_774]),
   (100_000, [:at_580]),
 ]
-
-fn losses(tracker: Tracker, count: Size) -> List<Int?> {
-  var found = List<Int?>()
-  for number in 1..=count { found.push(tracker.read_set(number).speed_loss_percent) }
-  found
-}
 
 test "each set keeps its number and the summary that it ended with, even an empty one" {
   var tracker = deadlifts()

@@ -81,6 +81,12 @@ pub fn day_of(sets: [Planned], setup: Setup = Setup { exercise: :deadlift }) -> 
   tracker
 }
 
+pub fn losses(tracker: Tracker, count: Size) -> List<Int?> {
+  var found = List<Int?>()
+  for number in 1..=count { found.push(tracker.read_set(number).speed_loss_percent) }
+  found
+}
+
 test "each full lift is reported with the speed that it's named by" {
   exercise = each(Exercise.all)
   var tracker = Tracker.new(Setup { exercise })
