@@ -5,7 +5,7 @@ must not panic
 
 import ./src/attempt { Lift, Outcome, Verdict, lowered_mm }
 import ./src/cord { Cord, Distance, Mount, Reading, max_length_mm }
-import ./src/day { DaySummary, Load, SetLog, SetReport, agrees_with_lifts, total_of }
+import ./src/day { DaySummary, Load, SetLog, SetReport, agrees_with_lifts, carry, total_of }
 import ./src/day_range { DayRange, is_range_of }
 import ./src/judge { Exercise, Judge, fits_range, is_within_reach }
 import ./src/motion { Motion, Phase }
@@ -214,7 +214,8 @@ export fn Tracker.summary(self) -> Summary {
   Summary.new(@reported(), @setup.loss_limit_percent)
 }
 
-// Gives or corrects a set's load, in grams, during the set or later.
+// Gives or corrects a set's load, in grams, during the set or later. If loads are carried, the
+// later sets get it too, up to the next that was given its own.
 export fn Tracker.give_load(edit self, number: Int, load_g: Int) fails Refusal {
   claim (fails :bad_set_number) == not 1 <= number <= old @day.size
   claim (fails :bad_load) == (1 <= number <= old @day.size and not 1000 <= load_g <= 1_000_000)
@@ -222,8 +223,10 @@ export fn Tracker.give_load(edit self, number: Int, load_g: Int) fails Refusal {
   claim if fails { identical(self, old self) } else { @has_loaded(old self, number, load_g) }
 
   at = @index_of_set(number)
-  @day[at].load_g = Load.of(load_g) else fail :bad_load
+  load = Load.of(load_g) else fail :bad_load
+  @day[at].load_g = load
   @day[at].is_load_given = true
+  if @setup.carries_loads { carry(load, edit @day[at + 1..]) }
 }
 
 // Reads any of the day's sets by its number. The answer is live for the set under way.

@@ -21,6 +21,14 @@ fn SetLog.best(self) -> Speed? { best_speed(@reported) }
 
 fn SetLog.count(self, outcome: Outcome) -> Size { @reported.count(rep => rep.outcome == outcome) }
 
+// Carries a load into the sets that follow its own, until it meets one that was given a load.
+pub fn carry(load_g: Load, edit later: [SetLog]) {
+  for edit set in later {
+    if set.is_load_given { return }
+    set.load_g = load_g
+  }
+}
+
 // One of the day's sets.
 pub data SetReport {
   load_g: Load?,  // There is none until it's given or carried.

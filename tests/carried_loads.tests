@@ -102,3 +102,35 @@ test "a refused load leaves the carried one, and the same figure given is no lon
   tracker.give_load(2, 100_000)
   expect loads(tracker)[1] == (100_000, false)
 }
+
+test "a correction reaches the sets that carry the load, and stops at one that was given its own" {
+  var tracker = day_of(one_load + [(100_000, [:at_580]), (none, [:at_483])], carrying)
+  tracker.give_load(1, 90_000)
+  expect loads(tracker)[..4] == [(90_000, false), (90_000, true), (90_000, true), (90_000, true)]
+  expect loads(tracker)[4..] == [(100_000, false), (100_000, true)]
+  expect losses(tracker, 6) == [none, 0, 16, 33, none, 16]
+  expect tracker.day_summary().volume_g == 650_000
+}
+
+test "a change of plates that's given late reaches the later sets, and no earlier one" {
+  var tracker = day_of(one_load, carrying)
+  tracker.begin_set(at_rest)
+  tracker.give_load(3, 110_000)
+  expect loads(tracker)
+    == [(100_000, false), (100_000, true), (110_000, false), (110_000, true), (110_000, true)]
+}
+
+test "a first load that's given late reaches the sets that began with none, if loads are carried" {
+  (carries_loads, second) = each<(Bool, Int?)>((true, 80_000), (false, none))
+  var tracker = day_of([(none, [:at_774]), (none, [:at_580])], Setup { ..carrying, carries_loads })
+  tracker.give_load(1, 80_000)
+  expect loads(tracker) == [(80_000, false), (second, carries_loads)]
+}
+
+test "a correction that's refused reaches no set" {
+  var tracker = day_of(one_load, carrying)
+  before = loads(tracker)
+  expect tracker.give_load(1, 999) fails :bad_load
+  expect tracker.give_load(0, 90_000) fails :bad_set_number
+  expect loads(tracker) == before
+}
