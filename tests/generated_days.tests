@@ -20,6 +20,14 @@ fn ModelSet.best(self) -> Int? {
     .max()
 }
 
+// Gives each set the latest load that was given to it or to a set before it.
+fn model_carry(given: [ModelSet]) -> List<ModelSet> {
+  List.filled_by(given.size, at => ModelSet {
+    load_g: given[..at + 1].filter_map(set => set.load_g).last(),
+    reps: given[at].reps,
+  })
+}
+
 fn model_loss(sets: [ModelSet], at: Int) -> Int? {
   load_g = try sets[at].load_g
   best = try sets[at].best()
@@ -64,7 +72,8 @@ fn model_estimate(sets: [ModelSet], exercise: Exercise) -> Int? {
   max(figure, heaviest)
 }
 
-fn expect_agreement(tracker: Tracker, sets: [ModelSet], setup: Setup) {
+fn expect_agreement(tracker: Tracker, given: [ModelSet], setup: Setup) {
+  sets = if setup.carries_loads { model_carry(given) } else { copy given }
   day = tracker.day_summary()
   expect day.sets == sets.size
   expect day.full == sets.sum(set => set.count(:full))
@@ -79,6 +88,7 @@ fn expect_agreement(tracker: Tracker, sets: [ModelSet], setup: Setup) {
     read = tracker.read_set(at + 1)
     lost = model_loss(sets, at)
     expect read.load_g == set.load_g and read.summary.slowdown?.best_speed_mm_s == set.best()
+    expect read.is_load_carried == (given[at].load_g is none and set.load_g is not none)
     expect read.speed_loss_percent == lost
     expect read.is_tired == (lost is some(percent) and percent >= setup.loss_limit_percent)
   }
@@ -94,12 +104,13 @@ fn any_effort(load_g: Int, edit rng: random.Rng) -> Effort {
   Effort.all[if rng.chance(0.7) { load_g / 30_000 - 1 } else { rng.below(Effort.all.size) }]
 }
 
-test "a day agrees with the model, however its loads are given and corrected" (
+test "a day agrees with the model, however its loads are given, carried and corrected" (
   exercise: Exercise,
   seed: u64,
 ) {
   var rng = random.new(seed)
-  setup = Setup { exercise, loss_limit_percent: rng.between(10, 40) }
+  carries_loads = each(false, true)
+  setup = Setup { exercise, loss_limit_percent: rng.between(10, 40), carries_loads }
 
   // The second tracker gets the same readings, and no loads until the end.
   var tracker = Tracker.new(setup), unloaded = Tracker.new(setup), sets = List<ModelSet>()
@@ -108,7 +119,7 @@ test "a day agrees with the model, however its loads are given and corrected" (
     unloaded.begin_set(at_rest)
     sets.push(ModelSet {})
     usual = usual_loads[rng.below(usual_loads.size)]
-    if rng.chance(0.8) {
+    if rng.chance(if carries_loads { 0.5 } else { 0.8 }) {
       tracker.give_load(at + 1, usual)
       sets[at].load_g = usual
     }
@@ -144,4 +155,11 @@ test "a day agrees with the model, however its loads are given and corrected" (
   }
 
   expect_agreement(unloaded, sets, setup)
+
+  // The day is the same once each carried load has been given instead.
+  for number in 1..=sets.size {
+    if tracker.read_set(number).load_g is some(load_g) { unloaded.give_load(number, load_g) }
+  }
+
+  expect unloaded.day_summary() == tracker.day_summary()
 }
