@@ -124,3 +124,63 @@ sets with an attempt but no load: 0
 heaviest: none
 estimated maximum: none
 END
+
+{
+  echo set 100000; deadlifts 600/6
+  echo set; deadlifts 600/5
+} | dist/trainer deadlift carry > dist/shown.txt
+diff - dist/shown.txt <<'END'
+set 1, 100 kg
+ 1  full     600 mm  0.58 m/s
+1 full, 0 partial, 0 failed
+best: number 1, at 0.58 m/s
+
+set 2, 100 kg (carried)
+ 1  full     600 mm  0.48 m/s
+1 full, 0 partial, 0 failed
+best: number 1, at 0.48 m/s
+16% slower than earlier at this load
+
+the day: 2 sets, 2 full, 0 partial, 0 failed
+set 1, 100 kg: 1 full, 0 partial, 0 failed, best 0.58 m/s
+set 2, 100 kg (carried): 1 full, 0 partial, 0 failed, best 0.48 m/s, 16% slower than earlier at this load
+volume: 200 kg
+sets with an attempt but no load: 0
+heaviest: 100 kg
+estimated maximum: none
+END
+
+# A wrong load leaves the carried one, which follows a correction. A skipped set's isn't carried.
+printf 'set 50000\n0 3000\nset 70000\nset 999\n0 3000\nset 50000\n0 3000\nload 1 60000\n' |
+  dist/trainer deadlift carry > dist/shown.txt 2> dist/refused.txt
+diff - dist/refused.txt <<'END'
+skipped a set that has no good reading
+refused: the load has to be from 1000 to 1000000 grams
+END
+diff - dist/shown.txt <<'END'
+set 1, 50 kg
+0 full, 0 partial, 0 failed
+
+set 2, 50 kg (carried)
+0 full, 0 partial, 0 failed
+
+set 3, 50 kg
+0 full, 0 partial, 0 failed
+
+the day: 3 sets, 0 full, 0 partial, 0 failed
+set 1, 60 kg: 0 full, 0 partial, 0 failed
+set 2, 60 kg (carried): 0 full, 0 partial, 0 failed
+set 3, 50 kg: 0 full, 0 partial, 0 failed
+volume: 0 kg
+sets with an attempt but no load: 0
+heaviest: none
+estimated maximum: none
+END
+
+for words in 'deadlift sometimes' 'deadlift carry carry' 'carry deadlift' 'curl carry' carry ''; do
+  status=0
+  dist/trainer $words < /dev/null > dist/shown.txt 2> dist/refused.txt || status=$?
+  test $status -eq 2
+  test ! -s dist/shown.txt
+  echo 'usage: trainer squat|bench|press|deadlift [carry] < readings' | diff - dist/refused.txt
+done

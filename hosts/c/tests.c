@@ -153,6 +153,24 @@ static void test_long_day(void) {
   barbell_drop_Tracker(tracker);
 }
 
+// Fifty thousand sets that carry the first one's load, which is then corrected.
+static void test_long_carry(void) {
+  Gym gym;
+  open_gym(&gym, (barbell_Setup){.carries_loads = true}, 1400);
+  barbell_Tracker *tracker = &gym.tracker;
+  CHECK(barbell_Tracker_give_load(tracker, 1, 1000).kind == barbell_NothingOrRefusal_ok);
+  for (int number = 2; number <= 50000; number++) {
+    end_set(&gym);
+    CHECK(barbell_Tracker_begin_set(tracker, &gym.now).kind == barbell_NothingOrRefusal_ok);
+  }
+
+  CHECK(barbell_Tracker_read_set(tracker, 50000).ok.load_g.value == 1000);
+  CHECK(barbell_Tracker_give_load(tracker, 1, 1000000).kind == barbell_NothingOrRefusal_ok);
+  barbell_SetReport last = barbell_Tracker_read_set(tracker, 50000).ok;
+  CHECK(last.load_g.value == 1000000 && last.is_load_carried);
+  barbell_drop_Tracker(tracker);
+}
+
 int main(void) {
   test_phases();
   test_bad_readings();
@@ -160,4 +178,5 @@ int main(void) {
   test_deadlift();
   test_long_set();
   test_long_day();
+  test_long_carry();
 }

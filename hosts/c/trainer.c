@@ -4,6 +4,8 @@
 //   TIME_US LENGTH_MM   A reading. If no set is under way, it begins one.
 //   set [GRAMS]         Ends any set that's under way, and gives the load of the next.
 //   load NUMBER GRAMS   Gives or corrects the load of a set that has begun.
+//
+// With the word "carry" after the exercise, a set that's given no load has that of the one before.
 #include "barbell.h"
 #include <inttypes.h>
 #include <stdio.h>
@@ -82,6 +84,7 @@ static void show_set_name(int64_t number, const barbell_SetReport *set) {
   printf("set %" PRId64 ", ", number);
   if (set->load_g.is_some) {
     show_kg(set->load_g.value);
+    if (set->is_load_carried) printf(" (carried)");
   } else {
     printf("no load");
   }
@@ -221,8 +224,9 @@ static void take_line(Session *session, const char *line) {
 
 int main(int argc, char **argv) {
   barbell_Setup setup = {.mount = barbell_Mount_below, .loss_limit_percent = 20};
-  if (argc != 2 || !find_exercise(argv[1], &setup.exercise)) {
-    fprintf(stderr, "usage: trainer squat|bench|press|deadlift < readings\n");
+  setup.carries_loads = argc == 3 && strcmp(argv[2], "carry") == 0;
+  if ((argc != 2 && !setup.carries_loads) || !find_exercise(argv[1], &setup.exercise)) {
+    fprintf(stderr, "usage: trainer squat|bench|press|deadlift [carry] < readings\n");
     return 2;
   }
 
