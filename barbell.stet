@@ -5,7 +5,9 @@ must not panic
 
 import ./src/attempt { Lift, Outcome, Verdict, lowered_mm }
 import ./src/cord { Cord, Distance, Mount, Reading, max_length_mm }
-import ./src/day { DaySummary, Load, SetLog, SetReport, agrees_with_lifts, carry, total_of }
+import ./src/day {
+  DaySummary, Load, SetLog, SetReport, agrees_with_lifts, are_rightly_carried, carry, total_of,
+}
 import ./src/day_range { DayRange, is_range_of }
 import ./src/judge { Exercise, Judge, fits_range, is_within_reach }
 import ./src/motion { Motion, Phase }
@@ -43,6 +45,7 @@ pub type Tracker {
   claim every log in @day {
     are_rightly_compared(log.reported, @setup.loss_limit_percent)
   }
+  claim are_rightly_carried(@day, @setup.carries_loads)
   claim every method { @setup == old @setup }
 
 type OpenSet { cord: Cord, motion: Motion, judge: Judge }
@@ -70,7 +73,7 @@ export fn Tracker.new(setup: Setup) -> Tracker fails Refusal {
 // the rack or on the floor.
 export fn Tracker.begin_set(edit self, at_rest: Reading) fails Refusal {
   claim succeeds == (old @set is none and at_rest.is_in_range())
-  claim if fails { identical(self, old self) } else { @day == old @day + [SetLog {}] }
+  claim if fails { identical(self, old self) } else { @has_added_set(old self) }
   claim if succeeds { @last_reading() == at_rest }
   claim identical(@range, old @range)
   claim if succeeds and @setup.exercise is not :deadlift { @is_at_rack(old @setup, at_rest) }
@@ -234,6 +237,10 @@ export fn Tracker.read_set(self, number: Int) -> SetReport fails Refusal {
   claim if 1 <= number <= @day.size { succeeds } else { fails :bad_set_number }
   claim if succeeds { result.load_g == @day[number - 1].load_g }
   claim if succeeds {
+    result.is_load_carried == (result.load_g is not none and @load_given_to(number) is none)
+  }
+
+  claim if succeeds {
     result.summary == Summary.new(@day[number - 1].reported, @setup.loss_limit_percent)
   }
 
@@ -300,23 +307,56 @@ fn OpenSet.last_verdict(edit self, range: Distance?) -> Verdict? {
 // The latest reading that was taken, if a set is under way.
 pub spec fn Tracker.last_reading(self) -> Reading? { @set?.cord.last_reading() }
 
+// The latest load that `give_load` took for this set, if any.
+pub spec fn Tracker.load_given_to(self, number: Int) -> Load? {
+  set = try @day.get(number - 1)
+  if set.is_load_given { set.load_g } else { none }
+}
+
+pub spec fn Tracker.sets(self) -> [SetLog] { @day }
+
+pub spec fn Tracker.carries_loads(self) -> Bool { @setup.carries_loads }
+
+// Says that two trackers differ in nothing but the day's sets.
+pub spec fn Tracker.follows_like(self, other: Tracker) -> Bool {
+  @setup == other.setup and identical(@set, other.set) and identical(@range, other.range)
+}
+
+// Says that the day has one more set, which is empty and has only a load that's carried.
+spec fn Tracker.has_added_set(self, before: Tracker) -> Bool {
+  load_g = if @setup.carries_loads { before.day.last()?.load_g } else { none }
+  @day == before.day + [SetLog { load_g }]
+}
+
 // Says that the latest set gained what a call returned, and that the day is otherwise as it was.
 spec fn Tracker.has_logged(self, before: Tracker, returned: Repetition?) -> Bool {
   @day.size == before.day.size
     and @reported() == with_new(before.reported(), returned)
     and @day.last()?.load_g == before.day.last()?.load_g
+    and @day.last()?.is_load_given == before.day.last()?.is_load_given
     and every at, log in before.day { at == @day.size - 1 or @day[at] == log }
 }
 
-// Says that one set has this load, and that nothing else has changed.
+// Says that one set was given this load, that the sets which carry its load have it too, and that
+// nothing else has changed.
 spec fn Tracker.has_loaded(self, before: Tracker, number: Int, load_g: Int) -> Bool {
   identical(@set, before.set)
     and identical(@range, before.range)
     and @day.size == before.day.size
     and every at, log in before.day {
       @day[at].reported == log.reported
-        and if at == number - 1 { @day[at].load_g == load_g } else { @day[at].load_g == log.load_g }
+        and @day[at].is_load_given == (log.is_load_given or at == number - 1)
+        and @day[at].load_g
+          == if before.takes_load_of(number - 1, at) { load_g } else { log.load_g }
     }
+}
+
+// Says that a load given to the set at `source` is the load of the one at `at`.
+spec fn Tracker.takes_load_of(self, source: Int, at: Int) -> Bool {
+  at == source
+    or (@setup.carries_loads
+      and 0 <= source < at < @day.size
+      and every between in source + 1..=at { not @day[between].is_load_given })
 }
 
 spec fn with_new(reported: [Repetition], returned: Repetition?) -> [Repetition] {

@@ -5,6 +5,7 @@ part proofs/strokes
 import ./barbell { Setup, Tracker, is_near_rack }
 import ./src/attempt { Lift, Outcome, Verdict, is_bounce }
 import ./src/cord { Distance, Height, Mount, Point, Reading }
+import ./src/day { SetReport, estimates_alike, given_loads_decide }
 import ./src/judge { Exercise, Judge, is_within_reach }
 import ./src/report { Repetition }
 import ./src/stroke { Stroke }
@@ -188,8 +189,24 @@ pub fn load_can_wait(tracker: Tracker, number: Int, load_g: Int, call: Call) -> 
 
   var early = copy tracker, late = copy tracker
   early.give_load(number, load_g)
+  prove early.sets().size == late.sets().size
+  prove early.sets().last()?.reported == late.sets().last()?.reported
+  prove every reps: List<Repetition> { early.has_reported(reps) == late.has_reported(reps) }
+  prove early.follows_like(late)
   is_same_report = make(edit early, call) == make(edit late, call)
+  prove is_same_report by { cases call }
+  prove early.follows_like(late) by { cases call }
+  prove early.sets().size == late.sets().size by { cases call }
+  prove every at, set in early.sets() { set.reported == late.sets()[at].reported } by { cases call }
+  prove every at, _ in early.sets() {
+    at == number - 1 or early.load_given_to(at + 1) == late.load_given_to(at + 1)
+  } by {
+    cases call
+  }
+
+  prove early.load_given_to(number) == load_g
   late.give_load(number, load_g)
+  proof given_loads_decide(early.sets(), late.sets(), tracker.carries_loads())
   proof_only(is_same_report and identical(early, late))
 }
 
@@ -207,4 +224,61 @@ pub fn correction_is_whole(
   corrected.give_load(number, load_g)
   right.give_load(number, load_g)
   proof_only(identical(corrected, right))
+}
+
+// A set that was given a load reads with it, and not as carried, whatever the other sets are given.
+pub fn keeps_given_load(edit tracker: Tracker, number: Int, load_g: Int, calls: [Call]) -> Bool {
+  proved require every call in calls { not call.gives_load_to(number) }
+  claim result
+
+  tracker.give_load(number, load_g) catch _ { return true }
+  for call in calls {
+    invariant tracker.load_given_to(number) == load_g
+
+    _ = make(edit tracker, call)
+  }
+
+  set = tracker.read_set(number) catch _ { return false }
+  set.load_g == load_g and not set.is_load_carried
+}
+
+// With the choice off, a set that's given no load has none, whatever the other sets are given.
+pub fn carries_unasked(setup: Setup, number: Int, calls: [Call]) -> Bool {
+  proved require not setup.carries_loads
+  proved require every call in calls { not call.gives_load_to(number) }
+  claim if succeeds { not result }
+
+  var tracker = Tracker.new(setup)
+  for call in calls {
+    invariant not tracker.carries_loads() and tracker.load_given_to(number) is none
+
+    _ = make(edit tracker, call)
+  }
+
+  set = tracker.read_set(number)
+  set.load_g is not none or set.is_load_carried
+}
+
+spec fn Call.gives_load_to(self, number: Int) -> Bool {
+  self is :give_load(other, _) and other == number
+}
+
+// Giving a set the load that it carries changes nothing in the day's summary, or in any set's
+// report but for the mark.
+pub fn carried_counts_as_given(tracker: Tracker, number: Int, other: Int) -> Bool {
+  claim if succeeds { result }
+
+  load_g = tracker.read_set(number).load_g else return true
+  var given = copy tracker
+  given.give_load(number, load_g)
+  prove every at, set in tracker.sets() { given.sets()[at].load_g == set.load_g }
+  proof estimates_alike(given.sets(), tracker.sets())
+  before = tracker.read_set(other)
+  after = given.read_set(other)
+  prove after.summary == before.summary
+  prove after.speed_loss_percent == before.speed_loss_percent
+  is_same_day = given.day_summary() == tracker.day_summary()
+  prove is_same_day
+  is_same_day
+    and after == SetReport { ..before, is_load_carried: before.is_load_carried and other != number }
 }

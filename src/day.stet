@@ -106,8 +106,11 @@ pub fn DaySummary.new(sets: [SetLog], exercise: Exercise) -> DaySummary {
 }
 
 fn estimate_from(sets: [SetLog], heaviest_g: Load?, exercise: Exercise) -> Int? {
-  bests = sets.filter_map(set => Best { load_g: try set.load_g, speed: try set.best() })
-  estimate(exercise, bests, try heaviest_g, loads_with(:failed, sets))
+  estimate(exercise, bests_of(sets), try heaviest_g, loads_with(:failed, sets))
+}
+
+fn bests_of(sets: [SetLog]) -> List<Best> {
+  sets.filter_map(set => Best { load_g: try set.load_g, speed: try set.best() })
 }
 
 fn all_outcomes(sets: [SetLog]) -> List<Outcome> {
@@ -136,6 +139,51 @@ fn loads_with(outcome: Outcome, sets: [SetLog]) -> List<Load> {
   }
 
   sets.filter_map(set => if set.count(outcome) > 0 { set.load_g } else { none })
+}
+
+// Says that a set which wasn't given a load has that of the set just before it if loads are
+// carried, and otherwise none.
+pub spec fn are_rightly_carried(sets: [SetLog], carries_loads: Bool) -> Bool {
+  every at, set in sets {
+    if set.is_load_given {
+      set.load_g is not none
+    } else {
+      set.load_g == if carries_loads and at > 0 { sets[at - 1].load_g } else { none }
+    }
+  }
+}
+
+// Says that two days had the same loads given and the same repetitions reported.
+pub spec fn have_same_entries(a: [SetLog], b: [SetLog]) -> Bool {
+  a.size == b.size and every at, set in a {
+    set.reported == b[at].reported
+      and set.is_load_given == b[at].is_load_given
+      and (not set.is_load_given or set.load_g == b[at].load_g)
+  }
+}
+
+// What's carried follows from the loads that were given, in whatever order that was.
+pub proof fn given_loads_decide(a: [SetLog], b: [SetLog], carries_loads: Bool) {
+  require are_rightly_carried(a, carries_loads), are_rightly_carried(b, carries_loads)
+  require have_same_entries(a, b)
+  claim a == b
+
+  if a.size > 0 {
+    given_loads_decide(a[..a.size - 1], b[..b.size - 1], carries_loads)
+  }
+}
+
+// What the estimate is made from doesn't depend on which loads were given.
+pub proof fn estimates_alike(a: [SetLog], b: [SetLog]) {
+  require a.size == b.size
+  require every at, set in a {
+    set.load_g == b[at].load_g and set.reported == b[at].reported
+  }
+
+  claim bests_of(a) == bests_of(b)
+  claim loads_with(:failed, a) == loads_with(:failed, b)
+
+  if a.size > 0 { estimates_alike(a[..a.size - 1], b[..b.size - 1]) }
 }
 
 pub spec fn DaySummary.is_of(self, sets: [SetLog]) -> Bool {
