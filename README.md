@@ -46,6 +46,9 @@ heaviest: 102.5 kg
 estimated maximum: none
 ```
 
+With `dist/trainer squat carry`, a set that's given no load has that of the set before it, and is
+printed as in `set 2, 100 kg (carried)`.
+
 ## Calling it
 
 Make one tracker for each client and exercise, and keep it for the day, since it holds their sets
@@ -102,6 +105,15 @@ loss limit.
 `day_summary` has the counts of all the sets, the volume, the heaviest load with a full repetition,
 and the estimate. A set with no load is in the counts alone, so see `sets_without_load`. `volume_g`
 is optional only in case it passes 64 bits, which no real day can.
+
+To give a load only when the plates change, set `.carries_loads = true` in the setup. Each set then
+begins with the load of the set just before it, if that has one, even if that set was empty. A
+carried load counts wherever a given one does, and `read_set` marks it with `is_load_carried`.
+Giving the set a load of its own takes the mark away, even if the figure is the same.
+
+**A load that's given late or corrected also reaches the sets after it,** up to the next one that
+was given its own. So if you forgot a change of plates, give the new load to just the first set that
+had it.
 
 ## The estimate
 
@@ -239,11 +251,15 @@ calls are in proved.stet.
   from the fastest of those before it in the set, and it's marked tired just when that reaches the
   limit. A summary's best is the fastest of them all. Its mean loss, last loss and `tired_from` are
   those of the ones after the best.
-- **Sets.** Each set that begins gets the next number and no load, and keeps the repetitions that
-  were returned during it. Reading it gives their summary and its latest load. A number or a load is
-  refused just as above.
+- **Sets.** Each set that begins gets the next number and no load of its own, and keeps the
+  repetitions that were returned during it. Reading it gives their summary and its latest load. A
+  number or a load is refused just as above.
 - **Loads** change no repetition and no set's summary. Once a set has begun, it makes no difference
   when its load is given, or whether a wrong one was given first.
+- **Carried loads.** A set that was given a load keeps it until it's given another. With the choice
+  on, any other set always has the load of the set just before it, or none if it's the first. With
+  it off, it has none. A set is marked as carried just when it has a load and was given none. Giving
+  a set the load that it carries changes nothing but that mark, in any set or in the day's summary.
 - **Slowing between sets.** A set has a loss just when it has a load, a best and an earlier best at
   that load. It's from the fastest of those, and the set is tired just when it reaches the limit.
 - **The day's summary.** Its counts are exactly those of the repetitions returned in all its sets.
