@@ -234,6 +234,10 @@ Outside that limit, the cord can't tell the two apart:
 These hold for any readings. The claims are on the calls in barbell.stet, and those about a run of
 calls are in proved.stet.
 
+**Here, "full" and "failed" mean what the library reported.** That this is what she really did is
+only tested, and REVIEWS.md has cases where it isn't. The counts, the volume and the estimate share
+any such mistake.
+
 - **Unracking.** Nothing is reported in a set while the bar has stayed near the rack: no more than
   200 mm below the hooks for a squat, 80 mm below for a bench press, or 200 mm above for an overhead
   press. No squat or bench press is ever reported as beginning at the hooks or above them. If a set
@@ -243,8 +247,12 @@ calls are in proved.stet.
   often and however long the bar stalls.
 - **Stalls that sag.** Once the library has seen a lift get under way, it's reported exactly once,
   and from its bottom, if it sags by under 100 mm, stays over 20 mm above its start, and takes under
-  10 s. Under way means 50 mm up in one movement, and not straight from a hard landing. A press also
-  has to be from over 30 mm above the hooks, and past both 18 cm and the clearance in NOTES.md.
+  10 s. Under way means 50 mm up in one movement, while the library is waiting for a lift:
+  - A squat or bench press has to follow a descent that's deep enough to count (see NOTES.md).
+    After a failure, the bar has to have been brought back up first.
+  - A deadlift or press can't come straight from a hard landing.
+  - A press has to be from over 30 mm above the hooks, and get over 180 mm above them. It also has
+    to get 100 mm above where the bar was carried, or 200 mm if it's the set's first.
 - **Summaries.** The full, partial and failed counts are exactly those of the repetitions returned
   since the set began. So are the stalled and bounced counts.
 - **Fatigue.** Only full repetitions that aren't marked `has_gap` are compared. Each one's loss is
@@ -276,35 +284,45 @@ calls are in proved.stet.
   refused call changes nothing, and no reading makes the library panic.
 
 The rest are proved of *strokes*, the unbroken movements up or down that the readings are cut into.
-Cutting and timing those is only tested. Most of these claims are in proofs/strokes.stet.
+Cutting the readings into strokes, timing those and passing them on to be judged is only tested.
+Most of these claims are in proofs/strokes.stet.
 
-- **Bounces.** No report is of a rise that the landing recorded before it explains, by the figures
-  in NOTES.md. After a deadlift or a press is dropped by 120 mm or more from the top of a rise, no
-  run of such bounces, or of ones under 50 mm, gives a report.
-- **Clean lifts are each reported once,** with none of the set's unracking in them, however that was
-  done within the limits above. A clean lift is one stroke of over 0.35 s. A press has to rise by
-  over 300 mm, from shoulders over 30 mm above the hooks, and come back to them. Any stage of its
-  unracking that rises has to start no lower than the hooks. A squat or bench press has to go over
-  200 mm below the hooks, from and to no more than 100 mm below them, and at least 90% of the way
-  back up. A shallow one has to begin no lower than the last one ended. A deadlift has to rise
-  50 mm and be put back down, and any handling before the first has to stay lower than that.
-  Each is measured from its bottom, with no stall, and to its end. But a squat or bench press that
-  rises over a ninth beyond its descent may be measured only to where that descent began.
-- **Rescues.** When the day's range is known, nothing is reported after a failed squat or bench
-  press for any number of tries that fall short as above, or for the rescue that follows them, if
-  that sags by under 100 mm. The top is the one that the library found for that lift.
-- **Unracking a press again.** Once the shoulders are known, and are 35 mm or more from the bar's
-  place on the hooks, its first rise after it's lowered there from the shoulders and rests for
-  0.75 s isn't reported, however high.
+- **Bounces.** A bounce is never reported if it begins within 0.25 s of a landing at 0.6 m/s or
+  more, and rises for at most 0.35 s and two thirds of the fall. A higher one may count. When a
+  deadlift or a press is dropped by 120 mm or more, no run of such bounces is reported, even if it
+  includes gentler ones of under 50 mm.
+- **In a set of nothing but clean lifts, each is reported once.** It's measured from its bottom to
+  its end, with no stall and none of the unracking, if that kept to the limits above. But a squat or
+  bench press that rises over a ninth beyond its descent may be measured only to where that began.
+  A clean lift goes up in one stroke of over 0.35 s and down in one, with no other movement and no
+  rest of 10 s before the next. Also:
+  - A press rises by over 300 mm, from shoulders over 30 mm above the hooks, and comes back to them.
+    No rise in its unracking starts below the hooks.
+  - A squat or bench press goes over 200 mm below the hooks, and at least 90% of the way back up. It
+    begins and ends no more than 100 mm below them. A shallow one begins no lower than the last one
+    ended.
+  - A deadlift rises 50 mm or more and is put back down. Any handling before the first stays lower
+    than that.
+- **Rescues.** Once a squat or bench press has been reported as failed, and if the day's range is
+  known, no try that falls short is reported, however many there are. Nor is the rescue that follows
+  them, if it sags by under 100 mm. Falling short is as in "Failing a squat or bench press", from
+  the top that the library found. **It isn't proved that a failure is reported.** After one that
+  isn't, as when the bar sticks in its first 100 mm, the rescue counts as a lift.
+- **Unracking a press again.** If the bar is lowered straight from the shoulders to the hooks, by
+  one stroke from over 30 mm above them, and rests for 0.75 s, its next rise isn't reported, however
+  high. The library has to have found the shoulders, 35 mm or more from the bar's place.
 
 ## What's only tested
 
 - That real lifts are found, the phases themselves, and whether a short lift is partial or failed.
 - That a good squat or bench press is called full, and that putting the bar back is no part of a
   lift.
-- Presses from shoulders within 30 mm of the hooks or below them, a press's low stall, a lift that's
-  bounced or inched up, and the lifts after a mid-set racking or a second walkout.
-- That the lifts after a rescue count, and that a lift's top is found.
+- Presses from shoulders within 30 mm of the hooks or below them, a press's low stall, and a lift
+  that's bounced or inched up.
+- That a clean lift counts once its set has had anything else in it, such as a stall, a rescue, a
+  racking or a second walkout.
+- Unracking a press again, if the bar was lifted on its way back to the hooks.
+- That a lift's top is found.
 - That a lift with missing readings is marked `has_gap`.
 - That a dumped squat or bench press is one failed attempt, however it bounces.
 - Times, ranges and speeds, from which the losses and the day's range are worked out. Mean speeds
