@@ -4,7 +4,7 @@ import /barbell { Setup, Tracker }
 import /src/attempt { Outcome }
 import /src/cord { Mount, Point, Reading }
 import /src/judge { Exercise }
-import /src/lifter { Device, Move, perform }
+import /src/lifter { Device, Move, devices, perform }
 import /src/report { Repetition, Summary }
 
 pub const at_rest = Reading { time_us: 0, length_mm: 3000 }
@@ -22,6 +22,12 @@ pub fn Played.outcomes(self) -> List<Outcome> { @reps.map(rep => rep.outcome) }
 pub fn play(exercise: Exercise, moves: [Move], device: Device = Device {}) -> Played {
   var tracker = Tracker.new(Setup { exercise })
   play_set(edit tracker, perform(moves, device))
+}
+
+// What each device, and the slowest with noise, measures of a set that begins with 1 s still.
+pub fn on_each_device(moves: [Move]) -> List<Point> {
+  device = each(devices + [Device { period_ms: 40, noise_mm: 2, seed: 3 }])
+  perform([Move.hold(1000)] + moves, device)
 }
 
 pub fn play_set(edit tracker: Tracker, points: [Point], mount: Mount = :below) -> Played {
