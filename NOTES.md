@@ -27,6 +27,8 @@ None.
 13. A load that the trainer gave a set is never replaced by a carried one.
 14. A set counts the same whether its load was carried or given.
 15. Unless the trainer asks for loads to be carried, a set has only the load that she gave it.
+16. A squat or bench press that sticks and sinks back, as README.md defines it, is reported as
+    failed. When the day's range is known, its rescue isn't a repetition.
 
 ## Other rules
 - A report is never revised.

@@ -130,6 +130,68 @@ spec fn is_whole_descent(last: Cycle, cycle: Cycle, range: Distance?) -> Bool {
   turn > from or from >= last.second.end.height or 10 * (from - turn) >= 9 * (range else 0)
 }
 
+// A lift that goes on through any `efforts`, gets no higher than `highest`, and then sinks back.
+pub data Miss { rise: Stroke, efforts: List<Stroke>, sinking: Stroke, highest: Height }
+
+// A squat or bench press that sticks and sinks back is reported as failed, however it struggles on
+// the way. `counts_rescue` goes on from there.
+pub fn reports_miss(edit judge: Judge, range: Distance?, top: Height, miss: Miss) -> Bool {
+  proved require judge.top() == top and judge.descent() is not none
+  proved require is_settled(judge.descent(), miss.rise.start.time)
+    or miss.rise.end.time - miss.rise.start.time > 350_000
+  proved require miss.is_short_of(top, range) and miss.is_stuck_below(top)
+  proved require every effort in miss.efforts { miss.goes_on_through(effort) }
+  proved require miss.is_ended_by_sinking() and miss.sinks_late(miss.sinking)
+  claim result
+
+  if judge.judge(miss.rise, range) is not none { return false }
+  for effort in miss.efforts {
+    if judge.judge(effort, range) is not none { return false }
+  }
+
+  Verdict { attempt, outcome } = judge.judge(miss.sinking, range) else return false
+  outcome is :failed and attempt.start == miss.rise.start
+}
+
+// Says that it rose 50 mm at once, but under 85% of the way up and under 90% of the day's range.
+spec fn Miss.is_short_of(self, top: Int, range: Distance?) -> Bool {
+  bottom = @rise.start.height
+  bottom < -30
+    and bottom + 50 <= @rise.end.height <= @highest
+    and 100 * (@highest - bottom) < 85 * (top - bottom)
+    and not (range is some(goal) and 10 * (@highest - bottom) >= 9 * goal)
+}
+
+// A lift that gets three quarters of the way up, and turns straight back, may be a partial.
+spec fn Miss.is_stuck_below(self, top: Int) -> Bool {
+  bottom = @rise.start.height
+  hung_from = @sinking.start.time - 400_000
+  @highest - bottom < (top - bottom) * 3 / 4
+    or (@rise.end.time <= hung_from
+      and every effort in @efforts { not effort.is_upward() or effort.end.time <= hung_from })
+}
+
+// Says that a later stroke is a further rise, a wobble or a sag.
+spec fn Miss.goes_on_through(self, effort: Stroke) -> Bool {
+  to = effort.end.height
+  effort.end.time >= @rise.end.time
+    and max(@rise.start.height + 20, @highest - 100) < to <= @highest
+    and (effort.is_upward() or to >= @highest - 20 or @sinks_late(effort))
+}
+
+spec fn Miss.is_ended_by_sinking(self) -> Bool {
+  @sinking.end.height <= max(@rise.start.height + 20, @rise.end.height - 100)
+}
+
+// Says that a lowering began 0.75 s or more after the rise, even if 10 mm of it went unseen.
+spec fn Miss.sinks_late(self, lowering: Stroke) -> Bool {
+  Stroke { start, end, .. } = lowering
+  fall = start.height - end.height
+  fall >= 10
+    and end.time >= start.time
+    and start.time - (end.time - start.time) / fall * 10 >= @rise.start.time + 750_000
+}
+
 // The bar makes a stroke, or is left where it is.
 pub type Event = moved(Stroke) | left(Point)
 

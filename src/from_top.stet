@@ -201,6 +201,10 @@ pub spec fn FromTop.is_at_rack(self, reach: Int) -> Bool {
 
 pub spec fn FromTop.awaits_lowering(self) -> Bool { @stage is :up | :lost(_) | :rescued(_) }
 
+pub spec fn FromTop.descent(self) -> Stroke? {
+  if @stage is :down(descent) { descent } else { none }
+}
+
 pub spec fn FromTop.awaits_rescue(self, bottom: Int) -> Bool {
   @stage is :lost(failure) and failure.bottom == bottom
 }

@@ -177,6 +177,11 @@ pub spec fn Judge.top(self) -> Height? {
   if self is :from_top(rules) { rules.top } else { none }
 }
 
+// The stroke that brought a squat or a bench press to the bottom, while the bar is there.
+pub spec fn Judge.descent(self) -> Stroke? {
+  if self is :from_top(rules) { rules.descent() } else { none }
+}
+
 pub spec fn Judge.awaits_rescue(self, bottom: Int) -> Bool {
   self is :from_top(rules) and rules.awaits_rescue(bottom)
 }

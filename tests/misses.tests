@@ -1,9 +1,10 @@
 // Squats and bench presses that stick on the way up, and have to be reported as failed.
 
+import random
 import /barbell { Setup, Tracker }
 import /src/attempt { Outcome }
 import /src/judge { Exercise }
-import /src/lifter { Move, is_near }
+import /src/lifter { Device, Move, is_near, perform }
 import ./gym { Played, on_each_device, play_set }
 
 const unracked: List<Move> = [:to(60, 500), :hold(1000)]
@@ -48,4 +49,38 @@ test "a quick, small rise that sinks back is no attempt, even if it sinks slowly
     each([:to(-290, 300)], [:to(-290, 2000)], [:to(-255, 300), :hold(600), :to(-290, 300)])
   moves = after_effort([Move.to(-220, 300)] + sinking, 1000)
   expect set_of(:bench_press, 350, moves).is_one(:full, 350)
+}
+
+// The margins on 50 mm, 85% and 0.75 s are for what a pause and the noise can hide.
+test "wherever a lift sticks, it has failed, and only her own lifts count" (
+  is_squat: Bool,
+  seed: u64,
+) {
+  var rng = random.new(seed), planned = List<Outcome>()
+  exercise: Exercise = if is_squat { :squat } else { :bench_press }
+  device = Device { period_ms: rng.between(2, 40), noise_mm: rng.below(3), seed }
+  (top, range) = (rng.between(40, 150), rng.between(350, 750))
+  bottom = top - range
+  var moves: List<Move> = [:hold(1000), :to(top, 600), :hold(1000)]
+  for _ in 0..rng.between(1, 4) {
+    moves += [:to(bottom, 1200), :hold(rng.between(1, 1000))]
+    is_missed = rng.chance(0.6)
+    if is_missed {
+      rise = rng.between(65, if rng.chance(0.5) { 110 } else { range * 80 / 100 })
+      rise_ms = rng.between(300, 2000)
+      moves += [:to(bottom + rise, rise_ms), :hold(max(1050 - rise_ms, 600) + rng.below(2000))]
+      if rng.chance(0.3) {
+        moves += [:to(bottom + rise / 2, 500), :hold(rng.between(1, 1000))]
+      }
+
+      moves += [:to(bottom, rng.between(300, 1500)), :hold(rng.between(1, 3000))]
+    }
+
+    moves += [:to(top, 1200), :hold(1000)]
+    planned.push(if is_missed { :failed } else { :full })
+  }
+
+  var tracker =
+    Tracker.new(Setup { exercise, usual_range_mm: if rng.chance(0.5) { range } else { none } })
+  expect play_set(edit tracker, perform(moves + racked, device)).outcomes() == planned
 }
