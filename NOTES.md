@@ -1,7 +1,9 @@
 # Notes
 
 ## Open questions
-None.
+- Should a brisk squat or bench press that turns back at 75 to 85% of the way up be failed, if its
+  rise took 0.75 s? It rose 50 mm and came down, but it never stuck, so it's still partial. Calling
+  it failed would also take her next lift for a rescue.
 
 ## Rules that must always hold
 1. Taking the bar off the rack never counts as a repetition, and nor does putting it back. Within
@@ -45,6 +47,8 @@ None.
 - A lift that turns back before the top is partial if it got half way (three quarters for a squat or
   bench press), never stalled, averaged 0.25 m/s and hung for under 0.4 s. Otherwise it failed, even
   if it was held on purpose.
+- A squat or bench press has begun to sink with the lowering that takes it over 20 mm down, unless
+  it rises again. So a small rise that sags within 0.75 s hasn't stuck, however long it then hangs.
 - After a failed squat or bench press, nothing counts until the bar is back up, so an unaided second
   try from the bottom is missed. A spotter's help that comes before a failure is reported can't be
   seen, and that lift counts.

@@ -186,6 +186,19 @@ You don't give the height of lockout, so it's guessed until a set's first lift s
 
 ## Failing a squat or bench press
 
+**A lift that rises 5 cm or more and sinks back has failed, if it began to sink 0.75 s or more after
+leaving the bottom and wasn't only a bounce.** The limits are:
+
+- A smaller rise, or one under 10 cm that sinks sooner, is taken for settling at the bottom. If a
+  spotter then lifts the bar within 10 s, that's a full lift. So is one that she never moved at all.
+- It has sunk back once it's 10 cm down, or within 2 cm of the bottom. A spotter who takes it before
+  that can't be seen, and the lift counts as one that stalled.
+- A pause can hide the first centimeter of a slow movement. So a rise may be judged either way if
+  it's within about that of 5 cm, or within a quarter of a second of 0.75 s. A bar that sinks at
+  under 3 cm a second may seem to have stuck first.
+- A lift that got 85% of the way up hasn't failed, so its rescue counts. Nor has a brisk one that
+  turns straight back from three quarters of the way, which is partial.
+
 After a failed lift, nothing counts until the bar is back up, so a spotter's rescue isn't a
 repetition. **A second try doesn't bring it back up if it ends over 3 cm below both the top and the
 hooks, and under 90% of the day's range above the failed lift's bottom.** The limits are:
@@ -303,11 +316,20 @@ Most of these claims are in proofs/strokes.stet.
     ended.
   - A deadlift rises 50 mm or more and is put back down. Any handling before the first stays lower
     than that.
+- **Misses.** A squat or bench press that sticks and sinks back is reported as failed, from its
+  bottom, however it stalls and sags first. That's if all of these hold:
+  - It follows a descent that's deep enough to count, and its first stroke rises 50 mm or more. That
+    takes over 0.35 s, or doesn't come straight from a hard landing.
+  - It stays under 85% of the way to the top that the library found, and under 90% of the day's
+    range. If it gets three quarters of the way, it sinks back 0.4 s or more after its last rise.
+  - Its sags end under 100 mm below its highest point and over 20 mm above its bottom. It then sinks
+    to within 20 mm of its bottom, or 100 mm below the end of its first stroke.
+  - Each lowering to over 20 mm below its highest point begins 0.75 s or more after it left the
+    bottom, with as much time to spare as 10 mm of that lowering takes.
 - **Rescues.** Once a squat or bench press has been reported as failed, and if the day's range is
   known, no try that falls short is reported, however many there are. Nor is the rescue that follows
   them, if it sags by under 100 mm. Falling short is as in "Failing a squat or bench press", from
-  the top that the library found. **It isn't proved that a failure is reported.** After one that
-  isn't, as when the bar sticks in its first 100 mm, the rescue counts as a lift.
+  the top that the library found.
 - **Unracking a press again.** If the bar is lowered straight from the shoulders to the hooks, by
   one stroke from over 30 mm above them, and rests for 0.75 s, its next rise isn't reported, however
   high. The library has to have found the shoulders, 35 mm or more from the bar's place.

@@ -6,7 +6,8 @@ import ./cord { Distance, Height, Point, hooks_mm }
 import ./day_range { covers }
 import ./stroke { Stroke }
 
-// A smaller rise that sinks again is a second bounce at the bottom, and the attempt goes on.
+// A smaller rise that sinks again without sticking is a second bounce at the bottom, and the
+// attempt goes on.
 const least_attempt_mm = 100
 
 type Stage =
@@ -40,7 +41,11 @@ pub fn FromTop.new(rack_reach: Distance) -> FromTop {
 
 // Takes the next stroke, and returns the attempt that it ends, if any.
 pub fn FromTop.judge(edit self, stroke: Stroke, range: Distance?) -> Verdict? {
-  if edit @stage is :rising(attempt) { attempt.note_gap(stroke) }
+  if edit @stage is :rising(attempt) {
+    attempt.note_gap(stroke)
+    attempt.note_sinking(stroke)
+  }
+
   if stroke.is_upward() { @lift(stroke, range) } else { @lower(stroke, range) }
 }
 
@@ -124,12 +129,13 @@ fn FromTop.turn_back(edit self, attempt: Attempt, lowering: Stroke, range: Dista
     return verdict
   }
 
-  if attempt.range() < least_attempt_mm or attempt.is_rebound() {
+  if (attempt.range() < least_attempt_mm and not attempt.has_stuck()) or attempt.is_rebound() {
     @stage = :down(attempt.descent.map(first => joined(first, lowering)) else lowering)
     return none
   }
 
-  outcome = attempt.short_outcome(@depth(attempt) * 3 / 4, lowering.start)
+  least_partial = max(@depth(attempt) * 3 / 4, least_attempt_mm)
+  outcome = attempt.short_outcome(least_partial, lowering.start)
   @stage = if outcome is :failed { :lost(Failure.new(attempt)) } else { :down(lowering) }
   Verdict { attempt, outcome }
 }
@@ -203,6 +209,10 @@ pub spec fn FromTop.awaits_lowering(self) -> Bool { @stage is :up | :lost(_) | :
 
 pub spec fn FromTop.descent(self) -> Stroke? {
   if @stage is :down(descent) { descent } else { none }
+}
+
+pub spec fn FromTop.rising(self) -> Attempt? {
+  if @stage is :rising(attempt) { attempt } else { none }
 }
 
 pub spec fn FromTop.awaits_rescue(self, bottom: Int) -> Bool {

@@ -1,6 +1,6 @@
 // Chooses the rules that an exercise's strokes are judged by.
 
-import ./attempt { Lift, Outcome, Verdict }
+import ./attempt { Attempt, Lift, Outcome, Verdict }
 import ./cord { Distance, Height, Point }
 import ./from_bottom { FromBottom }
 import ./from_top { FromTop }
@@ -180,6 +180,11 @@ pub spec fn Judge.top(self) -> Height? {
 // The stroke that brought a squat or a bench press to the bottom, while the bar is there.
 pub spec fn Judge.descent(self) -> Stroke? {
   if self is :from_top(rules) { rules.descent() } else { none }
+}
+
+// The squat or bench press that's on its way up.
+pub spec fn Judge.rising(self) -> Attempt? {
+  if self is :from_top(rules) { rules.rising() } else { none }
 }
 
 pub spec fn Judge.awaits_rescue(self, bottom: Int) -> Bool {

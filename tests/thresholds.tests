@@ -28,6 +28,35 @@ test "a brisk squat that turns back is partial from three quarters of the way up
   expect outcomes(:squat, squat_down + [:to(-420 + rise, 700), :to(-420, 700)])[0] == outcome
 }
 
+test "a squat that sinks back has stuck if it rose 50 mm, and began to sink after 0.75 s" {
+  (rise, hold_ms, outcome) = each(
+    (50, 1000, Outcome.failed),
+    (49, 1000, Outcome.full),
+    (70, 400, Outcome.failed),
+    (70, 300, Outcome.full),
+  )
+  effort: List<Move> = [:hold(500), :to(-420 + rise, 400), :hold(hold_ms), :to(-420, 400)]
+  expect outcomes(:squat, squat_down + effort + [:to(80, 1000)]) == [outcome]
+}
+
+test "it has begun to sink once it's over 20 mm down, unless it rises again" {
+  (sag, to, outcome) =
+    each((20, -350, Outcome.failed), (21, -351, Outcome.full), (40, -330, Outcome.failed))
+  effort: List<Move> = [
+    :to(-330, 400),
+    :to(-330 - sag, 200),
+    :to(to, 300),
+    :hold(1000),
+    :to(-420, 400),
+  ]
+  expect outcomes(:squat, squat_down + effort + [:to(80, 1000)]) == [outcome]
+}
+
+test "a brisk squat that turns back near the top hasn't stuck, even after 0.75 s" {
+  moves = squat_down + [:to(-20, 1000), :to(-420, 1000), :to(80, 1000)]
+  expect outcomes(:squat, moves) == [:partial, :full]
+}
+
 test "a brisk deadlift is partial from half way" {
   (rise, outcome) = each((253, Outcome.partial), (247, Outcome.failed))
   expect outcomes(:deadlift, [:to(rise, 600), :to(0, 600)]) == [outcome]
