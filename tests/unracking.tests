@@ -3,7 +3,7 @@
 import /barbell { Setup, Tracker }
 import /src/lifter { Device, Move, devices, is_near, perform }
 import /src/report { Repetition }
-import ./gym { Played, play, play_set }
+import ./gym { Played, on_each_device, play, play_set }
 
 const on_hooks = [Move.hold(1000)]
 const racked: List<Move> = [:to(0, 700), :hold(1000)]
@@ -114,6 +114,20 @@ test "so do a push press, a touch-and-go press and a failed one" {
 test "so do presses from shoulders below the hooks" {
   out = unrack(each(150, 240, 340)) + [:to(-160, 2000), :hold(1000)]
   expect set_of(out + presses(2, -160) + [:to(150, 2000)] + racked).is_clean(2)
+}
+
+test "so do presses that end under 200 mm above the lift-off, and the way back to the hooks doesn't" {
+  var tracker = Tracker.new(Setup { exercise: :overhead_press, usual_range_mm: each(430, none) })
+  count = each(5, 0)
+  var moves: List<Move> = [:to(100, 500), :to(-140, 1000), :hold(1000)]
+  for _ in 0..count {
+    moves += [:to(290, 1000), :hold(500), :to(-140, 1000), :hold(1000)]
+  }
+
+  moves += [:to(170, 1000), :to(0, 600), :hold(2000)]
+  reps = play_set(edit tracker, on_each_device(moves)).reps
+  expect reps.size == count
+  expect reps.all(rep => rep.outcome is :full and is_near(rep.range_mm, 430, 10))
 }
 
 test "an unracking that goes overhead doesn't count after a false start" {
