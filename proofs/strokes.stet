@@ -130,6 +130,25 @@ spec fn is_whole_descent(last: Cycle, cycle: Cycle, range: Distance?) -> Bool {
   turn > from or from >= last.second.end.height or 10 * (from - turn) >= 9 * (range else 0)
 }
 
+// A long rise from below the hooks is reported once, whatever came before and wherever it's
+// lowered.
+pub fn counts_press_from_below(edit judge: Judge, range: Distance?, press: Cycle) -> Bool {
+  spec from = press.first.start.height
+  spec turn = press.first.end.height
+
+  proved require judge is :from_bottom(_) and judge.has_nothing_open()
+  proved require from < -30 and turn > 200 and turn - from > 300
+  proved require press.first.end.time - press.first.start.time > 350_000
+  proved require press.second.start.height == turn and press.second.end.height <= turn - 100
+  claim result and judge.has_nothing_open()
+
+  early = judge.judge(press.first, range)
+  late = judge.judge(press.second, range)
+  if early is not none and late is not none { return false }
+  attempt = (early else late)?.attempt else return false
+  attempt.start == press.first.start and attempt.top == press.first.end
+}
+
 // A lift that goes on through any `efforts`, gets no higher than `highest`, and then sinks back.
 pub data Miss { rise: Stroke, efforts: List<Stroke>, sinking: Stroke, highest: Height }
 

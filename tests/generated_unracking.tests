@@ -78,10 +78,10 @@ fn Client.unrack_after_false_start(edit self) {
   @wait(500, 3000)
 }
 
-fn Client.press(edit self) {
+fn Client.press(edit self, may_stall: Bool = true) {
   start_ms = @now_ms
   var stall_ms = 0
-  if @rng.chance(0.3) {
+  if may_stall and @rng.chance(0.3) {
     @go(@rng.between(max(@lowest_stall, @shoulders + 60), @shoulders + @range * 7 / 10), 400, 800)
     stall_ms = @rng.between(500, 1700)
     @wait(stall_ms, stall_ms)
@@ -171,6 +171,26 @@ test "so they are from shoulders that are near the hooks, or below them" (seed: 
     client.wait(1000, 1000)
     client.unrack_to_low_shoulders()
     for _ in 0..client.rng.between(1, 4) { client.press() }
+    client.put_back()
+    rng = client.rng
+
+    client.expect_presses(play_set(edit tracker, perform(client.moves, device)).reps)
+  }
+}
+
+test "and from shoulders well below the hooks, however high or low the lift-off was" (seed: u64) {
+  var rng = random.new(seed), tracker = Tracker.new(Setup { exercise: :overhead_press })
+  device = Device { period_ms: rng.between(2, 40), noise_mm: rng.below(3), seed }
+  shoulders = rng.between(-250, -40)
+  top = max(shoulders + 300, 200) + rng.between(10, 200)
+
+  for _ in 0..2 {
+    var client = Client { shoulders, range: top - shoulders, rng }
+    client.wait(1000, 1000)
+    client.stop_between(20, if client.rng.chance(0.7) { 300 } else { 600 })
+    client.go(shoulders, 700, 1500)
+    client.wait(500, 3000)
+    for _ in 0..client.rng.between(1, 4) { client.press(may_stall: false) }
     client.put_back()
     rng = client.rng
 
