@@ -83,8 +83,9 @@
   Later ones need 30 mm, and 100 mm below lockout. So put the device where walking out reads as a
   descent of less than the first figure.
 - A set's first overhead press has to get 200 mm above where the bar was carried, and later ones 100
-  mm. But 300 mm above both its start and the hooks is enough, unless it may be from the hooks. A
-  lower rise that's followed by a wait of 2 s was only the lifter getting set.
+  mm. But 300 mm above both its start and the hooks is enough, unless it may be from the hooks. So
+  is README.md's long rise from below them, which counts even if it then fails. A lower rise that's
+  followed by a wait of 2 s was only the lifter getting set.
 - A press's rise to no more than 180 mm above the hooks, that's then lowered to within 30 mm of
   them, was racking the bar, unless it has already been reported.
 - An unracking that's lowered by over 300 mm, to the shoulders, doesn't count as carrying the bar.

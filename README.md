@@ -223,8 +223,14 @@ stops within 18 cm above the hooks.** To pass on to a client:
 > than that, lower it in one movement, and leave it there for two seconds. Don't otherwise rest it
 > at the height of the hooks.
 
-Outside that limit, the cord can't tell the two apart:
+**A rise of over 30 cm, from over 3 cm below the hooks to over 20 cm above them, is a press however
+high the lift-off was.**
 
+Outside those limits, the cord can't tell the two apart:
+
+- From shoulders below the hooks, racking the bar by a rise like that is a press too. A shorter or
+  lower press is lost unless it gets 20 cm above the lift-off, or 10 cm after the set's first. One
+  that stops at the height of the hooks, or waits 2 s before it's that high, may be cut in two.
 - An extra step that ends higher than 18 cm may be taken for a press, or for the start of one.
 - If the first press after unracking stalls below 18 cm, it counts once, but is measured from the
   stall, and so may be called partial or failed. From shoulders at the height of the hooks, so is
@@ -316,6 +322,9 @@ Most of these claims are in proofs/strokes.stet.
     ended.
   - A deadlift rises 50 mm or more and is put back down. Any handling before the first stays lower
     than that.
+- **Presses from below the hooks.** One stroke of over 300 mm and 0.35 s, from over 30 mm below the
+  hooks to over 200 above, that's then lowered by 100 mm, is reported once and whole. That's however
+  the bar left the rack, so long as no earlier rise is still waiting to be judged.
 - **Misses.** A squat or bench press that sticks and sinks back is reported as failed, from its
   bottom, however it stalls and sags first. That's if all of these hold:
   - It follows a descent that's deep enough to count, and its first stroke rises 50 mm or more. That
@@ -339,8 +348,8 @@ Most of these claims are in proofs/strokes.stet.
 - That real lifts are found, the phases themselves, and whether a short lift is partial or failed.
 - That a good squat or bench press is called full, and that putting the bar back is no part of a
   lift.
-- Presses from shoulders within 30 mm of the hooks or below them, a press's low stall, and a lift
-  that's bounced or inched up.
+- Other presses from shoulders within 30 mm of the hooks or below them, a press's low stall, and a
+  lift that's bounced or inched up.
 - That a clean lift counts once its set has had anything else in it, such as a stall, a rescue, a
   racking or a second walkout.
 - Unracking a press again, if the bar was lifted on its way back to the hooks.

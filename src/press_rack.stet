@@ -122,7 +122,7 @@ pub fn PressRack.is_pressed(self) -> Bool { @bar is :pressed }
 pub fn PressRack.is_cleared_by(self, attempt: Attempt) -> Bool {
   is_guess = @pressed_from is none or @is_in_doubt(attempt)
   clearance = if is_guess { first_clearance_mm } else { clearance_mm }
-  if attempt.top.height > @carried + clearance { return true }
+  if attempt.top.height > @carried + clearance or is_press_from_below(attempt) { return true }
 
   // However high the bar was carried, a long rise is a press, unless it may be from the hooks.
   may_be_from_hooks = @shoulders is none and is_at_hooks(attempt.start.height)
@@ -144,6 +144,7 @@ pub fn PressRack.is_in_doubt(self, rise: Attempt) -> Bool {
 // One that stopped on the way up may have had a press in it, so that's left to count.
 pub fn PressRack.was_unracking(self, rise: Attempt, lowering: Stroke) -> Bool {
   @is_in_doubt(rise)
+    and not is_press_from_below(rise)
     and rise.longest_stall == 0
     and lowering.end.height >= rise.start.height + drift_mm
 }
@@ -151,6 +152,14 @@ pub fn PressRack.was_unracking(self, rise: Attempt, lowering: Stroke) -> Bool {
 // Putting the bar back may take it as high as a stage of unracking, and then down to the hooks.
 pub fn is_racking(rise: Attempt, lowering: Stroke) -> Bool {
   rise.top.height <= usual_unrack_mm and is_at_hooks(lowering.end.height)
+}
+
+// A long rise from below the hooks isn't unracking, and if it clears them by this much it isn't
+// racking either. So it doesn't matter how the bar was lifted off.
+fn is_press_from_below(rise: Attempt) -> Bool {
+  rise.start.height < -hooks_mm
+    and rise.top.height > first_clearance_mm
+    and rise.range() > overhead_mm
 }
 
 fn PressRack.is_racked_at(self, height: Height) -> Bool {

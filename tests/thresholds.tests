@@ -95,6 +95,22 @@ test "a later press has to get 100 mm above where the bar is carried" {
   expect outcomes(:overhead_press, press + [:to(205, 500), :to(100, 500)]) == [:full, :failed]
 }
 
+test "a rise of over 300 mm, from over 30 below the hooks to over 200 above, is a press" {
+  (from, to, count) =
+    each((-100, 201, 1), (-99, 201, 0), (-140, 200, 0), (-31, 280, 1), (-30, 280, 0))
+  moves: List<Move> = [:to(150, 600), :to(from, 1000), :hold(1000), :to(to, 1000), :to(from, 1000)]
+  expect outcomes(:overhead_press, moves).size == count
+}
+
+test "so is one that fails, or that comes down somewhere else after a low lift-off" {
+  out: List<Move> = [:to(150, 600), :to(-100, 1000), :hold(1000), :to(400, 1000), :to(-100, 1000)]
+  failure: List<Move> = [:hold(1000), :to(230, 1000), :hold(1000), :to(-100, 1000)]
+  expect outcomes(:overhead_press, out + failure) == [:full, :failed]
+
+  eased_out: List<Move> = [:to(40, 600), :to(-160, 1000), :hold(1000)]
+  expect outcomes(:overhead_press, eased_out + [:to(340, 1000), :to(-100, 1000)]) == [:full]
+}
+
 test "a lower rise is only getting set if the press comes 2 s later" {
   (wait_ms, bottom) = each((1850, 100), (2100, 170))
   moves = press + [:to(170, 500), :hold(wait_ms), :to(600, 1000), :to(100, 1000)]
