@@ -207,6 +207,14 @@ test "putting the bar back isn't an attempt, even if it goes higher than it did 
   expect set_of(out + presses(2, shoulders) + [:to(175, 1500)] + racked).is_clean(2)
 }
 
+test "nor is it if the way back from low shoulders covers the day's range" {
+  (lift_off, top) = each((62, 213), (20, 225))
+  out = unrack(lift_off) + [:to(-250, 800), :hold(1000)]
+  press: List<Move> = [:to(top, 1000), :hold(500), :to(-250, 1000), :hold(500)]
+  expect set_of(out + press + press + [:to(177, 1100), :hold(1400)] + racked).outcomes()
+    == [:full, :full]
+}
+
 test "but a press that gets as high and comes back to the shoulders has failed" {
   failure: List<Move> = [:to(175, 1500), :to(60, 700), :hold(1000)]
   expect set_of(unrack(60) + presses(1, 60) + failure + racked).outcomes() == [:full, :failed]
