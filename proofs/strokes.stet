@@ -279,6 +279,16 @@ spec fn falls_short(event: Event, top: Int, bottom: Int, range: Int) -> Bool {
   not stroke.is_upward() or (to < top - 30 and to < -30 and 10 * (to - bottom) < 9 * range)
 }
 
+// Lifting a press's bar to README.md's limit and lowering it to the hooks is never reported.
+pub fn counts_racking(edit judge: Judge, range: Distance?, rise: Stroke, lowering: Stroke) -> Bool {
+  proved require judge.is_of_press() and judge.has_nothing_open()
+  proved require rise.start.height < rise.end.height <= 180
+  proved require not lowering.is_upward() and lowering.end.height.abs() <= 30
+  claim not result
+
+  judge.judge(rise, range) is not none or judge.judge(lowering, range) is not none
+}
+
 // Once the shoulders are known, a bar that rests on the hooks is unracked afresh, to any height.
 pub fn counts_later_unracking(
   edit judge: Judge,

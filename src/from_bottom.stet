@@ -138,6 +138,8 @@ pub spec fn FromBottom.is_at_rack(self, reach: Int) -> Bool {
 
 pub spec fn FromBottom.awaits_lowering(self) -> Bool { @stage is :counted(_) }
 
+pub spec fn FromBottom.is_of_press(self) -> Bool { @rack is not none }
+
 pub spec fn FromBottom.is_on_hooks(self) -> Bool { @rack is some(rack) and rack.is_on_hooks() }
 
 pub spec fn FromBottom.has_nothing_open(self) -> Bool {

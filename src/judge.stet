@@ -97,6 +97,8 @@ pub spec fn Judge.awaits_lowering(self) -> Bool {
   }
 }
 
+pub spec fn Judge.is_of_press(self) -> Bool { self is :from_bottom(rules) and rules.is_of_press() }
+
 pub spec fn Judge.is_on_hooks(self) -> Bool { self is :from_bottom(rules) and rules.is_on_hooks() }
 
 // Says that this is a deadlift's or a press's judge, and that no rise so far can yet be reported.
