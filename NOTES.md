@@ -87,7 +87,7 @@
   is README.md's long rise from below them, which counts even if it then fails. A lower rise that's
   followed by a wait of 2 s was only the lifter getting set.
 - A press's rise to no more than 180 mm above the hooks, that's then lowered to within 30 mm of
-  them, was racking the bar, unless it has already been reported.
+  them, was racking the bar. So one that low is reported only once it's lowered or left.
 - An unracking that's lowered by over 300 mm, to the shoulders, doesn't count as carrying the bar.
 - A press's bar is back on the hooks once it has been lowered to within 30 mm of them and rested for
   0.75 s, if that's 35 mm or more from the shoulders. Those are where the set's first press was

@@ -339,6 +339,8 @@ Most of these claims are in proofs/strokes.stet.
   known, no try that falls short is reported, however many there are. Nor is the rescue that follows
   them, if it sags by under 100 mm. Falling short is as in "Failing a squat or bench press", from
   the top that the library found.
+- **Racking a press.** A rise to no more than 180 mm above the hooks isn't reported as it ends, or
+  when its next stroke lowers it to within 30 mm of them, if no earlier rise is waiting to be judged.
 - **Unracking a press again.** If the bar is lowered straight from the shoulders to the hooks, by
   one stroke from over 30 mm above them, and rests for 0.75 s, its next rise isn't reported, however
   high. The library has to have found the shoulders, 35 mm or more from the bar's place.

@@ -3,7 +3,7 @@
 import ./attempt { Attempt, Lift, Outcome, Verdict, getting_set_time, is_settled }
 import ./cord { Distance, Point }
 import ./day_range { covers }
-import ./press_rack { PressRack, is_racking }
+import ./press_rack { PressRack, is_racking, may_be_racking }
 import ./stroke { Stroke }
 
 // Rolling the bar, bracing or pulling out the slack raises it by less than this.
@@ -82,7 +82,9 @@ fn FromBottom.lift(edit self, take low_rise: Attempt?, lift: Stroke, range: Dist
   // Short of the day's range, or with none to go by, a stop may be only a stall.
   :rising(attempt) = @stage else return none
   if not covers(attempt.range(), try range) or attempt.is_rebound() { return none }
-  if @rack is some(rack) and rack.is_in_doubt(attempt) { return none }  // Its lowering will tell.
+
+  // If it may be only handling at the rack, its lowering will tell.
+  if @rack is some(rack) and (rack.is_in_doubt(attempt) or may_be_racking(attempt)) { return none }
   @count(attempt, :full)
 }
 

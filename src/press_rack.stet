@@ -151,8 +151,10 @@ pub fn PressRack.was_unracking(self, rise: Attempt, lowering: Stroke) -> Bool {
 
 // Putting the bar back may take it as high as a stage of unracking, and then down to the hooks.
 pub fn is_racking(rise: Attempt, lowering: Stroke) -> Bool {
-  rise.top.height <= usual_unrack_mm and is_at_hooks(lowering.end.height)
+  may_be_racking(rise) and is_at_hooks(lowering.end.height)
 }
+
+pub fn may_be_racking(rise: Attempt) -> Bool { rise.top.height <= usual_unrack_mm }
 
 // A long rise from below the hooks isn't unracking, and if it clears them by this much it isn't
 // racking either. So it doesn't matter how the bar was lifted off.
