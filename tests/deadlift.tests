@@ -1,5 +1,6 @@
+import /barbell { Setup, Tracker }
 import /src/lifter { Move, devices, is_near }
-import ./gym { play }
+import ./gym { on_each_device, play, play_set }
 
 const pull: List<Move> = [:hold(500), :to(550, 1000), :hold(500)]
 const put_down: List<Move> = [:to(0, 1000), :hold(500)]
@@ -103,4 +104,17 @@ test "one that's inched up and gets no further has failed" {
 test "rolling the bar and pulling out the slack don't add up to a lift, if they're 2 s apart" {
   played = play(:deadlift, [:to(35, 400), :hold(2200), :to(60, 300)] + rep, each(devices))
   expect played.outcomes() == [:full] and played.reps[0].stall_us == 0
+}
+
+test "a bounce that comes to rest 25 mm from where it landed is no part of the next lift" {
+  var tracker = Tracker.new(Setup { exercise: :deadlift, usual_range_mm: each(600, none) })
+  lift: List<Move> = [:to(600, 1000), :hold(500)]
+  dropped: List<Move> = [:fall(0, 350), :fly(80, 130), :fall(25, 110), :hold(3000)]
+  moves = lift + dropped + lift + [:to(0, 1000), :hold(1000)]
+  played = play_set(edit tracker, on_each_device(moves))
+  expect played.outcomes() == [:full, :full] and is_near(played.reps[0].range_mm, 600, 10)
+
+  second = played.reps[1]
+  expect second.stall_us == 0 and not second.is_bounced and not second.is_tired
+  expect is_near(second.range_mm, 575, 10)
 }
