@@ -31,6 +31,8 @@
 15. Unless the trainer asks for loads to be carried, a set has only the load that she gave it.
 16. A squat or bench press that sticks and sinks back, as README.md defines it, is reported as
     failed. When the day's range is known, its rescue isn't a repetition.
+17. A dropped deadlift's or press's bounce that falls over half way back never makes her next lift
+    look slower.
 
 ## Other rules
 - A report is never revised.

@@ -5,6 +5,7 @@ part of proved
 pub data Bounce { rise: Stroke, fall: Stroke }
 
 // Once a deadlift or a press has been dropped, none of its bounces counts, whatever came before.
+// Nor does any leave a trace, so `times_lift_alone` goes on from there.
 pub fn reports_while_bouncing(
   edit judge: Judge,
   range: Distance?,
@@ -16,7 +17,7 @@ pub fn reports_while_bouncing(
   proved require lift.is_upward()
     and drop.end.height <= min(lift.end.height - 120, drop.start.height)
   proved require every at, bounce in bounces { follows(bounce, fall_before(at, drop, bounces)) }
-  claim not result
+  claim not result and judge.has_landed(fall_before(bounces.size, drop, bounces))
 
   _ = judge.judge(lift, range)
   _ = judge.judge(drop, range)
@@ -37,8 +38,25 @@ spec fn fall_before(at: Int, drop: Stroke, bounces: [Bounce]) -> Stroke {
 // The last bounces are too gentle to be recognized, but they're also too low to be attempts.
 spec fn follows(bounce: Bounce, landing: Stroke) -> Bool {
   Bounce { rise, fall } = bounce
+  is_back = fall.end.height <= rise.start.height + 20
+    or 2 * fall.end.height < rise.start.height + rise.end.height
+
   (is_bounce(landing, rise.start, rise.end) or 0 < rise.end.height - rise.start.height < 50)
-    and fall.end.height <= min(rise.start.height + 20, fall.start.height)
+    and is_back
+    and not fall.is_upward()
+}
+
+// Once the bar has landed, whatever is reported of the next lift is measured from its stroke alone.
+pub fn times_lift_alone(edit judge: Judge, range: Distance?, landing: Stroke, next: Cycle) -> Bool {
+  proved require judge.has_landed(landing)
+    and next.first.is_upward()
+    and not next.second.is_upward()
+  claim result
+
+  early = judge.judge(next.first, range)
+  late = judge.judge(next.second, range)
+  attempt = (early else late)?.attempt else return true
+  attempt.start == next.first.start and attempt.top == next.first.end and attempt.longest_stall == 0
 }
 
 // A lowering and then a lift, for a squat or a bench press, and otherwise the reverse.

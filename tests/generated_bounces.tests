@@ -3,6 +3,7 @@
 import random
 import /barbell { Setup, Tracker }
 import /src/attempt { Outcome }
+import /src/judge { Exercise }
 import /src/lifter { Device, Move, is_near, perform }
 import ./gym { play_set }
 
@@ -75,4 +76,35 @@ test "a press counts once if it's dropped on the hooks or the floor" (seed: u64)
   moves += dropped(top, if rng.chance(0.5) { 0 } else { -1200 }, rng.between(5, 55))
   played = play_set(edit tracker, perform(moves + [:hold(2000)], any_device(edit rng)))
   expect played.outcomes() == List.filled(count, Outcome.full)
+}
+
+// The bar may hop aside or spring back out of a mat, and so come to rest higher than it landed.
+test "wherever a bounce comes to rest, the next lift is as fast as ever" (
+  is_press: Bool,
+  seed: u64,
+) {
+  var rng = random.new(seed)
+  exercise: Exercise = if is_press { :overhead_press } else { :deadlift }
+  var rest = if is_press { rng.between(50, 120) } else { 0 }
+  floor = rest
+  range = rng.between(500, 900)
+  var moves: List<Move> = [:to(floor, 700), :hold(1000)], starts = List<Int>()
+  for _ in 0..rng.between(2, 4) {
+    starts.push(rest)
+    top = rest + range
+    rise = rng.between(30, 250)
+    rest = floor + rng.between(0, rise / 2 - 6)
+    moves += [:to(top, 1000), :hold(rng.between(300, 1000)), :fall(floor, fall_ms(top - floor))]
+    moves += [Move.fly(floor + rise, fall_ms(rise))] + dropped(floor + rise, rest, rng.below(40))
+    moves.push(:hold(rng.between(600, 12_000)))
+  }
+
+  var tracker = Tracker.new(Setup { exercise })
+  reps = play_set(edit tracker, perform(moves, any_device(edit rng))).reps
+  expect reps.size == starts.size
+  for at, rep in reps {
+    expect rep.outcome is :full and is_near(rep.bottom_mm, starts[at], 14)
+    expect rep.stall_us == 0 and not rep.is_bounced and not rep.is_tired
+    expect is_near(rep.lifting_us, 1_000_000, 100_000)
+  }
 }
