@@ -160,6 +160,11 @@ A stall under 5 cm, with one long pull after it, is the slack coming out of the 
 measured from there, so it may fall short of the day's range. A 420 mm lift that stalls at 45 mm and
 is held at the top is reported as failed.
 
+When a deadlift's or a press's rise is only a bounce, and falls over half way back, it's no part of
+the next lift. One of 5 cm or more that stays higher than that still begins a lift that follows
+within 10 s, which then reads as stalled and slow. So does a squat's or bench press's bounce that
+stays over 2 cm above where it landed, and falls by under 10 cm.
+
 ## Unracking a squat or bench press
 
 A cord that slants to the rack makes walking out look like a descent, and walking in like a lift. To
@@ -309,7 +314,8 @@ Most of these claims are in proofs/strokes.stet.
 - **Bounces.** A bounce is never reported if it begins within 0.25 s of a landing at 0.6 m/s or
   more, and rises for at most 0.35 s and two thirds of the fall. A higher one may count. When a
   deadlift or a press is dropped by 120 mm or more, no run of such bounces is reported, even if it
-  includes gentler ones of under 50 mm.
+  includes gentler ones of under 50 mm, so long as each falls over half way back. If the stroke after
+  them is lowered and reported, it's measured from its own start, with no stall.
 - **In a set of nothing but clean lifts, each is reported once.** It's measured from its bottom to
   its end, with no stall and none of the unracking, if that kept to the limits above. But a squat or
   bench press that rises over a ninth beyond its descent may be measured only to where that began.

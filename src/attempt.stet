@@ -110,6 +110,12 @@ fn time_leaving(height: Height, start: Point, end: Point) -> Int {
 
 pub fn Attempt.is_ended_by(self, lowering: Stroke) -> Bool { @is_over_at(lowering.end.height) }
 
+// Says that this was only a bounce, and has fallen over half way back. A dropped bar needn't come
+// to rest where it landed.
+pub fn Attempt.is_spent_bounce(self, lowering: Stroke) -> Bool {
+  @is_rebound() and 2 * (@top.height - lowering.end.height) > @range()
+}
+
 fn Attempt.is_over_at(self, height: Height) -> Bool {
   height <= max(@top.height - lowered_mm, @start.height + wobble_mm)
 }

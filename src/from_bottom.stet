@@ -99,6 +99,7 @@ fn inched(take low_rise: Attempt?, descent: Stroke?, lift: Stroke) -> Attempt {
 
 fn FromBottom.lower(edit self, lowering: Stroke, range: Distance?) -> Verdict? {
   verdict: Verdict? = match @stage {
+    :rising(attempt) if attempt.is_spent_bounce(lowering) => none
     :rising(attempt) | :counted(attempt) if not attempt.is_ended_by(lowering) => return none
     :rising(attempt) if @rack is some(rack) and rack.was_unracking(attempt, lowering) => none
     :rising(attempt) if @rack is not none and is_racking(attempt, lowering) => none

@@ -81,7 +81,7 @@ pub fn PressRack.note_pressed(edit self, attempt: Attempt) {
 // overhead to where it began, and not to the bar's own place on the hooks.
 pub fn PressRack.reclaim_press(edit self, lowering: Stroke) -> Attempt? {
   rise = try @doubtful
-  if not rise.is_ended_by(lowering) { return none }
+  if not rise.is_ended_by(lowering) and not rise.is_spent_bounce(lowering) { return none }
   @doubtful = none
 
   bottom = lowering.end.height
