@@ -3,7 +3,7 @@
 import /barbell { Setup, Tracker }
 import /src/judge { Exercise }
 import /src/lifter { Move, devices, is_near, perform }
-import ./gym { Played, play, play_set }
+import ./gym { Played, on_each_device, play, play_set }
 
 const unrack: List<Move> = [:hold(500), :to(100, 500), :to(60, 400), :to(80, 400), :hold(1000)]
 const rerack: List<Move> = [:to(55, 400), :to(95, 400), :to(0, 500), :hold(1000)]
@@ -58,6 +58,21 @@ test "a bounce is part of its repetition, even if the bar falls back before it's
   bounce: List<Move> = each([:fly(80, 900)], [:fly(-290, 170), :fall(-410, 160)])
   played = set_of([Move.fall(-420, 600)] + bounce + up + rerack)
   expect played.outcomes() == [:full] and played.reps[0].is_bounced
+}
+
+test "a lift that begins 2 s after a hard landing isn't marked as bounced" {
+  var tracker = Tracker.new(Setup { exercise: :squat, usual_range_mm: 500 })
+  landing: List<Move> = [
+    :to(60, 500),
+    :hold(1000),
+    :fall(-440, 600),
+    :to(-380, 300),
+    :to(-440, 2000),
+  ]
+  moves = landing + [:to(60, 1000), :hold(1000), :to(0, 600), :hold(1000)]
+  played = play_set(edit tracker, on_each_device(moves))
+  expect played.outcomes() == [:full] and is_near(played.reps[0].range_mm, 500, 10)
+  expect not played.reps[0].is_bounced
 }
 
 test "a shallow repetition is partial, and so is one that isn't locked out" {
