@@ -108,3 +108,43 @@ test "wherever a bounce comes to rest, the next lift is as fast as ever" (
     expect is_near(rep.lifting_us, 1_000_000, 100_000)
   }
 }
+
+test "a lift is marked as bounced just if it comes straight from a hard landing" (
+  exercise: Exercise,
+  seed: u64,
+) {
+  var rng = random.new(seed), planned = List<Bool>()
+  lowers_first = exercise is :squat | :bench_press
+  held = if exercise is :deadlift { 0 } else { 100 }
+  bottom = if lowers_first { held - 500 } else { held }
+  var moves: List<Move> = [:to(held, 700), :hold(1000)]
+  if not lowers_first {
+    moves += [:to(bottom + 500, 1000), :hold(500)]
+    planned.push(false)
+  }
+
+  for _ in 0..rng.between(1, 4) {
+    is_hard = rng.chance(0.7)
+    moves.push(if is_hard { :fall(bottom, rng.between(400, 700)) } else { :to(bottom, 1200) })
+
+    // She may settle first, by a wait or by small rises that sink gently back.
+    settles = rng.below(3)
+    for _ in 0..settles {
+      if rng.chance(0.3) {
+        moves.push(:hold(rng.between(600, 2000)))
+      } else {
+        moves += [
+          :to(bottom + rng.between(25, 45), rng.between(200, 300)),
+          :to(bottom, rng.between(400, 1500)),
+        ]
+      }
+    }
+
+    moves += [:fly(bottom + 500, 1000), :hold(800)]
+    planned.push(is_hard and settles == 0)
+  }
+
+  var tracker = Tracker.new(Setup { exercise, usual_range_mm: 500 })
+  played = play_set(edit tracker, perform(moves, any_device(edit rng)))
+  expect played.reps.map(rep => rep.is_bounced) == planned
+}
