@@ -18,9 +18,6 @@ pub const lowered_mm = 100
 // A low rise that's followed by a wait this long was only the lifter getting set.
 pub const getting_set_time = 2 * second
 
-// A bar that arrives at the bottom this fast has hit something.
-const impact_speed = 600
-
 // A bar in free flight stops rising within this time, unless it goes higher than 600 mm.
 const flight_time = 350 * millisecond
 
@@ -122,9 +119,7 @@ fn Attempt.is_over_at(self, height: Height) -> Bool {
 
 // Says whether the bar came straight back up from an impact.
 pub fn Attempt.is_bounced(self) -> Bool {
-  @descent is some(fall)
-    and fall.arrival_speed >= impact_speed
-    and fall.end.time_to(@start) < pause_time
+  @descent?.last_impact() is some(impact) and impact.time_to(@start) < pause_time
 }
 
 // Says whether the bounce alone explains the rise, with nobody lifting.
@@ -146,8 +141,8 @@ pub fn Attempt.short_outcome(self, least_range: Int, given_up: Point) -> Outcome
 
 // Says that a rise was only the bar bouncing, in the figures that NOTES.md gives.
 pub spec fn is_bounce(fall: Stroke, start: Point, top: Point) -> Bool {
-  fall.arrival_speed >= 600
-    and 0 <= start.time - fall.end.time < 250_000
+  hard_landing(fall) is some(landing)
+    and 0 <= start.time - landing.time < 250_000
     and 0 <= top.time - start.time <= 350_000
     and 0 < 3 * (top.height - start.height) <= 2 * (fall.start.height - fall.end.height)
 }
@@ -170,5 +165,10 @@ pub spec fn Attempt.is_of(self, lift: Lift) -> Bool {
 // Says that the bar landed gently, or had been down for a quarter of a second by `time`.
 pub spec fn is_settled(descent: Stroke?, time: Int) -> Bool {
   fall = descent else return true
-  fall.arrival_speed < 600 or time - fall.end.time >= 250_000
+  landing = hard_landing(fall) else return true
+  time - landing.time >= 250_000
+}
+
+spec fn hard_landing(fall: Stroke) -> Point? {
+  if fall.arrival_speed >= 600 { fall.end } else { fall.earlier_impact }
 }

@@ -140,12 +140,13 @@ fn FromTop.turn_back(edit self, attempt: Attempt, lowering: Stroke, range: Dista
   Verdict { attempt, outcome }
 }
 
-// A descent that a small rise interrupted has hit something, or has a gap, if either part does.
+// A descent that a small rise interrupted keeps its last impact, and has a gap if either part does.
 fn joined(first: Stroke, rest: Stroke) -> Stroke {
   Stroke {
     ..first,
     end: rest.end,
-    arrival_speed: max(first.arrival_speed, rest.arrival_speed),
+    arrival_speed: rest.arrival_speed,
+    earlier_impact: first.last_impact(),
     gap_from: first.gap_from else rest.gap_from,
   }
 }

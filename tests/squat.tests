@@ -75,6 +75,11 @@ test "a lift that begins 2 s after a hard landing isn't marked as bounced" {
   expect not played.reps[0].is_bounced
 }
 
+test "one that begins within 0.25 s of it is, even after a second, gentle touch" {
+  landing: List<Move> = [:fall(-420, 600), :to(-395, 80), :to(-420, 100), :fly(80, 900)]
+  expect play(:squat, unrack + landing + rerack).reps.map(lift => lift.is_bounced) == [true]
+}
+
 test "a shallow repetition is partial, and so is one that isn't locked out" {
   shallow = [Move.to(each(-300, -80), 800)] + up
   unlocked = down + [:to(-20, 700)]
