@@ -84,3 +84,20 @@ test "wherever a lift sticks, it has failed, and only her own lifts count" (
     Tracker.new(Setup { exercise, usual_range_mm: if rng.chance(0.5) { range } else { none } })
   expect play_set(edit tracker, perform(moves + racked, device)).outcomes() == planned
 }
+
+// A bench press from low hooks, which gets 63% of the way up and is tipped onto them.
+fn tipped_onto_hooks(rise: List<Move>) -> List<Move> {
+  [Move.to(150, 600), :hold(1000), :to(-200, 1200)] + rise + [:hold(2000), :to(0, 300), :hold(2000)]
+}
+
+test "a lift that stalls, sticks and is racked has failed, and doesn't set the day's range" {
+  usual_range_mm: Int? = each(350, none)
+  var tracker = Tracker.new(Setup { exercise: :bench_press, usual_range_mm })
+  moves = tipped_onto_hooks([:to(-100, 700), :hold(1000), :to(20, 1500)])
+  expect play_set(edit tracker, on_each_device(moves)).is_one(:failed, 220)
+  expect tracker.range_mm() == usual_range_mm
+}
+
+test "a brisk one that's racked there is partial" {
+  expect set_of(:bench_press, 350, tipped_onto_hooks([:to(20, 600)])).is_one(:partial, 220)
+}
