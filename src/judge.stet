@@ -37,6 +37,10 @@ pub fn Judge.judge(edit self, stroke: Stroke, range: Distance?) -> Verdict? {
     fits_range(verdict.outcome, verdict.attempt.range(), range, self is :from_top(_))
   }
 
+  claim if result is some(verdict) and (old self).top() is some(top) {
+    verdict.outcome is :failed or not is_miss(verdict.attempt, top, range)
+  }
+
   claim every exercise: Exercise {
     if (old self).is_at_rack(exercise) and is_within_reach(exercise, stroke.end.height) {
       result is none and @is_at_rack(exercise)
@@ -62,6 +66,10 @@ pub fn Judge.abandon(edit self, now: Point, range: Distance?) -> Verdict? {
   claim if result is some(verdict) and self is :from_top(_) { verdict.attempt.start.height < -30 }
   claim if result is some(verdict) {
     fits_range(verdict.outcome, verdict.attempt.range(), range, self is :from_top(_))
+  }
+
+  claim if result is some(verdict) and (old self).top() is some(top) {
+    verdict.outcome is :failed or not is_miss(verdict.attempt, top, range)
   }
 
   match edit self {
@@ -116,6 +124,15 @@ pub spec fn Judge.has_landed(self, fall: Stroke) -> Bool {
 pub spec fn fits_range(outcome: Outcome, rise: Int, range: Distance?, lowers_first: Bool) -> Bool {
   goal = range else return true
   if outcome is :full { 10 * rise >= 9 * goal } else { 10 * rise < 9 * goal or lowers_first }
+}
+
+// Says that a lift stalled or was slow, and got neither 85% of the way up nor 90% of the day's
+// range.
+spec fn is_miss(attempt: Attempt, top: Int, range: Distance?) -> Bool {
+  rise = attempt.range()
+  (attempt.longest_stall > 0 or attempt.mean_speed() < 250)
+    and 100 * rise < 85 * (top - attempt.start.height)
+    and not (range is some(goal) and 10 * rise >= 9 * goal)
 }
 
 // Says that the bar is down, and that a rise to `top` would begin this lift.
