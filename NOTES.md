@@ -68,7 +68,8 @@
 - One whose descent covered the day's range may run on into racking, and is then measured only as
   far as its top. That's if it rises by over a ninth more than each of these: its descent, the day's
   range, and the way to the last lift's top.
-- A squat or bench press that got 85% of the way back up hasn't failed.
+- A squat or bench press that got 85% of the way back up hasn't failed. For a shorter one that's
+  left, "at the hooks" is no more than 30 mm below them or the top, whichever is lower.
 - Since it may have been lowered straight from the rack, it's also back up once it covers the day's
   range and may be at lockout. That's no more than 20 mm below the set's last lockout, or before
   there is one, 200 mm below the hooks for a squat and 80 mm for a bench press.

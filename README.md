@@ -204,6 +204,13 @@ leaving the bottom and wasn't only a bounce.** The limits are:
 - A lift that got 85% of the way up hasn't failed, so its rescue counts. Nor has a brisk one that
   turns straight back from three quarters of the way, which is partial.
 
+**A lift that's left under 85% of the way up has failed if it stalled or averaged under 0.25 m/s,
+even at the hooks.** It's left when the set ends, or the bar has been still for 10 s. The limits are:
+
+- One that's left at the hooks hasn't failed if it was brisk, or covers the day's range. With no
+  range to go by, it's full.
+- If the bar is taken out again within the 10 s, that reads as the rest of a lift that stalled.
+
 After a failed lift, nothing counts until the bar is back up, so a spotter's rescue isn't a
 repetition. **A second try doesn't bring it back up if it ends over 3 cm below both the top and the
 hooks, and under 90% of the day's range above the failed lift's bottom.** The limits are:
@@ -341,6 +348,9 @@ Most of these claims are in proofs/strokes.stet.
     to within 20 mm of its bottom, or 100 mm below the end of its first stroke.
   - Each lowering to over 20 mm below its highest point begins 0.75 s or more after it left the
     bottom, with as much time to spare as 10 mm of that lowering takes.
+- **Short struggles.** If a squat or bench press that stalled or averaged under 0.25 m/s is reported,
+  and it's under both 85% of the way to the top that the library found and 90% of any day's range,
+  it's failed. That's wherever the bar was left.
 - **Rescues.** Once a squat or bench press has been reported as failed, and if the day's range is
   known, no try that falls short is reported, however many there are. Nor is the rescue that follows
   them, if it sags by under 100 mm. Falling short is as in "Failing a squat or bench press", from
@@ -353,7 +363,8 @@ Most of these claims are in proofs/strokes.stet.
 
 ## What's only tested
 
-- That real lifts are found, the phases themselves, and whether a short lift is partial or failed.
+- That real lifts are found, the phases themselves, and whether any other short lift is partial or
+  failed.
 - That a good squat or bench press is called full, and that putting the bar back is no part of a
   lift.
 - Other presses from shoulders within 30 mm of the hooks or below them, a press's low stall, and a

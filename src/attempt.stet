@@ -130,11 +130,12 @@ pub fn Attempt.is_rebound(self) -> Bool {
     and 3 * @range() <= 2 * fall.distance()
 }
 
+pub fn Attempt.is_grinding(self) -> Bool { @longest_stall > 0 or @mean_speed() < grinding_speed }
+
 // Judges a lift that never reached the top, and was given up at `given_up`. To be a partial, it has
 // to have risen by `least_range` with no struggle.
 pub fn Attempt.short_outcome(self, least_range: Int, given_up: Point) -> Outcome {
-  has_struggled =
-    @longest_stall > 0 or @mean_speed() < grinding_speed or @top.time_to(given_up) >= hanging_time
+  has_struggled = @is_grinding() or @top.time_to(given_up) >= hanging_time
 
   if has_struggled or @range() < least_range { :failed } else { :partial }
 }

@@ -57,7 +57,12 @@ pub fn FromTop.abandon(edit self, now: Point, range: Distance?) -> Verdict? {
     :down(_) | :up | :lost(_) | :rescued(_) => return none
   }
 
-  if @is_nearly_up(attempt) or @is_safe(now.height) { return @complete(attempt, range) }
+  // Getting to the hooks doesn't save a struggle that fell short of the day's range.
+  is_miss = attempt.is_grinding() and (range is none or is_shallow(attempt.range(), range))
+  if @is_nearly_up(attempt) or (@is_safe(now.height) and not is_miss) {
+    return @complete(attempt, range)
+  }
+
   @stage = :lost(Failure.new(attempt))
   Verdict { attempt, outcome: :failed }
 }

@@ -98,6 +98,12 @@ test "a lift that stalls, sticks and is racked has failed, and doesn't set the d
   expect tracker.range_mm() == usual_range_mm
 }
 
+test "once it has been reported, the lifts after it count" {
+  miss = tipped_onto_hooks([:to(-100, 700), :hold(1000), :to(20, 1500)]) + [:hold(10_000)]
+  again: List<Move> = [:to(150, 600), :hold(1000), :to(-200, 1200), :to(150, 1000), :hold(1000)]
+  expect set_of(:bench_press, each(350, none), miss + again).outcomes() == [:failed, :full]
+}
+
 test "a brisk one that's racked there is partial" {
   expect set_of(:bench_press, 350, tipped_onto_hooks([:to(20, 600)])).is_one(:partial, 220)
 }

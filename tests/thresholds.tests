@@ -80,10 +80,25 @@ test "with no range to go by, a deadlift is full from 200 mm" {
   expect play(:deadlift, [:to(rise, 600), :to(0, 600)]).outcomes() == [outcome]
 }
 
-test "a squat that's back at the hooks hasn't failed, however high its descent began" {
+test "a brisk squat that's back at the hooks hasn't failed, however high its descent began" {
   (top, outcome) = each((-27, Outcome.partial), (-40, Outcome.failed))
   moves: List<Move> = [:to(200, 700), :to(-300, 1200), :to(top, 1000), :hold(1000)]
   expect outcomes(:squat, moves) == [outcome]
+}
+
+test "but it has if it averaged under 0.25 m/s or stalled, unless it covers the day's range" {
+  (rise, outcome) = each(
+    ([Move.to(0, 1100)][..], Outcome.partial),
+    ([Move.to(0, 1400)][..], Outcome.failed),
+    ([Move.to(-150, 200), :hold(500), :to(0, 200)][..], Outcome.failed),
+  )
+
+  ending: List<Move> = each([], [:hold(11_000)])
+  moves = [Move.to(200, 700), :to(-300, 1200)] + rise + [:hold(1000)] + ending
+  expect outcomes(:squat, moves) == [outcome]
+
+  deep: List<Move> = [:to(200, 700), :to(-480, 1200), :to(0, 2500), :hold(1000)]
+  expect outcomes(:squat, squat + deep + ending) == [:full, :full]
 }
 
 test "after a squat, a bar that's left within a walkout of the hooks hasn't failed" {
