@@ -1,6 +1,7 @@
 import /barbell { Setup, Tracker }
+import /src/attempt { Outcome }
 import /src/lifter { Move, is_near, perform }
-import ./gym { play, play_set }
+import ./gym { at_rest, on_each_device, play, play_set, reading_of }
 
 fn deadlift(height: Int, ms: Int) -> List<Move> { [:to(height, ms), :to(0, 1000), :hold(500)] }
 
@@ -48,6 +49,23 @@ test "with the client's usual range, a short first attempt isn't full" {
   moves = deadlift(300, 2000) + deadlift(350, 600) + deadlift(480, 800)
   expect play_set(edit tracker, perform(moves)).outcomes() == [:failed, :partial, :full]
   expect tracker.range_mm() == 480
+}
+
+test "squats that shrink a little at a time don't take the day's range with them" {
+  var tracker = Tracker.new(Setup { exercise: :squat, usual_range_mm: 500 })
+  var moves: List<Move> = [:to(60, 500), :hold(1000)], outcomes = List<Outcome>()
+  for depth in [455, 415, 415, 380, 380, 380, 380, 345, 440] {
+    moves += [:to(60 - depth, 1200), :to(60, 1000), :hold(1000)]
+  }
+
+  tracker.begin_set(at_rest)
+  for point in on_each_device(moves + [:to(0, 600), :hold(1000)]) {
+    if tracker.push(reading_of(point)) is some(rep) { outcomes.push(rep.outcome) }
+    expect tracker.range_mm() == if outcomes.is_empty() { 500 } else { 475 }
+  }
+
+  expect tracker.end_set() is none
+  expect outcomes == [Outcome.full] + List.filled(7, Outcome.partial) + [:full]
 }
 
 test "a high bounce isn't a lift, even if it covers the day's range" {
