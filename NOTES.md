@@ -33,6 +33,8 @@
     failed. When the day's range is known, its rescue isn't a repetition.
 17. A dropped deadlift's or press's bounce that falls over half way back never makes her next lift
     look slower.
+18. The day's range never falls below 95% of the longest that it has been on this tracker, rounded
+    down. The usual range counts as its first value.
 
 ## Other rules
 - A report is never revised.

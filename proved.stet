@@ -181,6 +181,21 @@ pub fn day_matches(setup: Setup, calls: [Call]) -> Bool {
     and day.failed == given.count(rep => rep.outcome == :failed)
 }
 
+// The day's range never falls below 95% of the longest that the caller has seen, after any calls.
+pub fn range_gives_way(setup: Setup, calls: [Call]) -> Bool {
+  claim if succeeds { not result }
+
+  var tracker = Tracker.new(setup), longest = setup.usual_range_mm else 0
+  for call in calls {
+    _ = make(edit tracker, call)
+    range = tracker.range_mm() else 0
+    if range < longest * 95 / 100 { return true }
+    longest = max(longest, range)
+  }
+
+  false
+}
+
 // A load that's given before a call leaves the same report and the same tracker as one given after.
 // So no load changes a repetition, and it doesn't matter when a load is given.
 pub fn load_can_wait(tracker: Tracker, number: Int, load_g: Int, call: Call) -> ProofOnly<Bool> {

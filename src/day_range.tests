@@ -22,6 +22,18 @@ test "a long, shallow warm-up is outgrown within five lifts" {
   expect learned(List.filled(30, Distance(350)) + List.filled(5, Distance(500))) == 500
 }
 
+test "whatever is learned, the range is the median or 95% of its longest, whichever is more" (
+  lifts: List<Distance>,
+) {
+  var range = DayRange.new(), longest = 0
+  for at, lift in lifts {
+    range.learn(lift)
+    median = lifts[..=at].sorted().reversed()[min(at + 1, 9) / 2]
+    longest = max(longest, median)
+    expect range.distance() == max(median, longest * 95 / 100)
+  }
+}
+
 test covers {
   450, 500 => true
   449, 500 => false
