@@ -42,8 +42,6 @@
   exception is a bar that was nudged 10 to 30 mm from its place, as below.
 - Where a real rescue reads as a try, rule 8 wins, and nothing counts until the bar has been back to
   the hooks.
-- The day's range doesn't give way to shorter lifts by itself, so that the trainer sees when a
-  client cuts her depth.
 - A wrong length that the bar could have made is believed.
 - A deadlift's stall under 50 mm, with one long pull after it, is the slack coming out.
 - The trainer doesn't give the height of lockout. It's guessed until a set's first squat or bench
@@ -60,7 +58,7 @@
   deadlift or press if it rises 200 mm. If it's over a ninth longer than the rest, none of those is
   full until a new tracker is made.
 - The bar is moving once it has gone 10 mm, and has paused when 5 mm takes it 0.25 s.
-- The day's range is the median of the nine longest full lifts. A full lift covers 90% of it.
+- Of two middle lifts, the median is the shorter. A full lift covers 90% of the day's range.
 - A lift is reported when it stops or turns at 90% of the way to the top or more, so a stall above
   that isn't measured. A shorter one, or a deadlift or press with no range to go by, is reported
   once it's lowered.

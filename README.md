@@ -146,7 +146,10 @@ the set. The limits are:
 
 ## The day's range
 
-The range doesn't give way to shorter lifts by itself, so you can see when a client cuts her depth.
+The range is the median of the day's nine longest full lifts, but **never less than 95% of the
+longest that it has been on this tracker,** rounded down. The usual range counts as its first value.
+So you can see when a client cuts her depth, though a lift of 86% of that longest may still be full.
+
 But a first lift that's too long sets it too. After one of 570 mm, or a first squat that ran on into
 racking, her usual 500 mm lifts are partial or failed all day, and no fatigue is shown.
 
@@ -307,7 +310,8 @@ any such mistake.
   heavier one at which she failed. For any three points, whether their line falls and the kilogram
   at which it reaches a speed are exact. The rest of the estimate is only tested.
 - **The day's range** is the median of the nine longest full lifts in all the day's sets, counting
-  the usual range as one. Once it's known, no lift is full without covering 90% of it, and any
+  the usual range as one, or 95% of the longest that it has been, if that's more. So it never falls
+  below 95% of anything that `range_mm` has returned. Once it's known, no lift is full without covering 90% of it, and any
   reported deadlift or press that does is full.
 - **Refusals.** A reading is refused if it's out of range, out of order, over 60 s later than the
   last good one or needs over 10 m/s, and is otherwise taken during a set if it needs 1 m/s or less.

@@ -58,6 +58,8 @@ export fn Tracker.new(setup: Setup) -> Tracker fails Refusal {
     result.range.full_lifts == if setup.usual_range_mm is some(usual) { [usual] } else { [] }
   }
 
+  claim if succeeds { result.longest_range() == (setup.usual_range_mm else 0) }
+
   if not 1 <= setup.loss_limit_percent <= 100 { fail :bad_loss_limit }
 
   var range = DayRange.new()
@@ -263,9 +265,10 @@ export fn Tracker.day_summary(self) -> DaySummary {
 // Returns what the bar is doing now.
 export fn Tracker.phase(self) -> Phase { @set?.motion.phase else :paused }
 
-// Returns the day's range of movement, once a full repetition has shown it.
+// Returns the day's range of movement, once a full repetition has shown it. It never falls below
+// 95% of the longest that it has been.
 export fn Tracker.range_mm(self) -> Distance? {
-  claim is_range_of(result, @range.full_lifts)
+  claim is_range_of(result, @range.full_lifts, @range.peak)
 
   @range.distance()
 }
@@ -314,6 +317,8 @@ pub spec fn Tracker.load_given_to(self, number: Int) -> Load? {
 }
 
 pub spec fn Tracker.sets(self) -> [SetLog] { @day }
+
+pub spec fn Tracker.longest_range(self) -> Int { @range.peak }
 
 pub spec fn Tracker.carries_loads(self) -> Bool { @setup.carries_loads }
 
@@ -364,8 +369,9 @@ spec fn with_new(reported: [Repetition], returned: Repetition?) -> [Repetition] 
 }
 
 // Says that a repetition was judged by the day's range as it was, and was learned from just if it
-// was full.
+// was full. The range's peak is the longest that it has been.
 spec fn Tracker.has_ranged(self, before: Tracker, returned: Repetition?) -> Bool {
+  if @range.peak != max(before.range.peak, @range.distance() else 0) { return false }
   lifts = before.range.full_lifts
   rep = returned else return @range.full_lifts == lifts
   lowers_first = @setup.exercise is :squat | :bench_press

@@ -187,6 +187,8 @@ pub fn range_gives_way(setup: Setup, calls: [Call]) -> Bool {
 
   var tracker = Tracker.new(setup), longest = setup.usual_range_mm else 0
   for call in calls {
+    invariant tracker.longest_range() == longest
+
     _ = make(edit tracker, call)
     range = tracker.range_mm() else 0
     if range < longest * 95 / 100 { return true }

@@ -172,7 +172,7 @@ const tolerance_mm = 14
 
 test "every attempt is reported as what it was" (exercise: Exercise, mount: Mount, seed: u64) {
   var rng = random.new(seed), tracker = Tracker.new(Setup { exercise, mount })
-  var full_ranges = List<Int>()
+  var full_ranges = List<Int>(), median = 0, peak = 0
   device = Device { period_ms: rng.between(5, 40), noise_mm: rng.below(3), seed }
   range = rng.between(350, 750)
 
@@ -188,11 +188,14 @@ test "every attempt is reported as what it was" (exercise: Exercise, mount: Moun
     for i, rep in played.reps {
       expect is_near(rep.bottom_mm, client.planned[i].bottom, tolerance_mm)
       expect is_near(rep.bottom_mm + rep.range_mm, client.planned[i].top, tolerance_mm)
-      if rep.outcome is :full { full_ranges.push(rep.range_mm) }
+      if rep.outcome is :full {
+        full_ranges.push(rep.range_mm)
+        median = full_ranges.sorted().reversed()[min(full_ranges.size, 9) / 2]
+        peak = max(peak, median)
+      }
     }
 
-    longest = full_ranges.sorted().reversed()
-    expect tracker.range_mm() == longest[min(longest.size, 9) / 2]
+    expect tracker.range_mm() == max(median, peak * 95 / 100)
   }
 }
 
