@@ -7,7 +7,8 @@
 
 ## Rules that must always hold
 1. Taking the bar off the rack never counts as a repetition, and nor does putting it back. Within
-   the limit that README.md gives, it's no part of one either, or of the day's range.
+   the limit that README.md gives, it's no part of one either, or of the day's range. A squat or
+   bench press has to go back on hooks no more than 30 mm below where the set began.
 2. A lift that stalls and then continues counts once.
 3. The full, partial and failed attempts in a summary exactly match those already reported.
 4. A dropped bar's bounces never count as attempts.

@@ -192,6 +192,9 @@ You don't give the height of lockout, so it's guessed until a set's first lift s
 - A set's first squat has to get 20 cm below the hooks, or nothing counts. Walking out toward a
   device that's above the bar reads as a rise, so put such a device over the rack.
 
+**The bar has to go back on hooks no more than 3 cm below where the set began,** or taking it out
+again may count. To use lower hooks, end the set and begin another.
+
 ## Failing a squat or bench press
 
 **A lift that rises 5 cm or more and sinks back has failed, if it began to sink 0.75 s or more after
@@ -213,6 +216,9 @@ even at the hooks.** It's left when the set ends, or the bar has been still for 
 - One that's left at the hooks hasn't failed if it was brisk, or covers the day's range. With no
   range to go by, it's full.
 - If the bar is taken out again within the 10 s, that reads as the rest of a lift that stalled.
+
+**A bar that's dropped from the top after its last lift is a failed attempt,** since it reads just as
+one that she couldn't get up. Rack it, or end the set before she drops it.
 
 After a failed lift, nothing counts until the bar is back up, so a spotter's rescue isn't a
 repetition. **A second try doesn't bring it back up if it ends over 3 cm below both the top and the

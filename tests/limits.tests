@@ -2,6 +2,7 @@
 
 import /barbell { Setup, Tracker }
 import /src/cord { Point }
+import /src/judge { Exercise }
 import /src/lifter { Device, Move, devices, is_near, perform }
 import ./gym { play, play_set }
 
@@ -51,4 +52,18 @@ test "if the day's range is much too short, a first squat that fails near the to
   var tracker = Tracker.new(Setup { exercise: :squat, usual_range_mm: 340 })
   moves: List<Move> = [:to(80, 600), :to(-420, 1200), :to(-100, 1500), :hold(700), :to(-420, 1000)]
   expect play_set(edit tracker, perform(moves)).outcomes()[0] == :full
+}
+
+const bench: List<Move> = [:to(60, 600), :hold(1000), :to(-290, 1200), :to(60, 1000), :hold(1000)]
+
+test "taking the bar out again may count, from hooks over 30 mm below where the set began" {
+  (hooks, count) = each((-27, 2), (-60, 3))
+  moves = bench + [:to(hooks, 600), :hold(2000)] + bench
+  expect play(each(Exercise.bench_press, :squat), moves, each(devices)).reps.size == count
+}
+
+test "a bar that's dropped from the top after its last lift is a failed attempt" {
+  moves = bench + [:fall(-1200, 507), :fly(-1000, 200), :fall(-1200, 200), :hold(2000)]
+  expect play(each(Exercise.bench_press, :squat), moves, each(devices)).outcomes()
+    == [:full, :failed]
 }
