@@ -4,6 +4,9 @@
 - Should a brisk squat or bench press that turns back at 75 to 85% of the way up be failed, if its
   rise took 0.75 s? It rose 50 mm and came down, but it never stuck, so it's still partial. Calling
   it failed would also take her next lift for a rescue.
+- Should a press that fails be reported, if it rose over 300 mm from below the hooks to over 200
+  above? It is, by the rule for such a rise. But the second review's first question, which was
+  settled as it stood, has one from -100 to 230 that wasn't.
 
 ## Rules that must always hold
 1. Taking the bar off the rack never counts as a repetition, and nor does putting it back. Within
@@ -105,6 +108,10 @@
 - A deadlift that rises under 50 mm isn't an attempt. Smaller rises add up to one, if they're under
   2 s apart and the bar doesn't come down between them, and so do a press's once the bar has been
   pressed. Until they do, one pull of 50 mm or more begins the lift afresh.
+- A squat's or bench press's rises of under 20 mm don't begin a lift. One that's inched or crept up
+  is measured from where it first rises that far at once, and so may be partial, with no stall.
+- A low rise that doesn't come back down starts the lift's clock, if it's 20 mm for a squat or
+  bench press, or 50 mm for a deadlift or press. The wait after it is then a stall.
 - A lift is bounced if it begins within 0.25 s of the bar landing at 0.6 m/s or more. If it also
   ends within 0.35 s and two thirds of the fall, it's only a bounce.
 - A lowering that stops or bounces is timed only from there, unless a squat or bench press was
@@ -113,6 +120,9 @@
 - A lift has a gap if readings stopped for 0.3 s while the bar was moving, or it had moved by the
   time they came back, anywhere from the lowering before it until it's reported or lowered. It
   counts, but isn't compared.
+- A lift with a gap is judged by what was seen. If it's full it may set the day's range, and if it's
+  failed it may lower the estimate, or have the next squat or bench press taken for its rescue.
+- A silence that hides a press's lift-off may lose the set's presses.
 - A reading is too fast if, allowing 20 mm, it needs over 10 m/s, or a gain of more than 1 m/s and 3
   g on the bar's recent speed. A wrong length that persists is believed once the bar could have got
   there.

@@ -140,6 +140,8 @@ the set. The limits are:
 
 - A wrong time that's less far ahead, or one that begins a set, still costs the readings until the
   clock catches up. If the one that begins a set is over 60 s behind, the set has to be begun again.
+- A wrong time that's 10 s or more ahead ends the attempt under way, as a bar that's left does. So a
+  squat that's paused at the bottom then fails.
 - A wrong length that the bar could have made is believed. At 25 readings a second, one spike of
   7 cm is a failed deadlift. A longer fault can be a very fast full lift, and then later ones look
   tired.
@@ -211,14 +213,15 @@ leaving the bottom and wasn't only a bounce.** The limits are:
   turns straight back from three quarters of the way, which is partial.
 
 **A lift that's left under 85% of the way up has failed if it stalled or averaged under 0.25 m/s,
-even at the hooks.** It's left when the set ends, or the bar has been still for 10 s. The limits are:
+even at the hooks.** It's left when the set ends, or the bar has been still for 10 s. The limits
+are:
 
 - One that's left at the hooks hasn't failed if it was brisk, or covers the day's range. With no
   range to go by, it's full.
 - If the bar is taken out again within the 10 s, that reads as the rest of a lift that stalled.
 
-**A bar that's dropped from the top after its last lift is a failed attempt,** since it reads just as
-one that she couldn't get up. Rack it, or end the set before she drops it.
+**A bar that's dropped from the top after its last lift is a failed attempt,** since it reads just
+as one that she couldn't get up. Rack it, or end the set before she drops it.
 
 After a failed lift, nothing counts until the bar is back up, so a spotter's rescue isn't a
 repetition. **A second try doesn't bring it back up if it ends over 3 cm below both the top and the
@@ -255,7 +258,8 @@ Outside those limits, the cord can't tell the two apart:
 - An extra step that ends higher than 18 cm may be taken for a press, or for the start of one.
 - If the first press after unracking stalls below 18 cm, it counts once, but is measured from the
   stall, and so may be called partial or failed. From shoulders at the height of the hooks, so is
-  one that stalls up to 2 cm above where the bar was lifted off to.
+  any later press that stalls that low, and a first one that stalls up to 2 cm above where the bar
+  was lifted off to.
 - A press that fails below 18 cm and comes down to the hooks is taken for racking.
 - A press from a second's pause in a dip, at the height of the hooks, may be taken for unracking.
 - Until a press has been lowered to her shoulders, a bar that she puts back looks like one that's
@@ -275,8 +279,8 @@ These hold for any readings. The claims are on the calls in barbell.stet, and th
 calls are in proved.stet.
 
 **Here, "full" and "failed" mean what the library reported.** That this is what she really did is
-only tested, and REVIEWS.md has cases where it isn't. The counts, the volume and the estimate share
-any such mistake.
+only tested, and the limits above and in NOTES.md give cases where it isn't. The counts, the volume
+and the estimate share any such mistake.
 
 - **Unracking.** Nothing is reported in a set while the bar has stayed near the rack: no more than
   200 mm below the hooks for a squat, 80 mm below for a bench press, or 200 mm above for an overhead
@@ -317,8 +321,8 @@ any such mistake.
   at which it reaches a speed are exact. The rest of the estimate is only tested.
 - **The day's range** is the median of the nine longest full lifts in all the day's sets, counting
   the usual range as one, or 95% of the longest that it has been, if that's more. So it never falls
-  below 95% of anything that `range_mm` has returned. Once it's known, no lift is full without covering 90% of it, and any
-  reported deadlift or press that does is full.
+  below 95% of anything that `range_mm` has returned. Once it's known, no lift is full without
+  covering 90% of it, and any reported deadlift or press that does is full.
 - **Refusals.** A reading is refused if it's out of range, out of order, over 60 s later than the
   last good one or needs over 10 m/s, and is otherwise taken during a set if it needs 1 m/s or less.
   Both speeds allow 20 mm. The refusal is `too_late` just for those late ones that are in range. A
@@ -331,8 +335,8 @@ Most of these claims are in proofs/strokes.stet.
 - **Bounces.** A bounce is never reported if it begins within 0.25 s of a landing at 0.6 m/s or
   more, and rises for at most 0.35 s and two thirds of the fall. A higher one may count. When a
   deadlift or a press is dropped by 120 mm or more, no run of such bounces is reported, even if it
-  includes gentler ones of under 50 mm, so long as each falls over half way back. If the stroke after
-  them is lowered and reported, it's measured from its own start, with no stall.
+  includes gentler ones of under 50 mm, so long as each falls over half way back. If the stroke
+  after them is lowered and reported, it's measured from its own start, with no stall.
 - **In a set of nothing but clean lifts, each is reported once.** It's measured from its bottom to
   its end, with no stall and none of the unracking, if that kept to the limits above. But a squat or
   bench press that rises over a ninth beyond its descent may be measured only to where that began.
@@ -358,15 +362,16 @@ Most of these claims are in proofs/strokes.stet.
     to within 20 mm of its bottom, or 100 mm below the end of its first stroke.
   - Each lowering to over 20 mm below its highest point begins 0.75 s or more after it left the
     bottom, with as much time to spare as 10 mm of that lowering takes.
-- **Short struggles.** If a squat or bench press that stalled or averaged under 0.25 m/s is reported,
-  and it's under both 85% of the way to the top that the library found and 90% of any day's range,
-  it's failed. That's wherever the bar was left.
+- **Short struggles.** If a squat or bench press that stalled or averaged under 0.25 m/s is
+  reported, and it's under both 85% of the way to the top that the library found and 90% of any
+  day's range, it's failed. That's wherever the bar was left.
 - **Rescues.** Once a squat or bench press has been reported as failed, and if the day's range is
   known, no try that falls short is reported, however many there are. Nor is the rescue that follows
   them, if it sags by under 100 mm. Falling short is as in "Failing a squat or bench press", from
   the top that the library found.
 - **Racking a press.** A rise to no more than 180 mm above the hooks isn't reported as it ends, or
-  when its next stroke lowers it to within 30 mm of them, if no earlier rise is waiting to be judged.
+  when its next stroke lowers it to within 30 mm of them, if no earlier rise is waiting to be
+  judged.
 - **Unracking a press again.** If the bar is lowered straight from the shoulders to the hooks, by
   one stroke from over 30 mm above them, and rests for 0.75 s, its next rise isn't reported, however
   high. The library has to have found the shoulders, 35 mm or more from the bar's place.
@@ -383,7 +388,7 @@ Most of these claims are in proofs/strokes.stet.
   racking or a second walkout.
 - Unracking a press again, if the bar was lifted on its way back to the hooks.
 - That a lift's top is found.
-- That a lift with missing readings is marked `has_gap`.
+- That a lift with missing readings is marked `has_gap`, and which lifts are marked `is_bounced`.
 - That a dumped squat or bench press is one failed attempt, however it bounces.
 - Times, ranges and speeds, from which the losses and the day's range are worked out. Mean speeds
   are within about 5% for the simulated lifter. A lift that starts and ends more gently reads about

@@ -180,3 +180,7 @@ These follow NOTES.md, or nothing rules them out, but each could mislead a train
    bar come down to 40 and back to 100, and be pressed to 600 after 1 s. Each press but the first is
    then stalled, 53% slower and tired, and the day's range grows from 500 to 560. After a wait of
    2.2 s all is well. It's like the first review's question 5, but it also changes the range.
+
+## Since those reviews
+The first review's bug 1 is fixed, and so are the second's 1, 2, 4 and 5. The owner settled the
+other bugs and the questions as the program answered then. README.md and NOTES.md give those rules.
