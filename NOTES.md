@@ -1,13 +1,5 @@
 # Notes
 
-## Open questions
-- Should a brisk squat or bench press that turns back at 75 to 85% of the way up be failed, if its
-  rise took 0.75 s? It rose 50 mm and came down, but it never stuck, so it's still partial. Calling
-  it failed would also take her next lift for a rescue.
-- Should a press that fails be reported, if it rose over 300 mm from below the hooks to over 200
-  above? It is, by the rule for such a rise. But the second review's first question, which was
-  settled as it stood, has one from -100 to 230 that wasn't.
-
 ## Rules that must always hold
 1. Taking the bar off the rack never counts as a repetition, and nor does putting it back. Within
    the limit that README.md gives, it's no part of one either, or of the day's range. A squat or
@@ -51,8 +43,8 @@
 - The trainer doesn't give the height of lockout. It's guessed until a set's first squat or bench
   press shows it.
 - A lift that turns back before the top is partial if it got half way (three quarters for a squat or
-  bench press), never stalled, averaged 0.25 m/s and hung for under 0.4 s. Otherwise it failed, even
-  if it was held on purpose.
+  bench press), never stalled, averaged 0.25 m/s and hung for under 0.4 s, even if its rise took
+  over 0.75 s. Otherwise it failed, even if it was held on purpose.
 - A squat or bench press has begun to sink with the lowering that takes it over 20 mm down, unless
   it rises again. So a small rise that sags within 0.75 s hasn't stuck, however long it then hangs.
 - After a failed squat or bench press, nothing counts until the bar is back up, so an unaided second
