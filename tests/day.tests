@@ -1,6 +1,6 @@
 // The day's sets, as the trainer reads them.
 
-import /barbell { Setup, Tracker }
+import /barbell { Setup }
 import /src/day { DaySummary }
 import ./gym { at_rest, reading_of }
 import ./workout { Planned, day_of, deadlifts, do_set, losses, points_of }

@@ -6,7 +6,7 @@ import /src/attempt { Outcome }
 import /src/cord { Mount }
 import /src/judge { Exercise }
 import /src/lifter { Device, Move, is_near, perform }
-import ./gym { at_rest, play, play_set, reading_of }
+import ./gym { at_rest, play_on, play_set, reading_of }
 
 table Plan | outcome: Outcome {
   clean    | :full
@@ -283,7 +283,7 @@ test "a lift counts once, from its bottom, however it's inched up" (is_press: Bo
   }
 
   if not is_missed { moves.push(:to(bottom + range, 1000)) }
-  [_, rep] = play(exercise, moves + lowering, device).reps else panic("she made two attempts")
+  [_, rep] = play_on(device, exercise, moves + lowering).reps else panic("she made two attempts")
   expect rep.outcome == if is_missed { :failed } else { :full }
   expect is_near(rep.bottom_mm, bottom, tolerance_mm) and rep.stall_us > 0
 }

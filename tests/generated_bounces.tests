@@ -5,7 +5,7 @@ import /barbell { Setup, Tracker }
 import /src/attempt { Outcome }
 import /src/judge { Exercise }
 import /src/lifter { Device, Move, is_near, perform }
-import ./gym { play_set }
+import ./gym { play_on, play_set }
 
 // How long a bar takes to fall this far from rest.
 fn fall_ms(distance: Int) -> Int { (distance * 2_000_000 / 9810).isqrt() }
@@ -39,8 +39,7 @@ test "a deadlift counts once, however it bounces when it's dropped" (seed: u64) 
     planned.push(if is_missed { :failed } else { :full })
   }
 
-  var tracker = Tracker.new(Setup { exercise: :deadlift })
-  played = play_set(edit tracker, perform(moves + [:hold(500)], any_device(edit rng)))
+  played = play_on(any_device(edit rng), :deadlift, moves + [:hold(500)])
   expect played.outcomes() == planned and played.summary.bounced == 0
 }
 
@@ -99,8 +98,7 @@ test "wherever a bounce comes to rest, the next lift is as fast as ever" (
     moves.push(:hold(rng.between(600, 12_000)))
   }
 
-  var tracker = Tracker.new(Setup { exercise })
-  reps = play_set(edit tracker, perform(moves, any_device(edit rng))).reps
+  reps = play_on(any_device(edit rng), exercise, moves).reps
   expect reps.size == starts.size
   for at, rep in reps {
     expect rep.outcome is :full and is_near(rep.bottom_mm, starts[at], 14)
@@ -144,7 +142,6 @@ test "a lift is marked as bounced just if it comes straight from a hard landing"
     planned.push(is_hard and settles == 0)
   }
 
-  var tracker = Tracker.new(Setup { exercise, usual_range_mm: 500 })
-  played = play_set(edit tracker, perform(moves, any_device(edit rng)))
+  played = play_on(any_device(edit rng), exercise, moves, usual_mm: 500)
   expect played.reps.map(rep => rep.is_bounced) == planned
 }

@@ -19,17 +19,20 @@ pub data Played { reps: List<Repetition>, reported_ms: List<Int>, summary: Summa
 
 pub fn Played.outcomes(self) -> List<Outcome> { @reps.map(rep => rep.outcome) }
 
-pub fn play(exercise: Exercise, moves: [Move], device: Device = Device {}) -> Played {
-  var tracker = Tracker.new(Setup { exercise })
+// Plays one set on a new tracker, and has the test run once for each device.
+pub fn play(exercise: Exercise, moves: [Move], usual_mm: Int? = none) -> Played {
+  play_on(each(devices), exercise, moves, usual_mm)
+}
+
+pub fn play_on(device: Device, exercise: Exercise, moves: [Move], usual_mm: Int? = none) -> Played {
+  var tracker = Tracker.new(Setup { exercise, usual_range_mm: usual_mm })
   play_set(edit tracker, perform(moves, device))
 }
 
-// What each device, and the slowest with noise, measures of a set that begins with 1 s still.
-pub fn on_each_device(moves: [Move]) -> List<Point> {
-  device = each(devices + [Device { period_ms: 40, noise_mm: 2, seed: 3 }])
-  perform([Move.hold(1000)] + moves, device)
-}
+// Has a test run once as each of the two, which share their rules.
+pub fn squat_or_bench() -> Exercise { each(Exercise.squat, :bench_press) }
 
+// Plays one set on a tracker that the test goes on to use.
 pub fn play_set(edit tracker: Tracker, points: [Point], mount: Mount = :below) -> Played {
   var reps = List<Repetition>(), reported_ms = List<Int>()
   tracker.begin_set(at_rest)

@@ -2,9 +2,8 @@
 
 import /barbell { Setup, Tracker }
 import /src/cord { Point }
-import /src/judge { Exercise }
-import /src/lifter { Device, Move, devices, is_near, perform }
-import ./gym { play, play_set }
+import /src/lifter { Device, Move, exact, is_near, perform }
+import ./gym { play, play_on, play_set, squat_or_bench }
 
 fn deadlift(height: Int) -> List<Move> { [:to(height, 1000), :hold(500), :to(0, 1000), :hold(500)] }
 
@@ -16,7 +15,7 @@ test "presses that read just as unracking does aren't reported" {
   (lift_off, shoulders) = each((40, 5), (580, 25))
   press = press_from(shoulders)
   moves = [Move.hold(1000), :to(lift_off, 1000)] + press + press + press + [:to(shoulders, 1000)]
-  expect play(:overhead_press, moves, each(devices)).reps.is_empty()
+  expect play(:overhead_press, moves).reps.is_empty()
 }
 
 test "after a first lift that was too long, the day's range is put right only by a new tracker" {
@@ -43,15 +42,13 @@ test "a wrong length that the bar could have made is believed" {
 }
 
 test "a short deadlift that stalls under 50 mm has failed, since that was the slack" {
-  var tracker = Tracker.new(Setup { exercise: :deadlift, usual_range_mm: 420 })
-  played = play_set(edit tracker, perform([Move.to(45, 400), :hold(600)] + deadlift(420)))
+  played = play_on(exact, :deadlift, [Move.to(45, 400), :hold(600)] + deadlift(420), usual_mm: 420)
   expect played.outcomes() == [:failed] and is_near(played.reps[0].bottom_mm, 45, 2)
 }
 
 test "if the day's range is much too short, a first squat that fails near the top is full" {
-  var tracker = Tracker.new(Setup { exercise: :squat, usual_range_mm: 340 })
   moves: List<Move> = [:to(80, 600), :to(-420, 1200), :to(-100, 1500), :hold(700), :to(-420, 1000)]
-  expect play_set(edit tracker, perform(moves)).outcomes()[0] == :full
+  expect play_on(exact, :squat, moves, usual_mm: 340).outcomes()[0] == :full
 }
 
 const bench: List<Move> = [:to(60, 600), :hold(1000), :to(-290, 1200), :to(60, 1000), :hold(1000)]
@@ -59,11 +56,10 @@ const bench: List<Move> = [:to(60, 600), :hold(1000), :to(-290, 1200), :to(60, 1
 test "taking the bar out again may count, from hooks over 30 mm below where the set began" {
   (hooks, count) = each((-27, 2), (-60, 3))
   moves = bench + [:to(hooks, 600), :hold(2000)] + bench
-  expect play(each(Exercise.bench_press, :squat), moves, each(devices)).reps.size == count
+  expect play(squat_or_bench(), moves).reps.size == count
 }
 
 test "a bar that's dropped from the top after its last lift is a failed attempt" {
   moves = bench + [:fall(-1200, 507), :fly(-1000, 200), :fall(-1200, 200), :hold(2000)]
-  expect play(each(Exercise.bench_press, :squat), moves, each(devices)).outcomes()
-    == [:full, :failed]
+  expect play(squat_or_bench(), moves).outcomes() == [:full, :failed]
 }

@@ -4,16 +4,12 @@ import random
 import /barbell { Setup, Tracker }
 import /src/attempt { Outcome }
 import /src/judge { Exercise }
-import /src/lifter { Device, Move, is_near, perform }
-import ./gym { Played, on_each_device, play_set }
+import /src/lifter { Device, Move, devices, is_near, perform }
+import ./gym { Played, play, play_on, play_set, squat_or_bench }
+import ./moves { still }
 
 const unracked: List<Move> = [:to(60, 500), :hold(1000)]
 const racked: List<Move> = [:to(0, 600), :hold(1000)]
-
-fn set_of(exercise: Exercise, usual_range_mm: Int?, moves: [Move]) -> Played {
-  var tracker = Tracker.new(Setup { exercise, usual_range_mm })
-  play_set(edit tracker, on_each_device(moves))
-}
 
 fn Played.is_one(self, outcome: Outcome, range_mm: Int) -> Bool {
   @outcomes() == [outcome] and is_near(@reps[0].range_mm, range_mm, 10)
@@ -27,18 +23,18 @@ fn after_effort(effort: List<Move>, lift_ms: Int) -> List<Move> {
 const pinned = after_effort([:to(-200, 1000), :hold(2000), :to(-290, 1000), :hold(1000)], 1500)
 
 test "a lift that sticks 90 mm up and sinks back has failed, and its rescue doesn't count" {
-  expect set_of(each(Exercise.bench_press, :squat), each(350, none), pinned).is_one(:failed, 90)
+  expect play(squat_or_bench(), still + pinned, usual_mm: each(350, none)).is_one(:failed, 90)
 }
 
 test "a load that pinned her isn't her heaviest, and leaves her estimate as it was" {
   var tracker = Tracker.new(Setup { exercise: :bench_press, usual_range_mm: 350 })
   for at, lift_ms in [500, 700, 1000] {
-    _ = play_set(edit tracker, on_each_device(after_effort([], lift_ms)))
+    _ = play_set(edit tracker, perform(still + after_effort([], lift_ms), each(devices)))
     tracker.give_load(at + 1, 60_000 + at * 10_000)
   }
 
   estimate_g = tracker.day_summary().estimate_g else panic("she has lifted three loads")
-  _ = play_set(edit tracker, on_each_device(pinned))
+  _ = play_set(edit tracker, perform(still + pinned, each(devices)))
   tracker.give_load(4, 100_000)
   day = tracker.day_summary()
   expect (day.heaviest_g, day.volume_g, day.estimate_g) == (80_000, 210_000, estimate_g)
@@ -48,7 +44,7 @@ test "a quick, small rise that sinks back is no attempt, even if it sinks slowly
   sinking: List<Move> =
     each([:to(-290, 300)], [:to(-290, 2000)], [:to(-255, 300), :hold(600), :to(-290, 300)])
   moves = after_effort([Move.to(-220, 300)] + sinking, 1000)
-  expect set_of(:bench_press, 350, moves).is_one(:full, 350)
+  expect play(:bench_press, still + moves, usual_mm: 350).is_one(:full, 350)
 }
 
 // The margins on 50 mm, 85% and 0.75 s are for what a pause and the noise can hide.
@@ -80,9 +76,8 @@ test "wherever a lift sticks, it has failed, and only her own lifts count" (
     planned.push(if is_missed { :failed } else { :full })
   }
 
-  var tracker =
-    Tracker.new(Setup { exercise, usual_range_mm: if rng.chance(0.5) { range } else { none } })
-  expect play_set(edit tracker, perform(moves + racked, device)).outcomes() == planned
+  usual_mm: Int? = if rng.chance(0.5) { range } else { none }
+  expect play_on(device, exercise, moves + racked, usual_mm).outcomes() == planned
 }
 
 // A bench press from low hooks, which gets 63% of the way up and is tipped onto them.
@@ -94,16 +89,18 @@ test "a lift that stalls, sticks and is racked has failed, and doesn't set the d
   usual_range_mm: Int? = each(350, none)
   var tracker = Tracker.new(Setup { exercise: :bench_press, usual_range_mm })
   moves = tipped_onto_hooks([:to(-100, 700), :hold(1000), :to(20, 1500)])
-  expect play_set(edit tracker, on_each_device(moves)).is_one(:failed, 220)
+  expect play_set(edit tracker, perform(still + moves, each(devices))).is_one(:failed, 220)
   expect tracker.range_mm() == usual_range_mm
 }
 
 test "once it has been reported, the lifts after it count" {
   miss = tipped_onto_hooks([:to(-100, 700), :hold(1000), :to(20, 1500)]) + [:hold(10_000)]
   again: List<Move> = [:to(150, 600), :hold(1000), :to(-200, 1200), :to(150, 1000), :hold(1000)]
-  expect set_of(:bench_press, each(350, none), miss + again).outcomes() == [:failed, :full]
+  played = play(:bench_press, still + miss + again, usual_mm: each(350, none))
+  expect played.outcomes() == [:failed, :full]
 }
 
 test "a brisk one that's racked there is partial" {
-  expect set_of(:bench_press, 350, tipped_onto_hooks([:to(20, 600)])).is_one(:partial, 220)
+  played = play(:bench_press, still + tipped_onto_hooks([:to(20, 600)]), usual_mm: 350)
+  expect played.is_one(:partial, 220)
 }

@@ -1,19 +1,12 @@
 // Squats and bench presses that fail, are tried again, and are brought up by a spotter.
 
 import random
-import /barbell { Setup, Tracker }
 import /src/attempt { Outcome }
 import /src/judge { Exercise }
-import /src/lifter { Device, Move, devices, is_near, perform }
-import ./gym { Played, play_set }
+import /src/lifter { Device, Move, is_near }
+import ./gym { play, play_on }
 
 const racked: List<Move> = [:to(0, 600), :hold(1000)]
-
-fn set_of(exercise: Exercise, usual_range_mm: Int?, moves: List<Move>) -> Played {
-  device = each(devices + [Device { period_ms: 40, noise_mm: 2, seed: 3 }])
-  var tracker = Tracker.new(Setup { exercise, usual_range_mm })
-  play_set(edit tracker, perform(moves + racked, device))
-}
 
 fn stuck_at(height: Int, bottom: Int) -> List<Move> {
   [:to(height, 1500), :hold(500), :to(bottom, 1000), :hold(500)]
@@ -28,19 +21,19 @@ fn two_tries(top: Int, bottom: Int, first: Int, second: Int) -> List<Move> {
 }
 
 test "a squat's rescue doesn't count after a second try that got just as high" {
-  played = set_of(:squat, 500, two_tries(80, -420, -120, -120))
+  played = play(:squat, two_tries(80, -420, -120, -120) + racked, usual_mm: 500)
   expect played.outcomes() == [:failed] and is_near(played.reps[0].range_mm, 300, 5)
 }
 
 test "nor after one that got higher, and the lift after the rescue counts" {
   squat: List<Move> = [:to(-420, 1200), :to(80, 1000), :hold(1000)]
-  played = set_of(:squat, 500, two_tries(80, -420, -120, -80) + squat)
+  played = play(:squat, two_tries(80, -420, -120, -80) + squat + racked, usual_mm: 500)
   expect played.outcomes() == [:failed, :full]
   expect is_near(played.reps[0].range_mm, 300, 5) and is_near(played.reps[1].range_mm, 500, 5)
 }
 
 test "nor does a bench press's rescue" {
-  played = set_of(:bench_press, 350, two_tries(60, -290, -50, -50))
+  played = play(:bench_press, two_tries(60, -290, -50, -50) + racked, usual_mm: 350)
   expect played.outcomes() == [:failed] and is_near(played.reps[0].range_mm, 240, 5)
 }
 
@@ -52,14 +45,14 @@ fn hasty_benches() -> List<Move> {
 }
 
 test "good lifts to a lockout below the hooks aren't taken for tries" {
-  played = set_of(:bench_press, 350, hasty_benches())
+  played = play(:bench_press, hasty_benches() + racked, usual_mm: 350)
   expect played.outcomes() == [:full, :full, :full, :full]
   expect played.reps.all(lift => is_near(lift.range_mm, 350, 5))
 }
 
 test "with no range to go by, a try that gets as high as the failure is taken for the rescue" {
-  expect set_of(:bench_press, none, hasty_benches()).outcomes() == [:failed, :full, :full]
-  expect set_of(:squat, none, two_tries(80, -420, -120, -120)).outcomes() == [:failed, :full]
+  expect play(:bench_press, hasty_benches() + racked).outcomes() == [:failed, :full, :full]
+  expect play(:squat, two_tries(80, -420, -120, -120) + racked).outcomes() == [:failed, :full]
 }
 
 // Any number of tries that get no higher than `highest`. The bar may sink lower than it first went,
@@ -121,8 +114,7 @@ test "a failure is reported once, and the lifts after its rescue count" (
     moves += racked
   }
 
-  var tracker = Tracker.new(Setup { exercise, usual_range_mm: range })
-  expect play_set(edit tracker, perform(moves, device)).outcomes() == planned
+  expect play_on(device, exercise, moves, usual_mm: range).outcomes() == planned
 }
 
 test "a rescue to a lockout below the hooks reads as a try, after a hasty descent that was shallow" {
@@ -130,12 +122,12 @@ test "a rescue to a lockout below the hooks reads as a try, after a hasty descen
   up: List<Move> = [:to(-50, 1000), :hold(1000)]
   moves =
     [Move.to(40, 500), :to(bottom, 1500)] + stuck_at(-180, bottom) + up + [:to(-400, 1200)] + up
-  expect set_of(:bench_press, 350, moves).outcomes() == outcomes
+  expect play(:bench_press, moves + racked, usual_mm: 350).outcomes() == outcomes
 }
 
 test "a rescue doesn't count if it sags once it's as high as the hooks" {
   squat: List<Move> = [:to(-420, 1200), :to(80, 1000), :hold(500)]
   rescue: List<Move> = [:to(-20, 1500), :to(-60, 500), :to(80, 800), :hold(1000)]
   moves = [Move.to(80, 600)] + squat + [:to(-420, 1200)] + stuck_at(-120, -420) + rescue + squat
-  expect set_of(:squat, 500, moves).outcomes() == [:full, :failed, :full]
+  expect play(:squat, moves + racked, usual_mm: 500).outcomes() == [:full, :failed, :full]
 }

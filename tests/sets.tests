@@ -1,14 +1,15 @@
 import /barbell { Setup, Tracker }
 import /src/attempt { Outcome }
-import /src/lifter { Move, is_near, perform }
-import ./gym { at_rest, on_each_device, play, play_set, reading_of }
+import /src/lifter { Device, Move, devices, exact, is_near, perform }
+import ./gym { at_rest, play_on, play_set, reading_of }
+import ./moves { still }
 
 fn deadlift(height: Int, ms: Int) -> List<Move> { [:to(height, ms), :to(0, 1000), :hold(500)] }
 
 test "a summary counts each kind of attempt, including one that the end of the set reports" {
   stalled: List<Move> = [:to(200, 500), :hold(800), :to(500, 700), :to(0, 1000)]
   moves = deadlift(500, 800) + deadlift(350, 600) + stalled + deadlift(90, 400) + [:to(150, 600)]
-  played = play(:deadlift, moves)
+  played = play_on(exact, :deadlift, moves)
   expect played.outcomes() == [:full, :partial, :full, :failed, :failed]
 
   summary = played.summary
@@ -34,7 +35,7 @@ test "fatigue is measured against the best full lift, and not against a faster p
     + deadlift(500, 1100)
     + deadlift(500, 1600)
 
-  played = play(:deadlift, moves)
+  played = play_on(exact, :deadlift, moves)
   expect played.reps.map(rep => rep.is_tired) == [false, false, false, false, true, true]
   expect played.reps[1].speed_loss_percent == 0 and played.reps[2].speed_loss_percent is none
 
@@ -59,7 +60,7 @@ test "squats that shrink a little at a time don't take the day's range with them
   }
 
   tracker.begin_set(at_rest)
-  for point in on_each_device(moves + [:to(0, 600), :hold(1000)]) {
+  for point in perform(still + moves + [:to(0, 600), :hold(1000)], each(devices)) {
     if tracker.push(reading_of(point)) is some(rep) { outcomes.push(rep.outcome) }
     expect tracker.range_mm() == if outcomes.is_empty() { 500 } else { 475 }
   }
@@ -69,15 +70,13 @@ test "squats that shrink a little at a time don't take the day's range with them
 }
 
 test "a high bounce isn't a lift, even if it covers the day's range" {
-  var tracker = Tracker.new(Setup { exercise: :deadlift, usual_range_mm: 250 })
   moves: List<Move> = [:to(600, 1000), :fall(0, 350), :fly(260, 230), :fall(0, 230), :hold(500)]
-  expect play_set(edit tracker, perform(moves)).outcomes() == [:full]
+  expect play_on(exact, :deadlift, moves, usual_mm: 250).outcomes() == [:full]
 }
 
 test "a lift with missing readings counts, but can't pass for fatigue" {
-  var tracker = Tracker.new(Setup { exercise: :deadlift })
-  points = perform(deadlift(500, 800) + deadlift(500, 800))
-  played = play_set(edit tracker, points.filter(point => not 2_000_000 < point.time < 2_700_000))
+  moves = deadlift(500, 800) + deadlift(500, 800)
+  played = play_on(Device { silent_ms: (2000, 2700) }, :deadlift, moves)
   expect played.outcomes() == [:full, :full]
   expect played.reps.map(rep => rep.has_gap) == [false, true]
   expect played.reps[1].speed_loss_percent is none and played.summary.slowdown?.later_count == 0

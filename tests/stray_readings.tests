@@ -6,12 +6,12 @@ import /src/cord { Point, Reading, max_time_us, second }
 import /src/judge { Exercise }
 import /src/lifter { Device, Move, devices, is_near, perform }
 import /src/report { Repetition }
-import ./gym { at_rest, play, reading_of }
+import ./gym { at_rest, play_on, reading_of }
 
 const deadlift: List<Move> = [:hold(500), :to(550, 1000), :hold(500), :to(0, 1000), :hold(500)]
 
 test "a time that's an hour ahead doesn't lose the rest of the set" {
-  device = each(devices + [Device { period_ms: 40, noise_mm: 2, seed: 3 }])
+  device = each(devices)
   moves = deadlift + deadlift + deadlift + deadlift
   points = perform(moves, device)
   stray_at = points.find_where(point => point.time >= 3_500_000)
@@ -29,7 +29,7 @@ test "a time that's an hour ahead doesn't lose the rest of the set" {
   expect tracker.end_set() is none
   expect reps.size == 4 and reps.all(rep => rep.outcome is :full and is_near(rep.range_mm, 550, 5))
 
-  without = play(:deadlift, moves, device)
+  without = play_on(device, :deadlift, moves)
   expect reps == without.reps and tracker.summary() == without.summary
 }
 

@@ -1,16 +1,9 @@
 // The figures in NOTES.md, each tried from both sides on a device with no noise.
 
-import /barbell { Setup, Tracker }
 import /src/attempt { Outcome }
 import /src/judge { Exercise }
-import /src/lifter { Move, is_near, perform }
-import ./gym { play, play_set }
-
-// The day's range is 500 mm.
-fn outcomes(exercise: Exercise, moves: [Move]) -> List<Outcome> {
-  var tracker = Tracker.new(Setup { exercise, usual_range_mm: 500 })
-  play_set(edit tracker, perform(moves)).outcomes()
-}
+import /src/lifter { Device, Move, exact, is_near }
+import ./gym { play_on }
 
 const squat_down: List<Move> = [:to(80, 600), :hold(500), :to(-420, 1200)]
 const squat = squat_down + [:to(80, 1000), :hold(500)]
@@ -20,12 +13,14 @@ test "a squat that got 85% of the way up hasn't failed, whether it's then lowere
   (rise, outcome) = each((428, Outcome.partial), (422, Outcome.failed))
   ending: List<Move> = each([], [:hold(11_000)], [:to(-600, 1200)])
   moves: List<Move> = [:to(-100, 600), :hold(500), :to(-600, 1200), :to(-600 + rise, 1000)]
-  expect outcomes(:squat, moves + [:hold(1000)] + ending)[0] == outcome
+  played = play_on(exact, :squat, moves + [:hold(1000)] + ending, usual_mm: 500)
+  expect played.outcomes()[0] == outcome
 }
 
 test "a brisk squat that turns back is partial from three quarters of the way up" {
   (rise, outcome) = each((378, Outcome.partial), (372, Outcome.failed))
-  expect outcomes(:squat, squat_down + [:to(-420 + rise, 700), :to(-420, 700)])[0] == outcome
+  moves = squat_down + [:to(-420 + rise, 700), :to(-420, 700)]
+  expect play_on(exact, :squat, moves, usual_mm: 500).outcomes()[0] == outcome
 }
 
 test "a squat that sinks back has stuck if it rose 50 mm, and began to sink after 0.75 s" {
@@ -36,7 +31,8 @@ test "a squat that sinks back has stuck if it rose 50 mm, and began to sink afte
     (70, 300, Outcome.full),
   )
   effort: List<Move> = [:hold(500), :to(-420 + rise, 400), :hold(hold_ms), :to(-420, 400)]
-  expect outcomes(:squat, squat_down + effort + [:to(80, 1000)]) == [outcome]
+  played = play_on(exact, :squat, squat_down + effort + [:to(80, 1000)], usual_mm: 500)
+  expect played.outcomes() == [outcome]
 }
 
 test "it has begun to sink once it's over 20 mm down, unless it rises again" {
@@ -49,17 +45,19 @@ test "it has begun to sink once it's over 20 mm down, unless it rises again" {
     :hold(1000),
     :to(-420, 400),
   ]
-  expect outcomes(:squat, squat_down + effort + [:to(80, 1000)]) == [outcome]
+  played = play_on(exact, :squat, squat_down + effort + [:to(80, 1000)], usual_mm: 500)
+  expect played.outcomes() == [outcome]
 }
 
 test "a brisk squat that turns back near the top hasn't stuck, even after 0.75 s" {
   moves = squat_down + [:to(-20, 1000), :to(-420, 1000), :to(80, 1000)]
-  expect outcomes(:squat, moves) == [:partial, :full]
+  expect play_on(exact, :squat, moves, usual_mm: 500).outcomes() == [:partial, :full]
 }
 
 test "a brisk deadlift is partial from half way" {
   (rise, outcome) = each((253, Outcome.partial), (247, Outcome.failed))
-  expect outcomes(:deadlift, [:to(rise, 600), :to(0, 600)]) == [outcome]
+  played = play_on(exact, :deadlift, [:to(rise, 600), :to(0, 600)], usual_mm: 500)
+  expect played.outcomes() == [outcome]
 }
 
 test "a bounce is no part of the next deadlift if it falls over half way back" {
@@ -71,19 +69,19 @@ test "a bounce is no part of the next deadlift if it falls over half way back" {
     :fall(rest, 100),
     :hold(1000),
   ]
-  reps = play(:deadlift, dropped + [:to(500, 1000), :to(0, 1000)]).reps
+  reps = play_on(exact, :deadlift, dropped + [:to(500, 1000), :to(0, 1000)]).reps
   expect reps.map(rep => rep.bottom_mm) == [0, bottom]
 }
 
 test "with no range to go by, a deadlift is full from 200 mm" {
   (rise, outcome) = each((203, Outcome.full), (197, Outcome.failed))
-  expect play(:deadlift, [:to(rise, 600), :to(0, 600)]).outcomes() == [outcome]
+  expect play_on(exact, :deadlift, [:to(rise, 600), :to(0, 600)]).outcomes() == [outcome]
 }
 
 test "a brisk squat that's back at the hooks hasn't failed, however high its descent began" {
   (top, outcome) = each((-27, Outcome.partial), (-40, Outcome.failed))
   moves: List<Move> = [:to(200, 700), :to(-300, 1200), :to(top, 1000), :hold(1000)]
-  expect outcomes(:squat, moves) == [outcome]
+  expect play_on(exact, :squat, moves, usual_mm: 500).outcomes() == [outcome]
 }
 
 test "but it has if it averaged under 0.25 m/s or stalled, unless it covers the day's range" {
@@ -95,75 +93,81 @@ test "but it has if it averaged under 0.25 m/s or stalled, unless it covers the 
 
   ending: List<Move> = each([], [:hold(11_000)])
   moves = [Move.to(200, 700), :to(-300, 1200)] + rise + [:hold(1000)] + ending
-  expect outcomes(:squat, moves) == [outcome]
+  expect play_on(exact, :squat, moves, usual_mm: 500).outcomes() == [outcome]
 
   deep: List<Move> = [:to(200, 700), :to(-480, 1200), :to(0, 2500), :hold(1000)]
-  expect outcomes(:squat, squat + deep + ending) == [:full, :full]
+  expect play_on(exact, :squat, squat + deep + ending, usual_mm: 500).outcomes() == [:full, :full]
 }
 
 test "after a squat, a bar that's left within a walkout of the hooks hasn't failed" {
-  expect outcomes(:squat, squat + [:to(-190, 1000), :hold(11_000)]) == [:full]
-  expect outcomes(:squat, squat + [:to(-210, 1000), :hold(11_000)]) == [:full, :failed]
+  (height, outcomes) = each((-190, [Outcome.full][..]), (-210, [Outcome.full, :failed][..]))
+  moves = squat + [:to(height, 1000), :hold(11_000)]
+  expect play_on(exact, :squat, moves, usual_mm: 500).outcomes() == outcomes
 }
 
 test "a squat that runs on into racking doesn't make the next walkout a squat" {
   out: List<Move> = [:to(85, 500), :to(-160, 2000), :hold(1000)]
   back: List<Move> = [:to(85, 2000), :to(0, 500), :hold(1000)]
-  expect outcomes(:squat, out + [:to(-660, 1200)] + back + out + back) == [:full]
+  played = play_on(exact, :squat, out + [:to(-660, 1200)] + back + out + back, usual_mm: 500)
+  expect played.outcomes() == [:full]
 }
 
 test "a descent that stops on the way is one lowering" {
   moves = squat_down + [:hold(1000), :to(-520, 800), :to(80, 1000)]
-  [rep] = play(:squat, moves).reps else panic("there's one squat")
+  [rep] = play_on(exact, :squat, moves).reps else panic("there's one squat")
   expect is_near(rep.lowering_us, 3_000_000, 100_000) and is_near(rep.range_mm, 600, 5)
 }
 
 test "a later press has to get 100 mm above where the bar is carried" {
-  expect outcomes(:overhead_press, press + [:to(195, 500), :to(100, 500)]) == [:full]
-  expect outcomes(:overhead_press, press + [:to(205, 500), :to(100, 500)]) == [:full, :failed]
+  (top, outcomes) = each((195, [Outcome.full][..]), (205, [Outcome.full, :failed][..]))
+  moves = press + [:to(top, 500), :to(100, 500)]
+  expect play_on(exact, :overhead_press, moves, usual_mm: 500).outcomes() == outcomes
 }
 
 test "a rise of over 300 mm, from over 30 below the hooks to over 200 above, is a press" {
   (from, to, count) =
     each((-100, 201, 1), (-99, 201, 0), (-140, 200, 0), (-31, 280, 1), (-30, 280, 0))
   moves: List<Move> = [:to(150, 600), :to(from, 1000), :hold(1000), :to(to, 1000), :to(from, 1000)]
-  expect outcomes(:overhead_press, moves).size == count
+  expect play_on(exact, :overhead_press, moves, usual_mm: 500).outcomes().size == count
 }
 
-test "so is one that fails, or that comes down somewhere else after a low lift-off" {
+test "a long press from below the hooks is reported even if it fails" {
   out: List<Move> = [:to(150, 600), :to(-100, 1000), :hold(1000), :to(400, 1000), :to(-100, 1000)]
   failure: List<Move> = [:hold(1000), :to(230, 1000), :hold(1000), :to(-100, 1000)]
-  expect outcomes(:overhead_press, out + failure) == [:full, :failed]
+  played = play_on(exact, :overhead_press, out + failure, usual_mm: 500)
+  expect played.outcomes() == [:full, :failed]
+}
 
+test "a long press from below the hooks counts even if it comes down somewhere else" {
   eased_out: List<Move> = [:to(40, 600), :to(-160, 1000), :hold(1000)]
-  expect outcomes(:overhead_press, eased_out + [:to(340, 1000), :to(-100, 1000)]) == [:full]
+  moves = eased_out + [:to(340, 1000), :to(-100, 1000)]
+  expect play_on(exact, :overhead_press, moves, usual_mm: 500).outcomes() == [:full]
 }
 
 test "a lower rise is only getting set if the press comes 2 s later" {
   (wait_ms, bottom) = each((1850, 100), (2100, 170))
   moves = press + [:to(170, 500), :hold(wait_ms), :to(600, 1000), :to(100, 1000)]
-  expect is_near(play(:overhead_press, moves).reps[1].bottom_mm, bottom, 5)
+  expect is_near(play_on(exact, :overhead_press, moves).reps[1].bottom_mm, bottom, 5)
 }
 
 test "a press's bar is back on the hooks after 0.75 s" {
   (rest_ms, count) = each((600, 2), (850, 1))
   moves = press + [:to(0, 500), :hold(rest_ms), :to(600, 1000), :to(100, 1000)]
-  expect outcomes(:overhead_press, moves).size == count
+  expect play_on(exact, :overhead_press, moves, usual_mm: 500).outcomes().size == count
 }
 
 test "a lift has a gap if readings were missing for 0.3 s, in its descent or after a stall" {
   moves = squat_down + [:to(-200, 700), :hold(1000), :to(80, 1000)]
-  from = each(1_500_000, 4_300_000)
-  (silence, has_gap) = each((290_000, false), (300_000, true))
-  points = perform(moves).filter(point => not from < point.time < from + silence)
-  var tracker = Tracker.new(Setup { exercise: :squat })
-  expect play_set(edit tracker, points).reps.map(rep => rep.has_gap) == [has_gap]
+  from_ms = each(1500, 4300)
+  (silence_ms, has_gap) = each((290, false), (300, true))
+  device = Device { silent_ms: (from_ms, from_ms + silence_ms) }
+  expect play_on(device, :squat, moves).reps.map(rep => rep.has_gap) == [has_gap]
 }
 
 test "a bar that creeps back to the hooks, too slowly to be lifted, wasn't a bench press" {
   var moves: List<Move> = [:to(-100, 800), :hold(500)]
   for height in -88..0 by 12 { moves += [:to(height, 200), :hold(600)] }
-  expect outcomes(:bench_press, moves + [:to(80, 600)]).is_empty()
+  expect play_on(exact, :bench_press, moves + [:to(80, 600)], usual_mm: 500).outcomes().is_empty()
 }
 
 test "a lift that covers the day's range is up only if it may be at lockout" {
@@ -176,13 +180,15 @@ test "a lift that covers the day's range is up only if it may be at lockout" {
   (top, outcome) = each((lowest + 3, Outcome.full), (lowest - 3, Outcome.failed))
   moves: List<Move> = [:to(200, 700), :to(top - 500, 1500), :to(top, 1000), :hold(1000)]
   at = if before.is_empty() { 0 } else { 1 }
-  expect outcomes(exercise, before + moves + [:to(top - 500, 1000)])[at] == outcome
+  played = play_on(exact, exercise, before + moves + [:to(top - 500, 1000)], usual_mm: 500)
+  expect played.outcomes()[at] == outcome
 }
 
 test "a second try that gets less far than a failure doesn't make the rescue count" {
   failure: List<Move> = [:to(-120, 900), :hold(700), :to(-420, 700)]
   second_try: List<Move> = [:to(-143, 900), :hold(700), :to(-420, 700)]
-  expect outcomes(:squat, squat_down + failure + second_try + [:to(80, 1000)]) == [:failed]
+  moves = squat_down + failure + second_try + [:to(80, 1000)]
+  expect play_on(exact, :squat, moves, usual_mm: 500).outcomes() == [:failed]
 }
 
 test "a try is taken for the rescue within 30 mm of the top or the hooks, or at 90% of the range" {
@@ -191,24 +197,24 @@ test "a try is taken for the rescue within 30 mm of the top or the hooks, or at 
   failure: List<Move> = [:to(bottom, 1200), :to(bottom + 250, 1500), :to(bottom, 1000)]
   second_try: List<Move> = [:to(height, 700), :to(bottom, 1000)]
   moves = [Move.to(top, 600), :hold(500)] + failure + second_try + [:to(top, 1000), :hold(500)]
-  expect outcomes(:squat, moves).size == count
+  expect play_on(exact, :squat, moves, usual_mm: 500).outcomes().size == count
 }
 
 test "a bar that's back up is still being rescued until it sinks by 100 mm" {
   (sag, count) = each((99, 2), (100, 3))
   failure: List<Move> = [:to(-420, 1200), :to(-120, 1500), :to(-420, 1000)]
   rescue: List<Move> = [:to(-20, 1000), :hold(500), :to(20, 400), :to(20 - sag, 500), :to(80, 800)]
-  expect outcomes(:squat, squat + failure + rescue).size == count
+  expect play_on(exact, :squat, squat + failure + rescue, usual_mm: 500).outcomes().size == count
 }
 
 test "a squat that covers the day's range needn't get back to a lockout from before it was racked" {
   lower_walkout: List<Move> = [:to(0, 500), :hold(1000), :to(85, 500), :to(-25, 900), :hold(1000)]
   moves = squat + lower_walkout + [:to(-525, 1200), :to(-25, 1000), :to(-525, 1200), :to(-25, 1000)]
-  expect outcomes(:squat, moves) == [:full, :full, :full]
+  expect play_on(exact, :squat, moves, usual_mm: 500).outcomes() == [:full, :full, :full]
 }
 
 test "a deadlift's stall under 50 mm is taken for the slack, if one long pull follows it" {
   (stall, bottom) = each((47, 47), (53, 0))
   moves: List<Move> = [:to(stall, 400), :hold(600), :to(500, 1000), :to(0, 1000)]
-  expect is_near(play(:deadlift, moves).reps[0].bottom_mm, bottom, 2)
+  expect is_near(play_on(exact, :deadlift, moves).reps[0].bottom_mm, bottom, 2)
 }
