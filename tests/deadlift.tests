@@ -1,9 +1,8 @@
 import /src/lifter { Move, is_near }
 import ./gym { play }
-import ./moves { still }
+import ./moves { deadlift, put_down, still }
 
 const pull: List<Move> = [:hold(500), :to(550, 1000), :hold(500)]
-const put_down: List<Move> = [:to(0, 1000), :hold(500)]
 const rep = pull + put_down
 
 test "each lift is measured" {
@@ -63,9 +62,9 @@ test "pulling out the slack is no part of a lift" {
 }
 
 test "a brisk, short lift is partial, and one that's stuck or barely moves has failed" {
-  brisk = [Move.to(380, 700)] + put_down
-  stuck = [Move.to(380, 900), :hold(1000)] + put_down
-  barely = [Move.to(90, 400)] + put_down
+  brisk = deadlift(380, 700)
+  stuck = deadlift(380, 900, top_ms: 1000)
+  barely = deadlift(90, 400)
   played = play(:deadlift, barely + rep + brisk + stuck + barely + rep)
   expect played.outcomes() == [:failed, :full, :partial, :failed, :failed, :full]
 }

@@ -6,12 +6,11 @@ import /src/judge { Exercise }
 import /src/lifter { Device, Move, is_near, perform }
 import /src/report { Repetition }
 import ./gym { play_on, play_set }
-
-const deadlift: List<Move> = [:to(500, 1000), :to(0, 1000), :hold(500)]
+import ./moves { deadlift }
 
 test "a lift whose top was hidden has a gap, and can't be the set's best" {
   device = Device { silent_ms: each((3300, 3760), (3300, 3700), (3200, 3850), (2900, 4700)) }
-  played = play_on(device, :deadlift, deadlift + deadlift, usual_mm: 500)
+  played = play_on(device, :deadlift, deadlift(500) + deadlift(500), usual_mm: 500)
   expect played.reps.map(rep => rep.has_gap) == [false, true]
   expect played.summary.slowdown?.best_number == 1
 }

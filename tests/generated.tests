@@ -7,6 +7,7 @@ import /src/cord { Mount }
 import /src/judge { Exercise }
 import /src/lifter { Device, Move, is_near, perform }
 import ./gym { at_rest, play_on, play_set, reading_of }
+import ./moves { racked }
 
 table Plan | outcome: Outcome {
   clean    | :full
@@ -248,7 +249,7 @@ test "however soon she racks the bar, that's no part of her last lift" (is_squat
   var moves = client.moves + [:to(held - range, 1200)]
   if rng.chance(0.3) { moves += [:to(held - range / 2, 600), :hold(800)] }
   if rng.chance(0.7) { moves += [:to(held, 900), :hold(rng.between(1, 400))] }
-  moves += [:to(max(held + range / 6, rng.between(40, 150)), 1000), :to(0, 600), :hold(1000)]
+  moves += [:to(max(held + range / 6, rng.between(40, 150)), 1000)] + racked
 
   points = perform(moves, device)
   reps = play_set(edit tracker, points).reps

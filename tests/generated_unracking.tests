@@ -5,6 +5,7 @@ import /barbell { Setup, Tracker }
 import /src/lifter { Device, Move, is_near, perform }
 import /src/report { Repetition }
 import ./gym { play_set }
+import ./moves { presses }
 
 // What has to be reported of a press.
 data Press { start_ms: Int, lifting_ms: Int, stall_ms: Int, tolerance_mm: Int }

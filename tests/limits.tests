@@ -4,8 +4,7 @@ import /barbell { Setup, Tracker }
 import /src/cord { Point }
 import /src/lifter { Device, Move, exact, is_near, perform }
 import ./gym { play, play_on, play_set, squat_or_bench }
-
-fn deadlift(height: Int) -> List<Move> { [:to(height, 1000), :hold(500), :to(0, 1000), :hold(500)] }
+import ./moves { bench_press, deadlift, unracked }
 
 fn press_from(shoulders: Int) -> List<Move> {
   [:to(shoulders, 1000), :hold(1500), :to(shoulders + 500, 1000), :hold(500)]
@@ -20,9 +19,9 @@ test "presses that read just as unracking does aren't reported" {
 
 test "after a first lift that was too long, the day's range is put right only by a new tracker" {
   var tracker = Tracker.new(Setup { exercise: :deadlift })
-  expect play_set(edit tracker, perform(deadlift(570))).outcomes() == [:full]
+  expect play_set(edit tracker, perform(deadlift(570, top_ms: 500))).outcomes() == [:full]
 
-  points = perform([:to(500, 1000), :to(0, 1000), :hold(500), :to(500, 1000), :to(0, 1000)])
+  points = perform(deadlift(500) + [:to(500, 1000), :to(0, 1000)])
   for _ in 0..10 {
     expect play_set(edit tracker, points).outcomes() == [:partial, :partial]
   }
@@ -42,7 +41,8 @@ test "a wrong length that the bar could have made is believed" {
 }
 
 test "a short deadlift that stalls under 50 mm has failed, since that was the slack" {
-  played = play_on(exact, :deadlift, [Move.to(45, 400), :hold(600)] + deadlift(420), usual_mm: 420)
+  moves = [Move.to(45, 400), :hold(600)] + deadlift(420, top_ms: 500)
+  played = play_on(exact, :deadlift, moves, usual_mm: 420)
   expect played.outcomes() == [:failed] and is_near(played.reps[0].bottom_mm, 45, 2)
 }
 
@@ -51,15 +51,15 @@ test "if the day's range is much too short, a first squat that fails near the to
   expect play_on(exact, :squat, moves, usual_mm: 340).outcomes()[0] == :full
 }
 
-const bench: List<Move> = [:to(60, 600), :hold(1000), :to(-290, 1200), :to(60, 1000), :hold(1000)]
-
 test "taking the bar out again may count, from hooks over 30 mm below where the set began" {
   (hooks, count) = each((-27, 2), (-60, 3))
-  moves = bench + [:to(hooks, 600), :hold(2000)] + bench
+  moves = unracked() + bench_press() + [:to(hooks, 600), :hold(2000)] + unracked() + bench_press()
   expect play(squat_or_bench(), moves).reps.size == count
 }
 
 test "a bar that's dropped from the top after its last lift is a failed attempt" {
-  moves = bench + [:fall(-1200, 507), :fly(-1000, 200), :fall(-1200, 200), :hold(2000)]
+  moves = unracked()
+    + bench_press()
+    + [:fall(-1200, 507), :fly(-1000, 200), :fall(-1200, 200), :hold(2000)]
   expect play(squat_or_bench(), moves).outcomes() == [:full, :failed]
 }

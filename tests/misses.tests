@@ -6,10 +6,7 @@ import /src/attempt { Outcome }
 import /src/judge { Exercise }
 import /src/lifter { Device, Move, devices, is_near, perform }
 import ./gym { Played, play, play_on, play_set, squat_or_bench }
-import ./moves { still }
-
-const unracked: List<Move> = [:to(60, 500), :hold(1000)]
-const racked: List<Move> = [:to(0, 600), :hold(1000)]
+import ./moves { racked, still, unracked }
 
 fn Played.is_one(self, outcome: Outcome, range_mm: Int) -> Bool {
   @outcomes() == [outcome] and is_near(@reps[0].range_mm, range_mm, 10)
@@ -17,7 +14,7 @@ fn Played.is_one(self, outcome: Outcome, range_mm: Int) -> Bool {
 
 // She goes down to -290 and makes this effort, and then the bar is brought up and racked.
 fn after_effort(effort: List<Move>, lift_ms: Int) -> List<Move> {
-  unracked + [:to(-290, 1200)] + effort + [:to(60, lift_ms), :hold(1000)] + racked
+  unracked() + [:to(-290, 1200)] + effort + [:to(60, lift_ms), :hold(1000)] + racked
 }
 
 const pinned = after_effort([:to(-200, 1000), :hold(2000), :to(-290, 1000), :hold(1000)], 1500)

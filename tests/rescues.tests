@@ -5,8 +5,7 @@ import /src/attempt { Outcome }
 import /src/judge { Exercise }
 import /src/lifter { Device, Move, is_near }
 import ./gym { play, play_on }
-
-const racked: List<Move> = [:to(0, 600), :hold(1000)]
+import ./moves { bench_press, racked, squat, squat_down, still }
 
 fn stuck_at(height: Int, bottom: Int) -> List<Move> {
   [:to(height, 1500), :hold(500), :to(bottom, 1000), :hold(500)]
@@ -26,7 +25,6 @@ test "a squat's rescue doesn't count after a second try that got just as high" {
 }
 
 test "nor after one that got higher, and the lift after the rescue counts" {
-  squat: List<Move> = [:to(-420, 1200), :to(80, 1000), :hold(1000)]
   played = play(:squat, two_tries(80, -420, -120, -80) + squat + racked, usual_mm: 500)
   expect played.outcomes() == [:failed, :full]
   expect is_near(played.reps[0].range_mm, 300, 5) and is_near(played.reps[1].range_mm, 500, 5)
@@ -39,9 +37,8 @@ test "nor does a bench press's rescue" {
 
 // Four good bench presses. The first goes straight down from 90 mm above her lockout.
 fn hasty_benches() -> List<Move> {
-  up: List<Move> = [:to(-50, 1000), :hold(1000)]
-  bench = [Move.to(-400, 1200)] + up
-  [Move.hold(1000), :to(40, 500), :to(-400, 1500)] + up + bench + bench + bench + [:to(40, 700)]
+  bench = bench_press(lockout: -50)
+  still + [:to(40, 500)] + bench + bench + bench + bench + [:to(40, 700)]
 }
 
 test "good lifts to a lockout below the hooks aren't taken for tries" {
@@ -126,8 +123,7 @@ test "a rescue to a lockout below the hooks reads as a try, after a hasty descen
 }
 
 test "a rescue doesn't count if it sags once it's as high as the hooks" {
-  squat: List<Move> = [:to(-420, 1200), :to(80, 1000), :hold(500)]
   rescue: List<Move> = [:to(-20, 1500), :to(-60, 500), :to(80, 800), :hold(1000)]
-  moves = [Move.to(80, 600)] + squat + [:to(-420, 1200)] + stuck_at(-120, -420) + rescue + squat
+  moves = [Move.to(80, 600)] + squat + squat_down + stuck_at(-120, -420) + rescue + squat
   expect play(:squat, moves + racked, usual_mm: 500).outcomes() == [:full, :failed, :full]
 }

@@ -2,9 +2,7 @@ import /barbell { Setup, Tracker }
 import /src/attempt { Outcome }
 import /src/lifter { Device, Move, devices, exact, is_near, perform }
 import ./gym { at_rest, play_on, play_set, reading_of }
-import ./moves { still }
-
-fn deadlift(height: Int, ms: Int) -> List<Move> { [:to(height, ms), :to(0, 1000), :hold(500)] }
+import ./moves { deadlift, racked, still, unracked }
 
 test "a summary counts each kind of attempt, including one that the end of the set reports" {
   stalled: List<Move> = [:to(200, 500), :hold(800), :to(500, 700), :to(0, 1000)]
@@ -54,13 +52,13 @@ test "with the client's usual range, a short first attempt isn't full" {
 
 test "squats that shrink a little at a time don't take the day's range with them" {
   var tracker = Tracker.new(Setup { exercise: :squat, usual_range_mm: 500 })
-  var moves: List<Move> = [:to(60, 500), :hold(1000)], outcomes = List<Outcome>()
+  var moves = unracked(), outcomes = List<Outcome>()
   for depth in [455, 415, 415, 380, 380, 380, 380, 345, 440] {
     moves += [:to(60 - depth, 1200), :to(60, 1000), :hold(1000)]
   }
 
   tracker.begin_set(at_rest)
-  for point in perform(still + moves + [:to(0, 600), :hold(1000)], each(devices)) {
+  for point in perform(still + moves + racked, each(devices)) {
     if tracker.push(reading_of(point)) is some(rep) { outcomes.push(rep.outcome) }
     expect tracker.range_mm() == if outcomes.is_empty() { 500 } else { 475 }
   }

@@ -7,12 +7,12 @@ import /src/judge { Exercise }
 import /src/lifter { Device, Move, devices, is_near, perform }
 import /src/report { Repetition }
 import ./gym { at_rest, play_on, reading_of }
-
-const deadlift: List<Move> = [:hold(500), :to(550, 1000), :hold(500), :to(0, 1000), :hold(500)]
+import ./moves { deadlift }
 
 test "a time that's an hour ahead doesn't lose the rest of the set" {
   device = each(devices)
-  moves = deadlift + deadlift + deadlift + deadlift
+  lift = [Move.hold(500)] + deadlift(550, top_ms: 500)
+  moves = lift + lift + lift + lift
   points = perform(moves, device)
   stray_at = points.find_where(point => point.time >= 3_500_000)
 

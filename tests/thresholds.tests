@@ -4,10 +4,7 @@ import /src/attempt { Outcome }
 import /src/judge { Exercise }
 import /src/lifter { Device, Move, exact, is_near }
 import ./gym { play_on }
-
-const squat_down: List<Move> = [:to(80, 600), :hold(500), :to(-420, 1200)]
-const squat = squat_down + [:to(80, 1000), :hold(500)]
-const press: List<Move> = [:to(100, 600), :hold(500), :to(600, 1000), :to(100, 1000), :hold(500)]
+import ./moves { presses, slanting_walk_in, slanting_walkout, squat, squat_down, unracked }
 
 test "a squat that got 85% of the way up hasn't failed, whether it's then lowered or left" {
   (rise, outcome) = each((428, Outcome.partial), (422, Outcome.failed))
@@ -19,7 +16,7 @@ test "a squat that got 85% of the way up hasn't failed, whether it's then lowere
 
 test "a brisk squat that turns back is partial from three quarters of the way up" {
   (rise, outcome) = each((378, Outcome.partial), (372, Outcome.failed))
-  moves = squat_down + [:to(-420 + rise, 700), :to(-420, 700)]
+  moves = unracked(80) + squat_down + [:to(-420 + rise, 700), :to(-420, 700)]
   expect play_on(exact, :squat, moves, usual_mm: 500).outcomes()[0] == outcome
 }
 
@@ -31,8 +28,8 @@ test "a squat that sinks back has stuck if it rose 50 mm, and began to sink afte
     (70, 300, Outcome.full),
   )
   effort: List<Move> = [:hold(500), :to(-420 + rise, 400), :hold(hold_ms), :to(-420, 400)]
-  played = play_on(exact, :squat, squat_down + effort + [:to(80, 1000)], usual_mm: 500)
-  expect played.outcomes() == [outcome]
+  moves = unracked(80) + squat_down + effort + [:to(80, 1000)]
+  expect play_on(exact, :squat, moves, usual_mm: 500).outcomes() == [outcome]
 }
 
 test "it has begun to sink once it's over 20 mm down, unless it rises again" {
@@ -45,12 +42,12 @@ test "it has begun to sink once it's over 20 mm down, unless it rises again" {
     :hold(1000),
     :to(-420, 400),
   ]
-  played = play_on(exact, :squat, squat_down + effort + [:to(80, 1000)], usual_mm: 500)
-  expect played.outcomes() == [outcome]
+  moves = unracked(80) + squat_down + effort + [:to(80, 1000)]
+  expect play_on(exact, :squat, moves, usual_mm: 500).outcomes() == [outcome]
 }
 
 test "a brisk squat that turns back near the top hasn't stuck, even after 0.75 s" {
-  moves = squat_down + [:to(-20, 1000), :to(-420, 1000), :to(80, 1000)]
+  moves = unracked(80) + squat_down + [:to(-20, 1000), :to(-420, 1000), :to(80, 1000)]
   expect play_on(exact, :squat, moves, usual_mm: 500).outcomes() == [:partial, :full]
 }
 
@@ -96,31 +93,31 @@ test "but it has if it averaged under 0.25 m/s or stalled, unless it covers the 
   expect play_on(exact, :squat, moves, usual_mm: 500).outcomes() == [outcome]
 
   deep: List<Move> = [:to(200, 700), :to(-480, 1200), :to(0, 2500), :hold(1000)]
-  expect play_on(exact, :squat, squat + deep + ending, usual_mm: 500).outcomes() == [:full, :full]
+  played = play_on(exact, :squat, unracked(80) + squat + deep + ending, usual_mm: 500)
+  expect played.outcomes() == [:full, :full]
 }
 
 test "after a squat, a bar that's left within a walkout of the hooks hasn't failed" {
   (height, outcomes) = each((-190, [Outcome.full][..]), (-210, [Outcome.full, :failed][..]))
-  moves = squat + [:to(height, 1000), :hold(11_000)]
+  moves = unracked(80) + squat + [:to(height, 1000), :hold(11_000)]
   expect play_on(exact, :squat, moves, usual_mm: 500).outcomes() == outcomes
 }
 
 test "a squat that runs on into racking doesn't make the next walkout a squat" {
-  out: List<Move> = [:to(85, 500), :to(-160, 2000), :hold(1000)]
-  back: List<Move> = [:to(85, 2000), :to(0, 500), :hold(1000)]
-  played = play_on(exact, :squat, out + [:to(-660, 1200)] + back + out + back, usual_mm: 500)
+  run_on = slanting_walkout + [:to(-660, 1200)] + slanting_walk_in
+  played = play_on(exact, :squat, run_on + slanting_walkout + slanting_walk_in, usual_mm: 500)
   expect played.outcomes() == [:full]
 }
 
 test "a descent that stops on the way is one lowering" {
-  moves = squat_down + [:hold(1000), :to(-520, 800), :to(80, 1000)]
-  [rep] = play_on(exact, :squat, moves).reps else panic("there's one squat")
+  moves = unracked(80) + squat_down + [:hold(1000), :to(-520, 800), :to(80, 1000)]
+  [rep] = play_on(exact, :squat, moves).reps else panic("there's one unracked(80) + squat")
   expect is_near(rep.lowering_us, 3_000_000, 100_000) and is_near(rep.range_mm, 600, 5)
 }
 
 test "a later press has to get 100 mm above where the bar is carried" {
   (top, outcomes) = each((195, [Outcome.full][..]), (205, [Outcome.full, :failed][..]))
-  moves = press + [:to(top, 500), :to(100, 500)]
+  moves = unracked(100) + presses(1, 100) + [:to(top, 500), :to(100, 500)]
   expect play_on(exact, :overhead_press, moves, usual_mm: 500).outcomes() == outcomes
 }
 
@@ -146,19 +143,22 @@ test "a long press from below the hooks counts even if it comes down somewhere e
 
 test "a lower rise is only getting set if the press comes 2 s later" {
   (wait_ms, bottom) = each((1850, 100), (2100, 170))
-  moves = press + [:to(170, 500), :hold(wait_ms), :to(600, 1000), :to(100, 1000)]
+  moves = unracked(100)
+    + presses(1, 100)
+    + [:to(170, 500), :hold(wait_ms), :to(600, 1000), :to(100, 1000)]
   expect is_near(play_on(exact, :overhead_press, moves).reps[1].bottom_mm, bottom, 5)
 }
 
 test "a press's bar is back on the hooks after 0.75 s" {
   (rest_ms, count) = each((600, 2), (850, 1))
-  moves = press + [:to(0, 500), :hold(rest_ms), :to(600, 1000), :to(100, 1000)]
+  moves =
+    unracked(100) + presses(1, 100) + [:to(0, 500), :hold(rest_ms), :to(600, 1000), :to(100, 1000)]
   expect play_on(exact, :overhead_press, moves, usual_mm: 500).outcomes().size == count
 }
 
 test "a lift has a gap if readings were missing for 0.3 s, in its descent or after a stall" {
-  moves = squat_down + [:to(-200, 700), :hold(1000), :to(80, 1000)]
-  from_ms = each(1500, 4300)
+  moves = unracked(80) + squat_down + [:to(-200, 700), :hold(1000), :to(80, 1000)]
+  from_ms = each(1900, 4700)
   (silence_ms, has_gap) = each((290, false), (300, true))
   device = Device { silent_ms: (from_ms, from_ms + silence_ms) }
   expect play_on(device, :squat, moves).reps.map(rep => rep.has_gap) == [has_gap]
@@ -174,7 +174,7 @@ test "a lift that covers the day's range is up only if it may be at lockout" {
   (exercise, before, lowest) = each(
     (Exercise.squat, List<Move>(), -200),
     (Exercise.bench_press, List<Move>(), -80),
-    (Exercise.squat, squat, 60),
+    (Exercise.squat, unracked(80) + squat, 60),
   )
 
   (top, outcome) = each((lowest + 3, Outcome.full), (lowest - 3, Outcome.failed))
@@ -187,7 +187,7 @@ test "a lift that covers the day's range is up only if it may be at lockout" {
 test "a second try that gets less far than a failure doesn't make the rescue count" {
   failure: List<Move> = [:to(-120, 900), :hold(700), :to(-420, 700)]
   second_try: List<Move> = [:to(-143, 900), :hold(700), :to(-420, 700)]
-  moves = squat_down + failure + second_try + [:to(80, 1000)]
+  moves = unracked(80) + squat_down + failure + second_try + [:to(80, 1000)]
   expect play_on(exact, :squat, moves, usual_mm: 500).outcomes() == [:failed]
 }
 
@@ -204,12 +204,16 @@ test "a bar that's back up is still being rescued until it sinks by 100 mm" {
   (sag, count) = each((99, 2), (100, 3))
   failure: List<Move> = [:to(-420, 1200), :to(-120, 1500), :to(-420, 1000)]
   rescue: List<Move> = [:to(-20, 1000), :hold(500), :to(20, 400), :to(20 - sag, 500), :to(80, 800)]
-  expect play_on(exact, :squat, squat + failure + rescue, usual_mm: 500).outcomes().size == count
+  played = play_on(exact, :squat, unracked(80) + squat + failure + rescue, usual_mm: 500)
+  expect played.outcomes().size == count
 }
 
 test "a squat that covers the day's range needn't get back to a lockout from before it was racked" {
   lower_walkout: List<Move> = [:to(0, 500), :hold(1000), :to(85, 500), :to(-25, 900), :hold(1000)]
-  moves = squat + lower_walkout + [:to(-525, 1200), :to(-25, 1000), :to(-525, 1200), :to(-25, 1000)]
+  moves = unracked(80)
+    + squat
+    + lower_walkout
+    + [:to(-525, 1200), :to(-25, 1000), :to(-525, 1200), :to(-25, 1000)]
   expect play_on(exact, :squat, moves, usual_mm: 500).outcomes() == [:full, :full, :full]
 }
 
