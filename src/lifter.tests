@@ -29,6 +29,11 @@ pub const devices: List<Device> = [
   Device { period_ms: 40, noise_mm: 2, seed: 3 },
 ]
 
+// Any device that's supported.
+pub fn any_device(edit rng: random.Rng) -> Device {
+  Device { period_ms: rng.between(2, 40), noise_mm: rng.below(3), seed: rng.next() }
+}
+
 // Returns what a device measures of these moves, which begin at height 0 and time 0.
 pub fn perform(moves: [Move], device: Device = exact) -> List<Point> {
   var rng = random.new(device.seed), points = List<Point>()

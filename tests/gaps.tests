@@ -3,7 +3,7 @@
 import random
 import /barbell { Setup, Tracker }
 import /src/judge { Exercise }
-import /src/lifter { Device, Move, is_near, perform }
+import /src/lifter { Device, Move, any_device, is_near, perform }
 import /src/report { Repetition }
 import ./gym { play_on, play_set }
 import ./moves { deadlift }
@@ -65,7 +65,7 @@ test "a lift with no gap is just as it would have been with every reading" (
   seed: u64,
 ) {
   var rng = random.new(seed)
-  device = Device { period_ms: rng.between(5, 40), noise_mm: rng.below(3), seed }
+  device = any_device(edit rng)
   points = perform(any_set(exercise, edit rng), device)
   var tracker = Tracker.new(Setup { exercise, usual_range_mm: 500 })
   whole = play_set(edit tracker, points).reps

@@ -5,7 +5,7 @@ import /barbell { Setup, Tracker }
 import /src/attempt { Outcome }
 import /src/cord { Mount }
 import /src/judge { Exercise }
-import /src/lifter { Device, Move, is_near, perform }
+import /src/lifter { Move, any_device, is_near, perform }
 import ./gym { at_rest, play_on, play_set, reading_of }
 import ./moves { racked }
 
@@ -174,7 +174,7 @@ const tolerance_mm = 14
 test "every attempt is reported as what it was" (exercise: Exercise, mount: Mount, seed: u64) {
   var rng = random.new(seed), tracker = Tracker.new(Setup { exercise, mount })
   var full_ranges = List<Int>(), median = 0, peak = 0
-  device = Device { period_ms: rng.between(5, 40), noise_mm: rng.below(3), seed }
+  device = any_device(edit rng)
   range = rng.between(350, 750)
 
   for set in 0..rng.between(1, 3) {
@@ -238,7 +238,7 @@ test "however the bar moves, it doesn't matter where the device is" (
 test "however soon she racks the bar, that's no part of her last lift" (is_squat: Bool, seed: u64) {
   var rng = random.new(seed)
   exercise: Exercise = if is_squat { :squat } else { :bench_press }
-  device = Device { period_ms: rng.between(5, 40), noise_mm: rng.below(3), seed }
+  device = any_device(edit rng)
   (held, range) = (held_height(exercise, edit rng), rng.between(350, 750))
   var tracker = Tracker.new(Setup { exercise, usual_range_mm: range })
   var client = Client { exercise, held, range, rng }
@@ -269,7 +269,7 @@ test "however soon she racks the bar, that's no part of her last lift" (is_squat
 test "a lift counts once, from its bottom, however it's inched up" (is_press: Bool, seed: u64) {
   var rng = random.new(seed)
   exercise: Exercise = if is_press { :overhead_press } else { :deadlift }
-  device = Device { period_ms: rng.between(5, 40), noise_mm: rng.below(3), seed }
+  device = any_device(edit rng)
   (bottom, range) = (held_height(exercise, edit rng), rng.between(450, 750))
   lowering: List<Move> = [:hold(800), :to(bottom, 1000), :hold(rng.between(500, 3000))]
   var moves = [Move.to(bottom, 700), :hold(1000), :to(bottom + range, 1000)] + lowering

@@ -4,7 +4,7 @@ import random
 import /barbell { Setup, Tracker }
 import /src/attempt { Outcome }
 import /src/judge { Exercise }
-import /src/lifter { Device, Move, is_near, perform }
+import /src/lifter { Move, any_device, is_near, perform }
 import ./gym { play_on, play_set }
 
 // How long a bar takes to fall this far from rest.
@@ -20,10 +20,6 @@ fn dropped(from: Int, floor: Int, percent: Int) -> List<Move> {
   }
 
   moves
-}
-
-fn any_device(edit rng: random.Rng) -> Device {
-  Device { period_ms: rng.between(2, 40), noise_mm: rng.below(3), seed: rng.next() }
 }
 
 test "a deadlift counts once, however it bounces when it's dropped" (seed: u64) {

@@ -2,7 +2,7 @@
 
 import random
 import /barbell { Setup, Tracker }
-import /src/lifter { Device, Move, is_near, perform }
+import /src/lifter { Move, any_device, is_near, perform }
 import /src/report { Repetition }
 import ./gym { play_set }
 import ./moves { presses }
@@ -133,7 +133,7 @@ fn Client.expect_presses(self, reps: [Repetition]) {
 
 test "just the presses are reported, each from the shoulders to the top" (seed: u64) {
   var rng = random.new(seed), tracker = Tracker.new(Setup { exercise: :overhead_press })
-  device = Device { period_ms: rng.between(2, 40), noise_mm: rng.below(3), seed }
+  device = any_device(edit rng)
   shoulders = rng.between(50, 260)
   range = rng.between(350, 750)
 
@@ -163,7 +163,7 @@ fn Client.unrack_to_low_shoulders(edit self) {
 
 test "so they are from shoulders that are near the hooks, or below them" (seed: u64) {
   var rng = random.new(seed), tracker = Tracker.new(Setup { exercise: :overhead_press })
-  device = Device { period_ms: rng.between(2, 40), noise_mm: rng.below(3), seed }
+  device = any_device(edit rng)
   shoulders = rng.between(if rng.chance(0.8) { -40 } else { -160 }, 49)
   range = rng.between(500, 750)
 
@@ -181,7 +181,7 @@ test "so they are from shoulders that are near the hooks, or below them" (seed: 
 
 test "and from shoulders well below the hooks, however high or low the lift-off was" (seed: u64) {
   var rng = random.new(seed), tracker = Tracker.new(Setup { exercise: :overhead_press })
-  device = Device { period_ms: rng.between(2, 40), noise_mm: rng.below(3), seed }
+  device = any_device(edit rng)
   shoulders = rng.between(-250, -40)
   top = max(shoulders + 300, 200) + rng.between(10, 200)
 

@@ -4,7 +4,7 @@ import random
 import /barbell { Setup, Tracker }
 import /src/attempt { Outcome }
 import /src/judge { Exercise }
-import /src/lifter { Device, Move, devices, is_near, perform }
+import /src/lifter { Move, any_device, devices, is_near, perform }
 import ./gym { Played, play, play_on, play_set, squat_or_bench }
 import ./moves { racked, still, unracked }
 
@@ -51,7 +51,7 @@ test "wherever a lift sticks, it has failed, and only her own lifts count" (
 ) {
   var rng = random.new(seed), planned = List<Outcome>()
   exercise: Exercise = if is_squat { :squat } else { :bench_press }
-  device = Device { period_ms: rng.between(2, 40), noise_mm: rng.below(3), seed }
+  device = any_device(edit rng)
   (top, range) = (rng.between(40, 150), rng.between(350, 750))
   bottom = top - range
   var moves: List<Move> = [:hold(1000), :to(top, 600), :hold(1000)]

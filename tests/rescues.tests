@@ -3,7 +3,7 @@
 import random
 import /src/attempt { Outcome }
 import /src/judge { Exercise }
-import /src/lifter { Device, Move, is_near }
+import /src/lifter { Move, any_device, is_near }
 import ./gym { play, play_on }
 import ./moves { bench_press, racked, squat, squat_down, still }
 
@@ -73,7 +73,7 @@ test "a failure is reported once, and the lifts after its rescue count" (
 ) {
   var rng = random.new(seed), moves = List<Move>(), planned = List<Outcome>()
   exercise: Exercise = if is_squat { :squat } else { :bench_press }
-  device = Device { period_ms: rng.between(2, 40), noise_mm: rng.below(3), seed }
+  device = any_device(edit rng)
   (held, range) = (rng.between(if is_squat { -170 } else { -50 }, 120), rng.between(350, 750))
   for _ in 0..rng.between(1, 2) {
     // She may go straight down from the lift-off, and may make some good lifts first.

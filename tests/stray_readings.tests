@@ -4,7 +4,7 @@ import random
 import /barbell { Setup, Tracker }
 import /src/cord { Point, Reading, max_time_us, second }
 import /src/judge { Exercise }
-import /src/lifter { Device, Move, devices, is_near, perform }
+import /src/lifter { Move, any_device, devices, is_near, perform }
 import /src/report { Repetition }
 import ./gym { at_rest, play_on, reading_of }
 import ./moves { deadlift }
@@ -80,7 +80,7 @@ test "a set goes on as if its impossible readings had never been pushed" (
   seed: u64,
 ) {
   var rng = random.new(seed), moves = List<Move>()
-  device = Device { period_ms: rng.between(2, 40), noise_mm: rng.below(3), seed }
+  device = any_device(edit rng)
   for _ in 0..12 {
     moves += [:to(rng.between(-500, 600), rng.between(900, 2000)), :hold(rng.between(1, 1000))]
   }
