@@ -148,7 +148,9 @@ fn Client.unrack_to_low_shoulders(edit self) -> Int {
   height
 }
 
-test "so they are from shoulders that are near the hooks, or below them" (seed: u64) {
+test "just the presses are reported from shoulders that are near the hooks, or below them" (
+  seed: u64,
+) {
   var rng = random.new(seed), tracker = Tracker.new(Setup { exercise: :overhead_press })
   device = any_device(edit rng)
   shoulders = rng.between(if rng.chance(0.8) { -40 } else { -160 }, 49)
@@ -170,7 +172,9 @@ test "so they are from shoulders that are near the hooks, or below them" (seed: 
   }
 }
 
-test "and from shoulders well below the hooks, however high or low the lift-off was" (seed: u64) {
+test "just the presses are reported from shoulders well below the hooks, after any lift-off" (
+  seed: u64,
+) {
   var rng = random.new(seed), tracker = Tracker.new(Setup { exercise: :overhead_press })
   device = any_device(edit rng)
   shoulders = rng.between(-250, -40)

@@ -4,7 +4,7 @@ import /barbell { Setup, Tracker }
 import /src/attempt { Outcome }
 import /src/cord { Mount, Point, Reading }
 import /src/judge { Exercise }
-import /src/lifter { Device, Move, devices, perform }
+import /src/lifter { Device, Move, devices, is_near, perform }
 import /src/report { Repetition, Summary }
 
 pub const at_rest = Reading { time_us: 0, length_mm: 3000 }
@@ -18,6 +18,16 @@ pub fn reading_of(point: Point, mount: Mount = :below) -> Reading {
 pub data Played { reps: List<Repetition>, reported_ms: List<Int>, summary: Summary }
 
 pub fn Played.outcomes(self) -> List<Outcome> { @reps.map(rep => rep.outcome) }
+
+// Says that `count` full lifts of 500 mm were reported, and nothing else.
+pub fn Played.is_full(self, count: Int) -> Bool { @reps.size == count and @reps.all(is_full) }
+
+// Says the same, and that none of them stalled or looked tired.
+pub fn Played.is_clean(self, count: Int) -> Bool { @reps.size == count and @reps.all(is_clean) }
+
+fn is_full(rep: Repetition) -> Bool { rep.outcome is :full and is_near(rep.range_mm, 500, 5) }
+
+pub fn is_clean(rep: Repetition) -> Bool { is_full(rep) and rep.stall_us == 0 and not rep.is_tired }
 
 // Plays one set on a new tracker, and has the test run once for each device.
 pub fn play(exercise: Exercise, moves: [Move], usual_mm: Int? = none) -> Played {

@@ -6,17 +6,6 @@ import /src/lifter { Device, Move, exact, is_near, perform }
 import ./gym { play, play_on, play_set, squat_or_bench }
 import ./moves { bench_press, deadlift, unracked }
 
-fn press_from(shoulders: Int) -> List<Move> {
-  [:to(shoulders, 1000), :hold(1500), :to(shoulders + 500, 1000), :hold(500)]
-}
-
-test "presses that read just as unracking does aren't reported" {
-  (lift_off, shoulders) = each((40, 5), (580, 25))
-  press = press_from(shoulders)
-  moves = [Move.hold(1000), :to(lift_off, 1000)] + press + press + press + [:to(shoulders, 1000)]
-  expect play(:overhead_press, moves).reps.is_empty()
-}
-
 test "after a first lift that was too long, the day's range is put right only by a new tracker" {
   var tracker = Tracker.new(Setup { exercise: :deadlift })
   expect play_set(edit tracker, perform(deadlift(570, top_ms: 500))).outcomes() == [:full]

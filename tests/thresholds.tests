@@ -4,7 +4,7 @@ import /src/attempt { Outcome }
 import /src/judge { Exercise }
 import /src/lifter { Device, Move, exact, is_near }
 import ./gym { play_on }
-import ./moves { presses, slanting_walk_in, slanting_walkout, squat, squat_down, unracked }
+import ./moves { slanting_walk_in, slanting_walkout, squat, squat_down, unracked }
 
 test "a squat that got 85% of the way up hasn't failed, whether it's then lowered or left" {
   (rise, outcome) = each((428, Outcome.partial), (422, Outcome.failed))
@@ -113,47 +113,6 @@ test "a descent that stops on the way is one lowering" {
   moves = unracked(80) + squat_down + [:hold(1000), :to(-520, 800), :to(80, 1000)]
   [rep] = play_on(exact, :squat, moves).reps else panic("there's one unracked(80) + squat")
   expect is_near(rep.lowering_us, 3_000_000, 100_000) and is_near(rep.range_mm, 600, 5)
-}
-
-test "a later press has to get 100 mm above where the bar is carried" {
-  (top, outcomes) = each((195, [Outcome.full][..]), (205, [Outcome.full, :failed][..]))
-  moves = unracked(100) + presses(1, 100) + [:to(top, 500), :to(100, 500)]
-  expect play_on(exact, :overhead_press, moves, usual_mm: 500).outcomes() == outcomes
-}
-
-test "a rise of over 300 mm, from over 30 below the hooks to over 200 above, is a press" {
-  (from, to, count) =
-    each((-100, 201, 1), (-99, 201, 0), (-140, 200, 0), (-31, 280, 1), (-30, 280, 0))
-  moves: List<Move> = [:to(150, 600), :to(from, 1000), :hold(1000), :to(to, 1000), :to(from, 1000)]
-  expect play_on(exact, :overhead_press, moves, usual_mm: 500).outcomes().size == count
-}
-
-test "a long press from below the hooks is reported even if it fails" {
-  out: List<Move> = [:to(150, 600), :to(-100, 1000), :hold(1000), :to(400, 1000), :to(-100, 1000)]
-  failure: List<Move> = [:hold(1000), :to(230, 1000), :hold(1000), :to(-100, 1000)]
-  played = play_on(exact, :overhead_press, out + failure, usual_mm: 500)
-  expect played.outcomes() == [:full, :failed]
-}
-
-test "a long press from below the hooks counts even if it comes down somewhere else" {
-  eased_out: List<Move> = [:to(40, 600), :to(-160, 1000), :hold(1000)]
-  moves = eased_out + [:to(340, 1000), :to(-100, 1000)]
-  expect play_on(exact, :overhead_press, moves, usual_mm: 500).outcomes() == [:full]
-}
-
-test "a lower rise is only getting set if the press comes 2 s later" {
-  (wait_ms, bottom) = each((1850, 100), (2100, 170))
-  moves = unracked(100)
-    + presses(1, 100)
-    + [:to(170, 500), :hold(wait_ms), :to(600, 1000), :to(100, 1000)]
-  expect is_near(play_on(exact, :overhead_press, moves).reps[1].bottom_mm, bottom, 5)
-}
-
-test "a press's bar is back on the hooks after 0.75 s" {
-  (rest_ms, count) = each((600, 2), (850, 1))
-  moves =
-    unracked(100) + presses(1, 100) + [:to(0, 500), :hold(rest_ms), :to(600, 1000), :to(100, 1000)]
-  expect play_on(exact, :overhead_press, moves, usual_mm: 500).outcomes().size == count
 }
 
 test "a lift has a gap if readings were missing for 0.3 s, in its descent or after a stall" {

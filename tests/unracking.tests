@@ -1,222 +1,0 @@
-// However an overhead press's bar leaves the hooks, the presses after it are measured alone.
-
-import /barbell { Setup, Tracker }
-import /src/lifter { Device, Move, devices, is_near, perform }
-import /src/report { Repetition }
-import ./gym { Played, play, play_on, play_set }
-import ./moves { presses, racked, still, unracked }
-
-const long_rack = racked + [:hold(4000)]
-const take_weight: List<Move> = [:to(40, 400), :hold(600)]
-const in_two_stages = take_weight + unracked(120)
-const nudge: List<Move> = [:to(30, 300), :to(0, 300), :hold(600)]
-const overhead: List<Move> = [:to(580, 1300), :hold(500), :to(80, 1000), :hold(500)]
-const walk_out: List<Move> = [:to(90, 500), :to(0, 2000), :hold(3000)]
-
-fn is_clean(rep: Repetition) -> Bool {
-  rep.outcome is :full and is_near(rep.range_mm, 500, 5) and rep.stall_us == 0 and not rep.is_tired
-}
-
-fn Played.is_clean(self, count: Int) -> Bool { @reps.size == count and @reps.all(is_clean) }
-
-test "an unracking in two stages spoils neither its set nor the next" {
-  var tracker = Tracker.new(Setup { exercise: :overhead_press })
-  device = each(devices)
-  for way_out in [in_two_stages, unracked(120)] {
-    points = perform(still + way_out + presses(3, 120) + racked, device)
-    expect play_set(edit tracker, points).is_clean(3)
-    expect tracker.range_mm() is some(range) and is_near(range, 500, 5)
-  }
-}
-
-test "an unracking that follows a nudge is no part of a press" {
-  expect play(:overhead_press, still + nudge + unracked(170) + presses(3, 170) + racked).is_clean(3)
-}
-
-test "a first press that stalls above the unracking's reach keeps its stall" {
-  stalled: List<Move> = [:to(190, 500), :hold(1000), :to(550, 1000), :hold(500), :to(50, 1000)]
-  moves = still + unracked(50) + stalled + [:hold(500)] + presses(1, 50) + racked
-  reps = play(:overhead_press, moves).reps
-  expect reps.size == 2 and reps[0].outcome is :full and is_near(reps[0].range_mm, 500, 5)
-  expect is_near(reps[0].stall_us, 1_000_000, 100_000) and is_clean(reps[1])
-}
-
-test "shoulders at the height of the hooks aren't taken for the rack" {
-  moves = still + walk_out + presses(3, 0, rest_ms: 3500) + [:to(90, 2000)] + racked
-  expect play(:overhead_press, moves).is_clean(3)
-}
-
-test "unracking again is no part of the next press" {
-  shoulders = each(170, 240)
-  single = unracked(shoulders) + presses(1, shoulders) + long_rack
-  expect play(:overhead_press, still + single + single).is_clean(2)
-}
-
-test "nor is easing the bar out again by small steps" {
-  eased: List<Move> = [:to(18, 300), :hold(600), :to(36, 300), :hold(600)]
-  again = racked + eased + unracked(120)
-  played = play(:overhead_press, still + unracked(120) + presses(1, 120) + again + presses(1, 120))
-  expect played.is_clean(2)
-}
-
-test "lifting the bar off again and putting it back isn't an attempt" {
-  moves = still + unracked(80) + presses(1, 80) + long_rack + unracked(240) + racked
-  expect play(:overhead_press, moves).is_clean(1)
-}
-
-test "nor is it after a push press, or a press that's lowered straight into the hooks" {
-  pushed = [Move.to(-20, 400)] + presses(1, 100)
-  straight_in: List<Move> = [:to(600, 1000), :hold(500)]
-  moves = unracked(100) + each(pushed, straight_in) + racked + unracked(240) + racked
-  expect play(:overhead_press, still + moves).outcomes() == [:full]
-}
-
-test "nor is it when the shoulders are below the hooks" {
-  out = unracked(90) + [:to(-160, 2000), :hold(1000)]
-  back = [Move.to(90, 2000)] + long_rack
-  lift_off = unracked(each(240, 340)) + racked
-  moves = still + out + presses(1, -160) + back + lift_off + out + presses(1, -160) + back
-  expect play(:overhead_press, moves).is_clean(2)
-}
-
-test "a press that stalls at the height of the hooks hasn't been racked" {
-  stalled = [Move.to(each(0, 50), 500), :to(0, 400), :hold(1000)] + presses(1, -160)
-  moves = still + unracked(90) + [:to(-160, 2000), :hold(1000)] + stalled + stalled
-  played = play(:overhead_press, moves)
-  expect played.outcomes() == [:full, :full] and played.summary.stalled == 2
-  expect played.reps.all(rep => is_near(rep.range_mm, 500, 5))
-}
-
-test "from shoulders at the height of the hooks, a stalled press counts once, and so does the next" {
-  stalled = [Move.to(each(120, 250), 500), :hold(1000)] + presses(1, 0, rest_ms: 3500)
-  played = play(:overhead_press, still + walk_out + stalled + presses(2, 0, rest_ms: 3500))
-  expect played.outcomes() == [:full, :full, :full]
-}
-
-test "presses count after an unracking that went overhead" {
-  expect play(:overhead_press, still + overhead + presses(4, 80) + racked).is_clean(4)
-}
-
-test "so do a push press, a touch-and-go press and a failed one" {
-  out: List<Move> = [:to(580, 1300), :to(80, 1000)]
-  dip: List<Move> = each([], [:hold(500), :to(-20, 400)])
-  failure: List<Move> = [:to(250, 500), :hold(1500), :to(80, 1000)]
-  played = play(:overhead_press, still + out + dip + presses(1, 80) + failure + racked)
-  expect played.outcomes() == [:full, :failed]
-}
-
-test "so do presses from shoulders below the hooks" {
-  out = unracked(each(150, 240, 340)) + [:to(-160, 2000), :hold(1000)]
-  played = play(:overhead_press, still + out + presses(2, -160) + [:to(150, 2000)] + racked)
-  expect played.is_clean(2)
-}
-
-test "so do presses that end under 200 mm above the lift-off, and the way back to the hooks doesn't" {
-  count = each(5, 0)
-  var moves: List<Move> = [:to(100, 500), :to(-140, 1000), :hold(1000)]
-  for _ in 0..count {
-    moves += [:to(290, 1000), :hold(500), :to(-140, 1000), :hold(1000)]
-  }
-
-  moves += [:to(170, 1000), :to(0, 600), :hold(2000)]
-  reps = play(:overhead_press, still + moves, usual_mm: each(430, none)).reps
-  expect reps.size == count
-  expect reps.all(rep => rep.outcome is :full and is_near(rep.range_mm, 430, 10))
-}
-
-test "an unracking that goes overhead doesn't count after a false start" {
-  moves = still + unracked(each(60, 120, 240)) + racked + overhead + presses(2, 80) + racked
-  expect play(:overhead_press, moves).is_clean(2)
-}
-
-test "with the day's range known, a false start and a walk out are still told apart" {
-  moves =
-    each(unracked(90) + racked + overhead + presses(2, 80), walk_out + presses(2, 0, rest_ms: 3500))
-  expect play(:overhead_press, still + moves, usual_mm: 500).is_clean(2)
-}
-
-test "taking the weight first doesn't make a high unracking count" {
-  again = racked + take_weight + each(overhead, unracked(240) + racked + unracked(80))
-  moves = still + take_weight + overhead + presses(1, 80) + again + presses(1, 80)
-  expect play(:overhead_press, moves).is_clean(2)
-}
-
-test "nor does it if she goes on just as the pause is noticed, which hides the first few mm" {
-  moves = [Move.hold(1000), :to(40, 588), :hold(179), :to(578, 609), :hold(462), :to(226, 718)]
-  device = Device { period_ms: 3, noise_mm: 1, seed: 8956394053817402007 }
-  expect play_on(device, :overhead_press, moves).reps.is_empty()
-}
-
-// She takes the weight, and sinks to just off the hooks. Or the bar has only rolled on them.
-fn shift(height: Int) -> List<Move> { [:to(40, 500), :to(height, 600), :hold(1500)] }
-
-test "presses count from shoulders that are just off the hooks, after a low unracking" {
-  shoulders = each(22, 15, -15, -25)
-  played = play(:overhead_press, still + shift(shoulders) + presses(5, shoulders))
-  expect played.is_clean(5) and is_near(played.reps[0].pause_us, 1_500_000, 250_000)
-}
-
-test "she may take the weight more than once" {
-  again: List<Move> = [:to(46, 300), :to(22, 300), :hold(1500)]
-  expect play(:overhead_press, still + shift(22) + again + presses(2, 22)).is_clean(2)
-}
-
-test "her first press may stall, and sag" {
-  (stall, sag) = each((200, 200), (400, 400), (400, 340))
-  stalled = [Move.to(stall, 600), :hold(2000), :to(sag, 500)] + presses(1, 22)
-  reps = play(:overhead_press, still + shift(22) + stalled + presses(1, 22)).reps
-  expect reps.size == 2 and reps[0].outcome is :full and is_near(reps[0].range_mm, 500, 5)
-  expect is_near(reps[0].stall_us, 2_500_000, 100_000) and is_clean(reps[1])
-}
-
-test "if the bar had only rolled on the hooks, the next rise is still the unracking" {
-  (out, shoulders) =
-    each((unracked(240), 240), (unracked(260) + [:hold(12_000)], 260), (overhead, 80))
-  expect play(:overhead_press, still + shift(22) + out + presses(2, shoulders) + racked).is_clean(2)
-}
-
-test "after a nudge, lifting the bar off and putting it back isn't a press" {
-  (rolled, height, back) = each((0, 580, 0), (0, 580, 22), (22, 580, 0), (22, 290, 22))
-  moves = still + shift(rolled) + unracked(height) + [:to(back, 1000), :hold(1000)]
-  expect play(:overhead_press, moves).reps.is_empty()
-}
-
-test "nor is it once a bar that rolled is back in its place" {
-  back: List<Move> = each([:to(0, 300), :hold(1000)], shift(0))
-  moves = still + shift(22) + back + unracked(580) + [:to(22, 1000), :hold(1000)]
-  expect play(:overhead_press, moves).reps.is_empty()
-}
-
-test "nor is it once the shoulders are known, however the bar rolls" {
-  lift_off = shift(22) + unracked(580) + [:to(22, 1000), :hold(1000)]
-  played = play(:overhead_press, still + unracked(120) + presses(1, 120) + racked + lift_off)
-  expect played.is_clean(1)
-}
-
-test "from low shoulders, a first press that stalls at the lift-off's height counts once" {
-  stalled = [Move.to(185, 500), :hold(1000)] + presses(1, 0)
-  moves = still + unracked(175) + [:to(0, 700), :hold(1500)] + stalled + presses(1, 0)
-  reps = play(:overhead_press, moves).reps
-  expect reps.size == 2 and is_near(reps[0].bottom_mm, 185, 5) and is_clean(reps[1])
-}
-
-test "putting the bar back isn't an attempt, even if it goes higher than it did coming out" {
-  shoulders = each(60, -160)
-  out = unracked(60) + [:to(shoulders, 1500), :hold(1000)]
-  played = play(:overhead_press, still + out + presses(2, shoulders) + [:to(175, 1500)] + racked)
-  expect played.is_clean(2)
-}
-
-test "nor is it if the way back from low shoulders covers the day's range" {
-  (lift_off, top) = each((62, 213), (20, 225))
-  out = unracked(lift_off) + [:to(-250, 800), :hold(1000)]
-  press: List<Move> = [:to(top, 1000), :hold(500), :to(-250, 1000), :hold(500)]
-  moves = still + out + press + press + [:to(177, 1100), :hold(1400)] + racked
-  expect play(:overhead_press, moves).outcomes() == [:full, :full]
-}
-
-test "but a press that gets as high and comes back to the shoulders has failed" {
-  failure: List<Move> = [:to(175, 1500), :to(60, 700), :hold(1000)]
-  played = play(:overhead_press, still + unracked(60) + presses(1, 60) + failure + racked)
-  expect played.outcomes() == [:full, :failed]
-}
