@@ -19,6 +19,11 @@ pub data Played { reps: List<Repetition>, reported_ms: List<Int>, summary: Summa
 
 pub fn Played.outcomes(self) -> List<Outcome> { @reps.map(rep => rep.outcome) }
 
+// Says that just one attempt was reported, with this outcome and about this range.
+pub fn Played.is_one(self, outcome: Outcome, range_mm: Int) -> Bool {
+  @outcomes() == [outcome] and is_near(@reps[0].range_mm, range_mm, 10)
+}
+
 // Says that `count` full lifts of 500 mm were reported, and nothing else.
 pub fn Played.is_full(self, count: Int) -> Bool { @reps.size == count and @reps.all(is_full) }
 

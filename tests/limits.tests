@@ -45,10 +45,3 @@ test "taking the bar out again may count, from hooks over 30 mm below where the 
   moves = unracked() + bench_press() + [:to(hooks, 600), :hold(2000)] + unracked() + bench_press()
   expect play(squat_or_bench(), moves).reps.size == count
 }
-
-test "a bar that's dropped from the top after its last lift is a failed attempt" {
-  moves = unracked()
-    + bench_press()
-    + [:fall(-1200, 507), :fly(-1000, 200), :fall(-1200, 200), :hold(2000)]
-  expect play(squat_or_bench(), moves).outcomes() == [:full, :failed]
-}

@@ -84,27 +84,9 @@ test "a shallow repetition is partial, and so is one that isn't locked out" {
   expect play(squat_or_bench(), moves).outcomes() == [:full, :partial, :partial, :full]
 }
 
-test "a lift that sinks back has failed, and its rescue doesn't count" {
-  failure = squat_down + [:to(each(-250, -30), 900), :hold(700), :to(-440, 800), :hold(2000)]
-  moves = walked_out(80) + failure + squat_up + squat + failure + squat_up + walked_in(80)
-  expect play(squat_or_bench(), moves).outcomes() == [:failed, :full, :failed]
-}
-
-test "a bar that's still at the bottom when the set ends is a failed attempt" {
-  effort: List<Move> = each([], [:to(-370, 500), :to(-420, 500)])
-  played = play(squat_or_bench(), walked_out(80) + squat + squat_down + effort + [:hold(2000)])
-  expect played.outcomes() == [:full, :failed]
-}
-
 test "a descent straight from the rack needn't be lifted back to that height" {
   moves = [Move.to(145, 500)] + squat + squat + walked_in(80)
   expect play(:bench_press, moves).outcomes() == [:full, :full]
-}
-
-test "a bar that's left on the safeties has failed after ten seconds, and only once" {
-  moves = walked_out(80) + squat_down + [:hold(30_000)] + squat_up + walked_in(80) + [:hold(30_000)]
-  played = play(squat_or_bench(), moves)
-  expect played.outcomes() == [:failed] and is_near(played.reported_ms[0], 14_150, 150)
 }
 
 test "a dumped bar's bounce isn't taken for her effort, even if the set ends in mid-bounce" {

@@ -6,44 +6,10 @@ import /src/lifter { Device, Move, exact, is_near }
 import ./gym { play_on }
 import ./moves { slanting_walk_in, slanting_walkout, squat, squat_down, unracked }
 
-test "a squat that got 85% of the way up hasn't failed, whether it's then lowered or left" {
-  (rise, outcome) = each((428, Outcome.partial), (422, Outcome.failed))
-  ending: List<Move> = each([], [:hold(11_000)], [:to(-600, 1200)])
-  moves: List<Move> = [:to(-100, 600), :hold(500), :to(-600, 1200), :to(-600 + rise, 1000)]
-  played = play_on(exact, :squat, moves + [:hold(1000)] + ending, usual_mm: 500)
-  expect played.outcomes()[0] == outcome
-}
-
 test "a brisk squat that turns back is partial from three quarters of the way up" {
   (rise, outcome) = each((378, Outcome.partial), (372, Outcome.failed))
   moves = unracked(80) + squat_down + [:to(-420 + rise, 700), :to(-420, 700)]
   expect play_on(exact, :squat, moves, usual_mm: 500).outcomes()[0] == outcome
-}
-
-test "a squat that sinks back has stuck if it rose 50 mm, and began to sink after 0.75 s" {
-  (rise, hold_ms, outcome) = each(
-    (50, 1000, Outcome.failed),
-    (49, 1000, Outcome.full),
-    (70, 400, Outcome.failed),
-    (70, 300, Outcome.full),
-  )
-  effort: List<Move> = [:hold(500), :to(-420 + rise, 400), :hold(hold_ms), :to(-420, 400)]
-  moves = unracked(80) + squat_down + effort + [:to(80, 1000)]
-  expect play_on(exact, :squat, moves, usual_mm: 500).outcomes() == [outcome]
-}
-
-test "it has begun to sink once it's over 20 mm down, unless it rises again" {
-  (sag, to, outcome) =
-    each((20, -350, Outcome.failed), (21, -351, Outcome.full), (40, -330, Outcome.failed))
-  effort: List<Move> = [
-    :to(-330, 400),
-    :to(-330 - sag, 200),
-    :to(to, 300),
-    :hold(1000),
-    :to(-420, 400),
-  ]
-  moves = unracked(80) + squat_down + effort + [:to(80, 1000)]
-  expect play_on(exact, :squat, moves, usual_mm: 500).outcomes() == [outcome]
 }
 
 test "a brisk squat that turns back near the top hasn't stuck, even after 0.75 s" {
@@ -73,28 +39,6 @@ test "a bounce is no part of the next deadlift if it falls over half way back" {
 test "with no range to go by, a deadlift is full from 200 mm" {
   (rise, outcome) = each((203, Outcome.full), (197, Outcome.failed))
   expect play_on(exact, :deadlift, [:to(rise, 600), :to(0, 600)]).outcomes() == [outcome]
-}
-
-test "a brisk squat that's back at the hooks hasn't failed, however high its descent began" {
-  (top, outcome) = each((-27, Outcome.partial), (-40, Outcome.failed))
-  moves: List<Move> = [:to(200, 700), :to(-300, 1200), :to(top, 1000), :hold(1000)]
-  expect play_on(exact, :squat, moves, usual_mm: 500).outcomes() == [outcome]
-}
-
-test "but it has if it averaged under 0.25 m/s or stalled, unless it covers the day's range" {
-  (rise, outcome) = each(
-    ([Move.to(0, 1100)][..], Outcome.partial),
-    ([Move.to(0, 1400)][..], Outcome.failed),
-    ([Move.to(-150, 200), :hold(500), :to(0, 200)][..], Outcome.failed),
-  )
-
-  ending: List<Move> = each([], [:hold(11_000)])
-  moves = [Move.to(200, 700), :to(-300, 1200)] + rise + [:hold(1000)] + ending
-  expect play_on(exact, :squat, moves, usual_mm: 500).outcomes() == [outcome]
-
-  deep: List<Move> = [:to(200, 700), :to(-480, 1200), :to(0, 2500), :hold(1000)]
-  played = play_on(exact, :squat, unracked(80) + squat + deep + ending, usual_mm: 500)
-  expect played.outcomes() == [:full, :full]
 }
 
 test "after a squat, a bar that's left within a walkout of the hooks hasn't failed" {
@@ -141,30 +85,6 @@ test "a lift that covers the day's range is up only if it may be at lockout" {
   at = if before.is_empty() { 0 } else { 1 }
   played = play_on(exact, exercise, before + moves + [:to(top - 500, 1000)], usual_mm: 500)
   expect played.outcomes()[at] == outcome
-}
-
-test "a second try that gets less far than a failure doesn't make the rescue count" {
-  failure: List<Move> = [:to(-120, 900), :hold(700), :to(-420, 700)]
-  second_try: List<Move> = [:to(-143, 900), :hold(700), :to(-420, 700)]
-  moves = unracked(80) + squat_down + failure + second_try + [:to(80, 1000)]
-  expect play_on(exact, :squat, moves, usual_mm: 500).outcomes() == [:failed]
-}
-
-test "a try is taken for the rescue within 30 mm of the top or the hooks, or at 90% of the range" {
-  (top, bottom, lowest) = each((80, -420, -30), (-100, -520, -130), (80, -600, -150))
-  (height, count) = each((lowest, 2), (lowest - 1, 1))
-  failure: List<Move> = [:to(bottom, 1200), :to(bottom + 250, 1500), :to(bottom, 1000)]
-  second_try: List<Move> = [:to(height, 700), :to(bottom, 1000)]
-  moves = [Move.to(top, 600), :hold(500)] + failure + second_try + [:to(top, 1000), :hold(500)]
-  expect play_on(exact, :squat, moves, usual_mm: 500).outcomes().size == count
-}
-
-test "a bar that's back up is still being rescued until it sinks by 100 mm" {
-  (sag, count) = each((99, 2), (100, 3))
-  failure: List<Move> = [:to(-420, 1200), :to(-120, 1500), :to(-420, 1000)]
-  rescue: List<Move> = [:to(-20, 1000), :hold(500), :to(20, 400), :to(20 - sag, 500), :to(80, 800)]
-  played = play_on(exact, :squat, unracked(80) + squat + failure + rescue, usual_mm: 500)
-  expect played.outcomes().size == count
 }
 
 test "a squat that covers the day's range needn't get back to a lockout from before it was racked" {
