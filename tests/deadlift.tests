@@ -1,8 +1,7 @@
 import /src/lifter { Move, is_near }
 import ./gym { play }
-import ./moves { deadlift, put_down, still }
+import ./moves { deadlift, pull, put_down }
 
-const pull: List<Move> = [:hold(500), :to(550, 1000), :hold(500)]
 const rep = pull + put_down
 
 test "each lift is measured" {
@@ -35,25 +34,6 @@ test "a lift that stalls, or even sags, and then continues counts once" {
 test "a stall just short of the top counts once too" {
   moves = rep + [:to(510, 1000), :hold(1000), :to(570, 400), :hold(500)] + put_down
   expect play(:deadlift, moves).outcomes() == [:full, :full]
-}
-
-test "a dropped bar's bounces don't count" {
-  dropped: List<Move> = [
-    :fall(0, 335),
-    :fly(220, 212),
-    :fall(0, 212),
-    :fly(80, 128),
-    :fall(0, 128),
-    :hold(500),
-  ]
-
-  expect play(:deadlift, pull + dropped + pull + dropped).outcomes() == [:full, :full]
-}
-
-test "a lift that's bounced off the floor counts, and is marked" {
-  played = play(:deadlift, pull + [:fall(0, 600), :fly(550, 900)] + put_down)
-  expect played.outcomes() == [:full, :full]
-  expect played.reps.map(lift => lift.is_bounced) == [false, true]
 }
 
 test "pulling out the slack is no part of a lift" {
@@ -101,16 +81,4 @@ test "one that's inched up and gets no further has failed" {
 test "rolling the bar and pulling out the slack don't add up to a lift, if they're 2 s apart" {
   played = play(:deadlift, [:to(35, 400), :hold(2200), :to(60, 300)] + rep)
   expect played.outcomes() == [:full] and played.reps[0].stall_us == 0
-}
-
-test "a bounce that comes to rest 25 mm from where it landed is no part of the next lift" {
-  lift: List<Move> = [:to(600, 1000), :hold(500)]
-  dropped: List<Move> = [:fall(0, 350), :fly(80, 130), :fall(25, 110), :hold(3000)]
-  moves = lift + dropped + lift + [:to(0, 1000), :hold(1000)]
-  played = play(:deadlift, still + moves, usual_mm: each(600, none))
-  expect played.outcomes() == [:full, :full] and is_near(played.reps[0].range_mm, 600, 10)
-
-  second = played.reps[1]
-  expect second.stall_us == 0 and not second.is_bounced and not second.is_tired
-  expect is_near(second.range_mm, 575, 10)
 }

@@ -38,6 +38,8 @@ pub fn presses(count: Int, shoulders: Int, rest_ms: Int = 500) -> List<Move> {
   List.filled(count, press).flat_map(moves => moves)
 }
 
+// The two halves of a deadlift of 550 mm.
+pub const pull: List<Move> = [:hold(500), :to(550, 1000), :hold(500)]
 pub const put_down: List<Move> = [:to(0, 1000), :hold(500)]
 
 // A deadlift that's held at the top for `top_ms`, and put down.

@@ -67,11 +67,6 @@ test "squats that shrink a little at a time don't take the day's range with them
   expect outcomes == [Outcome.full] + List.filled(7, Outcome.partial) + [:full]
 }
 
-test "a high bounce isn't a lift, even if it covers the day's range" {
-  moves: List<Move> = [:to(600, 1000), :fall(0, 350), :fly(260, 230), :fall(0, 230), :hold(500)]
-  expect play_on(exact, :deadlift, moves, usual_mm: 250).outcomes() == [:full]
-}
-
 test "a lift with missing readings counts, but can't pass for fatigue" {
   moves = deadlift(500, 800) + deadlift(500, 800)
   played = play_on(Device { silent_ms: (2000, 2700) }, :deadlift, moves)

@@ -1,11 +1,11 @@
 // Squats and bench presses. The hooks are at height 0, and the lifter holds the bar at 80.
 
 import /barbell { Setup, Tracker }
-import /src/lifter { Move, devices, exact, is_near, perform }
+import /src/lifter { Move, devices, is_near, perform }
 import ./gym { play, play_on, play_set, squat_or_bench }
 import ./moves {
-  bench_press, racked, slanting_walk_in, slanting_walkout, squat, squat_down, squat_up, still,
-  unracked, walked_in, walked_out,
+  bench_press, racked, slanting_walk_in, slanting_walkout, squat, squat_down, squat_up, walked_in,
+  walked_out,
 }
 
 test "unracking never counts, however high or often" {
@@ -56,27 +56,6 @@ test "a lift that stalls, or even sags, and then continues counts once" {
   expect is_near(played.reps[0].stall_us, 1_500_000, 150_000)
 }
 
-test "a bounce is part of its repetition, even if the bar falls back before it's lifted" {
-  bounce: List<Move> = each([:fly(80, 900)], [:fly(-290, 170), :fall(-410, 160)])
-  moves = walked_out(80) + [Move.fall(-420, 600)] + bounce + squat_up + walked_in(80)
-  played = play(squat_or_bench(), moves)
-  expect played.outcomes() == [:full] and played.reps[0].is_bounced
-}
-
-test "a lift that begins 2 s after a hard landing isn't marked as bounced" {
-  landing = unracked() + [:fall(-440, 600), :to(-380, 300), :to(-440, 2000)]
-  moves = landing + [:to(60, 1000), :hold(1000)] + racked
-  played = play(:squat, still + moves, usual_mm: 500)
-  expect played.outcomes() == [:full] and is_near(played.reps[0].range_mm, 500, 10)
-  expect not played.reps[0].is_bounced
-}
-
-test "one that begins within 0.25 s of it is, even after a second, gentle touch" {
-  landing: List<Move> = [:fall(-420, 600), :to(-395, 80), :to(-420, 100), :fly(80, 900)]
-  played = play_on(exact, :squat, walked_out(80) + landing + walked_in(80))
-  expect played.reps.map(lift => lift.is_bounced) == [true]
-}
-
 test "a shallow repetition is partial, and so is one that isn't locked out" {
   shallow = [Move.to(each(-300, -80), 800)] + squat_up
   unlocked = squat_down + [:to(-20, 700)]
@@ -87,15 +66,6 @@ test "a shallow repetition is partial, and so is one that isn't locked out" {
 test "a descent straight from the rack needn't be lifted back to that height" {
   moves = [Move.to(145, 500)] + squat + squat + walked_in(80)
   expect play(:bench_press, moves).outcomes() == [:full, :full]
-}
-
-test "a dumped bar's bounce isn't taken for her effort, even if the set ends in mid-bounce" {
-  effort: List<Move> = each([], [:to(-340, 600)])
-  landing: List<Move> = each([], [:fall(-570, 140), :hold(2000)])
-  moves =
-    walked_out(80) + squat + squat_down + effort + [:fall(-570, 200), :fly(-450, 150)] + landing
-  played = play(squat_or_bench(), moves)
-  expect played.outcomes() == [:full, :failed] and played.reps[1].range_mm == 0
 }
 
 // She stops on the way down, and sticks just under that height on the way up.

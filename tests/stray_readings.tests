@@ -7,11 +7,11 @@ import /src/judge { Exercise }
 import /src/lifter { Move, any_device, devices, is_near, perform }
 import /src/report { Repetition }
 import ./gym { at_rest, play_on, reading_of }
-import ./moves { deadlift }
+import ./moves { pull, put_down }
 
 test "a time that's an hour ahead doesn't lose the rest of the set" {
   device = each(devices)
-  lift = [Move.hold(500)] + deadlift(550, top_ms: 500)
+  lift = pull + put_down
   moves = lift + lift + lift + lift
   points = perform(moves, device)
   stray_at = points.find_where(point => point.time >= 3_500_000)

@@ -23,19 +23,6 @@ test "a brisk deadlift is partial from half way" {
   expect played.outcomes() == [outcome]
 }
 
-test "a bounce is no part of the next deadlift if it falls over half way back" {
-  (rest, bottom) = each((39, 39), (40, 0))
-  dropped: List<Move> = [
-    :to(500, 1000),
-    :fall(0, 320),
-    :fly(80, 130),
-    :fall(rest, 100),
-    :hold(1000),
-  ]
-  reps = play_on(exact, :deadlift, dropped + [:to(500, 1000), :to(0, 1000)]).reps
-  expect reps.map(rep => rep.bottom_mm) == [0, bottom]
-}
-
 test "with no range to go by, a deadlift is full from 200 mm" {
   (rise, outcome) = each((203, Outcome.full), (197, Outcome.failed))
   expect play_on(exact, :deadlift, [:to(rise, 600), :to(0, 600)]).outcomes() == [outcome]

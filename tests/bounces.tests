@@ -1,11 +1,14 @@
-// Generated sets in which the bar is dropped, and bounces under gravity until it's at rest.
+// Bars that land hard. The generated ones bounce under gravity until they're at rest.
 
 import random
 import /barbell { Setup, Tracker }
 import /src/attempt { Outcome }
 import /src/judge { Exercise }
-import /src/lifter { Move, any_device, is_near, perform }
-import ./gym { play_on, play_set }
+import /src/lifter { Move, any_device, exact, is_near, perform }
+import ./gym { play, play_on, play_set, squat_or_bench }
+import ./moves {
+  pull, put_down, racked, squat, squat_down, squat_up, still, unracked, walked_in, walked_out,
+}
 
 // How long a bar takes to fall this far from rest.
 fn fall_ms(distance: Int) -> Int { (distance * 2_000_000 / 9810).isqrt() }
@@ -20,6 +23,35 @@ fn dropped(from: Int, floor: Int, percent: Int) -> List<Move> {
   }
 
   moves
+}
+
+// ---- A bounce never counts ----
+
+test "a dropped deadlift's bounces don't count" {
+  landing: List<Move> = [
+    :fall(0, 335),
+    :fly(220, 212),
+    :fall(0, 212),
+    :fly(80, 128),
+    :fall(0, 128),
+    :hold(500),
+  ]
+
+  expect play(:deadlift, pull + landing + pull + landing).outcomes() == [:full, :full]
+}
+
+test "a high bounce isn't a lift, even if it covers the day's range" {
+  moves: List<Move> = [:to(600, 1000), :fall(0, 350), :fly(260, 230), :fall(0, 230), :hold(500)]
+  expect play_on(exact, :deadlift, moves, usual_mm: 250).outcomes() == [:full]
+}
+
+test "a dumped bar's bounce isn't taken for her effort, even if the set ends in mid-bounce" {
+  effort: List<Move> = each([], [:to(-340, 600)])
+  landing: List<Move> = each([], [:fall(-570, 140), :hold(2000)])
+  moves =
+    walked_out(80) + squat + squat_down + effort + [:fall(-570, 200), :fly(-450, 150)] + landing
+  played = play(squat_or_bench(), moves)
+  expect played.outcomes() == [:full, :failed] and played.reps[1].range_mm == 0
 }
 
 test "a deadlift counts once, however it bounces when it's dropped" (seed: u64) {
@@ -73,6 +105,33 @@ test "a press counts once if it's dropped on the hooks or the floor" (seed: u64)
   expect played.outcomes() == List.filled(count, Outcome.full)
 }
 
+// ---- A bounce is no part of the next deadlift or press ----
+
+test "a bounce that comes to rest 25 mm from where it landed is no part of the next lift" {
+  lift: List<Move> = [:to(600, 1000), :hold(500)]
+  landing: List<Move> = [:fall(0, 350), :fly(80, 130), :fall(25, 110), :hold(3000)]
+  moves = lift + landing + lift + [:to(0, 1000), :hold(1000)]
+  played = play(:deadlift, still + moves, usual_mm: each(600, none))
+  expect played.outcomes() == [:full, :full] and is_near(played.reps[0].range_mm, 600, 10)
+
+  second = played.reps[1]
+  expect second.stall_us == 0 and not second.is_bounced and not second.is_tired
+  expect is_near(second.range_mm, 575, 10)
+}
+
+test "a bounce is no part of the next deadlift if it falls over half way back" {
+  (rest, bottom) = each((39, 39), (40, 0))
+  landing: List<Move> = [
+    :to(500, 1000),
+    :fall(0, 320),
+    :fly(80, 130),
+    :fall(rest, 100),
+    :hold(1000),
+  ]
+  reps = play_on(exact, :deadlift, landing + [:to(500, 1000), :to(0, 1000)]).reps
+  expect reps.map(rep => rep.bottom_mm) == [0, bottom]
+}
+
 // The bar may hop aside or spring back out of a mat, and so come to rest higher than it landed.
 test "wherever a bounce comes to rest, the next lift is as fast as ever" (
   is_press: Bool,
@@ -101,6 +160,35 @@ test "wherever a bounce comes to rest, the next lift is as fast as ever" (
     expect rep.stall_us == 0 and not rep.is_bounced and not rep.is_tired
     expect is_near(rep.lifting_us, 1_000_000, 100_000)
   }
+}
+
+// ---- A lift that comes straight from a hard landing is marked ----
+
+test "a lift that's bounced off the floor counts, and is marked" {
+  played = play(:deadlift, pull + [:fall(0, 600), :fly(550, 900)] + put_down)
+  expect played.outcomes() == [:full, :full]
+  expect played.reps.map(lift => lift.is_bounced) == [false, true]
+}
+
+test "a squat's bounce is part of it, even if the bar falls back before it's lifted" {
+  bounce: List<Move> = each([:fly(80, 900)], [:fly(-290, 170), :fall(-410, 160)])
+  moves = walked_out(80) + [Move.fall(-420, 600)] + bounce + squat_up + walked_in(80)
+  played = play(squat_or_bench(), moves)
+  expect played.outcomes() == [:full] and played.reps[0].is_bounced
+}
+
+test "a lift that begins 2 s after a hard landing isn't marked as bounced" {
+  landing = unracked() + [:fall(-440, 600), :to(-380, 300), :to(-440, 2000)]
+  moves = landing + [:to(60, 1000), :hold(1000)] + racked
+  played = play(:squat, still + moves, usual_mm: 500)
+  expect played.outcomes() == [:full] and is_near(played.reps[0].range_mm, 500, 10)
+  expect not played.reps[0].is_bounced
+}
+
+test "a lift within 0.25 s of a hard landing is marked as bounced, even after a gentle touch" {
+  landing: List<Move> = [:fall(-420, 600), :to(-395, 80), :to(-420, 100), :fly(80, 900)]
+  played = play_on(exact, :squat, walked_out(80) + landing + walked_in(80))
+  expect played.reps.map(lift => lift.is_bounced) == [true]
 }
 
 test "a lift is marked as bounced just if it comes straight from a hard landing" (
