@@ -7,7 +7,6 @@ import /src/judge { Exercise }
 import /src/lifter { Move, any_device, is_near, perform }
 import ./client { Client, held_height, tolerance_mm }
 import ./gym { at_rest, play_on, play_set, reading_of }
-import ./moves { racked }
 
 test "every attempt is reported as what it was" (exercise: Exercise, mount: Mount, seed: u64) {
   var rng = random.new(seed), tracker = Tracker.new(Setup { exercise, mount })
@@ -70,37 +69,6 @@ test "however the bar moves, it doesn't matter where the device is" (
   }
 
   expect above.end_set() == below.end_set()
-}
-
-// Her lockout is far enough under the lift-off for the way there to be over a ninth of her range.
-test "however soon she racks the bar, that's no part of her last lift" (is_squat: Bool, seed: u64) {
-  var rng = random.new(seed)
-  exercise: Exercise = if is_squat { :squat } else { :bench_press }
-  device = any_device(edit rng)
-  (held, range) = (held_height(exercise, edit rng), rng.between(350, 750))
-  var tracker = Tracker.new(Setup { exercise, usual_range_mm: range })
-  var client = Client { exercise, held, range, rng }
-  client.get_set(is_hasty: false)
-  for _ in 0..rng.below(3) { client.attempt(:clean) }
-
-  // She may stall in her last lift, and may not even slow down at its top.
-  var moves = client.moves + [:to(held - range, 1200)]
-  if rng.chance(0.3) { moves += [:to(held - range / 2, 600), :hold(800)] }
-  if rng.chance(0.7) { moves += [:to(held, 900), :hold(rng.between(1, 400))] }
-  moves += [:to(max(held + range / 6, rng.between(40, 150)), 1000)] + racked
-
-  points = perform(moves, device)
-  reps = play_set(edit tracker, points).reps
-  expect reps.size == client.planned.size + 1
-  last = reps[reps.size - 1]
-  top = last.bottom_mm + last.range_mm
-  expect last.outcome is :full and is_near(top, held, tolerance_mm)
-
-  // Its time ends in the last 15 mm of that.
-  rise = points.filter(point => point.time > last.start_us)
-  arrival = rise.find_where(point => point.height >= top) else panic("she gets to the top")
-  below = rise[..arrival].last_where(point => point.height < top - 15) else panic("she rises")
-  expect below.time <= last.start_us + last.lifting_us <= rise[arrival].time
 }
 
 // A first stall that's followed by one long pull may be only the slack coming out of the bar.

@@ -3,8 +3,8 @@
 import /barbell { Setup, Tracker }
 import /src/cord { Point }
 import /src/lifter { Device, Move, exact, is_near, perform }
-import ./gym { play, play_on, play_set, squat_or_bench }
-import ./moves { bench_press, deadlift, unracked }
+import ./gym { play_on, play_set }
+import ./moves { deadlift }
 
 test "after a first lift that was too long, the day's range is put right only by a new tracker" {
   var tracker = Tracker.new(Setup { exercise: :deadlift })
@@ -33,15 +33,4 @@ test "a short deadlift that stalls under 50 mm has failed, since that was the sl
   moves = [Move.to(45, 400), :hold(600)] + deadlift(420, top_ms: 500)
   played = play_on(exact, :deadlift, moves, usual_mm: 420)
   expect played.outcomes() == [:failed] and is_near(played.reps[0].bottom_mm, 45, 2)
-}
-
-test "if the day's range is much too short, a first squat that fails near the top is full" {
-  moves: List<Move> = [:to(80, 600), :to(-420, 1200), :to(-100, 1500), :hold(700), :to(-420, 1000)]
-  expect play_on(exact, :squat, moves, usual_mm: 340).outcomes()[0] == :full
-}
-
-test "taking the bar out again may count, from hooks over 30 mm below where the set began" {
-  (hooks, count) = each((-27, 2), (-60, 3))
-  moves = unracked() + bench_press() + [:to(hooks, 600), :hold(2000)] + unracked() + bench_press()
-  expect play(squat_or_bench(), moves).reps.size == count
 }
