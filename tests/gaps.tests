@@ -6,7 +6,23 @@ import /src/judge { Exercise }
 import /src/lifter { Device, Move, any_device, is_near, perform }
 import /src/report { Repetition }
 import ./gym { play_on, play_set }
-import ./moves { deadlift }
+import ./moves { deadlift, squat_down, unracked }
+
+test "a lift has a gap if readings were missing for 0.3 s, in its descent or after a stall" {
+  moves = unracked(80) + squat_down + [:to(-200, 700), :hold(1000), :to(80, 1000)]
+  from_ms = each(1900, 4700)
+  (silence_ms, has_gap) = each((290, false), (300, true))
+  device = Device { silent_ms: (from_ms, from_ms + silence_ms) }
+  expect play_on(device, :squat, moves).reps.map(rep => rep.has_gap) == [has_gap]
+}
+
+test "a lift with missing readings counts, but can't pass for fatigue" {
+  moves = deadlift(500, 800) + deadlift(500, 800)
+  played = play_on(Device { silent_ms: (2000, 2700) }, :deadlift, moves)
+  expect played.outcomes() == [:full, :full]
+  expect played.reps.map(rep => rep.has_gap) == [false, true]
+  expect played.reps[1].speed_loss_percent is none and played.summary.slowdown?.later_count == 0
+}
 
 test "a lift whose top was hidden has a gap, and can't be the set's best" {
   device = Device { silent_ms: each((3300, 3760), (3300, 3700), (3200, 3850), (2900, 4700)) }
@@ -15,13 +31,13 @@ test "a lift whose top was hidden has a gap, and can't be the set's best" {
   expect played.summary.slowdown?.best_number == 1
 }
 
-test "so has one that had stalled, and was on its way down when the readings came back" {
+test "a stalled lift has a gap if it was on its way down when the readings came back" {
   moves: List<Move> = [:to(300, 600), :hold(800), :to(500, 500), :to(0, 1000), :hold(500)]
   played = play_on(Device { silent_ms: (1200, 2500) }, :deadlift, moves, usual_mm: 500)
   expect played.reps.map(rep => rep.has_gap) == [true]
 }
 
-test "so has a squat whose bottom was hidden, after a small rise" {
+test "a squat has a gap if its bottom was hidden, after a small rise" {
   moves: List<Move> = [:to(-400, 1000), :to(-350, 400), :to(-500, 1000), :to(0, 1000), :hold(500)]
   device = Device { silent_ms: each((1900, 2600), (1500, 2300)) }
   expect play_on(device, :squat, moves, usual_mm: 500).reps.map(rep => rep.has_gap) == [true]

@@ -4,9 +4,9 @@ import random
 import /barbell { Setup, Tracker }
 import /src/cord { Point, Reading, max_time_us, second }
 import /src/judge { Exercise }
-import /src/lifter { Move, any_device, devices, is_near, perform }
+import /src/lifter { Device, Move, any_device, devices, is_near, perform }
 import /src/report { Repetition }
-import ./gym { at_rest, play_on, reading_of }
+import ./gym { at_rest, play_on, play_set, reading_of }
 import ./moves { pull, put_down }
 
 test "a time that's an hour ahead doesn't lose the rest of the set" {
@@ -33,33 +33,41 @@ test "a time that's an hour ahead doesn't lose the rest of the set" {
   expect reps == without.reps and tracker.summary() == without.summary
 }
 
-fn still(time_us: Int) -> Reading { Reading { ..at_rest, time_us } }
+fn resting_at(time_us: Int) -> Reading { Reading { ..at_rest, time_us } }
 
 test "a reading may be up to 60 s later than the last good one" {
   var tracker = Tracker.new(Setup { exercise: each(Exercise.all) })
   tracker.begin_set(at_rest)
-  expect tracker.push(still(60_000_001)) fails :too_late
-  expect tracker.push(still(60_000_000)) is none
-  expect tracker.push(still(60_010_000)) is none
+  expect tracker.push(resting_at(60_000_001)) fails :too_late
+  expect tracker.push(resting_at(60_000_000)) is none
+  expect tracker.push(resting_at(60_010_000)) is none
 }
 
 test "after a longer silence, the set has to be ended and another begun" {
   var tracker = Tracker.new(Setup { exercise: each(Exercise.all) })
   tracker.begin_set(at_rest)
-  expect tracker.push(still(90_000_000)) fails :too_late
-  expect tracker.push(still(90_010_000)) fails :too_late
+  expect tracker.push(resting_at(90_000_000)) fails :too_late
+  expect tracker.push(resting_at(90_010_000)) fails :too_late
   expect tracker.end_set() is none
-  tracker.begin_set(still(90_020_000))
-  expect tracker.push(still(90_030_000)) is none
+  tracker.begin_set(resting_at(90_020_000))
+  expect tracker.push(resting_at(90_030_000)) is none
 }
 
 test "a wrong time that's less far ahead, or begins a set, costs readings until the clock is there" {
   var tracker = Tracker.new(Setup { exercise: :deadlift })
   (wrong, begins_set) = each((30 * second, false), (3600 * second, true))
-  tracker.begin_set(if begins_set { still(wrong) } else { at_rest })
-  if not begins_set { expect tracker.push(still(wrong)) is none }
-  expect tracker.push(still(each(10_000, wrong))) fails :out_of_order
-  expect tracker.push(still(wrong + 10_000)) is none
+  tracker.begin_set(if begins_set { resting_at(wrong) } else { at_rest })
+  if not begins_set { expect tracker.push(resting_at(wrong)) is none }
+  expect tracker.push(resting_at(each(10_000, wrong))) fails :out_of_order
+  expect tracker.push(resting_at(wrong + 10_000)) is none
+}
+
+test "a wrong length that the bar could have made is believed" {
+  var tracker = Tracker.new(Setup { exercise: :deadlift })
+  points = perform([:hold(2000)], Device { period_ms: 40 })
+  spiked =
+    points.map(point => Point { ..point, height: if point.time == 1_000_000 { 70 } else { 0 } })
+  expect play_set(edit tracker, spiked).outcomes() == [:failed]
 }
 
 // A reading that can't follow `last`. If its time is wrong, its length may be anything.

@@ -1,4 +1,4 @@
-// Generated workouts, in which the lifter's plan says what has to be reported.
+// Generated sets, for the rules that several exercises share.
 
 import random
 import /barbell { Setup, Tracker }
@@ -8,7 +8,11 @@ import /src/lifter { Move, any_device, is_near, perform }
 import ./client { Client, held_height, tolerance_mm }
 import ./gym { at_rest, play_on, play_set, reading_of }
 
-test "every attempt is reported as what it was" (exercise: Exercise, mount: Mount, seed: u64) {
+test "every attempt in a generated workout is reported as what the client planned" (
+  exercise: Exercise,
+  mount: Mount,
+  seed: u64,
+) {
   var rng = random.new(seed), tracker = Tracker.new(Setup { exercise, mount })
   var full_ranges = List<Int>(), median = 0, peak = 0
   device = any_device(edit rng)
