@@ -2,8 +2,8 @@
 
 import /barbell { Setup, Tracker }
 import /src/attempt { Outcome }
-import /src/lifter { devices, perform }
-import ./gym { at_rest, play_set, reading_of }
+import /src/lifter { Device, devices, is_near, perform }
+import ./gym { Expected, at_rest, play_set, reading_of }
 import ./moves { deadlift, racked, still, unracked }
 
 test "a new set starts its counts again, and keeps the day's range" {
@@ -53,4 +53,12 @@ test "after a first lift that was too long, the day's range is put right only by
 
   tracker = Tracker.new(Setup { exercise: :deadlift, usual_range_mm: 500 })
   expect play_set(edit tracker, points).outcomes() == [:full, :full]
+}
+
+test "a lift with a gap sets the day's range, by what was seen of it" {
+  var tracker = Tracker.new(Setup { exercise: :deadlift })
+  moves = still + [:to(600, 1000), :hold(500), :to(0, 1000), :hold(1000)]
+  played = play_set(edit tracker, perform(moves, Device { silent_ms: (1500, 3400) }))
+  played.expect_attempts([Expected { outcome: :full, range_mm: 300, has_gap: true }])
+  expect tracker.range_mm() is some(range) and is_near(range, 300, 5)
 }

@@ -5,8 +5,8 @@ import /barbell { Setup, Tracker }
 import /src/judge { Exercise }
 import /src/lifter { Device, Move, any_device, is_near, perform }
 import /src/report { Repetition }
-import ./gym { play_on, play_set }
-import ./moves { deadlift, squat_down, unracked }
+import ./gym { Expected, play_on, play_set }
+import ./moves { deadlift, racked, squat_down, still, unracked }
 
 test "a lift has a gap if readings were missing for 0.3 s, in its descent or after a stall" {
   moves = unracked(80) + squat_down + [:to(-200, 700), :hold(1000), :to(80, 1000)]
@@ -47,6 +47,16 @@ test "a gap in the lowering doesn't spoil the lift before it" {
   moves: List<Move> = [:to(350, 600), :to(0, 2000), :hold(500)]
   played = play_on(Device { silent_ms: (1600, 2000) }, :deadlift, moves, usual_mm: 500)
   expect played.reps.map(rep => rep.has_gap) == [false]
+}
+
+test "a silence over a squat's top fails it, and the next squat is taken for its rescue" {
+  rep: List<Move> = [:to(-440, 1200), :to(60, 1000), :hold(300)]
+  moves = still + unracked() + rep + rep + rep + rep + racked
+  play_on(Device { silent_ms: (6800, 7900) }, :squat, moves, usual_mm: 500).expect_attempts([
+    Expected { outcome: :full, range_mm: 500 },
+    Expected { outcome: :failed, range_mm: 375, has_gap: true },
+    Expected { outcome: :full, range_mm: 500 },
+  ])
 }
 
 // Three lifts of 500 mm, which may stall. Unracking takes the first 2 s.

@@ -34,6 +34,22 @@ fn is_full(rep: Repetition) -> Bool { rep.outcome is :full and is_near(rep.range
 
 pub fn is_clean(rep: Repetition) -> Bool { is_full(rep) and rep.stall_us == 0 and not rep.is_tired }
 
+pub data Expected {
+  outcome: Outcome,
+  range_mm: Int,
+  has_stall: Bool = false,
+  has_gap: Bool = false,
+}
+
+// Expects just these attempts, each within 5 mm of its range, and none of them bounced.
+pub fn Played.expect_attempts(self, attempts: [Expected]) {
+  expect @outcomes() == attempts.map(attempt => attempt.outcome)
+  for at, rep in @reps {
+    expect is_near(rep.range_mm, attempts[at].range_mm, 5) and not rep.is_bounced
+    expect (rep.stall_us > 0, rep.has_gap) == (attempts[at].has_stall, attempts[at].has_gap)
+  }
+}
+
 // Plays one set on a new tracker, and has the test run once for each device.
 pub fn play(exercise: Exercise, moves: [Move], usual_mm: Int? = none) -> Played {
   play_on(each(devices), exercise, moves, usual_mm)

@@ -2,7 +2,7 @@
 
 import /src/attempt { Outcome }
 import /src/lifter { Move, exact, is_near }
-import ./gym { is_clean, play, play_on }
+import ./gym { Expected, is_clean, play, play_on }
 import ./moves { presses, racked, still, unracked, walked_in, walked_out }
 
 // ---- From shoulders 100 mm above the hooks ----
@@ -76,6 +76,17 @@ test "from low shoulders, a first press that stalls at the lift-off's height cou
   moves = still + unracked(175) + [:to(0, 700), :hold(1500)] + stalled + presses(1, 0)
   reps = play(:overhead_press, moves).reps
   expect reps.size == 2 and is_near(reps[0].bottom_mm, 185, 5) and is_clean(reps[1])
+}
+
+test "from shoulders at the height of the hooks, a later press that stalls low is called failed" {
+  out: List<Move> = [:to(80, 500), :to(0, 600), :hold(1000)]
+  press = presses(1, 0, rest_ms: 1000)
+  moves = still + out + press + [:to(160, 600), :hold(600)] + press + press
+  play_on(exact, :overhead_press, moves, usual_mm: 500).expect_attempts([
+    Expected { outcome: :full, range_mm: 500 },
+    Expected { outcome: :failed, range_mm: 340 },
+    Expected { outcome: :full, range_mm: 500 },
+  ])
 }
 
 test "a rise of over 300 mm, from over 30 below the hooks to over 200 above, is a press" {

@@ -4,8 +4,8 @@
 import /src/attempt { Outcome }
 import /src/judge { Exercise }
 import /src/lifter { Move, devices, exact, is_near }
-import ./gym { play, play_on, squat_or_bench }
-import ./moves { squat, squat_down, squat_up, unracked, walked_in, walked_out }
+import ./gym { Expected, play, play_on, squat_or_bench }
+import ./moves { racked, squat, squat_down, squat_up, still, unracked, walked_in, walked_out }
 
 // ---- Full and partial lifts ----
 
@@ -55,6 +55,14 @@ test "a brisk squat that turns back is partial from three quarters of the way up
 test "a brisk squat that turns back near the top hasn't stuck, even after 0.75 s" {
   moves = unracked(80) + squat_down + [:to(-20, 1000), :to(-420, 1000), :to(80, 1000)]
   expect play_on(exact, :squat, moves, usual_mm: 500).outcomes() == [:partial, :full]
+}
+
+test "a bench press that's inched off the chest is measured from its first longer rise" {
+  var moves = still + unracked() + [:to(-290, 1200)]
+  for step in 1..=4 { moves += [:to(-290 + 15 * step, 300), :hold(400)] }
+  moves += [Move.to(60, 1000), :hold(1000)] + racked
+  played = play_on(exact, :bench_press, moves, usual_mm: 350)
+  played.expect_attempts([Expected { outcome: :partial, range_mm: 290 }])
 }
 
 test "a bar that creeps back to the hooks, too slowly to be lifted, wasn't a bench press" {

@@ -5,7 +5,7 @@ import /barbell { Setup, Tracker }
 import /src/attempt { Outcome }
 import /src/judge { Exercise }
 import /src/lifter { Move, any_device, devices, exact, is_near, perform }
-import ./gym { play, play_on, play_set, squat_or_bench }
+import ./gym { Expected, play, play_on, play_set, squat_or_bench }
 import ./moves {
   bench_press, racked, squat, squat_down, squat_up, still, unracked, walked_in, walked_out,
 }
@@ -84,6 +84,14 @@ test "a squat that got 85% of the way up hasn't failed, whether it's then lowere
   expect played.outcomes()[0] == outcome
 }
 
+test "a miss near lockout is partial, and its rescue counts" {
+  moves = after_effort([:to(15, 1000), :hold(2000), :to(-290, 1000), :hold(1000)], 1500)
+  play_on(exact, :bench_press, still + moves, usual_mm: 350).expect_attempts([
+    Expected { outcome: :partial, range_mm: 305 },
+    Expected { outcome: :full, range_mm: 350 },
+  ])
+}
+
 // The margins on 50 mm, 85% and 0.75 s are for what a pause and the noise can hide.
 test "wherever a lift sticks, it has failed, and only her own lifts count" (
   is_squat: Bool,
@@ -156,6 +164,12 @@ test "once a miss that was racked has been reported, the lifts after it count" {
   again: List<Move> = [:to(150, 600), :hold(1000), :to(-200, 1200), :to(150, 1000), :hold(1000)]
   played = play(:bench_press, still + miss + again, usual_mm: each(350, none))
   expect played.outcomes() == [:failed, :full]
+}
+
+test "a miss that's racked, and taken out again within 10 s, reads as one lift that stalled" {
+  moves = still + tipped_onto_hooks([:to(20, 1500)]) + [:to(150, 600), :hold(1000)]
+  played = play_on(exact, :bench_press, moves, usual_mm: 350)
+  played.expect_attempts([Expected { outcome: :full, range_mm: 350, has_stall: true }])
 }
 
 test "a brisk lift that's racked short of the top is partial" {

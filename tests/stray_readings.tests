@@ -6,8 +6,8 @@ import /src/cord { Point, Reading, max_time_us, second }
 import /src/judge { Exercise }
 import /src/lifter { Device, Move, any_device, devices, is_near, perform }
 import /src/report { Repetition }
-import ./gym { at_rest, play_on, play_set, reading_of }
-import ./moves { pull, put_down }
+import ./gym { Expected, at_rest, play_on, play_set, reading_of }
+import ./moves { pull, put_down, still, unracked }
 
 test "a time that's an hour ahead doesn't lose the rest of the set" {
   device = each(devices)
@@ -60,6 +60,14 @@ test "a wrong time that's less far ahead, or begins a set, costs readings until 
   if not begins_set { expect tracker.push(resting_at(wrong)) is none }
   expect tracker.push(resting_at(each(10_000, wrong))) fails :out_of_order
   expect tracker.push(resting_at(wrong + 10_000)) is none
+}
+
+test "a time that's 12 s ahead is taken, and fails a squat that's paused at the bottom" {
+  var tracker = Tracker.new(Setup { exercise: :squat, usual_range_mm: 500 })
+  paused = perform(still + unracked() + [:to(-440, 1200), :hold(800)])
+  played = play_set(edit tracker, paused + [Point { time: 16_500_000, height: -440 }])
+  played.expect_attempts([Expected { outcome: :failed, range_mm: 0 }])
+  expect played.reported_ms == [16_500]
 }
 
 test "a wrong length that the bar could have made is believed" {
