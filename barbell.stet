@@ -265,8 +265,8 @@ export fn Tracker.day_summary(self) -> DaySummary {
 // Returns what the bar is doing now.
 export fn Tracker.phase(self) -> Phase { @set?.motion.phase else :paused }
 
-// Returns the day's range of movement, once a full repetition has shown it. It never falls below
-// 95% of the longest that it has been.
+// Returns the day's range of movement, or none until the setup's usual range or a full repetition
+// has given it. It never falls below 95% of the longest that it has been.
 export fn Tracker.range_mm(self) -> Distance? {
   claim is_range_of(result, @range.full_lifts, @range.peak)
 
@@ -285,7 +285,7 @@ fn Tracker.reported(self) -> [Repetition] {
 }
 
 fn Tracker.record(edit self, verdict: Verdict) -> Repetition {
-  proved require not verdict.is_of_bounce() and not @day.is_empty()
+  proved require not verdict.is_only_bounce() and not @day.is_empty()
 
   repetition = Repetition.new(verdict, @reported(), @setup.loss_limit_percent)
   if repetition.outcome is :full { @range.learn(repetition.range_mm) }

@@ -41,7 +41,8 @@ spec fn follows(bounce: Bounce, landing: Stroke) -> Bool {
   is_back = fall.end.height <= rise.start.height + 20
     or 2 * fall.end.height < rise.start.height + rise.end.height
 
-  (is_bounce(landing, rise.start, rise.end) or 0 < rise.end.height - rise.start.height < 50)
+  (is_only_bounce_after(landing, rise.start, rise.end)
+      or 0 < rise.end.height - rise.start.height < 50)
     and is_back
     and not fall.is_upward()
 }

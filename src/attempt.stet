@@ -110,22 +110,23 @@ pub fn Attempt.is_ended_by(self, lowering: Stroke) -> Bool { @is_over_at(lowerin
 // Says that this was only a bounce, and has fallen over half way back. A dropped bar needn't come
 // to rest where it landed.
 pub fn Attempt.is_spent_bounce(self, lowering: Stroke) -> Bool {
-  @is_rebound() and 2 * (@top.height - lowering.end.height) > @range()
+  @is_only_bounce() and 2 * (@top.height - lowering.end.height) > @range()
 }
 
 fn Attempt.is_over_at(self, height: Height) -> Bool {
   height <= max(@top.height - lowered_mm, @start.height + wobble_mm)
 }
 
-// Says whether the bar came straight back up from an impact.
-pub fn Attempt.is_bounced(self) -> Bool {
-  @descent?.last_impact() is some(impact) and impact.time_to(@start) < pause_time
+// Says whether the bar came straight back up from a hard landing. If such a lift is reported, it's
+// marked `is_bounced`.
+pub fn Attempt.follows_hard_landing(self) -> Bool {
+  @descent?.hard_landing() is some(landing) and landing.time_to(@start) < pause_time
 }
 
-// Says whether the bounce alone explains the rise, with nobody lifting.
-pub fn Attempt.is_rebound(self) -> Bool {
+// Says whether the hard landing alone explains the rise, with nobody lifting. That never counts.
+pub fn Attempt.is_only_bounce(self) -> Bool {
   @descent is some(fall)
-    and @is_bounced()
+    and @follows_hard_landing()
     and @start.time_to(@top) <= flight_time
     and 3 * @range() <= 2 * fall.distance()
 }
@@ -140,16 +141,17 @@ pub fn Attempt.short_outcome(self, least_range: Int, given_up: Point) -> Outcome
   if has_struggled or @range() < least_range { :failed } else { :partial }
 }
 
-// Says that a rise was only the bar bouncing, in the figures that NOTES.md gives.
-pub spec fn is_bounce(fall: Stroke, start: Point, top: Point) -> Bool {
-  hard_landing(fall) is some(landing)
+// Says that a rise was only a bounce, in the figures that README.md gives. The claims check
+// `Attempt.is_only_bounce` against this, so the two share no code.
+pub spec fn is_only_bounce_after(fall: Stroke, start: Point, top: Point) -> Bool {
+  hard_landing_of(fall) is some(landing)
     and 0 <= start.time - landing.time < 250_000
     and 0 <= top.time - start.time <= 350_000
     and 0 < 3 * (top.height - start.height) <= 2 * (fall.start.height - fall.end.height)
 }
 
-pub spec fn Verdict.is_of_bounce(self) -> Bool {
-  @attempt.descent is some(fall) and is_bounce(fall, @attempt.start, @attempt.top)
+pub spec fn Verdict.is_only_bounce(self) -> Bool {
+  @attempt.descent is some(fall) and is_only_bounce_after(fall, @attempt.start, @attempt.top)
 }
 
 // How the claims see a lift that's under way. Any height above `sag_limit` is only a sag.
@@ -166,10 +168,10 @@ pub spec fn Attempt.is_of(self, lift: Lift) -> Bool {
 // Says that the bar landed gently, or had been down for a quarter of a second by `time`.
 pub spec fn is_settled(descent: Stroke?, time: Int) -> Bool {
   fall = descent else return true
-  landing = hard_landing(fall) else return true
+  landing = hard_landing_of(fall) else return true
   time - landing.time >= 250_000
 }
 
-spec fn hard_landing(fall: Stroke) -> Point? {
-  if fall.arrival_speed >= 600 { fall.end } else { fall.earlier_impact }
+spec fn hard_landing_of(fall: Stroke) -> Point? {
+  if fall.arrival_speed >= 600 { fall.end } else { fall.earlier_hard_landing }
 }

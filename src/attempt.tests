@@ -26,8 +26,8 @@ test "an attempt lasts until the bar is lowered, or is back where it began" {
   expect not attempt.is_ended_by(moving(at(500, top), at(900, limit + 1)))
 }
 
-test "a rebound is a quick, smaller rise straight after an impact" {
-  (landing, lift, is_bounced, is_rebound) = each(
+test "a quick, smaller rise straight after a hard landing is only a bounce" {
+  (landing, lift, follows_hard_landing, is_only_bounce) = each(
     (3000, moving(at(300, 0), at(480, 150)), true, true),
     (3000, moving(at(300, 0), at(1300, 150)), true, false),
     (3000, moving(at(300, 0), at(640, 480)), true, false),
@@ -41,7 +41,8 @@ test "a rebound is a quick, smaller rise straight after an impact" {
   )
 
   attempt = Attempt.new(moving(at(0, 500), at(300, 0), landing), lift)
-  expect attempt.is_bounced() == is_bounced and attempt.is_rebound() == is_rebound
+  expect attempt.follows_hard_landing() == follows_hard_landing
+    and attempt.is_only_bounce() == is_only_bounce
 }
 
 test "a short lift is a partial only if it got far enough with no struggle" {

@@ -81,7 +81,7 @@ fn FromBottom.lift(edit self, take low_rise: Attempt?, lift: Stroke, range: Dist
 
   // Short of the day's range, or with none to go by, a stop may be only a stall.
   :rising(attempt) = @stage else return none
-  if not covers(attempt.range(), try range) or attempt.is_rebound() { return none }
+  if not covers(attempt.range(), try range) or attempt.is_only_bounce() { return none }
 
   // If it may be only handling at the rack, its lowering will tell.
   if @rack is some(rack) and (rack.is_in_doubt(attempt) or may_be_racking(attempt)) { return none }
@@ -113,7 +113,7 @@ fn FromBottom.lower(edit self, lowering: Stroke, range: Distance?) -> Verdict? {
 
 // Judges a rise that has gone as high as it will. Returns none if it wasn't an attempt at all.
 fn FromBottom.given_up(edit self, attempt: Attempt, at: Point, range: Distance?) -> Verdict? {
-  if attempt.is_rebound() { return none }
+  if attempt.is_only_bounce() { return none }
   outcome: Outcome = match range {
     some(goal) if covers(attempt.range(), goal) => :full
     some(goal) => attempt.short_outcome(goal / 2, at)

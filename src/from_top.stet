@@ -52,7 +52,7 @@ pub fn FromTop.judge(edit self, stroke: Stroke, range: Distance?) -> Verdict? {
 // Ends the attempt that's open, if any, because the bar has been left where it is.
 pub fn FromTop.abandon(edit self, now: Point, range: Distance?) -> Verdict? {
   attempt = match @stage {
-    :rising(begun) => if begun.is_rebound() { begun.without_rise() } else { begun }
+    :rising(begun) => if begun.is_only_bounce() { begun.without_rise() } else { begun }
     :down(descent) if descent.end.height < -@rack_reach => Attempt.pinned(descent)
     :down(_) | :up | :lost(_) | :rescued(_) => return none
   }
@@ -81,7 +81,7 @@ fn FromTop.lift(edit self, rise: Stroke, range: Distance?) -> Verdict? {
   }
 
   :rising(attempt) = @stage else return none
-  if attempt.is_rebound() { return none }
+  if attempt.is_only_bounce() { return none }
   if @is_up(attempt, range) { @complete(attempt, range) } else { none }
 }
 
@@ -128,13 +128,13 @@ fn FromTop.leave_top(edit self, lowering: Stroke, range: Distance?) {
 
 // Judges a rise that was lowered again before it reached the top.
 fn FromTop.turn_back(edit self, attempt: Attempt, lowering: Stroke, range: Distance?) -> Verdict? {
-  if @is_nearly_up(attempt) and not attempt.is_rebound() {
+  if @is_nearly_up(attempt) and not attempt.is_only_bounce() {
     verdict = @complete(attempt, range)
     @leave_top(lowering, range)
     return verdict
   }
 
-  if (attempt.range() < least_attempt_mm and not attempt.has_stuck()) or attempt.is_rebound() {
+  if (attempt.range() < least_attempt_mm and not attempt.has_stuck()) or attempt.is_only_bounce() {
     @stage = :down(attempt.descent.map(first => joined(first, lowering)) else lowering)
     return none
   }
@@ -145,13 +145,14 @@ fn FromTop.turn_back(edit self, attempt: Attempt, lowering: Stroke, range: Dista
   Verdict { attempt, outcome }
 }
 
-// A descent that a small rise interrupted keeps its last impact, and has a gap if either part does.
+// A descent that a small rise interrupted keeps its hard landing, and has a gap if either part
+// does.
 fn joined(first: Stroke, rest: Stroke) -> Stroke {
   Stroke {
     ..first,
     end: rest.end,
     arrival_speed: rest.arrival_speed,
-    earlier_impact: first.last_impact(),
+    earlier_hard_landing: first.hard_landing(),
     gap_from: first.gap_from else rest.gap_from,
   }
 }

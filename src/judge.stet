@@ -31,7 +31,7 @@ pub fn Judge.new(exercise: Exercise) -> Judge {
 
 // Takes the next stroke, and returns the attempt that it ends, if any.
 pub fn Judge.judge(edit self, stroke: Stroke, range: Distance?) -> Verdict? {
-  claim if result is some(verdict) { not verdict.is_of_bounce() }
+  claim if result is some(verdict) { not verdict.is_only_bounce() }
   claim if result is some(verdict) and self is :from_top(_) { verdict.attempt.start.height < -30 }
   claim if result is some(verdict) {
     fits_range(verdict.outcome, verdict.attempt.range(), range, self is :from_top(_))
@@ -62,7 +62,7 @@ pub fn Judge.judge(edit self, stroke: Stroke, range: Distance?) -> Verdict? {
 
 // Ends the attempt that's open, if any, because the bar has been left where it is.
 pub fn Judge.abandon(edit self, now: Point, range: Distance?) -> Verdict? {
-  claim if result is some(verdict) { not verdict.is_of_bounce() }
+  claim if result is some(verdict) { not verdict.is_only_bounce() }
   claim if result is some(verdict) and self is :from_top(_) { verdict.attempt.start.height < -30 }
   claim if result is some(verdict) {
     fits_range(verdict.outcome, verdict.attempt.range(), range, self is :from_top(_))

@@ -45,7 +45,7 @@ pub fn Repetition.new(verdict: Verdict, earlier: [Repetition], loss_limit: Int) 
     range_mm: attempt.range(),
     mean_speed_mm_s: attempt.mean_speed(),
     peak_speed_mm_s: max(attempt.peak_speed, attempt.mean_speed()),
-    is_bounced: attempt.is_bounced(),
+    is_bounced: attempt.follows_hard_landing(),
     has_gap: attempt.has_gap,
   }
 

@@ -11,8 +11,8 @@ const peak_window = 80 * millisecond
 // A stroke's arrival speed is measured over this much of its end.
 const arrival_mm = 40
 
-// A bar that arrives at the bottom this fast has hit something.
-const impact_speed = 600
+// A bar that arrives at the bottom this fast has made a hard landing.
+const hard_landing_speed = 600
 
 // If the bar moves while the device is silent for this long, its speed is only a guess.
 const gap_time = 300 * millisecond
@@ -22,9 +22,9 @@ pub data Stroke {
   end: Point,
   peak_speed: Speed,
   arrival_speed: Speed,
-  earlier_impact: Point? = none,  // Where it last hit something, if it joins several strokes.
-  gap_from: Height? = none,       // Where the bar was when readings first went missing.
-  path: List<Point> = [],         // The points that it was measured from.
+  earlier_hard_landing: Point? = none,  // The last before its end, if it joins several strokes.
+  gap_from: Height? = none,             // Where the bar was when readings first went missing.
+  path: List<Point> = [],               // The points that it was measured from.
 }
 
 pub fn Stroke.has_gap(self) -> Bool { @gap_from is not none }
@@ -33,8 +33,9 @@ pub fn Stroke.is_upward(self) -> Bool { @end.height > @start.height }
 
 pub fn Stroke.distance(self) -> Distance { @start.distance_to(@end) }
 
-pub fn Stroke.last_impact(self) -> Point? {
-  if @arrival_speed >= impact_speed { @end } else { @earlier_impact }
+// Returns the last hard landing of a lowering, if it had any.
+pub fn Stroke.hard_landing(self) -> Point? {
+  if @arrival_speed >= hard_landing_speed { @end } else { @earlier_hard_landing }
 }
 
 // Measures a rise again, as if it had ended at `height`.
