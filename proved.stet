@@ -3,7 +3,8 @@
 part proofs/strokes
 
 import ./barbell { Setup, Tracker, is_near_rack }
-import ./src/attempt { Attempt, Lift, Outcome, Verdict, is_only_bounce_after, is_settled }
+import ./src/ascent { Ascent }
+import ./src/attempt { Lift, Outcome, Verdict, is_only_bounce_after, is_settled }
 import ./src/cord { Distance, Height, Mount, Point, Reading }
 import ./src/day { SetReport, estimates_alike, given_loads_decide }
 import ./src/judge { Exercise, Judge, is_within_reach }

@@ -184,7 +184,7 @@ pub fn reports_miss(edit judge: Judge, range: Distance?, top: Height, miss: Miss
 
   if judge.judge(miss.rise, range) is not none { return false }
   for effort in miss.efforts {
-    invariant judge.top() == top and judge.rising() is some(open) and miss.is_seen_as(open)
+    invariant judge.top() == top and judge.rising() is some(ascent) and miss.is_seen_as(ascent)
 
     if judge.judge(effort, range) is not none { return false }
   }
@@ -232,14 +232,15 @@ spec fn Miss.sinks_late(self, lowering: Stroke) -> Bool {
     and start.time - (end.time - start.time) / fall * 10 >= @rise.start.time + 750_000
 }
 
-spec fn Miss.is_seen_as(self, open: Attempt) -> Bool {
+spec fn Miss.is_seen_as(self, ascent: Ascent) -> Bool {
+  open = ascent.attempt
   open.start == @rise.start
     and @rise.end.height <= open.top.height <= @highest
     and (open.top == @rise.end
       or @efforts.any(effort => effort.is_upward() and effort.end == open.top))
     and open.top.time >= @rise.end.time
     and (is_settled(open.descent, @rise.start.time) or @rise.end.time - @rise.start.time > 350_000)
-    and not (open.sank_us is some(time) and time < open.start.time + 750_000)
+    and not (ascent.sank_us is some(time) and time < open.start.time + 750_000)
 }
 
 // The bar makes a stroke, or is left where it is.

@@ -2,7 +2,7 @@
 
 import ./cord { Distance, Height, Micros, Point, Speed, millisecond, second, speed }
 import ./motion { pause_time }
-import ./stroke { Stroke, noise_mm }
+import ./stroke { Stroke }
 
 pub type Outcome =
   | full     // It covered the day's range of movement.
@@ -25,10 +25,6 @@ const flight_time = 350 * millisecond
 const grinding_speed = 250
 const hanging_time = 400 * millisecond
 
-// A rise has stuck if it gets this high, and takes this long to begin sinking.
-const least_stuck_mm = 50
-const stuck_time = 750 * millisecond
-
 pub data Attempt {
   descent: Stroke?,  // The lowering that led to it.
   start: Point,
@@ -36,7 +32,6 @@ pub data Attempt {
   peak_speed: Speed,
   longest_stall: Micros = 0,
   has_gap: Bool = false,
-  sank_us: Int? = none,  // When the bar began to sink, unless it has risen since.
 }
 
 // An attempt that has ended.
@@ -50,16 +45,6 @@ pub fn Attempt.new(take descent: Stroke?, lift: Stroke) -> Attempt {
     peak_speed: lift.peak_speed,
     has_gap: lift.has_gap() or descent?.has_gap() == true,  // That may have hidden the true bottom.
   }
-}
-
-// An attempt in which the bar never left the bottom.
-pub fn Attempt.pinned(descent: Stroke) -> Attempt {
-  bottom = descent.end
-  Attempt { descent, start: bottom, top: bottom, peak_speed: 0, has_gap: descent.has_gap() }
-}
-
-pub fn Attempt.without_rise(self) -> Attempt {
-  Attempt { descent: @descent, start: @start, top: @start, peak_speed: 0, has_gap: @has_gap }
 }
 
 pub fn Attempt.range(self) -> Distance { @start.distance_to(@top) }
@@ -82,27 +67,6 @@ pub fn Attempt.extend(edit self, lift: Stroke) {
 pub fn Attempt.note_gap(edit self, stroke: Stroke) {
   gap_from = stroke.gap_from else return
   if stroke.is_upward() or not @is_over_at(gap_from) { @has_gap = true }
-}
-
-// A wobble isn't sinking, and a bar that sinks in several strokes began with the first.
-pub fn Attempt.note_sinking(edit self, stroke: Stroke) {
-  if stroke.is_upward() {
-    @sank_us = none
-  } else if stroke.end.height < @top.height - wobble_mm {
-    @sank_us = @sank_us else time_leaving(@top.height, stroke.start, stroke.end)
-  }
-}
-
-pub fn Attempt.has_stuck(self) -> Bool {
-  rose_us = time_leaving(@descent?.end.height else @start.height, @start, @top)
-  @range() >= least_stuck_mm and @sank_us is some(time) and time >= rose_us + stuck_time
-}
-
-// Returns when a movement left `height`. If it's slow, a pause may hide its first few mm, and those
-// are timed at its mean speed.
-fn time_leaving(height: Height, start: Point, end: Point) -> Int {
-  hidden_mm = ((start.height - height) * (end.height - start.height).sign()).clamp(0, noise_mm)
-  start.time - start.time_to(end) / max(start.distance_to(end), noise_mm) * hidden_mm
 }
 
 pub fn Attempt.is_ended_by(self, lowering: Stroke) -> Bool { @is_over_at(lowering.end.height) }

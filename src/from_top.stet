@@ -1,6 +1,7 @@
 // Finds the attempts in an exercise that's taken from a rack and lowered first, such as a squat.
 // A rise counts only if it begins well below the hooks, which unracking never does.
 
+import ./ascent { Ascent }
 import ./attempt { Attempt, Lift, Verdict, lowered_mm, wobble_mm }
 import ./cord { Distance, Height, Point, hooks_mm }
 import ./day_range { covers }
@@ -13,7 +14,7 @@ const least_attempt_mm = 100
 type Stage =
   | up            // The bar is in the rack, or held at the top.
   | down(Stroke)  // This stroke brought it to the bottom.
-  | rising(Attempt)
+  | rising(Ascent)
   | lost(Failure)    // An attempt has failed, and nothing counts until the bar is back up.
   | rescued(Height)  // The rescue has got this high, and may still sag.
 
@@ -31,7 +32,7 @@ pub type FromTop {
   last_top: Height? = none,  // Where that lift's descent began.
   stage: Stage = :up,
 } where rack_reach >= hooks_mm
-  claim if @stage is :rising(attempt) { attempt.start.height < -hooks_mm }
+  claim if @stage is :rising(ascent) { ascent.attempt.start.height < -hooks_mm }
 
 pub fn FromTop.new(rack_reach: Distance) -> FromTop {
   require rack_reach >= hooks_mm
@@ -41,9 +42,9 @@ pub fn FromTop.new(rack_reach: Distance) -> FromTop {
 
 // Takes the next stroke, and returns the attempt that it ends, if any.
 pub fn FromTop.judge(edit self, stroke: Stroke, range: Distance?) -> Verdict? {
-  if edit @stage is :rising(attempt) {
-    attempt.note_gap(stroke)
-    attempt.note_sinking(stroke)
+  if edit @stage is :rising(ascent) {
+    ascent.attempt.note_gap(stroke)
+    ascent.note_sinking(stroke)
   }
 
   if stroke.is_upward() { @lift(stroke, range) } else { @lower(stroke, range) }
@@ -52,8 +53,9 @@ pub fn FromTop.judge(edit self, stroke: Stroke, range: Distance?) -> Verdict? {
 // Ends the attempt that's open, if any, because the bar has been left where it is.
 pub fn FromTop.abandon(edit self, now: Point, range: Distance?) -> Verdict? {
   attempt = match @stage {
-    :rising(begun) => if begun.is_only_bounce() { begun.without_rise() } else { begun }
-    :down(descent) if descent.end.height < -@rack_reach => Attempt.pinned(descent)
+    :rising(ascent) if ascent.attempt.is_only_bounce() => without_rise(ascent.attempt)
+    :rising(ascent) => ascent.attempt
+    :down(descent) if descent.end.height < -@rack_reach => pinned(descent)
     :down(_) | :up | :lost(_) | :rescued(_) => return none
   }
 
@@ -67,12 +69,32 @@ pub fn FromTop.abandon(edit self, now: Point, range: Distance?) -> Verdict? {
   Verdict { attempt, outcome: :failed }
 }
 
+// An attempt in which the bar never left the bottom.
+fn pinned(descent: Stroke) -> Attempt {
+  bottom = descent.end
+  Attempt { descent, start: bottom, top: bottom, peak_speed: 0, has_gap: descent.has_gap() }
+}
+
+// An attempt in which the bar left the bottom only by bouncing, which was no effort of hers.
+fn without_rise(attempt: Attempt) -> Attempt {
+  bottom = attempt.start
+  Attempt {
+    descent: attempt.descent,
+    start: bottom,
+    top: bottom,
+    peak_speed: 0,
+    has_gap: attempt.has_gap,
+  }
+}
+
 fn FromTop.lift(edit self, rise: Stroke, range: Distance?) -> Verdict? {
   lift = if @runs_into_racking(rise, range) { rise.up_to(@top) } else { rise }
   match edit @stage {
     :down(_) if rise.start.height >= -hooks_mm => @stage = :up  // It crept back up to the rack.
-    :down(descent) if rise.distance() >= wobble_mm => @stage = :rising(Attempt.new(descent, lift))
-    :rising(attempt) => attempt.resume(lift)
+    :down(descent) if rise.distance() >= wobble_mm => {
+      @stage = :rising(Ascent { attempt: Attempt.new(descent, lift) })
+    }
+    :rising(ascent) => ascent.attempt.resume(lift)
     :lost(failure) if @is_rescued(failure, rise.end.height, range) => {
       @stage = if range is none { :up } else { :rescued(rise.end.height) }
     }
@@ -80,7 +102,7 @@ fn FromTop.lift(edit self, rise: Stroke, range: Distance?) -> Verdict? {
     :up | :down(_) | :lost(_) => {}
   }
 
-  :rising(attempt) = @stage else return none
+  :rising(Ascent { attempt, .. }) = @stage else return none
   if attempt.is_only_bounce() { return none }
   if @is_up(attempt, range) { @complete(attempt, range) } else { none }
 }
@@ -89,7 +111,7 @@ fn FromTop.lift(edit self, rise: Stroke, range: Distance?) -> Verdict? {
 // hooks. If the descent was shallow, or there's no range to go by, it may have stopped at that top.
 fn FromTop.runs_into_racking(self, rise: Stroke, range: Distance?) -> Bool {
   goal = range else return false
-  bottom = if @stage is :rising(attempt) { attempt.start } else { rise.start }
+  bottom = if @stage is :rising(ascent) { ascent.attempt.start } else { rise.start }
   depth = (@top - bottom.height).abs()
   if not rise.start.height < @top < rise.end.height or not covers(depth, goal) { return false }
 
@@ -108,7 +130,9 @@ fn FromTop.lower(edit self, lowering: Stroke, range: Distance?) -> Verdict? {
     :down(descent) if lowering.end.height <= descent.end.height - wobble_mm => {
       @stage = :down(Stroke { ..lowering, start: descent.start })
     }
-    :rising(attempt) if attempt.is_ended_by(lowering) => return @turn_back(attempt, lowering, range)
+    :rising(ascent) if ascent.attempt.is_ended_by(lowering) => {
+      return @turn_back(ascent, lowering, range)
+    }
     :down(_) | :rising(_) | :lost(_) | :rescued(_) => {}
   }
 
@@ -127,14 +151,15 @@ fn FromTop.leave_top(edit self, lowering: Stroke, range: Distance?) {
 }
 
 // Judges a rise that was lowered again before it reached the top.
-fn FromTop.turn_back(edit self, attempt: Attempt, lowering: Stroke, range: Distance?) -> Verdict? {
+fn FromTop.turn_back(edit self, ascent: Ascent, lowering: Stroke, range: Distance?) -> Verdict? {
+  attempt = ascent.attempt
   if @is_nearly_up(attempt) and not attempt.is_only_bounce() {
     verdict = @complete(attempt, range)
     @leave_top(lowering, range)
     return verdict
   }
 
-  if (attempt.range() < least_attempt_mm and not attempt.has_stuck()) or attempt.is_only_bounce() {
+  if (attempt.range() < least_attempt_mm and not ascent.has_stuck()) or attempt.is_only_bounce() {
     @stage = :down(attempt.descent.map(first => joined(first, lowering)) else lowering)
     return none
   }
@@ -218,8 +243,8 @@ pub spec fn FromTop.descent(self) -> Stroke? {
   if @stage is :down(descent) { descent } else { none }
 }
 
-pub spec fn FromTop.rising(self) -> Attempt? {
-  if @stage is :rising(attempt) { attempt } else { none }
+pub spec fn FromTop.rising(self) -> Ascent? {
+  if @stage is :rising(ascent) { ascent } else { none }
 }
 
 pub spec fn FromTop.awaits_rescue(self, bottom: Int) -> Bool {
@@ -236,7 +261,7 @@ pub spec fn FromTop.is_ready_for(self, lift: Lift) -> Bool {
 }
 
 pub spec fn FromTop.is_following(self, lift: Lift) -> Bool {
-  @stage is :rising(attempt) and attempt.is_of(lift)
+  @stage is :rising(ascent) and ascent.attempt.is_of(lift)
 }
 
 pub spec fn FromTop.has_counted(self, lift: Lift) -> Bool {

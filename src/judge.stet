@@ -1,5 +1,6 @@
 // Chooses the rules that an exercise's strokes are judged by.
 
+import ./ascent { Ascent }
 import ./attempt { Attempt, Lift, Outcome, Verdict }
 import ./cord { Distance, Height, Point }
 import ./from_bottom { FromBottom }
@@ -202,7 +203,7 @@ pub spec fn Judge.descent(self) -> Stroke? {
 }
 
 // The squat or bench press that's on its way up.
-pub spec fn Judge.rising(self) -> Attempt? {
+pub spec fn Judge.rising(self) -> Ascent? {
   if self is :from_top(rules) { rules.rising() } else { none }
 }
 
