@@ -97,7 +97,7 @@ pub fn counts_each_lift(
     early = judge.judge(cycle.first, range)
 
     // A clean descent sets the top, so a lift that's cut there still covers it.
-    prove if judge.top() is some(top) { early is none and top == cycle.first.start.height }
+    prove if judge.descent_top() is some(top) { early is none and top == cycle.first.start.height }
     late = judge.judge(cycle.second, range)
     if early is not none and late is not none { return false }
     attempt = (early else late)?.attempt else return false
@@ -174,7 +174,7 @@ pub data Miss { rise: Stroke, efforts: List<Stroke>, sinking: Stroke, highest: H
 // A squat or bench press that sticks and sinks back is reported as failed, however it struggles on
 // the way. `counts_rescue` goes on from there.
 pub fn reports_miss(edit judge: Judge, range: Distance?, top: Height, miss: Miss) -> Bool {
-  proved require judge.top() == top and judge.descent() is not none
+  proved require judge.descent_top() == top and judge.descent() is not none
   proved require is_settled(judge.descent(), miss.rise.start.time)
     or miss.rise.end.time - miss.rise.start.time > 350_000
   proved require miss.is_short_of(top, range) and miss.is_stuck_below(top)
@@ -184,7 +184,9 @@ pub fn reports_miss(edit judge: Judge, range: Distance?, top: Height, miss: Miss
 
   if judge.judge(miss.rise, range) is not none { return false }
   for effort in miss.efforts {
-    invariant judge.top() == top and judge.rising() is some(ascent) and miss.is_seen_as(ascent)
+    invariant judge.descent_top() == top
+      and judge.rising() is some(ascent)
+      and miss.is_seen_as(ascent)
 
     if judge.judge(effort, range) is not none { return false }
   }
@@ -258,7 +260,7 @@ pub fn counts_rescue(
   tries: [Event],
   rescue: [Stroke],
 ) -> Bool? {
-  proved require judge.top() == top
+  proved require judge.descent_top() == top
   proved require every event in tries { falls_short(event, top, bottom, range) }
   proved require every at, stroke in rescue {
     every earlier in rescue[..at] { stroke.end.height > earlier.end.height - 100 }
@@ -270,7 +272,7 @@ pub fn counts_rescue(
   if outcome is not :failed or attempt.start.height != bottom { return none }
 
   for event in tries {
-    invariant judge.top() == top and judge.awaits_rescue(bottom)
+    invariant judge.descent_top() == top and judge.awaits_rescue(bottom)
 
     if verdict_on(edit judge, event, range) is not none { return true }
   }

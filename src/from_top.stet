@@ -7,9 +7,9 @@ import ./cord { Distance, Height, Point, hooks_mm }
 import ./day_range { covers }
 import ./stroke { Stroke }
 
-// A smaller rise that sinks again without sticking is a second bounce at the bottom, and the
-// attempt goes on.
-const least_attempt_mm = 100
+// A smaller rise that sinks back is never a partial. It has failed if it stuck, and otherwise the
+// bar was only settling at the bottom, and the attempt goes on.
+const small_rise_mm = 100
 
 type Stage =
   | up            // The bar is in the rack, or held at the top.
@@ -25,11 +25,14 @@ fn Failure.new(attempt: Attempt) -> Failure {
   Failure { bottom: attempt.start.height, reached: attempt.top.height }
 }
 
+// Where a full or partial lift's descent began, and where its rise ended. The lockout is the lower
+// if she stopped short, or if the descent was straight from the rack.
+type CompletedLift { descent_top: Height, lockout: Height }
+
 pub type FromTop {
   rack_reach: Distance,  // How far below the hooks the bar may seem to go as it's carried out.
-  pub readonly top: Height = 0,  // Where the descent began, and so where the lift has to end.
-  pub readonly lockout: Height? = none,  // Where the last completed lift ended.
-  last_top: Height? = none,  // Where that lift's descent began.
+  pub readonly descent_top: Height = 0,  // Where this descent began, which the lift has to regain.
+  last_lift: CompletedLift? = none,
   stage: Stage = :up,
 } where rack_reach >= hooks_mm
   claim if @stage is :rising(ascent) { ascent.attempt.start.height < -hooks_mm }
@@ -59,12 +62,7 @@ pub fn FromTop.abandon(edit self, now: Point, range: Distance?) -> Verdict? {
     :down(_) | :up | :lost(_) | :rescued(_) => return none
   }
 
-  // Getting to the hooks doesn't save a struggle that fell short of the day's range.
-  is_miss = attempt.is_grinding() and (range is none or is_shallow(attempt.range(), range))
-  if @is_nearly_up(attempt) or (@is_safe(now.height) and not is_miss) {
-    return @complete(attempt, range)
-  }
-
+  if @is_complete_when_left(attempt, now, range) { return @complete(attempt, range) }
   @stage = :lost(Failure.new(attempt))
   Verdict { attempt, outcome: :failed }
 }
@@ -88,14 +86,14 @@ fn without_rise(attempt: Attempt) -> Attempt {
 }
 
 fn FromTop.lift(edit self, rise: Stroke, range: Distance?) -> Verdict? {
-  lift = if @runs_into_racking(rise, range) { rise.up_to(@top) } else { rise }
+  lift = if @runs_into_racking(rise, range) { rise.up_to(@descent_top) } else { rise }
   match edit @stage {
     :down(_) if rise.start.height >= -hooks_mm => @stage = :up  // It crept back up to the rack.
     :down(descent) if rise.distance() >= wobble_mm => {
       @stage = :rising(Ascent { attempt: Attempt.new(descent, lift) })
     }
     :rising(ascent) => ascent.attempt.resume(lift)
-    :lost(failure) if @is_rescued(failure, rise.end.height, range) => {
+    :lost(failure) if @is_back_up_after(failure, rise.end.height, range) => {
       @stage = if range is none { :up } else { :rescued(rise.end.height) }
     }
     :rescued(highest) => @stage = :rescued(max(highest, rise.end.height))
@@ -103,8 +101,7 @@ fn FromTop.lift(edit self, rise: Stroke, range: Distance?) -> Verdict? {
   }
 
   :rising(Ascent { attempt, .. }) = @stage else return none
-  if attempt.is_only_bounce() { return none }
-  if @is_up(attempt, range) { @complete(attempt, range) } else { none }
+  if @is_complete_when_stopped(attempt, range) { @complete(attempt, range) } else { none }
 }
 
 // Says that a full descent has been lifted so far past its top that the rest was the way to the
@@ -112,11 +109,13 @@ fn FromTop.lift(edit self, rise: Stroke, range: Distance?) -> Verdict? {
 fn FromTop.runs_into_racking(self, rise: Stroke, range: Distance?) -> Bool {
   goal = range else return false
   bottom = if @stage is :rising(ascent) { ascent.attempt.start } else { rise.start }
-  depth = (@top - bottom.height).abs()
-  if not rise.start.height < @top < rise.end.height or not covers(depth, goal) { return false }
+  depth = (@descent_top - bottom.height).abs()
+  if not rise.start.height < @descent_top < rise.end.height or not covers(depth, goal) {
+    return false
+  }
 
   // If the last lift wasn't locked out, this one may rise as far as that should have.
-  owed = ((@last_top else @top) - bottom.height).abs()
+  owed = ((@last_lift?.descent_top else @descent_top) - bottom.height).abs()
   not covers(max(max(depth, owed), goal), bottom.distance_to(rise.end))
 }
 
@@ -128,7 +127,7 @@ fn FromTop.lower(edit self, lowering: Stroke, range: Distance?) -> Verdict? {
       @leave_top(lowering, range)
     }
     :down(descent) if lowering.end.height <= descent.end.height - wobble_mm => {
-      @stage = :down(Stroke { ..lowering, start: descent.start })
+      @stage = :down(joined_after_stop(descent, lowering))
     }
     :rising(ascent) if ascent.attempt.is_ended_by(lowering) => {
       return @turn_back(ascent, lowering, range)
@@ -139,12 +138,21 @@ fn FromTop.lower(edit self, lowering: Stroke, range: Distance?) -> Verdict? {
   none
 }
 
+// Says whether the bar is low enough for an attempt. Once a lift has shown where the lifter holds
+// it, a shallower one can be told from carrying it out of the rack.
+fn FromTop.is_deep(self, height: Height) -> Bool {
+  match @last_lift?.lockout {
+    some(lockout) => height < min(-hooks_mm, lockout - lowered_mm)
+    none => height < -@rack_reach
+  }
+}
+
 fn FromTop.leave_top(edit self, lowering: Stroke, range: Distance?) {
-  if @lockout is some(lockout) and is_shallow(lowering.distance(), range) {
+  if @last_lift?.lockout is some(lockout) and is_shallow(lowering.distance(), range) {
     // If it's from below lockout, it's the rest of a descent that stopped on the way.
-    @top = max(lowering.start.height, lockout)
+    @descent_top = max(lowering.start.height, lockout)
   } else if lowering.distance() >= lowered_mm {
-    @top = lowering.start.height
+    @descent_top = lowering.start.height
   }
 
   if @is_deep(lowering.end.height) { @stage = :down(lowering) }
@@ -153,26 +161,33 @@ fn FromTop.leave_top(edit self, lowering: Stroke, range: Distance?) {
 // Judges a rise that was lowered again before it reached the top.
 fn FromTop.turn_back(edit self, ascent: Ascent, lowering: Stroke, range: Distance?) -> Verdict? {
   attempt = ascent.attempt
-  if @is_nearly_up(attempt) and not attempt.is_only_bounce() {
+  if @is_complete_when_lowered(attempt) {
     verdict = @complete(attempt, range)
     @leave_top(lowering, range)
     return verdict
   }
 
-  if (attempt.range() < least_attempt_mm and not ascent.has_stuck()) or attempt.is_only_bounce() {
-    @stage = :down(attempt.descent.map(first => joined(first, lowering)) else lowering)
+  if (attempt.range() < small_rise_mm and not ascent.has_stuck()) or attempt.is_only_bounce() {
+    @stage =
+      :down(attempt.descent.map(first => joined_after_settling(first, lowering)) else lowering)
     return none
   }
 
-  least_partial = max(@depth(attempt) * 3 / 4, least_attempt_mm)
+  least_partial = max(@depth(attempt) * 3 / 4, small_rise_mm)
   outcome = attempt.short_outcome(least_partial, lowering.start)
   @stage = if outcome is :failed { :lost(Failure.new(attempt)) } else { :down(lowering) }
   Verdict { attempt, outcome }
 }
 
-// A descent that a small rise interrupted keeps its hard landing, and has a gap if either part
-// does.
-fn joined(first: Stroke, rest: Stroke) -> Stroke {
+// A descent that stopped and then went on down. The stop wasn't the bottom, so a hard landing or a
+// gap before it says nothing about where the lift begins, and only the start is kept of that part.
+fn joined_after_stop(first: Stroke, rest: Stroke) -> Stroke {
+  Stroke { ..rest, start: first.start }
+}
+
+// A descent that reached the bottom, where the bar rose a little and sank again. The lift may still
+// come straight from the first part's hard landing, and a gap in either part may hide the bottom.
+fn joined_after_settling(first: Stroke, rest: Stroke) -> Stroke {
   Stroke {
     ..first,
     end: rest.end,
@@ -183,58 +198,75 @@ fn joined(first: Stroke, rest: Stroke) -> Stroke {
 }
 
 fn FromTop.complete(edit self, attempt: Attempt, range: Distance?) -> Verdict {
-  @lockout = min(attempt.top.height, @top)  // The lift may have run on into racking the bar.
-  @last_top = @top
+  lockout = min(attempt.top.height, @descent_top)  // The lift may have run on into racking the bar.
+  @last_lift = CompletedLift { descent_top: @descent_top, lockout }
   @stage = :up
   Verdict { attempt, outcome: if is_shallow(attempt.range(), range) { :partial } else { :full } }
 }
+
+// ---- Whether the bar is up ----
+//
+// That's asked when a rise stops, when it's lowered, when it's left, and during a rescue. A rise
+// that stops may yet go on, so it has to be higher to be complete than one that's over.
+
+// A descent straight from the rack begins above lockout, and then only the day's range shows that
+// the lift is complete.
+fn FromTop.is_complete_when_stopped(self, attempt: Attempt, range: Distance?) -> Bool {
+  if attempt.is_only_bounce() { return false }
+  if covers(attempt.range(), @depth(attempt)) { return true }
+  range is some(goal)
+    and covers(attempt.range(), goal)
+    and @is_at_lockout_height(attempt.top.height)
+}
+
+fn FromTop.is_complete_when_lowered(self, attempt: Attempt) -> Bool {
+  @is_too_high_to_fail(attempt) and not attempt.is_only_bounce()
+}
+
+// Getting to the hooks doesn't save a struggle that fell short of the day's range.
+fn FromTop.is_complete_when_left(self, attempt: Attempt, at: Point, range: Distance?) -> Bool {
+  is_miss = attempt.is_grinding() and (range is none or is_shallow(attempt.range(), range))
+  @is_too_high_to_fail(attempt) or (@is_at_hooks_or_top(at.height) and not is_miss)
+}
+
+// If lockout is below the hooks and the descent began above it, the bar may never again be at the
+// hooks or the top. Then only the day's range can tell a rescue from a second try.
+fn FromTop.is_back_up_after(self, failure: Failure, height: Height, range: Distance?) -> Bool {
+  if @is_at_hooks_or_top(height) { return true }
+  if not @is_at_lockout_height(height) or height < failure.reached - wobble_mm { return false }
+  goal = range else return true
+  height >= failure.bottom and covers(height - failure.bottom, goal)
+}
+
+// ---- The measures that those go by ----
+
+// This is more lenient than `covers`, since a descent straight from the rack begins above lockout.
+fn FromTop.is_too_high_to_fail(self, attempt: Attempt) -> Bool {
+  100 * attempt.range() >= 85 * @depth(attempt)
+}
+
+// Says whether the bar is back at the hooks or the descent's top, whichever is lower.
+fn FromTop.is_at_hooks_or_top(self, height: Height) -> Bool {
+  height >= min(0, @descent_top) - hooks_mm
+}
+
+// Until a lift has shown where the lifter holds the bar, that's anywhere within reach of the rack.
+fn FromTop.is_at_lockout_height(self, height: Height) -> Bool {
+  height >= if @last_lift is some(last) { last.lockout - wobble_mm } else { -@rack_reach }
+}
+
+fn FromTop.depth(self, attempt: Attempt) -> Distance { (@descent_top - attempt.start.height).abs() }
 
 fn is_shallow(depth: Distance, range: Distance?) -> Bool {
   range is some(goal) and not covers(depth, goal)
 }
 
-fn FromTop.depth(self, attempt: Attempt) -> Distance { (@top - attempt.start.height).abs() }
+// ---- What the claims see ----
 
-// A descent straight from the rack begins above lockout, and then only the day's range shows that
-// the lift is complete.
-fn FromTop.is_up(self, attempt: Attempt, range: Distance?) -> Bool {
-  if covers(attempt.range(), @depth(attempt)) { return true }
-  range is some(goal) and covers(attempt.range(), goal) and @may_be_lockout(attempt.top.height)
-}
-
-// Until a lift has shown where the lifter holds the bar, that's anywhere within reach of the rack.
-fn FromTop.may_be_lockout(self, height: Height) -> Bool {
-  height >= if @lockout is some(lockout) { lockout - wobble_mm } else { -@rack_reach }
-}
-
-// This is more lenient than `covers`, since a descent straight from the rack begins above lockout.
-fn FromTop.is_nearly_up(self, attempt: Attempt) -> Bool {
-  100 * attempt.range() >= 85 * @depth(attempt)
-}
-
-// Says whether the bar is low enough for an attempt. Once a lift has shown where the lifter holds
-// it, a shallower one can be told from carrying it out of the rack.
-fn FromTop.is_deep(self, height: Height) -> Bool {
-  match @lockout {
-    some(lockout) => height < min(-hooks_mm, lockout - lowered_mm)
-    none => height < -@rack_reach
-  }
-}
-
-// Says whether the bar is back at the hooks or the top, whichever is lower.
-fn FromTop.is_safe(self, height: Height) -> Bool { height >= min(0, @top) - hooks_mm }
-
-// If lockout is below the hooks and the descent began above it, the bar may never again be
-// `is_safe`. Then only the day's range can tell a rescue from a second try.
-fn FromTop.is_rescued(self, failure: Failure, height: Height, range: Distance?) -> Bool {
-  if @is_safe(height) { return true }
-  if not @may_be_lockout(height) or height < failure.reached - wobble_mm { return false }
-  goal = range else return true
-  height >= failure.bottom and covers(height - failure.bottom, goal)
-}
+pub spec fn FromTop.lockout(self) -> Height? { @last_lift?.lockout }
 
 pub spec fn FromTop.is_at_rack(self, reach: Int) -> Bool {
-  @rack_reach == reach and @stage is :up and @lockout is none
+  @rack_reach == reach and @stage is :up and @last_lift is none
 }
 
 pub spec fn FromTop.awaits_lowering(self) -> Bool { @stage is :up | :lost(_) | :rescued(_) }
@@ -265,9 +297,9 @@ pub spec fn FromTop.is_following(self, lift: Lift) -> Bool {
 }
 
 pub spec fn FromTop.has_counted(self, lift: Lift) -> Bool {
-  @stage is :up and @lockout is some(lockout) and lift.sag_limit >= lockout - 100
+  @stage is :up and @last_lift?.lockout is some(lockout) and lift.sag_limit >= lockout - 100
 }
 
 pub spec fn FromTop.awaits_descent(self) -> Bool {
-  @stage is :up and @rack_reach <= 200 and (@lockout else 0) >= -100
+  @stage is :up and @rack_reach <= 200 and (@last_lift?.lockout else 0) >= -100
 }

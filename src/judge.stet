@@ -38,7 +38,7 @@ pub fn Judge.judge(edit self, stroke: Stroke, range: Distance?) -> Verdict? {
     fits_range(verdict.outcome, verdict.attempt.range(), range, self is :from_top(_))
   }
 
-  claim if result is some(verdict) and (old self).top() is some(top) {
+  claim if result is some(verdict) and (old self).descent_top() is some(top) {
     verdict.outcome is :failed or not is_miss(verdict.attempt, top, range)
   }
 
@@ -69,7 +69,7 @@ pub fn Judge.abandon(edit self, now: Point, range: Distance?) -> Verdict? {
     fits_range(verdict.outcome, verdict.attempt.range(), range, self is :from_top(_))
   }
 
-  claim if result is some(verdict) and (old self).top() is some(top) {
+  claim if result is some(verdict) and (old self).descent_top() is some(top) {
     verdict.outcome is :failed or not is_miss(verdict.attempt, top, range)
   }
 
@@ -189,12 +189,12 @@ pub spec fn Judge.awaits_clean_lift(self, exercise: Exercise) -> Bool {
 }
 
 pub spec fn Judge.lockout(self) -> Height? {
-  if self is :from_top(rules) { rules.lockout } else { none }
+  if self is :from_top(rules) { rules.lockout() } else { none }
 }
 
 // Where a squat's or a bench press's lift has to get back to.
-pub spec fn Judge.top(self) -> Height? {
-  if self is :from_top(rules) { rules.top } else { none }
+pub spec fn Judge.descent_top(self) -> Height? {
+  if self is :from_top(rules) { rules.descent_top } else { none }
 }
 
 // The stroke that brought a squat or a bench press to the bottom, while the bar is there.
