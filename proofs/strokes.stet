@@ -13,7 +13,7 @@ pub fn reports_while_bouncing(
   drop: Stroke,
   bounces: [Bounce],
 ) -> Bool {
-  proved require judge is :from_bottom(_)
+  proved require judge is :press(_) | :deadlift(_)
   proved require lift.is_upward()
     and drop.end.height <= min(lift.end.height - 120, drop.start.height)
   proved require every at, bounce in bounces { follows(bounce, fall_before(at, drop, bounces)) }
@@ -155,7 +155,7 @@ pub fn counts_press_from_below(edit judge: Judge, range: Distance?, press: Cycle
   spec from = press.first.start.height
   spec turn = press.first.end.height
 
-  proved require judge is :from_bottom(_) and judge.has_nothing_open()
+  proved require judge is :press(_) | :deadlift(_) and judge.has_nothing_open()
   proved require from < -30 and turn > 200 and turn - from > 300
   proved require press.first.end.time - press.first.start.time > 350_000
   proved require press.second.start.height == turn and press.second.end.height <= turn - 100
@@ -303,7 +303,7 @@ spec fn falls_short(event: Event, top: Int, bottom: Int, range: Int) -> Bool {
 
 // Lifting a press's bar to README.md's limit and lowering it to the hooks is never reported.
 pub fn counts_racking(edit judge: Judge, range: Distance?, rise: Stroke, lowering: Stroke) -> Bool {
-  proved require judge.is_of_press() and judge.has_nothing_open()
+  proved require judge is :press(_) and judge.has_nothing_open()
   proved require rise.start.height < rise.end.height <= 180
   proved require not lowering.is_upward() and lowering.end.height.abs() <= 30
   claim not result

@@ -5,7 +5,7 @@ import ./attempt { Attempt, Lift, Outcome, Verdict }
 import ./cord { Distance, Height, Point }
 import ./from_bottom { FromBottom }
 import ./from_top { FromTop }
-import ./press_rack { PressRack }
+import ./press { Press }
 import ./stroke { Stroke }
 
 pub type Exercise =
@@ -14,7 +14,7 @@ pub type Exercise =
   | overhead_press  // Taken from a rack to the shoulders, and lifted first.
   | deadlift        // Or any other lift that starts from rest, such as a row from the floor.
 
-pub type Judge = from_top(FromTop) | from_bottom(FromBottom)
+pub type Judge = from_top(FromTop) | press(Press) | deadlift(FromBottom)
 
 // The device stands where the lifting is done, so its cord slants to the rack. Carrying the bar out
 // shortens the cord, which looks like a descent of up to this much.
@@ -25,8 +25,8 @@ pub fn Judge.new(exercise: Exercise) -> Judge {
   match exercise {
     :squat => :from_top(FromTop.new(walkout_mm))
     :bench_press => :from_top(FromTop.new(handoff_mm))
-    :overhead_press => :from_bottom(FromBottom.new(PressRack.new()))
-    :deadlift => :from_bottom(FromBottom.new(none))
+    :overhead_press => :press(Press.new())
+    :deadlift => :deadlift(FromBottom.new())
   }
 }
 
@@ -57,7 +57,8 @@ pub fn Judge.judge(edit self, stroke: Stroke, range: Distance?) -> Verdict? {
 
   match edit self {
     :from_top(rules) => rules.judge(stroke, range)
-    :from_bottom(rules) => rules.judge(stroke, range)
+    :press(rules) => rules.judge(stroke, range)
+    :deadlift(rules) => rules.judge(stroke, range)
   }
 }
 
@@ -75,7 +76,8 @@ pub fn Judge.abandon(edit self, now: Point, range: Distance?) -> Verdict? {
 
   match edit self {
     :from_top(rules) => rules.abandon(now, range)
-    :from_bottom(rules) => rules.abandon(now, range)
+    :press(rules) => rules.abandon(now, range)
+    :deadlift(rules) => rules.abandon(now, range)
   }
 }
 
@@ -94,7 +96,7 @@ pub spec fn Judge.is_at_rack(self, exercise: Exercise) -> Bool {
   match (exercise, self) {
     (:squat, :from_top(rules)) => rules.is_at_rack(200)
     (:bench_press, :from_top(rules)) => rules.is_at_rack(80)
-    (:overhead_press, :from_bottom(rules)) => rules.is_at_rack(200)
+    (:overhead_press, :press(rules)) => rules.is_at_rack(200)
     else => false
   }
 }
@@ -102,22 +104,29 @@ pub spec fn Judge.is_at_rack(self, exercise: Exercise) -> Bool {
 pub spec fn Judge.awaits_lowering(self) -> Bool {
   match self {
     :from_top(rules) => rules.awaits_lowering()
-    :from_bottom(rules) => rules.awaits_lowering()
+    :press(rules) => rules.lifts.awaits_lowering()
+    :deadlift(rules) => rules.awaits_lowering()
   }
 }
 
-pub spec fn Judge.is_of_press(self) -> Bool { self is :from_bottom(rules) and rules.is_of_press() }
-
-pub spec fn Judge.is_on_hooks(self) -> Bool { self is :from_bottom(rules) and rules.is_on_hooks() }
+pub spec fn Judge.is_on_hooks(self) -> Bool { self is :press(rules) and rules.rack.is_on_hooks() }
 
 // Says that this is a deadlift's or a press's judge, and that no rise so far can yet be reported.
 pub spec fn Judge.has_nothing_open(self) -> Bool {
-  self is :from_bottom(rules) and rules.has_nothing_open()
+  match self {
+    :from_top(_) => false
+    :press(rules) => rules.has_nothing_open()
+    :deadlift(rules) => rules.has_nothing_open()
+  }
 }
 
 // Says that this is a deadlift's or a press's judge, and that the bar is down after `fall`.
 pub spec fn Judge.has_landed(self, fall: Stroke) -> Bool {
-  self is :from_bottom(rules) and rules.has_landed(fall)
+  match self {
+    :from_top(_) => false
+    :press(rules) => rules.has_nothing_open() and rules.lifts.has_landed(fall)
+    :deadlift(rules) => rules.has_landed(fall)
+  }
 }
 
 // A lift is full just if it covers 90% of the day's range. One that was lowered first also has to
@@ -140,21 +149,24 @@ spec fn is_miss(attempt: Attempt, top: Int, range: Distance?) -> Bool {
 pub spec fn Judge.is_ready_for(self, lift: Lift, top: Int) -> Bool {
   top >= lift.bottom + 50 and match self {
     :from_top(rules) => rules.is_ready_for(lift)
-    :from_bottom(rules) => rules.is_ready_for(lift, top)
+    :press(rules) => rules.is_ready_for(lift, top)
+    :deadlift(rules) => rules.is_ready_for(lift)
   }
 }
 
 pub spec fn Judge.is_following(self, lift: Lift) -> Bool {
   match self {
     :from_top(rules) => rules.is_following(lift)
-    :from_bottom(rules) => rules.is_following(lift)
+    :press(rules) => rules.is_following(lift)
+    :deadlift(rules) => rules.is_following(lift)
   }
 }
 
 pub spec fn Judge.has_counted(self, lift: Lift) -> Bool {
   match self {
     :from_top(rules) => rules.has_counted(lift)
-    :from_bottom(rules) => rules.has_counted(lift)
+    :press(rules) => rules.lifts.has_counted(lift)
+    :deadlift(rules) => rules.has_counted(lift)
   }
 }
 
@@ -183,8 +195,9 @@ spec fn Judge.has_followed(
 pub spec fn Judge.awaits_clean_lift(self, exercise: Exercise) -> Bool {
   match self {
     :from_top(rules) => exercise is :squat | :bench_press and rules.awaits_descent()
-    :from_bottom(rules) =>
-      rules.awaits_lift(exercise is :overhead_press) and exercise is :overhead_press | :deadlift
+    :press(rules) =>
+      exercise is :overhead_press and rules.has_nothing_open() and rules.rack.awaits_press()
+    :deadlift(rules) => exercise is :deadlift and rules.has_nothing_open()
   }
 }
 
@@ -216,9 +229,13 @@ pub spec fn Judge.is_in_rescue_at(self, height: Int) -> Bool {
 }
 
 pub spec fn Judge.low_rise_from(self) -> Height? {
-  if self is :from_bottom(rules) { rules.low_rise?.start.height } else { none }
+  match self {
+    :from_top(_) => none
+    :press(rules) => rules.lifts.low_rise?.start.height
+    :deadlift(rules) => rules.low_rise?.start.height
+  }
 }
 
 pub spec fn Judge.has_shoulders_clear_of(self, height: Int) -> Bool {
-  self is :from_bottom(rules) and rules.has_shoulders_clear_of(height)
+  self is :press(rules) and rules.rack.has_shoulders_clear_of(height)
 }
