@@ -10,24 +10,24 @@
 import ./attempt { Lift, Verdict }
 import ./cord { Distance, Point }
 import ./from_bottom { FromBottom, verdict_on }
-import ./press_rack { PressRack, is_racking, may_be_racking }
+import ./press_rack { PressRack }
 import ./stroke { Stroke }
 
 pub type Press { pub readonly lifts: FromBottom, pub readonly rack: PressRack }
-  claim if @lifts.awaits_lowering() { not @rack.has_doubt() }
+  claim if @lifts.awaits_lowering() { not @rack.has_possible_press() }
 
 pub fn Press.new() -> Press { Press { lifts: FromBottom.new(), rack: PressRack.new() } }
 
 // Takes the next stroke, and returns the attempt that it ends, if any.
 pub fn Press.judge(edit self, stroke: Stroke, range: Distance?) -> Verdict? {
-  @rack.follow_doubtful(stroke)
+  @rack.follow_possible_press(stroke)
   if stroke.is_upward() { @lift(stroke, range) } else { @lower(stroke, range) }
 }
 
 // Ends the attempt that's open, if any, because the bar has been left where it is.
 pub fn Press.abandon(edit self, now: Point, range: Distance?) -> Verdict? {
   rise = try @lifts.leave()
-  if not @rack.is_cleared_by(rise) { return none }
+  if not @rack.is_press(rise) { return none }
   @count(try verdict_on(rise, now, range))
 }
 
@@ -49,10 +49,7 @@ fn Press.lift(edit self, lift: Stroke, range: Distance?) -> Verdict? {
   // Before the first press, small rises are the last of the unracking.
   @lifts.lift(lift, may_inch: @rack.is_pressed())
   attempt = try @lifts.full_lift(range)
-
-  // If it may be only handling at the rack, its lowering will tell.
-  if @rack.is_in_doubt(attempt) or may_be_racking(attempt) { return none }
-  if not @rack.is_cleared_by(attempt) { return none }
+  if @rack.needs_lowering(attempt) or not @rack.is_press(attempt) { return none }
   @count(Verdict { attempt, outcome: :full })
 }
 
@@ -60,10 +57,7 @@ fn Press.lower(edit self, lowering: Stroke, range: Distance?) -> Verdict? {
   if @rack.reclaim_press(lowering) is some(press) { @lifts.reopen(press) }
 
   var verdict: Verdict? = none
-  if @lifts.lower(lowering) is some(rise)
-      and not @rack.was_unracking(rise, lowering)
-      and not is_racking(rise, lowering)
-      and @rack.is_cleared_by(rise) {
+  if @lifts.lower(lowering) is some(rise) and @rack.is_press(rise, lowering.end.height) {
     verdict = verdict_on(rise, lowering.start, range)
   }
 
@@ -85,7 +79,7 @@ pub spec fn Press.is_at_rack(self, reach: Int) -> Bool {
 }
 
 pub spec fn Press.has_nothing_open(self) -> Bool {
-  @lifts.has_nothing_open() and not @rack.has_doubt()
+  @lifts.has_nothing_open() and not @rack.has_possible_press()
 }
 
 pub spec fn Press.is_ready_for(self, lift: Lift, top: Int) -> Bool {
