@@ -50,6 +50,11 @@ test "an unracking that follows a nudge is no part of a press" {
   expect play(:overhead_press, still + nudge + unracked(170) + presses(3, 170) + racked).is_clean(3)
 }
 
+test "a wobble of under 20 mm in the hooks isn't the unracking, and the rise after it is" {
+  moves = still + [:to(14, 200), :hold(600)] + unracked(240) + presses(2, 240) + racked
+  expect play(:overhead_press, moves).is_clean(2)
+}
+
 test "presses count after an unracking that went overhead" {
   expect play(:overhead_press, still + overhead + presses(4, 80) + racked).is_clean(4)
 }
