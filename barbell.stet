@@ -170,6 +170,11 @@ export fn Tracker.end_set(edit self) -> Repetition? fails Refusal {
     rep.bottom_mm < -30
   }
 
+  // A press's first rise from the hooks is never reported, even if the set ends during it.
+  claim if succeeds and (old self).has_nothing_open() {
+    if (old self).phase() is not :lifting or (old self).is_on_hooks() { result is none }
+  }
+
   claim if (old self).awaits_lowering() and (old self).phase() is not :lowering {
     succeeds and result is none
   }

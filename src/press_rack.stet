@@ -58,8 +58,8 @@ pub fn PressRack.follow_possible_press(edit self, stroke: Stroke) {
   if stroke.is_upward() { rise.resume(stroke) }
 }
 
-// Returns the possible press if this lowering shows that it was one, by coming from
-// overhead to where it began, and not to the bar's own place on the hooks.
+// Returns the possible press if this lowering shows that it was one, by coming from overhead to
+// where it began, and not to the bar's own place on the hooks.
 pub fn PressRack.reclaim_press(edit self, lowering: Stroke) -> Attempt? {
   rise = try @possible_press
   if not rise.is_ended_by(lowering) and not rise.is_spent_bounce(lowering) { return none }
