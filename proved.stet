@@ -11,11 +11,11 @@ import ./src/judge { Exercise, Judge, is_within_reach }
 import ./src/report { Repetition }
 import ./src/stroke { Stroke }
 
-// Taking the bar off the rack never counts, whatever the bar does while it's near the rack.
-pub fn reports_while_unracking(setup: Setup, at_rest: Reading, readings: [Reading]) -> Bool {
+// Rule 1: taking the bar off the rack never counts, whatever the bar does while it's near the rack.
+pub fn unracking_never_counts(setup: Setup, at_rest: Reading, readings: [Reading]) -> Bool {
   proved require setup.exercise is not :deadlift
   proved require every reading in readings { is_near_rack(setup, at_rest, reading) }
-  claim if succeeds { not result }
+  claim if succeeds { result }
 
   var tracker = Tracker.new(setup)
   tracker.begin_set(at_rest)
@@ -23,17 +23,17 @@ pub fn reports_while_unracking(setup: Setup, at_rest: Reading, readings: [Readin
     invariant tracker.is_at_rack(setup, at_rest)
 
     pushed = tracker.push(reading) catch _ { continue }
-    if pushed is not none { return true }
+    if pushed is not none { return false }
   }
 
-  tracker.end_set() is not none
+  tracker.end_set() is none
 }
 
-// A press's first rise from the hooks is never reported, however high it goes, and whether the bar
-// is then held, lowered or left.
-pub fn reports_before_second_rise(setup: Setup, at_rest: Reading, readings: [Reading]) -> Bool {
+// Rule 1: a press's first rise from the hooks is never reported, however high it goes, and whether
+// the bar is then held, lowered or left.
+pub fn first_rise_never_counts(setup: Setup, at_rest: Reading, readings: [Reading]) -> Bool {
   proved require setup.exercise is :overhead_press
-  claim if succeeds { not result }
+  claim if succeeds { result }
 
   var tracker = Tracker.new(setup), has_risen = false
   tracker.begin_set(at_rest)
@@ -45,46 +45,47 @@ pub fn reports_before_second_rise(setup: Setup, at_rest: Reading, readings: [Rea
 
     was_lifting = tracker.phase() is :lifting
     pushed = tracker.push(reading) catch _ { continue }
-    if pushed is not none { return true }
+    if pushed is not none { return false }
     if tracker.phase() is :lifting and not was_lifting {
-      if has_risen { return false }
+      if has_risen { return true }
       has_risen = true
     }
 
     // A bar that sinks out of the hooks before it rises isn't rising from them.
-    if not has_risen and (reading.length_mm - at_rest.length_mm).abs() > 30 { return false }
+    if not has_risen and (reading.length_mm - at_rest.length_mm).abs() > 30 { return true }
   }
 
-  tracker.end_set() is not none
+  tracker.end_set() is none
 }
 
-// A lift is reported at most once, however often and however long it stalls.
-pub fn reports_until_lowered(edit tracker: Tracker, readings: [Reading]) -> Int {
-  claim result <= 1
+// Rule 2: a lift is reported at most once, however often and however long it stalls.
+pub fn lift_counts_at_most_once(edit tracker: Tracker, readings: [Reading]) -> Bool {
+  claim result
 
   var count = 0
   for reading in readings {
     invariant count == 0 or (count == 1 and tracker.awaits_lowering())
 
-    if tracker.phase() is :lowering { return count }
+    if tracker.phase() is :lowering { return count <= 1 }
     pushed = tracker.push(reading) catch _ { continue }
     if pushed is not none { count += 1 }
   }
 
-  if tracker.phase() is :lowering { return count }
-  last = tracker.end_set() catch _ { return count }
-  if last is none { count } else { count + 1 }
+  if tracker.phase() is :lowering { return count <= 1 }
+  last = tracker.end_set() catch _ { return count <= 1 }
+  if last is not none { count += 1 }
+  count <= 1
 }
 
-// A lift that's under way is reported exactly once, and from its bottom, however it stalls and
-// sags.
-pub fn reports_of_lift(
+// Rule 2: a lift that's under way is reported exactly once, and from its bottom, however it stalls
+// and sags.
+pub fn stalled_lift_counts_once(
   edit tracker: Tracker,
   mount: Mount,
   at_rest: Reading,
   lift: Lift,
   readings: [Reading],
-) -> List<Repetition> {
+) -> Bool {
   proved require tracker.is_zeroed_at(mount, at_rest) and tracker.owes_report_of(lift)
   proved require every reading in readings {
     height(mount, at_rest, reading) > lift.sag_limit
@@ -97,7 +98,7 @@ pub fn reports_of_lift(
     }
   }
 
-  claim succeeds and result.size == 1 and result[0].bottom_mm == lift.bottom
+  claim succeeds and result
 
   var given = List<Repetition>()
   spec var so_far = lift
@@ -117,14 +118,15 @@ pub fn reports_of_lift(
   }
 
   if tracker.end_set() is some(rep) { given.push(rep) }
-  given
+  given.size == 1 and given[0].bottom_mm == lift.bottom
 }
 
 spec fn height(mount: Mount, at_rest: Reading, reading: Reading) -> Int {
   (reading.length_mm - at_rest.length_mm) * if mount is :below { 1 } else { -1 }
 }
 
-// A summary's counts are those of the repetitions that the caller was given, whatever came before.
+// Rule 3: a summary's counts are those of the repetitions that the caller was given, whatever came
+// before.
 pub fn summary_matches(edit tracker: Tracker, at_rest: Reading, readings: [Reading]) -> Bool {
   claim if succeeds { result }
 
@@ -163,7 +165,8 @@ fn make(edit tracker: Tracker, call: Call) -> Repetition? {
   none
 }
 
-// The day's counts are those of the repetitions that the caller was given, after any calls.
+// Rule 11: the day's counts are those of the repetitions that the caller was given, after any
+// calls.
 pub fn day_matches(setup: Setup, calls: [Call]) -> Bool {
   claim if succeeds { result }
 
@@ -182,9 +185,10 @@ pub fn day_matches(setup: Setup, calls: [Call]) -> Bool {
     and day.failed == given.count(rep => rep.outcome == :failed)
 }
 
-// The day's range never falls below 95% of the longest that the caller has seen, after any calls.
-pub fn range_gives_way(setup: Setup, calls: [Call]) -> Bool {
-  claim if succeeds { not result }
+// Rule 18: the day's range never falls below 95% of the longest that the caller has seen, after any
+// calls.
+pub fn range_keeps_its_floor(setup: Setup, calls: [Call]) -> Bool {
+  claim if succeeds { result }
 
   var tracker = Tracker.new(setup), longest = setup.usual_range_mm else 0
   for call in calls {
@@ -192,15 +196,15 @@ pub fn range_gives_way(setup: Setup, calls: [Call]) -> Bool {
 
     _ = make(edit tracker, call)
     range = tracker.range_mm() else 0
-    if range < longest * 95 / 100 { return true }
+    if range < longest * 95 / 100 { return false }
     longest = max(longest, range)
   }
 
-  false
+  true
 }
 
-// A load that's given before a call leaves the same report and the same tracker as one given after.
-// So no load changes a repetition, and it doesn't matter when a load is given.
+// Rule 12: a load that's given before a call leaves the same report and the same tracker as one
+// given after. So no load changes a repetition, and it doesn't matter when a load is given.
 pub fn load_can_wait(tracker: Tracker, number: Int, load_g: Int, call: Call) -> ProofOnly<Bool> {
   proved require if call is :give_load(other, _) { other != number }
   claim if succeeds { result }
@@ -228,7 +232,7 @@ pub fn load_can_wait(tracker: Tracker, number: Int, load_g: Int, call: Call) -> 
   proof_only(is_same_report and identical(early, late))
 }
 
-// A correction leaves no trace of the wrong load.
+// Rule 12: a correction leaves no trace of the wrong load.
 pub fn correction_is_whole(
   tracker: Tracker,
   number: Int,
@@ -244,7 +248,8 @@ pub fn correction_is_whole(
   proof_only(identical(corrected, right))
 }
 
-// A set that was given a load reads with it, and not as carried, whatever the other sets are given.
+// Rule 13: a set that was given a load reads with it, and not as carried, whatever the other sets
+// are given.
 pub fn keeps_given_load(edit tracker: Tracker, number: Int, load_g: Int, calls: [Call]) -> Bool {
   proved require every call in calls { not call.gives_load_to(number) }
   claim result
@@ -260,11 +265,12 @@ pub fn keeps_given_load(edit tracker: Tracker, number: Int, load_g: Int, calls: 
   set.load_g == load_g and not set.is_load_carried
 }
 
-// With the choice off, a set that's given no load has none, whatever the other sets are given.
-pub fn carries_unasked(setup: Setup, number: Int, calls: [Call]) -> Bool {
+// Rule 15: with the choice off, a set that's given no load has none, whatever the other sets are
+// given.
+pub fn carries_only_if_asked(setup: Setup, number: Int, calls: [Call]) -> Bool {
   proved require not setup.carries_loads
   proved require every call in calls { not call.gives_load_to(number) }
-  claim if succeeds { not result }
+  claim if succeeds { result }
 
   var tracker = Tracker.new(setup)
   for call in calls {
@@ -274,15 +280,15 @@ pub fn carries_unasked(setup: Setup, number: Int, calls: [Call]) -> Bool {
   }
 
   set = tracker.read_set(number)
-  set.load_g is not none or set.is_load_carried
+  set.load_g is none and not set.is_load_carried
 }
 
 spec fn Call.gives_load_to(self, number: Int) -> Bool {
   self is :give_load(other, _) and other == number
 }
 
-// Giving a set the load that it carries changes nothing in the day's summary, or in any set's
-// report but for the mark.
+// Rule 14: giving a set the load that it carries changes nothing in the day's summary, or in any
+// set's report but for the mark.
 pub fn carried_counts_as_given(tracker: Tracker, number: Int, other: Int) -> Bool {
   claim if succeeds { result }
 

@@ -4,9 +4,9 @@ part of proved
 
 pub data Bounce { rise: Stroke, fall: Stroke }
 
-// Once a deadlift or a press has been dropped, none of its bounces counts, whatever came before.
-// Nor does any leave a trace, so `times_lift_alone` goes on from there.
-pub fn reports_while_bouncing(
+// Rules 4 and 17: once a deadlift or a press has been dropped, none of its bounces counts, whatever
+// came before. Nor does any leave a trace, so `times_lift_alone` goes on from there.
+pub fn bounces_never_count(
   edit judge: Judge,
   range: Distance?,
   lift: Stroke,
@@ -17,18 +17,18 @@ pub fn reports_while_bouncing(
   proved require lift.is_upward()
     and drop.end.height <= min(lift.end.height - 120, drop.start.height)
   proved require every at, bounce in bounces { follows(bounce, fall_before(at, drop, bounces)) }
-  claim not result and judge.has_landed(fall_before(bounces.size, drop, bounces))
+  claim result and judge.has_landed(fall_before(bounces.size, drop, bounces))
 
   _ = judge.judge(lift, range)
   _ = judge.judge(drop, range)
   for at, bounce in bounces {
     invariant judge.has_landed(fall_before(at, drop, bounces))
 
-    if judge.judge(bounce.rise, range) is not none { return true }
-    if judge.judge(bounce.fall, range) is not none { return true }
+    if judge.judge(bounce.rise, range) is not none { return false }
+    if judge.judge(bounce.fall, range) is not none { return false }
   }
 
-  judge.abandon(drop.end, range) is not none
+  judge.abandon(drop.end, range) is none
 }
 
 spec fn fall_before(at: Int, drop: Stroke, bounces: [Bounce]) -> Stroke {
@@ -47,7 +47,8 @@ spec fn follows(bounce: Bounce, landing: Stroke) -> Bool {
     and not fall.is_upward()
 }
 
-// Once the bar has landed, whatever is reported of the next lift is measured from its stroke alone.
+// Rule 17: once the bar has landed, whatever is reported of the next lift is measured from its
+// stroke alone.
 pub fn times_lift_alone(edit judge: Judge, range: Distance?, landing: Stroke, next: Cycle) -> Bool {
   proved require judge.has_landed(landing)
     and next.first.is_upward()
@@ -63,8 +64,9 @@ pub fn times_lift_alone(edit judge: Judge, range: Distance?, landing: Stroke, ne
 // A lowering and then a lift, for a squat or a bench press, and otherwise the reverse.
 pub data Cycle { first: Stroke, second: Stroke }
 
-// However the bar left the rack, each clean lift afterward is reported once, and is measured alone.
-// One that runs on into racking may be measured only as far as where its descent began.
+// Rules 1, 7 and 9: however the bar left the rack, each clean lift afterward is reported once, and
+// is measured alone. One that runs on into racking may be measured only as far as where its descent
+// began.
 pub fn counts_each_lift(
   exercise: Exercise,
   range: Distance?,
@@ -149,7 +151,7 @@ spec fn is_whole_descent(last: Cycle, cycle: Cycle, range: Distance?) -> Bool {
   turn > from or from >= last.second.end.height or 10 * (from - turn) >= 9 * (range else 0)
 }
 
-// A long rise from below the hooks is reported once, whatever came before and wherever it's
+// Rule 7: a long rise from below the hooks is reported once, whatever came before and wherever it's
 // lowered.
 pub fn counts_press_from_below(edit judge: Judge, range: Distance?, press: Cycle) -> Bool {
   spec from = press.first.start.height
@@ -171,8 +173,8 @@ pub fn counts_press_from_below(edit judge: Judge, range: Distance?, press: Cycle
 // A lift that goes on through any `efforts`, gets no higher than `highest`, and then sinks back.
 pub data Miss { rise: Stroke, efforts: List<Stroke>, sinking: Stroke, highest: Height }
 
-// A squat or bench press that sticks and sinks back is reported as failed, however it struggles on
-// the way. `counts_rescue` goes on from there.
+// Rule 16: a squat or bench press that sticks and sinks back is reported as failed, however it
+// struggles on the way. `rescue_never_counts` goes on from there.
 pub fn reports_miss(edit judge: Judge, range: Distance?, top: Height, miss: Miss) -> Bool {
   proved require judge.descent_top() == top and judge.descent() is not none
   proved require is_settled(judge.descent(), miss.rise.start.time)
@@ -248,10 +250,10 @@ spec fn Miss.is_seen_as(self, ascent: Ascent) -> Bool {
 // The bar makes a stroke, or is left where it is.
 pub type Event = moved(Stroke) | left(Point)
 
-// When the day's range is known, bringing the bar up after a failed squat or bench press isn't a
-// repetition, however many tries came between, and however it stalls and sags. Returns none if
-// `failure` doesn't end a failed lift from `bottom`.
-pub fn counts_rescue(
+// Rule 8: when the day's range is known, bringing the bar up after a failed squat or bench press
+// isn't a repetition, however many tries came between, and however it stalls and sags. Returns none
+// if `failure` doesn't end a failed lift from `bottom`.
+pub fn rescue_never_counts(
   edit judge: Judge,
   range: Distance,
   top: Height,
@@ -266,7 +268,7 @@ pub fn counts_rescue(
     every earlier in rescue[..at] { stroke.end.height > earlier.end.height - 100 }
   }
 
-  claim result != true
+  claim result != false
 
   Verdict { attempt, outcome } = try verdict_on(edit judge, failure, range)
   if outcome is not :failed or attempt.start.height != bottom { return none }
@@ -274,16 +276,16 @@ pub fn counts_rescue(
   for event in tries {
     invariant judge.descent_top() == top and judge.awaits_rescue(bottom)
 
-    if verdict_on(edit judge, event, range) is not none { return true }
+    if verdict_on(edit judge, event, range) is not none { return false }
   }
 
   for at, stroke in rescue {
     invariant every later in rescue[at..] { judge.is_in_rescue_at(later.end.height) }
 
-    if judge.judge(stroke, range) is not none { return true }
+    if judge.judge(stroke, range) is not none { return false }
   }
 
-  false
+  true
 }
 
 fn verdict_on(edit judge: Judge, event: Event, range: Distance) -> Verdict? {
@@ -301,18 +303,25 @@ spec fn falls_short(event: Event, top: Int, bottom: Int, range: Int) -> Bool {
   not stroke.is_upward() or (to < top - 30 and to < -30 and 10 * (to - bottom) < 9 * range)
 }
 
-// Lifting a press's bar to README.md's limit and lowering it to the hooks is never reported.
-pub fn counts_racking(edit judge: Judge, range: Distance?, rise: Stroke, lowering: Stroke) -> Bool {
+// Rule 1: lifting a press's bar to README.md's limit and lowering it to the hooks is never
+// reported.
+pub fn racking_never_counts(
+  edit judge: Judge,
+  range: Distance?,
+  rise: Stroke,
+  lowering: Stroke,
+) -> Bool {
   proved require judge is :press(_) and judge.has_nothing_open()
   proved require rise.start.height < rise.end.height <= 180
   proved require not lowering.is_upward() and lowering.end.height.abs() <= 30
-  claim not result
+  claim result
 
-  judge.judge(rise, range) is not none or judge.judge(lowering, range) is not none
+  judge.judge(rise, range) is none and judge.judge(lowering, range) is none
 }
 
-// Once the shoulders are known, a bar that rests on the hooks is unracked afresh, to any height.
-pub fn counts_later_unracking(
+// Rule 1: once the shoulders are known, a bar that rests on the hooks is unracked afresh, to any
+// height.
+pub fn later_unracking_never_counts(
   edit judge: Judge,
   range: Distance?,
   racking: Stroke,
@@ -322,7 +331,7 @@ pub fn counts_later_unracking(
   proved require racking.start.height > 30 and racking.end.height.abs() <= 30
   proved require rise.start.time - racking.end.time >= 750_000
   proved require rise.start.height.abs() <= 30 and rise.is_upward()
-  claim not result and judge.has_nothing_open()
+  claim result and judge.has_nothing_open()
 
-  judge.judge(racking, range) is not none or judge.judge(rise, range) is not none
+  judge.judge(racking, range) is none and judge.judge(rise, range) is none
 }
