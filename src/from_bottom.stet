@@ -139,6 +139,10 @@ pub spec fn FromBottom.awaits_lowering(self) -> Bool { @stage is :counted(_) }
 
 pub spec fn FromBottom.has_nothing_open(self) -> Bool { @stage is :ready(_) }
 
+pub spec fn FromBottom.rising(self) -> Attempt? {
+  if @stage is :rising(attempt) { attempt } else { none }
+}
+
 pub spec fn FromBottom.has_nothing_over(self, height: Int) -> Bool {
   not (@stage is :rising(attempt) and attempt.top.height > height)
 }

@@ -88,6 +88,6 @@ pub spec fn Press.is_ready_for(self, lift: Lift, top: Int) -> Bool {
 
 pub spec fn Press.is_following(self, lift: Lift) -> Bool {
   @lifts.is_following(lift)
-    and @lifts.open_attempt() is some(attempt)
+    and @lifts.rising() is some(attempt)
     and @rack.is_surely_press(lift.bottom, attempt.top.height)
 }
